@@ -1,0 +1,22 @@
+// What the broadcaster says about a bulletin before it goes on the air.
+
+// A block and its confidences have to fit in one datagram, and a block's number in two bytes.
+pub const max_block_size = 512
+pub const max_blocks = 65_536
+
+pub type BulletinId = u32
+pub type BlockSize = Int where 1 <= it <= max_block_size
+pub type BulletinSize = Int where 1 <= it <= max_blocks * max_block_size
+
+// `digest` is the bulletin's overall checksum, a SHA-256.
+pub data Announcement { size: BulletinSize, block_size: BlockSize, digest: [u8; 32] }
+  where size <= max_blocks * block_size
+
+// Returns none if the sizes are out of range, or would make too many blocks.
+pub fn Announcement.checked(size: Int, block_size: Int, digest: [u8; 32]) -> Announcement? {
+  if not (1 <= block_size <= max_block_size and 1 <= size <= max_blocks * block_size) {
+    return none
+  }
+
+  Announcement { size, block_size, digest }
+}
