@@ -2,8 +2,9 @@
 import net
 import serving
 import tasks
+import ./envelopes
 import ./handlers
-import ./messages { Reply }
+import ./keys { Keys }
 import ./wire
 
 const max_datagram_size = 1_200  // This much crosses any usual network without being split.
@@ -15,21 +16,21 @@ const max_requests_at_once = 256
 data Datagram { sender: net.Peer, bytes: List<u8> }
 
 // Serves until SIGTERM, and then returns true. Returns false if the socket fails.
-pub fn serve(address: net.Address) -> Bool {
+pub fn serve(address: net.Address, callers: Keys) -> Bool {
   _serving = serving.begin()
   socket = net.listen_udp(address.host, address.port)
   Console.line("listening on {address}")
-  tasks.cancel_when(() => answer_all(socket), () => { _ = Signal.wait_for_term() })
+  tasks.cancel_when(() => answer_all(socket, callers), () => { _ = Signal.wait_for_term() })
 }
 
-fn answer_all(socket: net.Socket) -> Bool {
+fn answer_all(socket: net.Socket, callers: Keys) -> Bool {
   tasks.workers<Datagram>(
     max_tasks: max_requests_at_once,
     limits: tasks.request_limits,
     () => next_datagram(socket),
     datagram => {
-      // If this is lost, the caller asks again.
-      _ = Udp.reply(socket, datagram.sender, answer(datagram.bytes))
+      reply = answer(callers, datagram.bytes) else return
+      _ = Udp.reply(socket, datagram.sender, reply)  // If this is lost, the caller asks again.
     },
   )
   tasks.is_canceled()
@@ -44,11 +45,9 @@ fn next_datagram(socket: net.Socket) -> tasks.Next<Datagram> {
   }
 }
 
-fn answer(datagram: [u8]) -> List<u8> {
-  reply: Reply = match wire.decode_request(datagram) {
-    some(request) => handlers.respond(request)
-    none => :refused(:malformed)
-  }
-
-  wire.encode_reply(reply)
+// A stranger gets no reply.
+fn answer(callers: Keys, datagram: [u8]) -> List<u8>? {
+  signed = try envelopes.open_request(callers, datagram)
+  reply = wire.encode_reply(handlers.respond(signed))
+  envelopes.seal_reply(signed.caller.key, datagram, reply)
 }

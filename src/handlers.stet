@@ -1,10 +1,15 @@
 // Carries out one request. A change gets its reply only once it's on disk.
 import error
 import server/rules
+import ./envelopes { Signed }
 import ./messages { Refusal, Reply, Request }
 import ./state { database }
+import ./wire
 
-pub fn respond(request: Request) -> Reply {
+pub fn respond(signed: Signed) -> Reply {
+  request = wire.decode_request(signed.body) else return :refused(:malformed)
+  if not request.is_allowed_for(signed.caller.role) { return :refused(:not_allowed) }
+
   carry_out(request) catch e {
     match e {
       Refusal(refusal) => :refused(refusal)

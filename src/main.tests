@@ -4,6 +4,8 @@ import server/scenarios {
   checkpoint, power_loss, send_sigterm, set_disk_fault, start, udp_connect_to, write_bytes,
 }
 import ./bulletins { Announcement }
+import ./envelopes
+import ./keys { Key, Name }
 import ./messages { Reply, Request }
 import ./wire
 
@@ -11,8 +13,18 @@ with scenarios
 
 const news = "Storm warning for all northern waters."
 
+const serve_arguments = ["serve", "--listen", "127.0.0.1:8090", "--keys", "keys", "--data", "data"]
+const stations: List<Name> = ["oslo", "lima", "perth"]
+
+fn key_of(name: Name) -> Key { "the-secret-key-of-{name}" }
+
+fn keys_file() -> Text {
+  lines = stations.map(name => "station {name} {key_of(name)}\n")
+  "broadcaster studio {key_of("studio")}\n{lines.join("")}"
+}
+
 fn with_server(scenario: fn()) {
-  scenarios.run(main, settings: ["serve", "--listen", "127.0.0.1:8090", "--data", "data"], scenario)
+  scenarios.run(main, settings: serve_arguments, files: [("keys", keys_file())], scenario)
 }
 
 // Sends a datagram from the named socket, and returns the reply, which is empty if none came.
@@ -21,14 +33,20 @@ fn send(socket: Str, datagram: [u8]) -> List<u8> {
   write_bytes(socket, datagram, 5s).bytes()
 }
 
-fn ask(caller: Str, request: Request) -> Reply? {
-  wire.decode_reply(send(caller, wire.encode_request(request)))
+fn ask_in_bytes(caller: Name, body: [u8]) -> List<u8>? {
+  datagram = envelopes.seal_request(caller, key_of(caller), 0, body)
+  envelopes.open_reply(key_of(caller), datagram, send(caller, datagram))
 }
 
-fn announce(text: Str = news) -> Reply? {
-  announcement = Announcement { size: text.size, block_size: 16, digest: sha256.sha256(text) }
-  ask("studio", :announce(7, announcement))
+fn ask(caller: Name, request: Request) -> Reply? {
+  wire.decode_reply(try ask_in_bytes(caller, wire.encode_request(request)))
 }
+
+fn announcement_of(text: Str) -> Announcement {
+  Announcement { size: text.size, block_size: 16, digest: sha256.sha256(text) }
+}
+
+fn announce(text: Str = news) -> Reply? { ask("studio", :announce(7, announcement_of(text))) }
 
 test "an announcement can be repeated but not changed, even after a power failure" {
   with_server(() => {
@@ -41,7 +59,27 @@ test "an announcement can be repeated but not changed, even after a power failur
 }
 
 test "a request that can't be read is refused" {
-  with_server(() => { expect send("studio", "A1") == ['x', 1] })
+  with_server(() => { expect ask_in_bytes("studio", "A1") is some(['x', 1]) })
+}
+
+test "a station can't announce, and a stranger gets no reply" {
+  with_server(() => {
+    request = Request.announce(7, announcement_of("False news"))
+    expect ask("oslo", request) == Reply.refused(:not_allowed)
+
+    body = wire.encode_request(request)
+    expect send("oslo", envelopes.seal_request("studio", key_of("oslo"), 0, body)).is_empty()
+    expect send("stranger", body).is_empty()
+    expect announce() == Reply.done
+  })
+}
+
+test "the server won't start with a bad keys file" {
+  scenarios.run(main, autostart: false, files: [("keys", "station oslo short")], () => {
+    result = scenarios.run_command(serve_arguments.join(" "))
+    expect result.exit_code == 2
+    expect result.stderr == "goodfile: line 1 of the keys file has a key of under 16 bytes\n"
+  })
 }
 
 test "a change that can't be saved isn't confirmed" {

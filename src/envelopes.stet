@@ -1,0 +1,52 @@
+// Signs and checks datagrams. Anyone can forge a sender's address, so a caller is known only by
+// the HMAC at the end of its request.
+import cursor
+import sha256
+import ./keys { Caller, Key, Keys, Name }
+
+const request_mark = "GFQ1"
+const reply_mark = "GFR1"
+const tag_size = 32
+
+// A request whose signature was right. Only this module can make one.
+pub check Signed { pub caller: read Caller, pub body: [u8] }
+
+// The nonce makes each request different, so that an old reply can't pass for a new one.
+pub fn seal_request(name: Name, key: Key, nonce: u64, body: [u8]) -> List<u8> {
+  unsigned = concat([request_mark, [u8(name.size)], name, nonce.be_bytes(), body])
+  concat([unsigned, sha256.hmac_bytes(key, unsigned)])
+}
+
+pub fn open_request(callers: Keys, datagram: [u8]) -> Signed? {
+  (unsigned, tag) = try split_tag(datagram)
+  (name, body) = read_header(try unsigned.strip_prefix(request_mark)) catch _ { return none }
+  caller = try callers.get(try Name.of(try name.utf8()))
+  if sha256.verify(caller.key, unsigned, tag) { Signed { caller, body } } else { none }
+}
+
+// A reply's tag also covers the whole of the request that it answers.
+pub fn seal_reply(key: Key, request: [u8], body: [u8]) -> List<u8> {
+  unsigned = concat([reply_mark, body])
+  concat([unsigned, sha256.hmac_bytes(key, concat([unsigned, sha256.sha256(request)]))])
+}
+
+// Returns the body, unless this isn't the server's reply to `request`.
+pub fn open_reply(key: Key, request: [u8], datagram: [u8]) -> List<u8>? {
+  (unsigned, tag) = try split_tag(datagram)
+  if not sha256.verify(key, concat([unsigned, sha256.sha256(request)]), tag) { return none }
+  copy try unsigned.strip_prefix(reply_mark)
+}
+
+fn split_tag(datagram: [u8]) -> ([u8], [u8])? {
+  if datagram.size < tag_size { return none }
+  at = datagram.size - tag_size
+  (datagram[..at], datagram[at..])
+}
+
+// Returns the caller's name, and the body.
+fn read_header(bytes: [u8]) -> ([u8], [u8]) {
+  var input = cursor.new(bytes)
+  name = input.bytes(input.u8())
+  _nonce = input.be64()
+  (name, input.rest)
+}
