@@ -5,6 +5,7 @@ pub const max_block_size = 512
 pub const max_blocks = 65_536
 
 pub type BulletinId = u32
+pub type BlockNumber = u16  // The first block is number 0.
 pub type BlockSize = Int where 1 <= it <= max_block_size
 pub type BulletinSize = Int where 1 <= it <= max_blocks * max_block_size
 
@@ -19,4 +20,20 @@ pub fn Announcement.checked(size: Int, block_size: Int, digest: [u8; 32]) -> Ann
   }
 
   Announcement { size, block_size, digest }
+}
+
+pub fn Announcement.block_count(self) -> Int {
+  claim 1 <= result <= max_blocks
+
+  // There are enough blocks for the whole bulletin, and none is empty.
+  claim (result - 1) * @block_size < @size <= result * @block_size
+
+  @size.ceil_div(@block_size)
+}
+
+// The last block has what's left over, and isn't padded.
+pub fn Announcement.payload_size(self, number: BlockNumber) -> Int {
+  require number < @block_count()
+
+  min(@block_size, @size - Int(number) * @block_size)
 }

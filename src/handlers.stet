@@ -27,5 +27,9 @@ fn carry_out(request: Request) -> Reply {
       database.change(rules.no_caller(), (state, _) => state.announce(id, announcement))
       :done
     }
+    :forward(address, signal) => {
+      :received(database.change(rules.no_caller(), (state, _) => state.receive(address, signal)))
+    }
+    :repeats(id, first) => :repeats(database.state().repeats(id, first))
   }
 }

@@ -3,8 +3,9 @@ import sha256
 import server/scenarios {
   checkpoint, power_loss, send_sigterm, set_disk_fault, start, udp_connect_to, write_bytes,
 }
-import ./bulletins { Announcement }
+import ./bulletins { Announcement, BlockNumber }
 import ./envelopes
+import ./frames { Signal }
 import ./keys { Key, Name }
 import ./messages { Reply, Request }
 import ./wire
@@ -47,6 +48,30 @@ fn announcement_of(text: Str) -> Announcement {
 }
 
 fn announce(text: Str = news) -> Reply? { ask("studio", :announce(7, announcement_of(text))) }
+
+// A block of the news, with one bit wrong in each of these bytes, and no doubt about any.
+fn heard(number: BlockNumber, wrong: [Int] = []) -> Signal {
+  var frame = frames.encode((7, number), news.bytes.chunks(16).list()[number])
+  for at in wrong { frame[at] ^= 1 }
+  Signal { confidence: List.filled(frame.size, u8(255)), frame }
+}
+
+fn forward(station: Name, number: BlockNumber, wrong: [Int] = []) -> Reply? {
+  ask(station, :forward((7, number), heard(number, wrong)))
+}
+
+fn repeats() -> Reply? { ask("studio", :repeats(7, 0)) }
+
+test "only a station's good copy takes a block off the repeat list" {
+  with_server(() => {
+    expect repeats() == Reply.refused(:no_such_bulletin)
+    expect announce() == Reply.done
+    expect forward("studio", 0) == Reply.refused(:not_allowed)
+    expect forward("oslo", 1) == Reply.received(:resolved)
+    expect forward("oslo", 2, wrong: [9]) == Reply.received(:waiting)
+    expect repeats() == Reply.repeats([0, 2])
+  })
+}
 
 test "an announcement can be repeated but not changed, even after a power failure" {
   with_server(() => {

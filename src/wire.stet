@@ -1,7 +1,8 @@
 // Turns messages into bytes and back. Numbers are big-endian.
 import cursor { Cursor }
-import ./bulletins { Announcement }
-import ./messages { Refusal, Reply, Request }
+import ./bulletins { Announcement, BlockNumber }
+import ./frames { Address, Frame, Signal }
+import ./messages { Outcome, Refusal, Reply, Request }
 
 type Malformed {}
 
@@ -14,6 +15,15 @@ pub fn encode_request(request: Request) -> List<u8> {
       out.push('A')
       out.put_be32(id)
       put_announcement(edit out, announcement)
+    }
+    :forward(address, signal) => {
+      out.push('F')
+      put_address(edit out, address)
+      put_signal(edit out, signal)
+    }
+    :repeats(id, first) => {
+      out.push('R')
+      put_address(edit out, (id, first))
     }
   }
 
@@ -29,6 +39,8 @@ pub fn decode_request(bytes: [u8]) -> Request? {
 fn read_request(edit input: Cursor) -> Request {
   match input.u8() {
     'A' => :announce(input.be32(), read_announcement(edit input))
+    'F' => :forward(read_address(edit input), read_signal(edit input))
+    'R' => :repeats(input.be32(), input.be16())
     else => fail Malformed {}
   }
 }
@@ -39,6 +51,11 @@ pub fn encode_reply(reply: Reply) -> List<u8> {
   var out = List<u8>()
   match reply {
     :done => out.push('d')
+    :received(outcome) => out.extend(['f', outcome.code])
+    :repeats(numbers) => {
+      out.push('r')
+      for number in numbers { out.put_be16(number) }
+    }
     :refused(refusal) => out.extend(['x', refusal.code])
   }
 
@@ -54,6 +71,15 @@ pub fn decode_reply(bytes: [u8]) -> Reply? {
 fn read_reply(edit input: Cursor) -> Reply {
   match input.u8() {
     'd' => :done
+    'f' => {
+      code = input.u8()
+      :received(Outcome.all.first_where(outcome => outcome.code == code) else fail Malformed {})
+    }
+    'r' => {
+      var numbers = List<BlockNumber>()
+      while not input.is_at_end() { numbers.push(input.be16()) }
+      :repeats(numbers)
+    }
     'x' => {
       code = input.u8()
       :refused(Refusal.all.first_where(refusal => refusal.code == code) else fail Malformed {})
@@ -76,4 +102,23 @@ fn read_announcement(edit input: Cursor) -> Announcement {
   var digest = [u8(0); 32]
   for edit byte in digest { byte = input.u8() }
   Announcement.checked(size, block_size, digest) else fail Malformed {}
+}
+
+fn put_address(edit out: List<u8>, address: Address) {
+  out.put_be32(address.0)
+  out.put_be16(address.1)
+}
+
+fn read_address(edit input: Cursor) -> Address { (input.be32(), input.be16()) }
+
+fn put_signal(edit out: List<u8>, signal: Signal) {
+  out.put_be16(u16(signal.frame.size))
+  out.extend(signal.frame)
+  out.extend(signal.confidence)
+}
+
+fn read_signal(edit input: Cursor) -> Signal {
+  size = input.be16()
+  frame = Frame.of(copy input.bytes(size)) else fail Malformed {}
+  Signal { frame, confidence: copy input.bytes(size) }
 }

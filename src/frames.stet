@@ -1,0 +1,35 @@
+// A frame is a block as it goes on the air: its payload, and then a checksum.
+import crc
+import ./bulletins { BlockNumber, BulletinId }
+
+pub const checksum_size = 8
+
+pub type Frame = List<u8> where checksum_size < it.size <= bulletins.max_block_size + checksum_size
+
+// Which block of which bulletin. The checksum covers this too, so a frame that's filed under the
+// wrong number doesn't pass.
+pub type Address = (BulletinId, BlockNumber)
+
+// A frame as one station heard it. Each byte's confidence runs from 1, for little better than a
+// guess, to 255. A byte that wasn't heard at all has 0.
+pub data Signal { frame: Frame, confidence: List<u8> } where confidence.size == frame.size
+
+fn checksum(address: Address, payload: [u8]) -> u64 {
+  crc.crc64(crc.crc64(crc.crc64(0, address.0.be_bytes()), address.1.be_bytes()), payload)
+}
+
+pub fn encode(address: Address, payload: [u8]) -> Frame {
+  require 1 <= payload.size <= bulletins.max_block_size
+
+  concat([payload, checksum(address, payload).be_bytes()])
+}
+
+pub fn payload(frame: Frame) -> [u8] { frame[..frame.size - checksum_size] }
+
+// The bits in which the frame's checksum differs from the one that its payload should have.
+pub fn syndrome(address: Address, frame: Frame) -> u64 {
+  heard = frame.be64(frame.size - checksum_size) else panic("a frame ends with a checksum")
+  checksum(address, payload(frame)) ^ heard
+}
+
+pub fn passes(address: Address, frame: Frame) -> Bool { syndrome(address, frame) == 0 }

@@ -1,0 +1,66 @@
+import sha256
+
+const text = "Storm warning for all northern waters."  // It makes blocks of 16, 16 and 6 bytes.
+
+fn announced(bulletin: [u8] = text, block_size: bulletins.BlockSize = 16) -> State {
+  var state = State {}
+  state.announce(7, Announcement {
+    size: bulletin.size,
+    block_size,
+    digest: sha256.sha256(bulletin),
+  })
+
+  state
+}
+
+fn sent(number: BlockNumber) -> Frame {
+  frames.encode((7, number), text.bytes.chunks(16).list()[number])
+}
+
+// The frame, with one bit wrong in each of these bytes, and no doubt about any.
+fn heard(take frame: Frame, wrong: [Int] = []) -> Signal {
+  for at in wrong { frame[at] ^= 1 }
+  Signal { confidence: List.filled(frame.size, u8(255)), frame }
+}
+
+test "a block leaves the repeat list when a copy passes its checksum" {
+  var state = announced()
+  expect state.receive((7, 1), heard(sent(1), [20])) == :waiting
+  expect state.receive((7, 1), heard(sent(0))) == :waiting
+  expect state.repeats(7, 0) == [0, 1, 2]
+
+  expect state.receive((7, 1), heard(sent(1))) == :resolved
+  expect state.receive((7, 1), heard(sent(1), [3])) == :late
+  expect state.repeats(7, 0) == [0, 2]
+}
+
+test "a reception has to fit its bulletin" {
+  var state = announced()
+  expect state.receive((8, 0), heard(sent(0))) fails Refusal.no_such_bulletin
+  expect state.receive((7, 3), heard(sent(0))) fails Refusal.no_such_block
+  expect state.receive((7, 2), heard(sent(0))) fails Refusal.wrong_size
+  expect state.receive((7, 2), heard(sent(2))) == :resolved
+}
+
+test "the pages of the longest repeat list cover every block once" {
+  state = announced(List.filled(65_536, u8(0)), block_size: 1)
+  var listed = List<BlockNumber>()
+  for first in 0..65_536 by repeats_per_page { listed.append(state.repeats(7, u16(first))) }
+  expect listed == List.filled_by(65_536, number => u16(number))
+  expect state.repeats(7, 65_535) == [65_535]
+  expect announced().repeats(7, 3).is_empty()
+}
+
+// Returns whether the rules allow an edit, which may be one that no request makes.
+fn is_allowed(make_edit: fn(edit State)) -> Bool {
+  before = announced() catch _ { panic("a new state has no bulletins") }
+  var after = copy before, tx = saved_state.fake_tx("", Moment.epoch())
+  make_edit(edit after)
+  saved_state.run_rules(before, after, edit tx)
+  tx.broken_rule is none
+}
+
+test "the store refuses a block that fails its checksum" {
+  expect is_allowed(state => state.blocks.put((7, 0), Block { frame: sent(0) }))
+  expect not is_allowed(state => state.blocks.put((7, 1), Block { frame: sent(0) }))
+}
