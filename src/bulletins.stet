@@ -1,4 +1,4 @@
-// What the broadcaster says about a bulletin before it goes on the air.
+// What the broadcaster says about a bulletin before it goes on the air, and how far it has got.
 
 // A block and its confidences have to fit in one datagram, and a block's number in two bytes.
 pub const max_block_size = 512
@@ -12,6 +12,14 @@ pub type BulletinSize = Int where 1 <= it <= max_blocks * max_block_size
 // `digest` is the bulletin's overall checksum, a SHA-256.
 pub data Announcement { size: BulletinSize, block_size: BlockSize, digest: [u8; 32] }
   where size <= max_blocks * block_size
+
+pub table Phase | code: u8 {
+  collecting    | 1
+  complete      | 2  // Every block is in, and the overall checksum has passed.
+}
+
+// `restarts` counts the times that every block passed and the overall checksum didn't.
+pub data Bulletin { announcement: Announcement, phase: Phase = :collecting, restarts: u32 = 0 }
 
 // Returns none if the sizes are out of range, or would make too many blocks.
 pub fn Announcement.checked(size: Int, block_size: Int, digest: [u8; 32]) -> Announcement? {

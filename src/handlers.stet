@@ -31,5 +31,7 @@ fn carry_out(request: Request) -> Reply {
       :received(database.change(rules.no_caller(), (state, _) => state.receive(address, signal)))
     }
     :repeats(id, first) => :repeats(database.state().repeats(id, first))
+    :status(id) => :status(database.state().status(id))
+    :get_block(address) => :payload(database.state().payload(address))
   }
 }

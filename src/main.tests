@@ -73,6 +73,18 @@ test "only a station's good copy takes a block off the repeat list" {
   })
 }
 
+test "the bulletin can be read once its last block is in" {
+  with_server(() => {
+    expect announce() == Reply.done
+    expect forward("oslo", 0) == Reply.received(:resolved)
+    expect forward("lima", 2) == Reply.received(:resolved)
+    expect ask("perth", :get_block((7, 2))) == Reply.refused(:incomplete)
+    expect forward("lima", 1) == Reply.received(:completed)
+    expect ask("perth", :get_block((7, 2))) is some(:payload(bytes)) and bytes == "aters."
+    expect ask("perth", :status(7)) is some(:status(status)) and status.bulletin.phase is :complete
+  })
+}
+
 test "an announcement can be repeated but not changed, even after a power failure" {
   with_server(() => {
     expect announce() == Reply.done

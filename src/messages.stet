@@ -1,5 +1,5 @@
 // What a caller can ask, and what the server can reply.
-import ./bulletins { Announcement, BlockNumber, BulletinId }
+import ./bulletins { Announcement, BlockNumber, Bulletin, BulletinId }
 import ./frames { Address, Signal }
 import ./keys { Role }
 
@@ -9,22 +9,34 @@ pub type Request =
   | announce(BulletinId, Announcement)
   | forward(Address, Signal)
   | repeats(BulletinId, first: BlockNumber)
+  | status(BulletinId)
+  | get_block(Address)
 
 pub fn Request.is_allowed_for(self, role: Role) -> Bool {
   match self {
     :announce(_, _) => role is :broadcaster
     :forward(_, _) => role is :station
-    :repeats(_, _) => true
+    :repeats(_, _) | :status(_) | :get_block(_) => true
   }
 }
 
-pub type Reply = done | received(Outcome) | repeats(List<BlockNumber>) | refused(Refusal)
+pub type Reply =
+  | done
+  | received(Outcome)
+  | repeats(List<BlockNumber>)
+  | status(Status)
+  | payload(List<u8>)
+  | refused(Refusal)
+
+pub data Status { bulletin: Bulletin, accepted_blocks: u32 }
 
 // What came of a reception.
 pub table Outcome | code: u8 {
   resolved        | 1  // Its block has just been accepted.
   waiting         | 2  // Its block needs more copies.
   late            | 3  // Its block had already been accepted.
+  completed       | 4  // It resolved the last block, and the overall checksum passed.
+  restarted       | 5  // It resolved the last block, but the overall checksum failed.
 }
 
 pub table Refusal  | code: u8 | message: Literal {
@@ -35,4 +47,5 @@ pub table Refusal  | code: u8 | message: Literal {
   no_such_bulletin | 5        | "that bulletin hasn't been announced"
   no_such_block    | 6        | "the bulletin has no block with that number"
   wrong_size       | 7        | "the frame isn't the size that was announced"
+  incomplete       | 8        | "the bulletin isn't complete yet"
 }

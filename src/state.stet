@@ -1,11 +1,10 @@
 // The stored data, and the rules that every change to it has to follow.
+import sha256
 import server/saved_state
 import server/store
-import ./bulletins { Announcement, BlockNumber, BulletinId }
+import ./bulletins { Announcement, BlockNumber, Bulletin, BulletinId }
 import ./frames { Address, Frame, Signal }
-import ./messages { Outcome, Refusal, repeats_per_page }
-
-data Bulletin { announcement: Announcement }
+import ./messages { Outcome, Refusal, Status, repeats_per_page }
 
 // A block that has been accepted. One that has no row is unresolved.
 data Block { frame: Frame }
@@ -32,8 +31,26 @@ pub State is saved_state.Stored {
     })
 
     tx.guard_rule("a block is accepted only when its checksum passes", blocks_pass)
+
+    bulletins_pass = after.bulletins.all_changes(before.bulletins, (id, _, now) => {
+      if now is some(bulletin) and bulletin.phase is :complete {
+        after.has_digest(id, bulletin.announcement)
+      } else {
+        true
+      }
+    })
+
+    tx.guard_rule("a bulletin is complete only when its overall checksum passes", bulletins_pass)
+
+    complete_is_fixed = after.blocks.all_changes(before.blocks, (address, _, _) => {
+      not (before.is_complete(address.0) and after.is_complete(address.0))
+    })
+
+    tx.guard_rule("a complete bulletin's blocks never change", complete_is_fixed)
   }
 }
+
+// ## Changes
 
 // Making the same announcement again is fine, since the first reply may have been lost.
 pub fn State.announce(edit self, id: BulletinId, announcement: Announcement) {
@@ -43,13 +60,10 @@ pub fn State.announce(edit self, id: BulletinId, announcement: Announcement) {
   }
 }
 
-fn State.bulletin(self, id: BulletinId) -> Bulletin {
-  @bulletins.get(id) else fail Refusal.no_such_bulletin
-}
-
 pub fn State.receive(edit self, address: Address, signal: Signal) -> Outcome {
   (id, number) = address
-  announcement = @bulletin(id).announcement
+  bulletin = @bulletin(id)
+  announcement = bulletin.announcement
   if number >= announcement.block_count() { fail Refusal.no_such_block }
   if frames.payload(signal.frame).size != announcement.payload_size(number) {
     fail Refusal.wrong_size
@@ -58,7 +72,53 @@ pub fn State.receive(edit self, address: Address, signal: Signal) -> Outcome {
   if @blocks.has(address) { return :late }
   if not frames.passes(address, signal.frame) { return :waiting }
   @blocks.insert(address, Block { frame: signal.frame })
-  :resolved
+  if @blocks.count_under(id) < announcement.block_count() {
+    :resolved
+  } else {
+    @finish(id, bulletin)
+  }
+}
+
+// Tests the overall checksum once every block is in. If it fails, any block could be the wrong one.
+fn State.finish(edit self, id: BulletinId, bulletin: Bulletin) -> Outcome {
+  if @has_digest(id, bulletin.announcement) {
+    @bulletins.put(id, Bulletin { ..bulletin, phase: :complete })
+    return :completed
+  }
+
+  _ = @blocks.remove_range(:under(id))
+  @bulletins.put(id, Bulletin { ..bulletin, restarts: bulletin.restarts + 1 })
+  :restarted
+}
+
+// ## Queries
+
+fn State.bulletin(self, id: BulletinId) -> Bulletin {
+  @bulletins.get(id) else fail Refusal.no_such_bulletin
+}
+
+fn State.is_complete(self, id: BulletinId) -> Bool { @bulletins.get(id)?.phase == :complete }
+
+// Whether every block is in, and together they have the announced overall checksum.
+fn State.has_digest(self, id: BulletinId, announcement: Announcement) -> Bool {
+  var contents = List<u8>()
+  for number in 0..announcement.block_count() {
+    block = @blocks.get((id, u16(number))) else return false
+    contents.extend(frames.payload(block.frame))
+  }
+
+  sha256.sha256(contents) == announcement.digest
+}
+
+pub fn State.status(self, id: BulletinId) -> Status {
+  Status { bulletin: @bulletin(id), accepted_blocks: u32(@blocks.count_under(id)) }
+}
+
+// No part of a bulletin is given out until the whole of it has passed.
+pub fn State.payload(self, address: Address) -> List<u8> {
+  if @bulletin(address.0).phase is not :complete { fail Refusal.incomplete }
+  block = @blocks.get(address) else fail Refusal.no_such_block
+  copy frames.payload(block.frame)
 }
 
 // Returns one page of the repeat list: the unresolved blocks among the 512 that begin at `first`.

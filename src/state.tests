@@ -42,6 +42,40 @@ test "a reception has to fit its bulletin" {
   expect state.receive((7, 2), heard(sent(2))) == :resolved
 }
 
+test "no block is given out until the whole bulletin has passed" {
+  var state = announced()
+  for number in [2, 0] {
+    expect state.receive((7, u16(number)), heard(sent(u16(number)))) == :resolved
+  }
+
+  expect state.payload((7, 0)) fails Refusal.incomplete
+  expect state.status(7).accepted_blocks == 2
+
+  expect state.receive((7, 1), heard(sent(1))) == :completed
+  expect concat([state.payload((7, 0)), state.payload((7, 1)), state.payload((7, 2))]) == text
+  expect state.payload((7, 3)) fails Refusal.no_such_block
+  expect state.repeats(7, 0).is_empty()
+}
+
+test "a wrong block that passes its own checksum makes the bulletin start again" {
+  var state = announced()
+  state.announce(8, Announcement { size: 2, block_size: 1, digest: sha256.sha256("ab") })
+  expect state.receive((8, 0), heard(frames.encode((8, 0), "a"))) == :resolved
+
+  expect state.receive((7, 0), heard(frames.encode((7, 0), "Calm weather in "))) == :resolved
+  expect state.receive((7, 1), heard(sent(1))) == :resolved
+  expect state.receive((7, 2), heard(sent(2))) == :restarted
+  expect state.payload((7, 0)) fails Refusal.incomplete
+  expect state.repeats(7, 0) == [0, 1, 2] and state.status(7).bulletin.restarts == 1
+  expect state.repeats(8, 0) == [1]
+
+  for number in 0..3 {
+    _ = state.receive((7, u16(number)), heard(sent(u16(number))))
+  }
+
+  expect state.payload((7, 0)) == "Storm warning fo"
+}
+
 test "the pages of the longest repeat list cover every block once" {
   state = announced(List.filled(65_536, u8(0)), block_size: 1)
   var listed = List<BlockNumber>()
@@ -52,8 +86,7 @@ test "the pages of the longest repeat list cover every block once" {
 }
 
 // Returns whether the rules allow an edit, which may be one that no request makes.
-fn is_allowed(make_edit: fn(edit State)) -> Bool {
-  before = announced() catch _ { panic("a new state has no bulletins") }
+fn is_allowed(before: State, make_edit: fn(edit State) fails Refusal) -> Bool {
   var after = copy before, tx = saved_state.fake_tx("", Moment.epoch())
   make_edit(edit after)
   saved_state.run_rules(before, after, edit tx)
@@ -61,6 +94,25 @@ fn is_allowed(make_edit: fn(edit State)) -> Bool {
 }
 
 test "the store refuses a block that fails its checksum" {
-  expect is_allowed(state => state.blocks.put((7, 0), Block { frame: sent(0) }))
-  expect not is_allowed(state => state.blocks.put((7, 1), Block { frame: sent(0) }))
+  expect is_allowed(announced(), state => state.blocks.put((7, 0), Block { frame: sent(0) }))
+  expect not is_allowed(announced(), state => state.blocks.put((7, 1), Block { frame: sent(0) }))
+}
+
+test "the store refuses a complete bulletin with a wrong block" {
+  forged = Block { frame: frames.encode((7, 0), "Calm weather in ") }
+  var before = announced()
+  for number in 0..3 {
+    before.blocks.put((7, u16(number)), Block { frame: sent(u16(number)) })
+  }
+
+  complete = Bulletin { ..before.bulletin(7), phase: :complete }
+
+  expect is_allowed(before, state => state.bulletins.put(7, complete))
+  expect not is_allowed(before, state => {
+    state.blocks.put((7, 0), forged)
+    state.bulletins.put(7, complete)
+  })
+
+  before.bulletins.put(7, complete)
+  expect not is_allowed(before, state => state.blocks.put((7, 0), forged))
 }

@@ -1,8 +1,8 @@
 // Turns messages into bytes and back. Numbers are big-endian.
 import cursor { Cursor }
-import ./bulletins { Announcement, BlockNumber }
+import ./bulletins { Announcement, BlockNumber, Bulletin, Phase }
 import ./frames { Address, Frame, Signal }
-import ./messages { Outcome, Refusal, Reply, Request }
+import ./messages { Outcome, Refusal, Reply, Request, Status }
 
 type Malformed {}
 
@@ -25,6 +25,14 @@ pub fn encode_request(request: Request) -> List<u8> {
       out.push('R')
       put_address(edit out, (id, first))
     }
+    :status(id) => {
+      out.push('S')
+      out.put_be32(id)
+    }
+    :get_block(address) => {
+      out.push('G')
+      put_address(edit out, address)
+    }
   }
 
   out
@@ -40,6 +48,8 @@ fn read_request(edit input: Cursor) -> Request {
   match input.u8() {
     'A' => :announce(input.be32(), read_announcement(edit input))
     'F' => :forward(read_address(edit input), read_signal(edit input))
+    'S' => :status(input.be32())
+    'G' => :get_block(read_address(edit input))
     'R' => :repeats(input.be32(), input.be16())
     else => fail Malformed {}
   }
@@ -55,6 +65,14 @@ pub fn encode_reply(reply: Reply) -> List<u8> {
     :repeats(numbers) => {
       out.push('r')
       for number in numbers { out.put_be16(number) }
+    }
+    :status(status) => {
+      out.push('s')
+      put_status(edit out, status)
+    }
+    :payload(bytes) => {
+      out.push('g')
+      out.extend(bytes)
     }
     :refused(refusal) => out.extend(['x', refusal.code])
   }
@@ -80,6 +98,8 @@ fn read_reply(edit input: Cursor) -> Reply {
       while not input.is_at_end() { numbers.push(input.be16()) }
       :repeats(numbers)
     }
+    's' => :status(read_status(edit input))
+    'g' => :payload(copy input.bytes(input.remaining()))
     'x' => {
       code = input.u8()
       :refused(Refusal.all.first_where(refusal => refusal.code == code) else fail Malformed {})
@@ -121,4 +141,19 @@ fn read_signal(edit input: Cursor) -> Signal {
   size = input.be16()
   frame = Frame.of(copy input.bytes(size)) else fail Malformed {}
   Signal { frame, confidence: copy input.bytes(size) }
+}
+
+fn put_status(edit out: List<u8>, status: Status) {
+  put_announcement(edit out, status.bulletin.announcement)
+  out.push(status.bulletin.phase.code)
+  out.put_be32(status.bulletin.restarts)
+  out.put_be32(status.accepted_blocks)
+}
+
+fn read_status(edit input: Cursor) -> Status {
+  announcement = read_announcement(edit input)
+  code = input.u8()
+  phase = Phase.all.first_where(each => each.code == code) else fail Malformed {}
+  bulletin = Bulletin { announcement, phase, restarts: input.be32() }
+  Status { bulletin, accepted_blocks: input.be32() }
 }
