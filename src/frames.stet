@@ -4,7 +4,10 @@ import ./bulletins { BlockNumber, BulletinId }
 
 pub const checksum_size = 8
 
-pub type Frame = List<u8> where checksum_size < it.size <= bulletins.max_block_size + checksum_size
+const max_frame_size = bulletins.max_block_size + checksum_size
+
+pub type FrameSize = Int where checksum_size < it <= max_frame_size
+pub type Frame = List<u8> where checksum_size < it.size <= max_frame_size
 
 // Which block of which bulletin. The checksum covers this too, so a frame that's filed under the
 // wrong number doesn't pass.
@@ -33,3 +36,10 @@ pub fn syndrome(address: Address, frame: Frame) -> u64 {
 }
 
 pub fn passes(address: Address, frame: Frame) -> Bool { syndrome(address, frame) == 0 }
+
+// Bits are numbered from the top of the first byte.
+fn mask(bit: Size) -> u8 { u8(0x80) >> (bit % 8) }
+
+pub fn is_set(bytes: [u8], bit: Size) -> Bool { (bytes[bit / 8] & mask(bit)) != 0 }
+
+pub fn flip(edit bytes: [u8], bit: Size) { bytes[bit / 8] ^= mask(bit) }

@@ -1,7 +1,9 @@
 // Carries out one request. A change gets its reply only once it's on disk.
 import error
 import server/rules
+import ./ballot_boxes { Reception, Source }
 import ./envelopes { Signed }
+import ./keys { Name }
 import ./messages { Refusal, Reply, Request }
 import ./state { database }
 import ./wire
@@ -10,7 +12,7 @@ pub fn respond(signed: Signed) -> Reply {
   request = wire.decode_request(signed.body) else return :refused(:malformed)
   if not request.is_allowed_for(signed.caller.role) { return :refused(:not_allowed) }
 
-  carry_out(request) catch e {
+  carry_out(signed.caller.name, request) catch e {
     match e {
       Refusal(refusal) => :refused(refusal)
       error.Error(failure) => {
@@ -21,14 +23,15 @@ pub fn respond(signed: Signed) -> Reply {
   }
 }
 
-fn carry_out(request: Request) -> Reply {
+fn carry_out(caller: Name, request: Request) -> Reply {
   match request {
     :announce(id, announcement) => {
       database.change(rules.no_caller(), (state, _) => state.announce(id, announcement))
       :done
     }
-    :forward(address, signal) => {
-      :received(database.change(rules.no_caller(), (state, _) => state.receive(address, signal)))
+    :forward(address, broadcast, signal) => {
+      reception = Reception { source: Source { station: caller, broadcast }, signal }
+      :received(database.change(rules.no_caller(), (state, _) => state.receive(address, reception)))
     }
     :repeats(id, first) => :repeats(database.state().repeats(id, first))
     :status(id) => :status(database.state().status(id))

@@ -1,5 +1,6 @@
 // These tests run the real main on a simulated network, disk and clock.
 import sha256
+import tasks
 import server/scenarios {
   checkpoint, power_loss, send_sigterm, set_disk_fault, start, udp_connect_to, write_bytes,
 }
@@ -7,7 +8,7 @@ import ./bulletins { Announcement, BlockNumber }
 import ./envelopes
 import ./frames { Signal }
 import ./keys { Key, Name }
-import ./messages { Reply, Request }
+import ./messages { Outcome, Reply, Request }
 import ./wire
 
 with scenarios
@@ -57,7 +58,7 @@ fn heard(number: BlockNumber, wrong: [Int] = []) -> Signal {
 }
 
 fn forward(station: Name, number: BlockNumber, wrong: [Int] = []) -> Reply? {
-  ask(station, :forward((7, number), heard(number, wrong)))
+  ask(station, :forward((7, number), 1, heard(number, wrong)))
 }
 
 fn repeats() -> Reply? { ask("studio", :repeats(7, 0)) }
@@ -82,6 +83,71 @@ test "the bulletin can be read once its last block is in" {
     expect forward("lima", 1) == Reply.received(:completed)
     expect ask("perth", :get_block((7, 2))) is some(:payload(bytes)) and bytes == "aters."
     expect ask("perth", :status(7)) is some(:status(status)) and status.bulletin.phase is :complete
+  })
+}
+
+// Each station's errors are in other places, and there are too many to mend in one copy.
+fn forward_damaged(index: Size, number: BlockNumber) -> Reply? {
+  forward(stations[index], number, List.filled_by(5, i => 5 + 5 * index + i))
+}
+
+fn count_of(replies: [Reply?], outcome: Outcome) -> Int {
+  replies.count(reply => reply == Reply.received(outcome))
+}
+
+test "stations that forward at the same time all get their vote" {
+  with_server(() => {
+    expect announce() == Reply.done
+    replies = simulate(only: [], () => tasks.map_index(3, index => forward_damaged(index, 0)))
+    expect count_of(replies, :waiting) == 2 and count_of(replies, :resolved) == 1
+    expect repeats() == Reply.repeats([1, 2])
+  })
+}
+
+test "a reception that arrives by three routes at once is counted once" {
+  with_server(() => {
+    expect announce() == Reply.done
+    body = wire.encode_request(:forward((7, 0), 1, heard(0, [9])))
+    datagram = envelopes.seal_request("oslo", key_of("oslo"), 0, body)
+    replies = simulate(only: [], () => tasks.map_index(3, route => {
+      wire.decode_reply(
+        try envelopes.open_reply(key_of("oslo"), datagram, send("route-{route}", datagram))
+      )
+    }))
+
+    expect count_of(replies, :waiting) == 1 and count_of(replies, :duplicate) == 2
+  })
+}
+
+test "whatever fails, a confirmed vote is kept, and a retry doesn't count it again" {
+  with_server(() => {
+    expect announce() == Reply.done
+    expect forward_damaged(0, 0) == Reply.received(:waiting)
+    first = simulate(() => forward_damaged(1, 0))
+
+    retry = forward_damaged(1, 0)
+    was_confirmed = first == Reply.received(:waiting)
+    expect retry == Reply.received(:duplicate)
+      or (not was_confirmed and retry == Reply.received(:waiting))
+
+    power_loss()
+    start([])
+    expect forward_damaged(2, 0) == Reply.received(:resolved)
+  })
+}
+
+test "whatever fails, the last block and the bulletin are accepted together" {
+  with_server(() => {
+    expect announce() == Reply.done
+    for number in 0..u16(2) { expect forward("oslo", number) == Reply.received(:resolved) }
+    reply = simulate(() => forward("oslo", 2))
+
+    read = ask("studio", :get_block((7, 2)))
+    if repeats() == Reply.repeats([]) {
+      expect read is some(:payload(bytes)) and bytes == "aters."
+    } else {
+      expect reply != Reply.received(:completed) and read == Reply.refused(:incomplete)
+    }
   })
 }
 

@@ -1,4 +1,5 @@
 // What a caller can ask, and what the server can reply.
+import ./ballot_boxes { BroadcastNumber }
 import ./bulletins { Announcement, BlockNumber, Bulletin, BulletinId }
 import ./frames { Address, Signal }
 import ./keys { Role }
@@ -7,7 +8,7 @@ pub const repeats_per_page = 512
 
 pub type Request =
   | announce(BulletinId, Announcement)
-  | forward(Address, Signal)
+  | forward(Address, BroadcastNumber, Signal)
   | repeats(BulletinId, first: BlockNumber)
   | status(BulletinId)
   | get_block(Address)
@@ -15,7 +16,7 @@ pub type Request =
 pub fn Request.is_allowed_for(self, role: Role) -> Bool {
   match self {
     :announce(_, _) => role is :broadcaster
-    :forward(_, _) => role is :station
+    :forward(_, _, _) => role is :station
     :repeats(_, _) | :status(_) | :get_block(_) => true
   }
 }
@@ -37,6 +38,8 @@ pub table Outcome | code: u8 {
   late            | 3  // Its block had already been accepted.
   completed       | 4  // It resolved the last block, and the overall checksum passed.
   restarted       | 5  // It resolved the last block, but the overall checksum failed.
+  duplicate       | 6  // It had been counted before.
+  stale           | 7  // The station has sent this block from too many later broadcasts.
 }
 
 pub table Refusal  | code: u8 | message: Literal {

@@ -2,9 +2,11 @@
 import sha256
 import server/saved_state
 import server/store
+import ./ballot_boxes { BallotBox, Reception }
 import ./bulletins { Announcement, BlockNumber, Bulletin, BulletinId }
-import ./frames { Address, Frame, Signal }
+import ./frames { Address, Frame }
 import ./messages { Outcome, Refusal, Status, repeats_per_page }
+import ./recovery
 
 // A block that has been accepted. One that has no row is unresolved.
 data Block { frame: Frame }
@@ -12,6 +14,7 @@ data Block { frame: Frame }
 pub type State {
   bulletins: store.Table<BulletinId, Bulletin> = store.Table(),
   blocks: store.Table<Address, Block> = store.Table(),
+  boxes: store.Table<Address, BallotBox> = store.Table(),
 }
 
 pub State is store.Tables
@@ -60,23 +63,38 @@ pub fn State.announce(edit self, id: BulletinId, announcement: Announcement) {
   }
 }
 
-pub fn State.receive(edit self, address: Address, signal: Signal) -> Outcome {
+pub fn State.receive(edit self, address: Address, reception: Reception) -> Outcome {
   (id, number) = address
   bulletin = @bulletin(id)
   announcement = bulletin.announcement
   if number >= announcement.block_count() { fail Refusal.no_such_block }
-  if frames.payload(signal.frame).size != announcement.payload_size(number) {
+  if frames.payload(reception.signal.frame).size != announcement.payload_size(number) {
     fail Refusal.wrong_size
   }
 
+  outcome = @count_vote(address, reception)
+  is_last = outcome is :resolved and @blocks.count_under(id) == announcement.block_count()
+  if is_last { @finish(id, bulletin) } else { outcome }
+}
+
+fn State.count_vote(edit self, address: Address, reception: Reception) -> Outcome {
   if @blocks.has(address) { return :late }
-  if not frames.passes(address, signal.frame) { return :waiting }
-  @blocks.insert(address, Block { frame: signal.frame })
-  if @blocks.count_under(id) < announcement.block_count() {
-    :resolved
-  } else {
-    @finish(id, bulletin)
+  var box = @boxes.get(address) else BallotBox()
+  match box.admit(reception) {
+    :duplicate => return :duplicate
+    :stale => return :stale
+    :counted => {}
   }
+
+  frame = recovery.recover(address, reception.signal, box.voters) else {
+    @boxes.put(address, box)
+    return :waiting
+  }
+
+  box.empty()
+  @boxes.put(address, box)
+  @blocks.insert(address, Block { frame })
+  :resolved
 }
 
 // Tests the overall checksum once every block is in. If it fails, any block could be the wrong one.

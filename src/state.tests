@@ -1,4 +1,7 @@
 import sha256
+import ./ballot_boxes { BroadcastNumber, Source }
+import ./frames { Signal }
+import ./keys { Name }
 
 const text = "Storm warning for all northern waters."  // It makes blocks of 16, 16 and 6 bytes.
 
@@ -18,20 +21,54 @@ fn sent(number: BlockNumber) -> Frame {
 }
 
 // The frame, with one bit wrong in each of these bytes, and no doubt about any.
-fn heard(take frame: Frame, wrong: [Int] = []) -> Signal {
+fn heard(
+  take frame: Frame,
+  wrong: [Int] = [],
+  station: Name = "oslo",
+  broadcast: BroadcastNumber = 1,
+) -> Reception {
   for at in wrong { frame[at] ^= 1 }
-  Signal { confidence: List.filled(frame.size, u8(255)), frame }
+  signal = Signal { confidence: List.filled(frame.size, u8(255)), frame }
+  Reception { source: Source { station, broadcast }, signal }
 }
 
 test "a block leaves the repeat list when a copy passes its checksum" {
   var state = announced()
   expect state.receive((7, 1), heard(sent(1), [20])) == :waiting
-  expect state.receive((7, 1), heard(sent(0))) == :waiting
+  expect state.receive((7, 1), heard(sent(0), broadcast: 2)) == :waiting
   expect state.repeats(7, 0) == [0, 1, 2]
 
-  expect state.receive((7, 1), heard(sent(1))) == :resolved
-  expect state.receive((7, 1), heard(sent(1), [3])) == :late
+  expect state.receive((7, 1), heard(sent(1), broadcast: 3)) == :resolved
+  expect state.receive((7, 1), heard(sent(1), [3], broadcast: 4)) == :late
   expect state.repeats(7, 0) == [0, 2]
+}
+
+test "three damaged copies make a block that none of them had" {
+  var state = announced()
+  expect state.receive((7, 0), heard(sent(0), [5, 6, 7, 8, 9], "oslo")) == :waiting
+  expect state.receive((7, 0), heard(sent(0), [10, 11, 12, 13, 14], "lima")) == :waiting
+  expect state.receive((7, 0), heard(sent(0), [15, 16, 17, 18, 19], "perth")) == :resolved
+  expect state.blocks.get((7, 0))?.frame == sent(0)
+}
+
+test "a bad copy that's forwarded again and again can't outvote the others" {
+  var state = announced()
+  bad = heard(sent(0), [5, 6, 7, 8, 9], "oslo")
+  expect state.receive((7, 0), bad) == :waiting
+  for _ in 0..5 { expect state.receive((7, 0), bad) == :duplicate }
+  expect state.receive((7, 0), heard(sent(0), [10, 11, 12, 13, 14], "lima")) == :waiting
+  expect state.receive((7, 0), heard(sent(0), [15, 16, 17, 18, 19], "perth")) == :resolved
+}
+
+test "a good copy wins against any number of bad ones, even if it claims no confidence" {
+  var state = announced()
+  for at in 10..24 {
+    expect state.receive((7, 0), heard(sent(0), [5, 6, 7, 8, 9, at], "bad-{at}")) == :waiting
+  }
+
+  var good = heard(sent(0))
+  good.signal = Signal { frame: sent(0), confidence: List.filled(24, u8(0)) }
+  expect state.receive((7, 0), good) == :resolved
 }
 
 test "a reception has to fit its bulletin" {
@@ -62,15 +99,17 @@ test "a wrong block that passes its own checksum makes the bulletin start again"
   state.announce(8, Announcement { size: 2, block_size: 1, digest: sha256.sha256("ab") })
   expect state.receive((8, 0), heard(frames.encode((8, 0), "a"))) == :resolved
 
-  expect state.receive((7, 0), heard(frames.encode((7, 0), "Calm weather in "))) == :resolved
+  forged = heard(frames.encode((7, 0), "Calm weather in "))
+  expect state.receive((7, 0), forged) == :resolved
   expect state.receive((7, 1), heard(sent(1))) == :resolved
   expect state.receive((7, 2), heard(sent(2))) == :restarted
   expect state.payload((7, 0)) fails Refusal.incomplete
   expect state.repeats(7, 0) == [0, 1, 2] and state.status(7).bulletin.restarts == 1
   expect state.repeats(8, 0) == [1]
 
-  for number in 0..3 {
-    _ = state.receive((7, u16(number)), heard(sent(u16(number))))
+  expect state.receive((7, 0), forged) == :duplicate
+  for number in 0..u16(3) {
+    _ = state.receive((7, number), heard(sent(number), broadcast: 2))
   }
 
   expect state.payload((7, 0)) == "Storm warning fo"

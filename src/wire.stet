@@ -16,9 +16,10 @@ pub fn encode_request(request: Request) -> List<u8> {
       out.put_be32(id)
       put_announcement(edit out, announcement)
     }
-    :forward(address, signal) => {
+    :forward(address, broadcast, signal) => {
       out.push('F')
       put_address(edit out, address)
+      out.put_be32(broadcast)
       put_signal(edit out, signal)
     }
     :repeats(id, first) => {
@@ -47,7 +48,7 @@ pub fn decode_request(bytes: [u8]) -> Request? {
 fn read_request(edit input: Cursor) -> Request {
   match input.u8() {
     'A' => :announce(input.be32(), read_announcement(edit input))
-    'F' => :forward(read_address(edit input), read_signal(edit input))
+    'F' => :forward(read_address(edit input), input.be32(), read_signal(edit input))
     'S' => :status(input.be32())
     'G' => :get_block(read_address(edit input))
     'R' => :repeats(input.be32(), input.be16())
