@@ -50,10 +50,10 @@ fn announcement_of(text: Str) -> Announcement {
 
 fn announce(text: Str = news) -> Reply? { ask("studio", :announce(7, announcement_of(text))) }
 
-// A block of the news, with one bit wrong in each of these bytes, and no doubt about any.
+// A block of the news, with every bit wrong in each of these bytes, and no doubt about any.
 fn heard(number: BlockNumber, wrong: [Int] = []) -> Signal {
   var frame = frames.encode((7, number), news.bytes.chunks(16).list()[number])
-  for at in wrong { frame[at] ^= 1 }
+  for at in wrong { frame[at] = ~frame[at] }
   Signal { confidence: List.filled(frame.size, u8(255)), frame }
 }
 

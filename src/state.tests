@@ -32,6 +32,12 @@ fn heard(
   Reception { source: Source { station, broadcast }, signal }
 }
 
+// The frame, with all 40 bits wrong in five bytes, which is more than flips can mend.
+fn burst(take frame: Frame, start: Size, station: Name) -> Reception {
+  for edit byte in frame[start..start + 5] { byte = ~byte }
+  heard(frame, station: station)
+}
+
 test "a block leaves the repeat list when a copy passes its checksum" {
   var state = announced()
   expect state.receive((7, 1), heard(sent(1), [20])) == :waiting
@@ -45,25 +51,46 @@ test "a block leaves the repeat list when a copy passes its checksum" {
 
 test "three damaged copies make a block that none of them had" {
   var state = announced()
+  expect state.receive((7, 0), burst(sent(0), 5, "oslo")) == :waiting
+  expect state.receive((7, 0), burst(sent(0), 10, "lima")) == :waiting
+  expect state.receive((7, 0), burst(sent(0), 15, "perth")) == :resolved
+  expect state.blocks.get((7, 0))?.frame == sent(0)
+}
+
+test "one copy is enough if its errors are in its four most doubtful bytes" {
+  var state = announced(), frame = sent(0), confidence = List.filled(24, u8(200))
+  for at in [3, 11, 12, 23] {
+    frame[at] = ~frame[at]
+    confidence[at] = u8(at)
+  }
+
+  expect state.receive((7, 0), Reception { ..heard(frame), signal: Signal { frame, confidence } })
+    == :resolved
+  expect state.blocks.get((7, 0))?.frame == sent(0)
+}
+
+test "two copies are enough if flips can settle the bits on which they tie" {
+  var state = announced()
   expect state.receive((7, 0), heard(sent(0), [5, 6, 7, 8, 9], "oslo")) == :waiting
-  expect state.receive((7, 0), heard(sent(0), [10, 11, 12, 13, 14], "lima")) == :waiting
-  expect state.receive((7, 0), heard(sent(0), [15, 16, 17, 18, 19], "perth")) == :resolved
+  expect state.receive((7, 0), heard(sent(0), [10, 11, 12, 13, 14], "lima")) == :resolved
   expect state.blocks.get((7, 0))?.frame == sent(0)
 }
 
 test "a bad copy that's forwarded again and again can't outvote the others" {
   var state = announced()
-  bad = heard(sent(0), [5, 6, 7, 8, 9], "oslo")
+  bad = burst(sent(0), 5, "oslo")
   expect state.receive((7, 0), bad) == :waiting
   for _ in 0..5 { expect state.receive((7, 0), bad) == :duplicate }
-  expect state.receive((7, 0), heard(sent(0), [10, 11, 12, 13, 14], "lima")) == :waiting
-  expect state.receive((7, 0), heard(sent(0), [15, 16, 17, 18, 19], "perth")) == :resolved
+  expect state.receive((7, 0), burst(sent(0), 10, "lima")) == :waiting
+  expect state.receive((7, 0), burst(sent(0), 15, "perth")) == :resolved
 }
 
 test "a good copy wins against any number of bad ones, even if it claims no confidence" {
   var state = announced()
   for at in 10..24 {
-    expect state.receive((7, 0), heard(sent(0), [5, 6, 7, 8, 9, at], "bad-{at}")) == :waiting
+    var frame = sent(0)
+    frame[at] = ~frame[at]
+    expect state.receive((7, 0), burst(frame, 5, "bad-{at}")) == :waiting
   }
 
   var good = heard(sent(0))
