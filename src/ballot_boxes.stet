@@ -45,5 +45,5 @@ pub fn BallotBox.admit(edit self, reception: Reception) -> Admission {
   :counted
 }
 
-// Ends the vote, once the block is accepted.
-pub fn BallotBox.empty(edit self) { @voters.clear() }
+// Takes the voters out to be graded, once the block is accepted.
+pub fn BallotBox.empty(edit self) -> List<Reception> { replace(edit @voters, []) }

@@ -42,7 +42,7 @@ test "no reception is counted twice, in any order of events" (steps: List<Step>)
       :oslo(broadcast, byte) => reception("oslo", broadcast, byte)
       :lima(broadcast, byte) => reception("lima", broadcast, byte)
       :empty => {
-        box.empty()
+        _ = box.empty()
         continue
       }
     }

@@ -4,9 +4,11 @@ import server/saved_state
 import server/store
 import ./ballot_boxes { BallotBox, Reception }
 import ./bulletins { Announcement, BlockNumber, Bulletin, BulletinId }
-import ./frames { Address, Frame }
+import ./frames { Address, Frame, Signal }
+import ./keys { Name }
 import ./messages { Outcome, Refusal, Status, repeats_per_page }
 import ./recovery
+import ./trust { TrackRecord }
 
 // A block that has been accepted. One that has no row is unresolved.
 data Block { frame: Frame }
@@ -15,6 +17,7 @@ pub type State {
   bulletins: store.Table<BulletinId, Bulletin> = store.Table(),
   blocks: store.Table<Address, Block> = store.Table(),
   boxes: store.Table<Address, BallotBox> = store.Table(),
+  stations: store.Table<Name, TrackRecord> = store.Table(),
 }
 
 pub State is store.Tables
@@ -78,7 +81,6 @@ pub fn State.receive(edit self, address: Address, reception: Reception) -> Outco
 }
 
 fn State.count_vote(edit self, address: Address, reception: Reception) -> Outcome {
-  if @blocks.has(address) { return :late }
   var box = @boxes.get(address) else BallotBox()
   match box.admit(reception) {
     :duplicate => return :duplicate
@@ -86,15 +88,34 @@ fn State.count_vote(edit self, address: Address, reception: Reception) -> Outcom
     :counted => {}
   }
 
-  frame = recovery.recover(address, reception.signal, box.voters) else {
-    @boxes.put(address, box)
-    return :waiting
+  outcome = @try_to_accept(address, reception.signal, box.voters)
+
+  // A late copy is graded too, or nothing would be learned about a slow station.
+  if @blocks.get(address) is some(block) {
+    for voter in box.empty() { @grade(voter, block.frame) }
   }
 
-  box.empty()
   @boxes.put(address, box)
+  outcome
+}
+
+fn State.try_to_accept(
+  edit self,
+  address: Address,
+  newest: Signal,
+  voters: [Reception],
+) -> Outcome {
+  if @blocks.has(address) { return :late }
+  ballots = voters.map(voter => @track_record(voter.source.station).ballot(voter.signal))
+  frame = recovery.recover(address, newest, ballots) else return :waiting
   @blocks.insert(address, Block { frame })
   :resolved
+}
+
+fn State.grade(edit self, reception: Reception, truth: Frame) {
+  var record = @track_record(reception.source.station)
+  record.grade(reception.signal, truth)
+  @stations.put(reception.source.station, record)
 }
 
 // Tests the overall checksum once every block is in. If it fails, any block could be the wrong one.
@@ -113,6 +134,10 @@ fn State.finish(edit self, id: BulletinId, bulletin: Bulletin) -> Outcome {
 
 fn State.bulletin(self, id: BulletinId) -> Bulletin {
   @bulletins.get(id) else fail Refusal.no_such_bulletin
+}
+
+fn State.track_record(self, station: Name) -> TrackRecord {
+  @stations.get(station) else TrackRecord {}
 }
 
 fn State.is_complete(self, id: BulletinId) -> Bool { @bulletins.get(id)?.phase == :complete }

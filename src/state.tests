@@ -1,7 +1,5 @@
 import sha256
 import ./ballot_boxes { BroadcastNumber, Source }
-import ./frames { Signal }
-import ./keys { Name }
 
 const text = "Storm warning for all northern waters."  // It makes blocks of 16, 16 and 6 bytes.
 
@@ -96,6 +94,48 @@ test "a good copy wins against any number of bad ones, even if it claims no conf
   var good = heard(sent(0))
   good.signal = Signal { frame: sent(0), confidence: List.filled(24, u8(0)) }
   expect state.receive((7, 0), good) == :resolved
+}
+
+fn inverted(frame: Frame) -> Frame { frame.map(byte => ~byte) }
+
+// Oslo is wrong throughout, and sure of itself. Lima and Perth know where they faded.
+fn vote_on_block_1(edit state: State) -> Outcome {
+  _ = state.receive((7, 1), heard(inverted(sent(1)), station: "oslo"))
+  _ = state.receive((7, 1), faded(sent(1), 0, "lima"))
+  state.receive((7, 1), faded(sent(1), 12, "perth"))
+}
+
+// The frame, without the twelve bytes from `start`.
+fn faded(take frame: Frame, start: Size, station: Name) -> Reception {
+  var confidence = List.filled(frame.size, u8(200))
+  for at in start..start + 12 {
+    frame[at] = 0
+    confidence[at] = 0
+  }
+
+  Reception { source: Source { station, broadcast: 1 }, signal: Signal { frame, confidence } }
+}
+
+test "a station that was wrong before can't spoil the next block" {
+  var untaught = announced()
+  expect vote_on_block_1(edit untaught) == :waiting
+
+  // Oslo's copy is graded whether it comes before the good one or after it.
+  var taught = announced()
+  copies = [heard(inverted(sent(0)), station: "oslo"), heard(sent(0), station: "lima")]
+  for index in each([0, 1], [1, 0]) { _ = taught.receive((7, 0), copies[index]) }
+  expect vote_on_block_1(edit taught) == :resolved
+}
+
+test "a reception that's forwarded again isn't graded again" {
+  var state = announced()
+  copies = [burst(sent(0), 5, "oslo"), heard(sent(0), station: "lima"), burst(sent(0), 9, "perth")]
+  expect copies.map(next => state.receive((7, 0), next)) == [:waiting, :resolved, :late]
+
+  graded = state.stations.all().to_list()
+  expect graded.size == 3
+  for again in copies { expect state.receive((7, 0), again) == :duplicate }
+  expect state.stations.all().to_list() == graded
 }
 
 test "a reception has to fit its bulletin" {
