@@ -36,5 +36,6 @@ fn carry_out(caller: Name, request: Request) -> Reply {
     :repeats(id, first) => :repeats(database.state().repeats(id, first))
     :status(id) => :status(database.state().status(id))
     :get_block(address) => :payload(database.state().payload(address))
+    :stations(after) => :stations(database.state().standings(after))
   }
 }

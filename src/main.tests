@@ -151,6 +151,19 @@ test "whatever fails, the last block and the bulletin are accepted together" {
   })
 }
 
+test "what's been learned about the stations survives a power failure" {
+  with_server(() => {
+    expect announce() == Reply.done
+    expect forward_damaged(0, 0) == Reply.received(:waiting)
+    expect forward("lima", 0) == Reply.received(:resolved)
+    power_loss()
+    start([])
+    expect ask("studio", :stations(none)) is some(:stations([lima, oslo]))
+      and (lima.name, lima.totals.bits, lima.totals.wrong) == ("lima", 192, 0)
+      and (oslo.name, oslo.totals.bits, oslo.totals.wrong) == ("oslo", 192, 40)
+  })
+}
+
 test "an announcement can be repeated but not changed, even after a power failure" {
   with_server(() => {
     expect announce() == Reply.done

@@ -2,9 +2,11 @@
 import ./ballot_boxes { BroadcastNumber }
 import ./bulletins { Announcement, BlockNumber, Bulletin, BulletinId }
 import ./frames { Address, Signal }
-import ./keys { Role }
+import ./keys { Name, Role }
+import ./trust { Totals }
 
 pub const repeats_per_page = 512
+pub const stations_per_page = 16
 
 pub type Request =
   | announce(BulletinId, Announcement)
@@ -12,12 +14,13 @@ pub type Request =
   | repeats(BulletinId, first: BlockNumber)
   | status(BulletinId)
   | get_block(Address)
+  | stations(after: Name?)
 
 pub fn Request.is_allowed_for(self, role: Role) -> Bool {
   match self {
     :announce(_, _) => role is :broadcaster
     :forward(_, _, _) => role is :station
-    :repeats(_, _) | :status(_) | :get_block(_) => true
+    :repeats(_, _) | :status(_) | :get_block(_) | :stations(_) => true
   }
 }
 
@@ -27,9 +30,12 @@ pub type Reply =
   | repeats(List<BlockNumber>)
   | status(Status)
   | payload(List<u8>)
+  | stations(List<Standing>)
   | refused(Refusal)
 
 pub data Status { bulletin: Bulletin, accepted_blocks: u32 }
+
+pub data Standing { name: Name, totals: Totals }
 
 // What came of a reception.
 pub table Outcome | code: u8 {

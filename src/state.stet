@@ -6,7 +6,7 @@ import ./ballot_boxes { BallotBox, Reception }
 import ./bulletins { Announcement, BlockNumber, Bulletin, BulletinId }
 import ./frames { Address, Frame, Signal }
 import ./keys { Name }
-import ./messages { Outcome, Refusal, Status, repeats_per_page }
+import ./messages { Outcome, Refusal, Standing, Status, repeats_per_page, stations_per_page }
 import ./recovery
 import ./trust { TrackRecord }
 
@@ -173,4 +173,12 @@ pub fn State.repeats(self, id: BulletinId, first: BlockNumber) -> List<BlockNumb
   }
 
   numbers
+}
+
+// Returns one page of the stations that have been graded, in the order of their names.
+pub fn State.standings(self, after: Name?) -> List<Standing> {
+  rows = if after is some(name) { @stations.all().after(name) } else { @stations.all() }
+  rows.limit(stations_per_page)
+    .to_list()
+    .map(((name, record)) => Standing { name, totals: record.totals })
 }

@@ -138,6 +138,16 @@ test "a reception that's forwarded again isn't graded again" {
   expect state.stations.all().to_list() == graded
 }
 
+test "the stations come in pages, by name" {
+  var state = announced()
+  for index in reverse 10..30 {
+    _ = state.receive((7, 0), heard(sent(0), station: "s{index}"))
+  }
+
+  expect state.standings(none).map(row => row.name) == List.filled_by(16, i => Name("s{10 + i}"))
+  expect state.standings("s27").map(row => row.name) == ["s28", "s29"]
+}
+
 test "a reception has to fit its bulletin" {
   var state = announced()
   expect state.receive((8, 0), heard(sent(0))) fails Refusal.no_such_bulletin

@@ -17,7 +17,13 @@ type Level = Int where 0 <= it < level_count
 
 pub data Tally { bits: Size = 0, wrong: Size = 0 } where wrong <= bits <= remembered_bits
 
-pub data TrackRecord { levels: [Tally; level_count] = [Tally {}; level_count] }
+// Everything that a station has been graded on. This is for people to read, and is never halved.
+pub data Totals { copies: u64 = 0, bits: u64 = 0, wrong: u64 = 0 }
+
+pub data TrackRecord {
+  levels: [Tally; level_count] = [Tally {}; level_count],
+  totals: Totals = Totals {},
+}
 
 // A byte that wasn't heard has no level. It gets no say, and isn't graded.
 fn level_of(confidence: u8) -> Level? {
@@ -27,9 +33,13 @@ fn level_of(confidence: u8) -> Level? {
 pub fn TrackRecord.grade(edit self, signal: Signal, truth: Frame) {
   require signal.frame.size == truth.size
 
+  @totals.copies += 1
   for at, confidence in signal.confidence {
     level = level_of(confidence) else continue
-    @levels[level] = @levels[level].with_byte(signal.frame[at] ^ truth[at])
+    errors = signal.frame[at] ^ truth[at]
+    @levels[level] = @levels[level].with_byte(errors)
+    @totals.bits += 8
+    @totals.wrong += u64(errors.count_ones())
   }
 }
 

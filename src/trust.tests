@@ -51,3 +51,8 @@ test "the best possible record has a weight in range" {
   record.levels[15] = Tally { bits: remembered_bits, wrong: 0 }
   expect record.weight(15) == 288
 }
+
+test "the totals count every copy, and the bits that were heard" {
+  record = TrackRecord {}.after(100, 0b11, 200).after(1, 0xff, 0)
+  expect record.totals == Totals { copies: 101, bits: 416_000, wrong: 104_000 }
+}

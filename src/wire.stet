@@ -2,7 +2,9 @@
 import cursor { Cursor }
 import ./bulletins { Announcement, BlockNumber, Bulletin, Phase }
 import ./frames { Address, Frame, Signal }
-import ./messages { Outcome, Refusal, Reply, Request, Status }
+import ./keys { Name }
+import ./messages { Outcome, Refusal, Reply, Request, Standing, Status }
+import ./trust { Totals }
 
 type Malformed {}
 
@@ -34,6 +36,10 @@ pub fn encode_request(request: Request) -> List<u8> {
       out.push('G')
       put_address(edit out, address)
     }
+    :stations(after) => {
+      out.push('T')
+      if after is some(name) { put_name(edit out, name) } else { out.push(0) }
+    }
   }
 
   out
@@ -51,6 +57,7 @@ fn read_request(edit input: Cursor) -> Request {
     'F' => :forward(read_address(edit input), input.be32(), read_signal(edit input))
     'S' => :status(input.be32())
     'G' => :get_block(read_address(edit input))
+    'T' => :stations(read_name(edit input))
     'R' => :repeats(input.be32(), input.be16())
     else => fail Malformed {}
   }
@@ -74,6 +81,10 @@ pub fn encode_reply(reply: Reply) -> List<u8> {
     :payload(bytes) => {
       out.push('g')
       out.extend(bytes)
+    }
+    :stations(standings) => {
+      out.push('t')
+      for standing in standings { put_standing(edit out, standing) }
     }
     :refused(refusal) => out.extend(['x', refusal.code])
   }
@@ -101,6 +112,11 @@ fn read_reply(edit input: Cursor) -> Reply {
     }
     's' => :status(read_status(edit input))
     'g' => :payload(copy input.bytes(input.remaining()))
+    't' => {
+      var standings = List<Standing>()
+      while not input.is_at_end() { standings.push(read_standing(edit input)) }
+      :stations(standings)
+    }
     'x' => {
       code = input.u8()
       :refused(Refusal.all.first_where(refusal => refusal.code == code) else fail Malformed {})
@@ -157,4 +173,33 @@ fn read_status(edit input: Cursor) -> Status {
   phase = Phase.all.first_where(each => each.code == code) else fail Malformed {}
   bulletin = Bulletin { announcement, phase, restarts: input.be32() }
   Status { bulletin, accepted_blocks: input.be32() }
+}
+
+fn put_name(edit out: List<u8>, name: Name) {
+  out.push(u8(name.size))
+  out.extend(name)
+}
+
+// A size of 0 stands for no name.
+fn read_name(edit input: Cursor) -> Name? {
+  bytes = input.bytes(input.u8())
+  if bytes.is_empty() { return none }
+  text = bytes.utf8() else fail Malformed {}
+  name = Name.of(text) else fail Malformed {}
+  name
+}
+
+fn put_standing(edit out: List<u8>, standing: Standing) {
+  put_name(edit out, standing.name)
+  out.put_be64(standing.totals.copies)
+  out.put_be64(standing.totals.bits)
+  out.put_be64(standing.totals.wrong)
+}
+
+fn read_standing(edit input: Cursor) -> Standing {
+  name = read_name(edit input) else fail Malformed {}
+  Standing {
+    name,
+    totals: Totals { copies: input.be64(), bits: input.be64(), wrong: input.be64() },
+  }
 }
