@@ -16,6 +16,7 @@ pub data Announcement { size: BulletinSize, block_size: BlockSize, digest: [u8; 
 pub table Phase | code: u8 {
   collecting    | 1
   complete      | 2  // Every block is in, and the overall checksum has passed.
+  removed       | 3  // Only its announcement is left.
 }
 
 // `restarts` counts the times that every block passed and the overall checksum didn't.

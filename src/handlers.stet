@@ -29,6 +29,14 @@ fn carry_out(caller: Name, request: Request) -> Reply {
       database.change(rules.no_caller(), (state, _) => state.announce(id, announcement))
       :done
     }
+    :remove(id) => {
+      database.change(rules.no_caller(), (state, tx) => {
+        tx.allow_when_full()
+        state.remove(id)
+      })
+
+      :done
+    }
     :forward(address, broadcast, signal) => {
       reception = Reception { source: Source { station: caller, broadcast }, signal }
       :received(database.change(rules.no_caller(), (state, _) => state.receive(address, reception)))

@@ -164,6 +164,21 @@ test "what's been learned about the stations survives a power failure" {
   })
 }
 
+test "only the broadcaster can remove a bulletin" {
+  with_server(() => {
+    expect announce("One block") == Reply.done
+    signal = Signal {
+      frame: frames.encode((7, 0), "One block"),
+      confidence: List.filled(17, u8(9)),
+    }
+
+    expect ask("oslo", :forward((7, 0), 1, signal)) == Reply.received(:completed)
+    expect ask("oslo", :remove(7)) == Reply.refused(:not_allowed)
+    expect ask("studio", :remove(7)) == Reply.done
+    expect ask("studio", :get_block((7, 0))) == Reply.refused(:removed)
+  })
+}
+
 test "an announcement can be repeated but not changed, even after a power failure" {
   with_server(() => {
     expect announce() == Reply.done

@@ -10,6 +10,7 @@ pub const stations_per_page = 16
 
 pub type Request =
   | announce(BulletinId, Announcement)
+  | remove(BulletinId)
   | forward(Address, BroadcastNumber, Signal)
   | repeats(BulletinId, first: BlockNumber)
   | status(BulletinId)
@@ -18,7 +19,7 @@ pub type Request =
 
 pub fn Request.is_allowed_for(self, role: Role) -> Bool {
   match self {
-    :announce(_, _) => role is :broadcaster
+    :announce(_, _) | :remove(_) => role is :broadcaster
     :forward(_, _, _) => role is :station
     :repeats(_, _) | :status(_) | :get_block(_) | :stations(_) => true
   }
@@ -57,4 +58,5 @@ pub table Refusal  | code: u8 | message: Literal {
   no_such_block    | 6        | "the bulletin has no block with that number"
   wrong_size       | 7        | "the frame isn't the size that was announced"
   incomplete       | 8        | "the bulletin isn't complete yet"
+  removed          | 9        | "that bulletin has been removed"
 }

@@ -60,10 +60,16 @@ pub State is saved_state.Stored {
 
 // Making the same announcement again is fine, since the first reply may have been lost.
 pub fn State.announce(edit self, id: BulletinId, announcement: Announcement) {
-  match @bulletins.get(id) {
-    none => @bulletins.insert(id, Bulletin { announcement })
-    some(known) => if known.announcement != announcement { fail Refusal.id_in_use }
-  }
+  if not @bulletins.has(id) { return @bulletins.insert(id, Bulletin { announcement }) }
+  if @bulletin(id).announcement != announcement { fail Refusal.id_in_use }
+}
+
+// The number is never used again, so an old datagram can't be taken for part of a new bulletin.
+pub fn State.remove(edit self, id: BulletinId) {
+  bulletin = @bulletins.get(id) else fail Refusal.no_such_bulletin
+  _ = @blocks.remove_range(:under(id))
+  _ = @boxes.remove_range(:under(id))
+  @bulletins.put(id, Bulletin { ..bulletin, phase: :removed })
 }
 
 pub fn State.receive(edit self, address: Address, reception: Reception) -> Outcome {
@@ -133,7 +139,9 @@ fn State.finish(edit self, id: BulletinId, bulletin: Bulletin) -> Outcome {
 // ## Queries
 
 fn State.bulletin(self, id: BulletinId) -> Bulletin {
-  @bulletins.get(id) else fail Refusal.no_such_bulletin
+  bulletin = @bulletins.get(id) else fail Refusal.no_such_bulletin
+  if bulletin.phase is :removed { fail Refusal.removed }
+  bulletin
 }
 
 fn State.track_record(self, station: Name) -> TrackRecord {

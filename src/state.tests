@@ -192,6 +192,23 @@ test "a wrong block that passes its own checksum makes the bulletin start again"
   expect state.payload((7, 0)) == "Storm warning fo"
 }
 
+test "removing a bulletin frees its rows, but not its number or what was learned" {
+  var state = announced()
+  state.announce(8, Announcement { size: 2, block_size: 1, digest: sha256.sha256("ab") })
+  expect state.receive((8, 0), heard(frames.encode((8, 0), "a"))) == :resolved
+  expect state.receive((7, 0), heard(sent(0), station: "lima")) == :resolved
+  expect state.receive((7, 1), burst(sent(1), 5, "lima")) == :waiting
+  announcement = state.bulletin(7).announcement
+
+  for _ in 0..2 { state.remove(7) }
+  expect state.blocks.all().keys() == [(8, 0)] and state.boxes.all().keys() == [(8, 0)]
+  expect state.stations.has("lima")
+  expect state.announce(7, announcement) fails Refusal.removed
+  expect state.receive((7, 1), heard(sent(1))) fails Refusal.removed
+  expect state.repeats(7, 0) fails Refusal.removed
+  expect state.remove(9) fails Refusal.no_such_bulletin
+}
+
 test "the pages of the longest repeat list cover every block once" {
   state = announced(List.filled(65_536, u8(0)), block_size: 1)
   var listed = List<BlockNumber>()

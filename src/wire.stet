@@ -18,6 +18,10 @@ pub fn encode_request(request: Request) -> List<u8> {
       out.put_be32(id)
       put_announcement(edit out, announcement)
     }
+    :remove(id) => {
+      out.push('D')
+      out.put_be32(id)
+    }
     :forward(address, broadcast, signal) => {
       out.push('F')
       put_address(edit out, address)
@@ -54,6 +58,7 @@ pub fn decode_request(bytes: [u8]) -> Request? {
 fn read_request(edit input: Cursor) -> Request {
   match input.u8() {
     'A' => :announce(input.be32(), read_announcement(edit input))
+    'D' => :remove(input.be32())
     'F' => :forward(read_address(edit input), input.be32(), read_signal(edit input))
     'S' => :status(input.be32())
     'G' => :get_block(read_address(edit input))
