@@ -47,7 +47,12 @@ fn next_datagram(socket: net.Socket) -> tasks.Next<Datagram> {
 
 // A stranger gets no reply.
 fn answer(callers: Keys, datagram: [u8]) -> List<u8>? {
+  // Someone who replays a request from a forged address can't use the server to amplify a flood.
+  claim if result is some(reply) { reply.size <= datagram.size }
+
   signed = try envelopes.open_request(callers, datagram)
-  reply = wire.encode_reply(handlers.respond(signed))
-  envelopes.seal_reply(signed.caller.key, datagram, reply)
+  key = signed.caller.key
+  reply = envelopes.seal_reply(key, datagram, wire.encode_reply(handlers.respond(signed)))
+  if reply.size <= datagram.size { return reply }
+  envelopes.seal_reply(key, datagram, wire.encode_reply(:refused(:needs_padding)))
 }

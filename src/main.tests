@@ -193,6 +193,14 @@ test "a request that can't be read is refused" {
   with_server(() => { expect ask_in_bytes("studio", "A1") is some(['x', 1]) })
 }
 
+test "a short query can't draw a long reply" {
+  with_server(() => {
+    expect announce("a".repeat(8192)) == Reply.done
+    expect ask_in_bytes("oslo", ['R', 0, 0, 0, 7, 0, 0]) is some(['x', 10])
+    expect repeats() is some(:repeats(numbers)) and numbers.size == 512
+  })
+}
+
 test "a station can't announce, and a stranger gets no reply" {
   with_server(() => {
     request = Request.announce(7, announcement_of("False news"))

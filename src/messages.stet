@@ -59,4 +59,5 @@ pub table Refusal  | code: u8 | message: Literal {
   wrong_size       | 7        | "the frame isn't the size that was announced"
   incomplete       | 8        | "the bulletin isn't complete yet"
   removed          | 9        | "that bulletin has been removed"
+  needs_padding    | 10       | "the reply would be larger than the request"
 }

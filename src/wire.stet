@@ -6,10 +6,13 @@ import ./keys { Name }
 import ./messages { Outcome, Refusal, Reply, Request, Standing, Status }
 import ./trust { Totals }
 
+const max_reply_size = 1 + 2 * messages.repeats_per_page
+
 type Malformed {}
 
 // ## Requests
 
+// A query is padded with zeros, since the server's reply can't be larger than the request.
 pub fn encode_request(request: Request) -> List<u8> {
   var out = List<u8>()
   match request {
@@ -46,13 +49,17 @@ pub fn encode_request(request: Request) -> List<u8> {
     }
   }
 
+  if request is :repeats(_, _) | :status(_) | :get_block(_) | :stations(_) {
+    out.grow_to(max_reply_size, 0)
+  }
+
   out
 }
 
 pub fn decode_request(bytes: [u8]) -> Request? {
   var input = cursor.new(bytes)
   request = read_request(edit input) catch _ { return none }
-  if input.is_at_end() { request } else { none }
+  if input.rest.all(byte => byte == 0) { request } else { none }
 }
 
 fn read_request(edit input: Cursor) -> Request {

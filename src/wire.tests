@@ -6,10 +6,36 @@ test "a reply reads back as it was written" (reply: Reply) {
   expect decode_reply(encode_reply(reply)) == reply
 }
 
-test "a request that's cut short or has bytes left over is refused" (request: Request) {
+test "only zeros may follow a request" (request: Request) {
   bytes = encode_request(request)
-  expect decode_request(bytes[..bytes.size - 1]) is none
+  expect decode_request(concat([bytes, [0, 0]])) == request
   expect decode_request(concat([bytes, [1]])) is none
+}
+
+test "a request that's cut short is refused" {
+  signal = Signal { frame: List.filled(9, u8(1)), confidence: List.filled(9, u8(2)) }
+  (request, size) = each(
+    (Request.announce(7, Announcement { size: 9, block_size: 1, digest: [9; 32] }), 43),
+    (Request.remove(7), 5),
+    (Request.forward((7, 1), 1, signal), 31),
+    (Request.repeats(7, 1), 7),
+    (Request.status(7), 5),
+    (Request.get_block((7, 1)), 7),
+    (Request.stations("oslo"), 6),
+  )
+  bytes = encode_request(request)
+  expect decode_request(bytes[..size]) == request
+  for cut in 0..size { expect decode_request(bytes[..cut]) is none }
+}
+
+test "a query's padding leaves room for the largest reply" {
+  standing = Standing { name: "n".repeat(32), totals: Totals {} }
+  largest = each(
+    Reply.repeats(List.filled(messages.repeats_per_page, u16(1))),
+    Reply.stations(List.filled(messages.stations_per_page, standing)),
+    Reply.payload(List.filled(bulletins.max_block_size, u8(1))),
+  )
+  expect encode_reply(largest).size <= encode_request(:status(7)).size
 }
 
 test "no bytes make a reader panic" (bytes: List<u8>) {
