@@ -1,8 +1,12 @@
 import cli
 import io
 import net
+import settings
 import system
 import server/saved_state
+import ./bulletins { BlockSize, BulletinId }
+import ./client { Client }
+import ./commands { Problem }
 import ./datagrams
 import ./keys
 import ./state { database }
@@ -13,19 +17,47 @@ data Serve {
   data: cli.File,       // the folder that holds what the server has heard and learned
 }
 
+data Remote {
+  server: settings.Peer,  // where the server listens
+  key: cli.File,          // a file with your own line of the server's keys file
+}
+
+data Layout {
+  block_size: BlockSize = 256,  // the bytes of the bulletin in each block, up to 512
+}
+
 // Recovers a broadcast bulletin from the damaged copies that listening stations heard.
 type Command =
   | serve(Serve)  // run the server
+  | announce(id: BulletinId, file: cli.File, Layout, Remote)  // send a bulletin's size and checksum
+  | status(id: BulletinId, Remote)  // say how many blocks are in
+  | stations(Remote)  // say how often each station has been wrong
+  | remove(id: BulletinId, Remote)  // discard a bulletin for good
 
 Command is cli.Cli
 
-// The exit code is 2 for a bad setting, 3 if the data is in use, 4 if it's damaged, and 1 for any
-// other failure.
+// The exit code is 2 for a bad setting, 3 if the server's data is in use, 4 if it's damaged, and 1
+// for any other failure.
 fn main() -> u8 {
   command = cli.read<Command>("goodfile") catch e { return cli.report(e) }
   match command {
-    :serve(options) => serve(options)
+    :serve(options) => return serve(options)
+    :announce(id, file, layout, remote) => {
+      commands.announce(client_for(remote), id, io.read(file.path()), layout.block_size)
+    }
+    :status(id, remote) => commands.print_status(client_for(remote), id)
+    :stations(remote) => commands.print_stations(client_for(remote))
+    :remove(id, remote) => commands.remove(client_for(remote), id)
   }
+
+  0
+}
+
+fn client_for(remote: Remote) -> Client {
+  [caller] = keys.parse(io.read_text(remote.key.path())).values()[..]
+    else fail Problem { message: "the key file has to have exactly one key" }
+
+  Client { server: remote.server, caller }
 }
 
 fn serve(options: Serve) -> u8 {

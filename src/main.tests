@@ -2,7 +2,8 @@
 import sha256
 import tasks
 import server/scenarios {
-  checkpoint, power_loss, send_sigterm, set_disk_fault, start, udp_connect_to, write_bytes,
+  CommandResult, checkpoint, run_command, write_file, power_loss, send_sigterm, set_disk_fault,
+  start, udp_connect_to, write_bytes,
 }
 import ./bulletins { Announcement, BlockNumber }
 import ./envelopes
@@ -215,7 +216,7 @@ test "a station can't announce, and a stranger gets no reply" {
 
 test "the server won't start with a bad keys file" {
   scenarios.run(main, autostart: false, files: [("keys", "station oslo short")], () => {
-    result = scenarios.run_command(serve_arguments.join(" "))
+    result = run_command(serve_arguments.join(" "))
     expect result.exit_code == 2
     expect result.stderr == "goodfile: line 1 of the keys file has a key of under 16 bytes\n"
   })
@@ -235,5 +236,68 @@ test "SIGTERM stops the server at once" {
     since = checkpoint()
     send_sigterm()
     expect since.exit_codes() == [0] and checkpoint().at - since.at < 1000
+  })
+}
+
+// ## The commands that call the server
+
+fn run_as(caller: Name, arguments: Str, input: Str = "") -> CommandResult {
+  role = if caller == "studio" { "broadcaster" } else { "station" }
+  write_file("{caller}.key", "{role} {caller} {key_of(caller)}\n")
+  run_command("{arguments} --server 127.0.0.1:8090 --key {caller}.key", input: input)
+}
+
+fn printed(stdout: Str) -> CommandResult { CommandResult { stdout } }
+
+fn failed_with(result: CommandResult, message: Str) -> Bool {
+  result.exit_code == 1 and result.stderr.contains(message)
+}
+
+test "the broadcaster announces a file, follows it and removes it" {
+  with_server(() => {
+    write_file("news", news)
+    expect run_as("studio", "announce 7 news --block-size 16") == printed("")
+    expect forward_damaged(0, 0) == Reply.received(:waiting)
+    expect forward("lima", 0) == Reply.received(:resolved)
+    expect run_as("studio", "status 7") == printed("collecting: 1 of 3 blocks\n")
+    expect run_as("studio", "stations")
+      == printed("lima: 1 graded, 0.00% of bits wrong\noslo: 1 graded, 20.83% of bits wrong\n")
+
+    expect run_as("studio", "remove 7") == printed("")
+    expect failed_with(run_as("studio", "status 7"), "has been removed")
+  })
+}
+
+test "a file that's empty or has too many blocks can't be announced" {
+  with_server(() => {
+    write_file("news", "a".repeat(each(0, 65_537)))
+    expect failed_with(run_as("studio", "announce 7 news --block-size 1"), "from 1 to 65536 blocks")
+  })
+}
+
+test "a command waits for a server that's restarting, but not for ever" {
+  with_server(() => {
+    expect announce() == Reply.done
+    scenarios.kill()
+    expect failed_with(run_as("oslo", "status 7"), "no reply")
+
+    (result, _) = tasks.all(
+      () => run_as("oslo", "status 7"),
+      () => {
+        scenarios.wait(3s)
+        _ = scenarios.start_command(serve_arguments.join(" "))
+      },
+    )
+    expect result == printed("collecting: 0 of 3 blocks\n")
+  })
+}
+
+test "a command says so if the server's disk stays full" {
+  with_server(() => {
+    write_file("news", news)
+    expect run_as("studio", "stations") == printed("")
+    set_disk_fault(:full)
+    result = run_command("announce 7 news --server 127.0.0.1:8090 --key studio.key")
+    expect failed_with(result, "can't save anything")
   })
 }

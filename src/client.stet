@@ -1,0 +1,70 @@
+// Asks the server. Every request is safe to repeat, so one that gets no reply is sent again.
+import net
+import settings
+import tasks
+import ./envelopes
+import ./keys { Caller }
+import ./messages { Refusal, Reply, Request }
+import ./wire
+
+// These add up to about 20 seconds.
+const reply_timeouts = [250ms, 500ms, 1s, 2s, 4s, 4s, 4s, 4s]
+
+pub data Client { server: settings.Peer, caller: Caller }
+
+pub type Failure = unreachable | no_reply | odd_reply | refused(Refusal)
+
+Failure is Shown {
+  fn text(self) -> LogLine {
+    match self {
+      :unreachable => "can't reach the server's address"
+      :no_reply => "no reply: the server is down, or doesn't know this key"
+      :odd_reply => "the server's reply makes no sense"
+      :refused(refusal) => "{refusal.message}"
+    }
+  }
+}
+
+// The failure for a reply that isn't the kind that was asked for.
+pub fn unexpected(reply: Reply) -> Failure {
+  if reply is :refused(refusal) { :refused(refusal) } else { :odd_reply }
+}
+
+pub fn Client.ask(self, request: Request) -> Reply { @exchange(@connect(), request) }
+
+fn Client.connect(self) -> net.Socket {
+  :ok(socket) = Udp.connect(@server.host, @server.port) else fail Failure.unreachable
+  socket
+}
+
+fn Client.exchange(self, socket: net.Socket, request: Request) -> Reply {
+  nonce = Random.bytes(8).be64(0) else panic("there are 8 bytes")
+  datagram = envelopes.seal_request(@caller.name, @caller.key, nonce, wire.encode_request(request))
+  var failure = Failure.no_reply
+  for timeout in reply_timeouts {
+    _ = Udp.write(socket, datagram)  // A failure here is the same as a loss on the way.
+    body = @wait_for_reply(socket, datagram, timeout) else continue
+    reply = wire.decode_reply(body) else fail Failure.odd_reply
+    if reply is not :refused(:try_later) { return reply }
+    failure = :refused(:try_later)
+    if tasks.sleep(timeout) is not :woke { break }
+  }
+
+  fail failure
+}
+
+// Ignores forgeries, and late replies to earlier requests.
+fn Client.wait_for_reply(self, socket: net.Socket, request: [u8], timeout: Duration) -> List<u8>? {
+  tasks.limit_waits(timeout, () => {
+    loop {
+      var bytes = List<u8>()
+      match Udp.receive(socket, edit bytes, request.size) {
+        :ok(_, _) => if envelopes.open_reply(@caller.key, request, bytes) is some(body) {
+          return body
+        }
+        :refused => {}  // Nothing is listening, but the server may be restarting.
+        :timed_out | :closed | :canceled | :malformed => return none
+      }
+    }
+  })
+}

@@ -1,0 +1,63 @@
+// The commands that call a server.
+import sha256
+import ./bulletins { Announcement, BlockSize, BulletinId }
+import ./client { Client }
+import ./keys { Name }
+import ./messages { Request, Standing, Status }
+
+pub data Problem { message: LogLine }
+
+Problem is Shown {
+  fn text(self) -> LogLine { @message }
+}
+
+pub fn announcement_of(contents: [u8], block_size: BlockSize) -> Announcement {
+  Announcement.checked(contents.size, block_size, sha256.sha256(contents))
+    else fail Problem { message: "a bulletin has to fill from 1 to {bulletins.max_blocks} blocks" }
+}
+
+pub fn announce(server: Client, id: BulletinId, contents: [u8], block_size: BlockSize) {
+  make_change(server, :announce(id, announcement_of(contents, block_size)))
+}
+
+pub fn remove(server: Client, id: BulletinId) { make_change(server, :remove(id)) }
+
+fn make_change(server: Client, request: Request) {
+  reply = server.ask(request)
+  if reply is not :done { fail client.unexpected(reply) }
+}
+
+fn status_of(server: Client, id: BulletinId) -> Status {
+  reply = server.ask(:status(id))
+  :status(status) = reply else fail client.unexpected(reply)
+  status
+}
+
+pub fn print_status(server: Client, id: BulletinId) {
+  Status { bulletin, accepted_blocks } = status_of(server, id)
+  total = bulletin.announcement.block_count()
+  Console.print("{bulletin.phase.name}: {accepted_blocks} of {total} blocks")
+  if bulletin.restarts > 0 {
+    Console.print(
+      "the overall checksum has failed {Int(bulletin.restarts).with_noun("time", "times")}"
+    )
+  }
+}
+
+pub fn print_stations(server: Client) {
+  var after: Name? = none
+  loop {
+    reply = server.ask(:stations(after))
+    :stations(page) = reply else fail client.unexpected(reply)
+    for standing in page { Console.print(describe(standing)) }
+    last = page.last() else return
+    after = last.name
+  }
+}
+
+fn describe(standing: Standing) -> Text {
+  totals = standing.totals
+  graded = "{standing.name}: {totals.copies} graded"
+  if totals.bits == 0 { return "{graded}, nothing heard" }
+  "{graded}, {(100.0 * F64(totals.wrong) / F64(totals.bits)).to_fixed(2)}% of bits wrong"
+}
