@@ -10,6 +10,8 @@ import ./wire
 // These add up to about 20 seconds.
 const reply_timeouts = [250ms, 500ms, 1s, 2s, 4s, 4s, 4s, 4s]
 
+const max_in_flight = 32  // Many more would overflow a server's usual socket buffer.
+
 pub data Client { server: settings.Peer, caller: Caller }
 
 pub type Failure = unreachable | no_reply | odd_reply | refused(Refusal)
@@ -31,6 +33,18 @@ pub fn unexpected(reply: Reply) -> Failure {
 }
 
 pub fn Client.ask(self, request: Request) -> Reply { @exchange(@connect(), request) }
+
+// Returns the replies in the order of the requests.
+pub fn Client.ask_all(self, requests: [Request]) -> List<Reply> {
+  if requests.is_empty() { return [] }
+  shares = requests.chunks(requests.size.ceil_div(max_in_flight)).list()
+  replies = tasks.map(shares, share => {
+    socket = @connect()
+    share.map(request => @exchange(socket, request))
+  })
+
+  replies.join([])
+}
 
 fn Client.connect(self) -> net.Socket {
   :ok(socket) = Udp.connect(@server.host, @server.port) else fail Failure.unreachable

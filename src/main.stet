@@ -4,10 +4,12 @@ import net
 import settings
 import system
 import server/saved_state
+import ./ballot_boxes { BroadcastNumber }
 import ./bulletins { BlockSize, BulletinId }
 import ./client { Client }
 import ./commands { Problem }
 import ./datagrams
+import ./forwarding
 import ./keys
 import ./state { database }
 
@@ -30,6 +32,7 @@ data Layout {
 type Command =
   | serve(Serve)  // run the server
   | announce(id: BulletinId, file: cli.File, Layout, Remote)  // send a bulletin's size and checksum
+  | forward(id: BulletinId, broadcast: BroadcastNumber, Remote)  // send the receptions on stdin
   | status(id: BulletinId, Remote)  // say how many blocks are in
   | stations(Remote)  // say how often each station has been wrong
   | remove(id: BulletinId, Remote)  // discard a bulletin for good
@@ -44,6 +47,9 @@ fn main() -> u8 {
     :serve(options) => return serve(options)
     :announce(id, file, layout, remote) => {
       commands.announce(client_for(remote), id, io.read(file.path()), layout.block_size)
+    }
+    :forward(id, broadcast, remote) => {
+      if not forwarding.forward(client_for(remote), id, broadcast) { return 1 }
     }
     :status(id, remote) => commands.print_status(client_for(remote), id)
     :stations(remote) => commands.print_stations(client_for(remote))

@@ -1,4 +1,5 @@
 // These tests run the real main on a simulated network, disk and clock.
+import codec
 import sha256
 import tasks
 import server/scenarios {
@@ -265,6 +266,46 @@ test "the broadcaster announces a file, follows it and removes it" {
 
     expect run_as("studio", "remove 7") == printed("")
     expect failed_with(run_as("studio", "status 7"), "has been removed")
+  })
+}
+
+fn line_of(number: BlockNumber, signal: Signal) -> Text {
+  "{number} {codec.hex(signal.frame)} {codec.hex(signal.confidence)}\n"
+}
+
+test "a station forwards its lines, and can safely forward them again" {
+  with_server(() => {
+    input = line_of(0, heard(0)) + "\n" + line_of(1, heard(1, [9])) + line_of(2, heard(2, [1]))
+    expect failed_with(run_as("oslo", "forward 7 1", input), "hasn't been announced")
+    expect announce() == Reply.done
+    expect run_as("oslo", "forward 7 1", input) == printed("2 resolved, 1 waiting\n")
+    expect run_as("oslo", "forward 7 1", input) == printed("3 duplicate\n")
+    expect run_as("oslo", "forward 7 1", "") == printed("nothing forwarded\n")
+  })
+}
+
+test "a bad line is reported, and the lines after it are still forwarded" {
+  with_server(() => {
+    expect announce() == Reply.done
+    input = "static\n" + line_of(3, heard(0)) + line_of(2, heard(0)) + line_of(0, heard(0))
+    result = run_as("oslo", "forward 7 1", input)
+    expect result.exit_code == 1 and result.stdout == "1 resolved\n"
+    expect result.stderr.lines() == [
+      "line 1: it isn't BLOCK FRAME CONFIDENCE",
+      "line 2: the bulletin has no block with that number",
+      "line 3: the frame isn't the size that was announced",
+    ]
+  })
+}
+
+test "a reception is forwarded without waiting for the next" {
+  with_server(() => {
+    expect announce() == Reply.done
+    expect run_as("oslo", "stations") == printed("")
+    process = scenarios.start_command("forward 7 1 --server 127.0.0.1:8090 --key oslo.key")
+    process.type_text(line_of(1, heard(1)))
+    scenarios.wait(1s)
+    expect repeats() == Reply.repeats([0, 2]) and process.exit_code() is none
   })
 }
 

@@ -1,0 +1,16 @@
+// The text that passes between the commands and the radios. A frame to send is a line of
+// `BLOCK FRAME`, and a reception is `BLOCK FRAME CONFIDENCE`. The block's number is in decimal, and
+// the rest is in hex.
+import codec
+import ./bulletins { BlockNumber }
+import ./frames { Frame, Signal }
+
+pub fn parse_number(word: [u8]) -> BlockNumber? { u16.of(try word.parse_digits(10)) }
+
+pub fn parse_reception(line: [u8]) -> (BlockNumber, Signal)? {
+  [number, frame_hex, confidence_hex] = line.words().list()[..] else return none
+  frame = try Frame.of(try codec.from_hex(frame_hex))
+  confidence = try codec.from_hex(confidence_hex)
+  if confidence.size != frame.size { return none }
+  (try parse_number(number), Signal { frame, confidence })
+}
