@@ -1,9 +1,10 @@
 // The commands that call a server.
+import io
 import sha256
-import ./bulletins { Announcement, BlockSize, BulletinId }
+import ./bulletins { Announcement, BlockNumber, BlockSize, BulletinId }
 import ./client { Client }
 import ./keys { Name }
-import ./messages { Request, Standing, Status }
+import ./messages { Refusal, Request, Standing, Status, repeats_per_page }
 
 pub data Problem { message: LogLine }
 
@@ -42,6 +43,51 @@ pub fn print_status(server: Client, id: BulletinId) {
       "the overall checksum has failed {Int(bulletin.restarts).with_noun("time", "times")}"
     )
   }
+}
+
+pub fn print_repeats(server: Client, id: BulletinId) {
+  for number in repeat_list(server, id) { Console.print("{number}") }
+}
+
+// A restart puts blocks back on pages that have already been read, so they're all read again.
+fn repeat_list(server: Client, id: BulletinId) -> List<BlockNumber> {
+  loop {
+    bulletin = status_of(server, id).bulletin
+    page_count = bulletin.announcement.block_count().ceil_div(repeats_per_page)
+    requests = List.filled_by(page_count, page => Request.repeats(id, u16(page * repeats_per_page)))
+    var numbers = List<BlockNumber>()
+    for reply in server.ask_all(requests) {
+      :repeats(page) = reply else fail client.unexpected(reply)
+      numbers.extend(page)
+    }
+
+    if status_of(server, id).bulletin.restarts == bulletin.restarts { return numbers }
+  }
+}
+
+pub fn fetch(server: Client, id: BulletinId, out: Path) {
+  bulletin = status_of(server, id).bulletin
+  if bulletin.phase is not :complete { fail client.Failure.refused(Refusal.incomplete) }
+
+  block_count = bulletin.announcement.block_count()
+  requests = List.filled_by(block_count, number => Request.get_block((id, u16(number))))
+  var contents = List<u8>()
+  for reply in server.ask_all(requests) {
+    :payload(bytes) = reply else fail client.unexpected(reply)
+    contents.extend(bytes)
+  }
+
+  save_checked(out, contents, bulletin.announcement.digest)
+}
+
+fn save_checked(out: Path, contents: [u8], digest: [u8; 32]) {
+  claim before io.save(_, saved, _) { sha256.sha256(saved) == digest }
+
+  if sha256.sha256(contents) != digest {
+    fail Problem { message: "what the server sent doesn't have the overall checksum" }
+  }
+
+  io.save(out, contents)
 }
 
 pub fn print_stations(server: Client) {

@@ -28,12 +28,18 @@ data Layout {
   block_size: BlockSize = 256,  // the bytes of the bulletin in each block, up to 512
 }
 
+data Output {
+  out: cli.File,  // where to save the bulletin
+}
+
 // Recovers a broadcast bulletin from the damaged copies that listening stations heard.
 type Command =
   | serve(Serve)  // run the server
   | announce(id: BulletinId, file: cli.File, Layout, Remote)  // send a bulletin's size and checksum
   | forward(id: BulletinId, broadcast: BroadcastNumber, Remote)  // send the receptions on stdin
   | status(id: BulletinId, Remote)  // say how many blocks are in
+  | repeats(id: BulletinId, Remote)  // list the blocks to repeat in the next broadcast
+  | fetch(id: BulletinId, Output, Remote)  // save a bulletin that's complete
   | stations(Remote)  // say how often each station has been wrong
   | remove(id: BulletinId, Remote)  // discard a bulletin for good
 
@@ -52,6 +58,8 @@ fn main() -> u8 {
       if not forwarding.forward(client_for(remote), id, broadcast) { return 1 }
     }
     :status(id, remote) => commands.print_status(client_for(remote), id)
+    :repeats(id, remote) => commands.print_repeats(client_for(remote), id)
+    :fetch(id, output, remote) => commands.fetch(client_for(remote), id, output.out.path())
     :stations(remote) => commands.print_stations(client_for(remote))
     :remove(id, remote) => commands.remove(client_for(remote), id)
   }

@@ -6,11 +6,11 @@ import server/scenarios {
   CommandResult, checkpoint, run_command, write_file, power_loss, send_sigterm, set_disk_fault,
   start, udp_connect_to, write_bytes,
 }
-import ./bulletins { Announcement, BlockNumber }
+import ./bulletins { Announcement, BlockNumber, Bulletin, Phase }
 import ./envelopes
 import ./frames { Signal }
 import ./keys { Key, Name }
-import ./messages { Outcome, Reply, Request }
+import ./messages { Outcome, Reply, Request, Status }
 import ./wire
 
 with scenarios
@@ -306,6 +306,87 @@ test "a reception is forwarded without waiting for the next" {
     process.type_text(line_of(1, heard(1)))
     scenarios.wait(1s)
     expect repeats() == Reply.repeats([0, 2]) and process.exit_code() is none
+  })
+}
+
+test "the repeat list shrinks until the bulletin can be fetched" {
+  with_server(() => {
+    expect announce() == Reply.done
+    expect forward("oslo", 1) == Reply.received(:resolved)
+    expect run_as("studio", "repeats 7") == printed("0\n2\n")
+    expect failed_with(run_as("studio", "fetch 7 --out copy"), "isn't complete")
+    expect scenarios.read_file("copy") is none
+
+    expect forward("oslo", 0) == Reply.received(:resolved)
+    expect forward("oslo", 2) == Reply.received(:completed)
+    expect run_as("studio", "repeats 7") == printed("")
+    expect run_as("studio", "fetch 7 --out copy") == printed("")
+    expect scenarios.read_file("copy") == news
+  })
+}
+
+test "a repeat list of several pages is printed whole and in order" {
+  with_server(() => {
+    expect announce("a".repeat(16 * 1025)) == Reply.done
+    expect run_as("studio", "repeats 7") == printed(List.filled_by(1025, n => "{n}\n").join(""))
+  })
+}
+
+test "a bulletin with the wrong overall checksum isn't fetched, and is repeated in full" {
+  with_server(() => {
+    expect announce(news.upper_ascii()) == Reply.done
+    for number in 0..u16(2) { expect forward("oslo", number) == Reply.received(:resolved) }
+    expect forward("oslo", 2) == Reply.received(:restarted)
+    expect failed_with(run_as("studio", "fetch 7 --out copy"), "isn't complete")
+    expect run_as("studio", "repeats 7") == printed("0\n1\n2\n")
+    expect run_as("studio", "status 7")
+      == printed("collecting: 0 of 3 blocks\nthe overall checksum has failed 1 time\n")
+  })
+}
+
+// Plays the server for one request, and returns that request.
+fn reply_with(reply: Reply, edit pending: List<u8>) -> Request? {
+  if pending.is_empty() { pending = write_bytes("server", [], 1s).bytes() }
+  callers = keys.parse(keys_file()) catch _ { panic("the keys are valid") }
+  request = wire.decode_request((try envelopes.open_request(callers, pending)).body)
+  sealed = envelopes.seal_reply(key_of("studio"), pending, wire.encode_reply(reply))
+  pending = write_bytes("server", sealed, 10ms).bytes()
+  request
+}
+
+// Runs a command against a server that gives these replies in turn.
+fn run_against(arguments: Str, replies: [Reply]) -> CommandResult {
+  scenarios.udp_listen_at("server", 9000)
+  write_file("studio.key", "broadcaster studio {key_of("studio")}")
+  (result, _) = tasks.all(
+    () => run_command("{arguments} --server 127.0.0.1:9000 --key studio.key"),
+    () => {
+      var pending = List<u8>()
+      for reply in replies { expect reply_with(reply, edit pending) is not none }
+    },
+  )
+  result
+}
+
+fn status_reply(phase: Phase, restarts: u32) -> Reply {
+  bulletin = Bulletin { announcement: announcement_of("Calm"), phase, restarts }
+  :status(Status { bulletin, accepted_blocks: 0 })
+}
+
+test "the repeat list is read again if the bulletin restarts meanwhile" {
+  scenarios.run(main, autostart: false, () => {
+    before = status_reply(:collecting, 0)
+    after = status_reply(:collecting, 1)
+    replies = [before, :repeats([]), after, after, :repeats([0]), after]
+    expect run_against("repeats 7", replies) == printed("0\n")
+  })
+}
+
+test "fetch tests the overall checksum for itself" {
+  scenarios.run(main, autostart: false, () => {
+    replies = [status_reply(:complete, 0), :payload(copy "Gale".bytes)]
+    expect failed_with(run_against("fetch 7 --out copy", replies), "overall checksum")
+    expect scenarios.read_file("copy") is none
   })
 }
 
