@@ -5,6 +5,8 @@ import codec
 import ./bulletins { BlockNumber }
 import ./frames { Frame, Signal }
 
+pub fn format_frame(number: BlockNumber, frame: Frame) -> Text { "{number} {codec.hex(frame)}" }
+
 pub fn parse_number(word: [u8]) -> BlockNumber? { u16.of(try word.parse_digits(10)) }
 
 pub fn parse_reception(line: [u8]) -> (BlockNumber, Signal)? {

@@ -12,6 +12,7 @@ import ./datagrams
 import ./forwarding
 import ./keys
 import ./state { database }
+import ./transmitter
 
 data Serve {
   listen: net.Address,  // where to receive datagrams
@@ -28,6 +29,10 @@ data Layout {
   block_size: BlockSize = 256,  // the bytes of the bulletin in each block, up to 512
 }
 
+data Selection {
+  only: cli.File?,  // a repeat list, if just its blocks are to be sent
+}
+
 data Output {
   out: cli.File,  // where to save the bulletin
 }
@@ -36,6 +41,7 @@ data Output {
 type Command =
   | serve(Serve)  // run the server
   | announce(id: BulletinId, file: cli.File, Layout, Remote)  // send a bulletin's size and checksum
+  | encode(id: BulletinId, file: cli.File, Layout, Selection)  // print the frames to broadcast
   | forward(id: BulletinId, broadcast: BroadcastNumber, Remote)  // send the receptions on stdin
   | status(id: BulletinId, Remote)  // say how many blocks are in
   | repeats(id: BulletinId, Remote)  // list the blocks to repeat in the next broadcast
@@ -53,6 +59,10 @@ fn main() -> u8 {
     :serve(options) => return serve(options)
     :announce(id, file, layout, remote) => {
       commands.announce(client_for(remote), id, io.read(file.path()), layout.block_size)
+    }
+    :encode(id, file, layout, selection) => {
+      repeat_list = selection.only.map(list => io.read_text(list.path()))
+      transmitter.encode(id, io.read(file.path()), layout.block_size, repeat_list)
     }
     :forward(id, broadcast, remote) => {
       if not forwarding.forward(client_for(remote), id, broadcast) { return 1 }

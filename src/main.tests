@@ -423,3 +423,20 @@ test "a command says so if the server's disk stays full" {
     expect failed_with(result, "can't save anything")
   })
 }
+
+// ## The commands that need no server
+
+fn frame_line(number: BlockNumber) -> Text { "{number} {codec.hex(heard(number).frame)}\n" }
+
+test "encode prints every frame, or just those in a repeat list" {
+  files: List<(Str, [u8])> = [("news", news), ("two", "0\n2\n"), ("none", ""), ("bad", "0\n3\n")]
+  scenarios.run(main, autostart: false, files: files, () => {
+    encode = "encode 7 news --block-size 16"
+    expect run_command(encode) == printed(frame_line(0) + frame_line(1) + frame_line(2))
+    expect run_command("{encode} --only two") == printed(frame_line(0) + frame_line(2))
+    expect run_command("{encode} --only none") == printed("")
+
+    result = run_command("{encode} --only bad")
+    expect failed_with(result, "isn't a block of this bulletin") and result.stdout == ""
+  })
+}
