@@ -7,7 +7,16 @@ import ./frames { Frame, Signal }
 
 pub fn format_frame(number: BlockNumber, frame: Frame) -> Text { "{number} {codec.hex(frame)}" }
 
+pub fn format_reception(number: BlockNumber, signal: Signal) -> Text {
+  "{format_frame(number, signal.frame)} {codec.hex(signal.confidence)}"
+}
+
 pub fn parse_number(word: [u8]) -> BlockNumber? { u16.of(try word.parse_digits(10)) }
+
+pub fn parse_frame(line: [u8]) -> (BlockNumber, Frame)? {
+  [number, frame_hex] = line.words().list()[..] else return none
+  (try parse_number(number), try Frame.of(try codec.from_hex(frame_hex)))
+}
 
 pub fn parse_reception(line: [u8]) -> (BlockNumber, Signal)? {
   [number, frame_hex, confidence_hex] = line.words().list()[..] else return none

@@ -6,6 +6,7 @@ import system
 import server/saved_state
 import ./ballot_boxes { BroadcastNumber }
 import ./bulletins { BlockSize, BulletinId }
+import ./channel { Channel, Decibels }
 import ./client { Client }
 import ./commands { Problem }
 import ./datagrams
@@ -33,6 +34,12 @@ data Selection {
   only: cli.File?,  // a repeat list, if just its blocks are to be sent
 }
 
+data Conditions {
+  seed: u64,           // give each station and each broadcast its own
+  snr: Decibels = 10,  // the average signal-to-noise ratio, in dB
+  boast: Bool,         // claim full confidence in every byte
+}
+
 data Output {
   out: cli.File,  // where to save the bulletin
 }
@@ -42,6 +49,7 @@ type Command =
   | serve(Serve)  // run the server
   | announce(id: BulletinId, file: cli.File, Layout, Remote)  // send a bulletin's size and checksum
   | encode(id: BulletinId, file: cli.File, Layout, Selection)  // print the frames to broadcast
+  | fade(Conditions)  // simulate a station hearing the frames on stdin
   | forward(id: BulletinId, broadcast: BroadcastNumber, Remote)  // send the receptions on stdin
   | status(id: BulletinId, Remote)  // say how many blocks are in
   | repeats(id: BulletinId, Remote)  // list the blocks to repeat in the next broadcast
@@ -63,6 +71,10 @@ fn main() -> u8 {
     :encode(id, file, layout, selection) => {
       repeat_list = selection.only.map(list => io.read_text(list.path()))
       transmitter.encode(id, io.read(file.path()), layout.block_size, repeat_list)
+    }
+    :fade(conditions) => {
+      var path = Channel(conditions.seed, conditions.snr, conditions.boast)
+      path.relay()
     }
     :forward(id, broadcast, remote) => {
       if not forwarding.forward(client_for(remote), id, broadcast) { return 1 }

@@ -440,3 +440,32 @@ test "encode prints every frame, or just those in a repeat list" {
     expect failed_with(result, "isn't a block of this bulletin") and result.stdout == ""
   })
 }
+
+// ## A whole broadcast
+
+// Sends the frames to every station, none of which hears a single one correctly.
+fn broadcast(number: Int, on_air: Str) {
+  for index, station in stations {
+    receptions = run_command("fade --seed {3 * number + index} --snr 8", input: on_air).stdout
+    expect on_air.lines().all(frame => not receptions.contains(frame))
+    expect run_as(station, "forward 7 {number}", receptions).exit_code == 0
+  }
+}
+
+// In this much noise, three copies are enough for about nine blocks in ten.
+test "a broadcast and one repeat recover a bulletin of which no block was heard correctly" {
+  with_server(() => {
+    bulletin = news.repeat(200)  // 30 blocks
+    write_file("news", bulletin)
+    expect run_as("studio", "announce 7 news") == printed("")
+    broadcast(1, run_command("encode 7 news").stdout)
+
+    repeat_list = run_as("studio", "repeats 7").stdout
+    expect 1 <= repeat_list.lines().size <= 6
+    write_file("again", repeat_list)
+    broadcast(2, run_command("encode 7 news --only again").stdout)
+
+    expect run_as("studio", "fetch 7 --out copy") == printed("")
+    expect scenarios.read_file("copy") == bulletin
+  })
+}
