@@ -34,12 +34,17 @@ pub fn mend(address: Address, guess: Guess, limit: FlipLimit = max_flips) -> Fra
   frame
 }
 
-// Of two bits that are equally certain, the earlier comes first.
+// Of two bits that are equally certain, the earlier comes first. This avoids sorting them all,
+// which took a third of the server's time.
 fn least_certain(certainty: [Int], limit: FlipLimit) -> List<Size> {
-  var bits = List.filled_by(certainty.size, bit => Size(bit))
-  bits.sort_by_int(bit => certainty[bit])
-  bits.truncate(limit)
-  bits
+  var least = List<Size>()
+  for bit, value in certainty {
+    if least.size == limit and least.last() is some(last) and value >= certainty[last] { continue }
+    least.insert(least.partition_point(other => certainty[other] <= value), bit)
+    least.truncate(limit)
+  }
+
+  least
 }
 
 fn flipped(frame: Frame, bits: [Size]) -> Frame {

@@ -68,6 +68,14 @@ test "solving for the flips is the same as trying them all" (
     == try_every_flip(damaged, ranking[..limit])
 }
 
+test "the least certain bits are those that a sort puts first" (
+  certainty: List<Int>,
+  limit: SmallLimit,
+) {
+  bits = List.filled_by(certainty.size, bit => Size(bit))
+  expect least_certain(certainty, limit) == bits.sorted_by(bit => certainty[bit]).first_items(limit)
+}
+
 test "effects that depend on each other still combine" {
   expect combine_to_match([0b011, 0b110, 0b101, 0b1000], 0b1101) == 0b1011
   expect combine_to_match([0b011, 0b110, 0b101], 0b001) is none
