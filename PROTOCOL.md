@@ -1,0 +1,74 @@
+# The protocol
+
+Numbers are unsigned and big-endian. A size in brackets is in bytes.
+
+## On the air
+A bulletin is cut into at most 65,536 blocks of one size, from 1 to 512 bytes. They're numbered from
+0, and the last may be shorter. Each is sent as a *frame*:
+
+    payload  checksum[8]
+
+The checksum is the CRC-64/XZ of `bulletin[4] block[2] payload`. The bulletin's overall checksum is
+its SHA-256. Finding where a frame begins, and which block it is, is left to the radio modem.
+
+A station gives each byte of the frame a *confidence*, from 1 for little better than a guess to 255
+for sure. A byte that it didn't hear has 0. The scale needn't match other stations', since the
+server learns what each station's numbers are worth.
+
+## Datagrams
+A request is one datagram of at most 1,200 bytes, and so is its reply.
+
+    request:  "GFQ1"  name_size[1]  name  nonce[8]  body  tag[32]
+    reply:    "GFR1"  body  tag[32]
+
+A tag is an HMAC-SHA-256, whose key is the text of the caller's key. A request's tag covers all that
+comes before it. A reply's covers all that comes before it, followed by the SHA-256 of the whole
+request. Use a random nonce, so that an old reply can't pass for a new one. Nothing is encrypted.
+
+- A datagram with an unknown name or a wrong tag gets no reply.
+- Any request is safe to repeat, so send it again if no reply comes.
+- A change is on disk before it's confirmed.
+- A reply is never larger than its request. A body may end with any number of zeros, so pad `R`,
+  `S`, `G` and `T` to 1,025 bytes.
+
+## Requests
+A body begins with one ASCII letter.
+
+| To | Who | Request | Reply |
+|-|-|-|-|
+| announce a bulletin | broadcaster | `A bulletin[4] size[4] block_size[2] sha256[32]` | `d` |
+| remove it | broadcaster | `D bulletin[4]` | `d` |
+| forward a reception | station | `F bulletin[4] block[2] broadcast[4] n[2] frame[n] confidence[n]` | `f outcome[1]` |
+| list repeats | either | `R bulletin[4] first[2]` | `r`, and `block[2]` for each unresolved block among the 512 from `first` |
+| get the status | either | `S bulletin[4]` | `s size[4] block_size[2] sha256[32] phase[1] restarts[4] accepted_blocks[4]` |
+| get a block of a complete bulletin | either | `G bulletin[4] block[2]` | `g payload` |
+| list stations | either | `T name_size[1] name`, with an empty name at first | `t`, and `name_size[1] name copies[8] bits[8] wrong_bits[8]` for up to 16 stations after that name |
+
+The phase is 1 while blocks are being collected, and 2 once the bulletin is complete. `restarts`
+counts the failures of the overall checksum. Each puts every block back on the repeat list, so read
+the list again if it changes between the first page and the last.
+
+| Outcome | | Meaning |
+|-|-|-|
+| 1 | resolved | The block has just been accepted. |
+| 2 | waiting | The block needs more copies. |
+| 3 | late | The block had already been accepted. The copy was graded. |
+| 4 | completed | That was the last block, and the overall checksum passed. |
+| 5 | restarted | That was the last block, and the overall checksum failed. |
+| 6 | duplicate | The reception had been counted before. |
+| 7 | stale | The station has sent this block from eight later broadcasts, so this one is ignored. |
+
+Any request may get `x reason[1]` instead:
+
+| Reason | Meaning |
+|-|-|
+| 1 | The body can't be read, or a number in it is out of range. |
+| 2 | The change may not have been saved, as when the disk or memory is full. Send it again later. |
+| 3 | Another bulletin has that number. |
+| 4 | The caller's role doesn't allow that. |
+| 5 | The bulletin hasn't been announced. |
+| 6 | The bulletin has no such block. |
+| 7 | The frame isn't the size that was announced. |
+| 8 | The bulletin isn't complete yet. |
+| 9 | The bulletin has been removed. |
+| 10 | The request needs more padding. |
