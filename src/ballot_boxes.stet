@@ -20,29 +20,93 @@ pub type BallotBox {
   pub readonly sources: List<Source> = [],
   pub readonly voters: List<Reception> = [],
 }
+  // No reception is in the vote twice, whether under one name or two.
+  // allow(slow-guard): a box has at most eight receptions for each station in the keys file
+  claim every i in 0..@voters.size {
+    every j in 0..i {
+      @voters[i].source != @voters[j].source and @voters[i].signal != @voters[j].signal
+    }
+  }
+  // allow(slow-guard): as above
+  claim every voter in @voters { @sources.has(voter.source) }
 
 pub BallotBox is store.Row
+
+// A source is spent if it's on the list, or the list has eight later ones from the same station.
+pub spec fn BallotBox.is_spent(self, source: Source) -> Bool { is_spent_in(source, @sources) }
+
+spec fn is_spent_in(source: Source, sources: [Source]) -> Bool {
+  sources.has(source) or later_count(source, sources) >= 8
+}
+
+spec fn later_count(source: Source, sources: [Source]) -> Int {
+  sources.count(other => other.station == source.station and other.broadcast > source.broadcast)
+}
 
 pub fn BallotBox.new() -> BallotBox { BallotBox {} }
 
 pub fn BallotBox.admit(edit self, reception: Reception) -> Admission {
+  // Counting a reception spends its source for good, and a spent source is never counted.
+  claim if result is :counted { @is_spent(reception.source) and @voters.has(reception) }
+  claim every other: Source {
+    if old @is_spent(other) { @is_spent(other) }
+  }
+
+  claim if old @is_spent(reception.source) { result is not :counted }
+  claim if result is not :counted { identical(self, old self) }
+
+  // Anything new is counted.
+  claim if result is not :counted {
+    old @is_spent(reception.source) or any voter in old @voters { voter.signal == reception.signal }
+  }
+
   source = reception.source
   if @sources.has(source) { return :duplicate }
 
   // The same errors with the same confidences are the same reception, under whatever name.
   if @voters.any(voter => voter.signal == reception.signal) { return :duplicate }
 
-  own = @sources.filter(other => other.station == source.station)
-  if own.size >= broadcasts_kept and own.min_by(other => other.broadcast) is some(oldest) {
-    // One that's older than all of these may have been counted and then dropped.
-    if source.broadcast < oldest.broadcast { return :stale }
-    @sources.retain(other => other != oldest)
-    @voters.retain(voter => voter.source != oldest)
-  }
+  // It may have been counted and then dropped.
+  if is_outdated(source, @sources) { return :stale }
 
   @sources.push(source)
   @voters.push(reception)
+  outdated =
+    @sources.find_where(other => other.station == source.station and is_outdated(other, @sources))
+  if outdated is some(index) {
+    spec before = @sources
+    dropped = @sources.remove(index)
+    @voters.retain(voter => voter.source != dropped)
+    prove every other: Source {
+      if is_spent_in(other, before) { is_spent_in(other, @sources) }
+    } by {
+      stays_spent(other, before, index)
+    }
+  }
+
   :counted
+}
+
+fn is_outdated(source: Source, sources: [Source]) -> Bool {
+  later =
+    sources.count(other => other.station == source.station and other.broadcast > source.broadcast)
+  later >= broadcasts_kept
+}
+
+// Dropping an outdated source leaves every spent source spent.
+proof fn stays_spent(source: Source, sources: [Source], index: Int) {
+  require 0 <= index < sources.size, later_count(sources[index], sources) >= 8
+  claim if is_spent_in(source, sources) {
+    is_spent_in(source, sources[..index] + sources[index + 1..])
+  }
+
+  later_than_earlier(source, sources[index], sources[..index] + sources[index + 1..])
+}
+
+proof fn later_than_earlier(earlier: Source, later: Source, sources: [Source]) {
+  claim if earlier.station == later.station and earlier.broadcast <= later.broadcast {
+    later_count(earlier, sources) >= later_count(later, sources)
+  }
 }
 
 // Takes the voters out to be graded, once the block is accepted.

@@ -18,6 +18,9 @@ data Combination { flips: u32, syndrome: u64 }
 // Returns the frame that passes its checksum and differs from the guess only in its `limit` least
 // certain bits, if there is one.
 pub fn mend(address: Address, guess: Guess, limit: FlipLimit = max_flips) -> Frame? {
+  claim if result is some(frame) { frames.passes(address, frame) }
+  claim if frames.passes(address, guess.frame) { result is some(frame) and frame == guess.frame }
+
   syndrome = frames.syndrome(address, guess.frame)
   if syndrome == 0 { return guess.frame }
 

@@ -6,6 +6,9 @@ import ./vote { Ballot, Guess }
 // `ballots` includes the newest copy. That's tried alone first, so that bad copies can't outvote a
 // good one.
 pub fn recover(address: Address, newest: Signal, ballots: [Ballot]) -> Frame? {
+  claim if result is some(frame) { frames.passes(address, frame) }
+  claim if frames.passes(address, newest.frame) { result is some(frame) and frame == newest.frame }
+
   if flips.mend(address, taken_alone(newest)) is some(frame) { return frame }
   flips.mend(address, vote.count(ballots, newest.frame.size))
 }

@@ -36,7 +36,9 @@ pub State is saved_state.Stored {
       if now is some(block) { frames.passes(address, block.frame) } else { true }
     })
 
-    tx.guard_rule("a block is accepted only when its checksum passes", blocks_pass)
+    kept_blocks_pass =
+      tx.keeps_rule("a block is accepted only when its checksum passes", blocks_pass)
+    proved require kept_blocks_pass
 
     bulletins_pass = after.bulletins.all_changes(before.bulletins, (id, _, now) => {
       if now is some(bulletin) and bulletin.phase is :complete {
@@ -167,6 +169,8 @@ pub fn State.status(self, id: BulletinId) -> Status {
 
 // No part of a bulletin is given out until the whole of it has passed.
 pub fn State.payload(self, address: Address) -> List<u8> {
+  claim if succeeds { @bulletins.row(address.0)?.phase == :complete }
+
   if @bulletin(address.0).phase is not :complete { fail Refusal.incomplete }
   block = @blocks.get(address) else fail Refusal.no_such_block
   copy frames.payload(block.frame)
@@ -174,6 +178,16 @@ pub fn State.payload(self, address: Address) -> List<u8> {
 
 // Returns one page of the repeat list: the unresolved blocks among the 512 that begin at `first`.
 pub fn State.repeats(self, id: BulletinId, first: BlockNumber) -> List<BlockNumber> {
+  claim succeeds == (@bulletins.row(id) is some(bulletin) and bulletin.phase is not :removed)
+  claim if succeeds and @bulletins.row(id) is some(bulletin) {
+    every number: BlockNumber {
+      result.has(number)
+        == (first <= number < first + 512
+          and number * bulletin.announcement.block_size < bulletin.announcement.size
+          and @blocks.row((id, number)) is none)
+    }
+  }
+
   end = min(Int(first) + repeats_per_page, @bulletin(id).announcement.block_count())
   var numbers = List<BlockNumber>()
   for number in Int(first)..end {
