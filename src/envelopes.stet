@@ -18,6 +18,11 @@ pub fn seal_request(name: Name, key: Key, nonce: u64, body: [u8]) -> List<u8> {
 }
 
 pub fn open_request(callers: Keys, datagram: [u8]) -> Signed? {
+  claim if result is some(signed) {
+    at = datagram.size - 32
+    at >= 0 and sha256.verify(signed.caller.key, datagram[..at], datagram[at..])
+  }
+
   (unsigned, tag) = try split_tag(datagram)
   (name, body) = read_header(try unsigned.strip_prefix(request_mark)) catch _ { return none }
   caller = try callers.get(try Name.of(try name.utf8()))

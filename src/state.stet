@@ -2,7 +2,7 @@
 import sha256
 import server/saved_state
 import server/store
-import ./ballot_boxes { BallotBox, Reception }
+import ./ballot_boxes { BallotBox, Reception, Source }
 import ./bulletins { Announcement, BlockNumber, Bulletin, BulletinId }
 import ./frames { Address, Frame, Signal }
 import ./keys { Name }
@@ -30,7 +30,8 @@ pub State is saved_state.Stored {
       before.bulletins,
       (_, was, now) => was is none or was?.announcement == now?.announcement,
     )
-    tx.guard_rule("an announcement never changes", announcements_are_fixed)
+    kept_announcements = tx.keeps_rule("an announcement never changes", announcements_are_fixed)
+    proved require kept_announcements
 
     blocks_pass = after.blocks.all_changes(before.blocks, (address, _, now) => {
       if now is some(block) { frames.passes(address, block.frame) } else { true }
@@ -42,13 +43,15 @@ pub State is saved_state.Stored {
 
     bulletins_pass = after.bulletins.all_changes(before.bulletins, (id, _, now) => {
       if now is some(bulletin) and bulletin.phase is :complete {
-        after.has_digest(id, bulletin.announcement)
+        has_digest(after.blocks, id, bulletin.announcement)
       } else {
         true
       }
     })
 
-    tx.guard_rule("a bulletin is complete only when its overall checksum passes", bulletins_pass)
+    kept_bulletins_pass =
+      tx.keeps_rule("a bulletin is complete only when its overall checksum passes", bulletins_pass)
+    proved require kept_bulletins_pass
 
     complete_is_fixed = after.blocks.all_changes(before.blocks, (address, _, _) => {
       not (before.is_complete(address.0) and after.is_complete(address.0))
@@ -75,6 +78,35 @@ pub fn State.remove(edit self, id: BulletinId) {
 }
 
 pub fn State.receive(edit self, address: Address, reception: Reception) -> Outcome {
+  spec is_counted = succeeds and result is not :duplicate | :stale
+
+  // A reception is counted once. After that, it changes nothing, whatever has come in between.
+  claim if is_counted {
+    not old @is_spent(address, reception.source) and @is_spent(address, reception.source)
+  }
+
+  claim if not is_counted { identical(self, old self) }
+  claim every other: Address {
+    every source: Source {
+      if old @is_spent(other, source) { @is_spent(other, source) }
+    }
+  }
+
+  // No number of bad copies can keep a good one from resolving its block.
+  claim if is_counted and frames.passes(address, reception.signal.frame) { result is not :waiting }
+
+  // A block that's been accepted stays so, unless its bulletin's overall checksum fails.
+  claim if succeeds and result is :resolved | :completed | :late {
+    @blocks.row(address) is not none
+  }
+
+  claim every other: Address {
+    if old @blocks.row(other) is some(block)
+        and not (succeeds and result is :restarted and other.0 == address.0) {
+      @blocks.row(other) == block
+    }
+  }
+
   (id, number) = address
   bulletin = @bulletin(id)
   announcement = bulletin.announcement
@@ -86,6 +118,10 @@ pub fn State.receive(edit self, address: Address, reception: Reception) -> Outco
   outcome = @count_vote(address, reception)
   is_last = outcome is :resolved and @blocks.count_under(id) == announcement.block_count()
   if is_last { @finish(id, bulletin) } else { outcome }
+}
+
+spec fn State.is_spent(self, address: Address, source: Source) -> Bool {
+  @boxes.row(address) is some(box) and box.is_spent(source)
 }
 
 fn State.count_vote(edit self, address: Address, reception: Reception) -> Outcome {
@@ -128,13 +164,13 @@ fn State.grade(edit self, reception: Reception, truth: Frame) {
 
 // Tests the overall checksum once every block is in. If it fails, any block could be the wrong one.
 fn State.finish(edit self, id: BulletinId, bulletin: Bulletin) -> Outcome {
-  if @has_digest(id, bulletin.announcement) {
+  if has_digest(@blocks, id, bulletin.announcement) {
     @bulletins.put(id, Bulletin { ..bulletin, phase: :complete })
     return :completed
   }
 
   _ = @blocks.remove_range(:under(id))
-  @bulletins.put(id, Bulletin { ..bulletin, restarts: bulletin.restarts + 1 })
+  @bulletins.put(id, Bulletin { ..bulletin, phase: :collecting, restarts: bulletin.restarts + 1 })
   :restarted
 }
 
@@ -153,10 +189,14 @@ fn State.track_record(self, station: Name) -> TrackRecord {
 fn State.is_complete(self, id: BulletinId) -> Bool { @bulletins.get(id)?.phase == :complete }
 
 // Whether every block is in, and together they have the announced overall checksum.
-fn State.has_digest(self, id: BulletinId, announcement: Announcement) -> Bool {
+fn has_digest(
+  blocks: store.Table<Address, Block>,
+  id: BulletinId,
+  announcement: Announcement,
+) -> Bool {
   var contents = List<u8>()
   for number in 0..announcement.block_count() {
-    block = @blocks.get((id, u16(number))) else return false
+    block = blocks.get((id, u16(number))) else return false
     contents.extend(frames.payload(block.frame))
   }
 

@@ -1,5 +1,5 @@
 import sha256
-import ./ballot_boxes { BroadcastNumber, Source }
+import ./ballot_boxes { BroadcastNumber }
 
 const text = "Storm warning for all northern waters."  // It makes blocks of 16, 16 and 6 bytes.
 
