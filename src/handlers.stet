@@ -39,7 +39,13 @@ fn carry_out(caller: Name, request: Request) -> Reply {
     }
     :forward(address, broadcast, signal) => {
       reception = Reception { source: Source { station: caller, broadcast }, signal }
-      :received(database.change(rules.no_caller(), (state, _) => state.receive(address, reception)))
+      outcome = database.change(rules.no_caller(), (state, _) => state.receive(address, reception))
+      if outcome is :completed { Log.line("bulletin {address.0} is complete") }
+      if outcome is :restarted {
+        Log.line("bulletin {address.0} failed its overall checksum, and has to be repeated in full")
+      }
+
+      :received(outcome)
     }
     :repeats(id, first) => :repeats(database.state().repeats(id, first))
     :status(id) => :status(database.state().status(id))

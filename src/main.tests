@@ -336,7 +336,9 @@ test "a bulletin with the wrong overall checksum isn't fetched, and is repeated 
   with_server(() => {
     expect announce(news.upper_ascii()) == Reply.done
     for number in 0..u16(2) { expect forward("oslo", number) == Reply.received(:resolved) }
+    since = checkpoint()
     expect forward("oslo", 2) == Reply.received(:restarted)
+    expect since.was_logged("bulletin 7 failed its overall checksum")
     expect failed_with(run_as("studio", "fetch 7 --out copy"), "isn't complete")
     expect run_as("studio", "repeats 7") == printed("0\n1\n2\n")
     expect run_as("studio", "status 7")
