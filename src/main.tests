@@ -138,6 +138,21 @@ test "whatever fails, a confirmed vote is kept, and a retry doesn't count it aga
   })
 }
 
+test "a retry isn't called a duplicate until the first copy is on disk" {
+  with_server(() => {
+    expect announce() == Reply.done
+    body = wire.encode_request(:forward((7, 0), 1, heard(0)))
+    datagram = envelopes.seal_request("oslo", key_of("oslo"), 0, body)
+    udp_connect_to("oslo", 8090)
+    set_disk_fault(:slow(2s))
+    for _ in 0..3 {
+      expect write_bytes("oslo", datagram, 250ms).bytes().is_empty()
+    }
+
+    expect not write_bytes("oslo", [], 10s).bytes().is_empty()
+  })
+}
+
 test "whatever fails, the last block and the bulletin are accepted together" {
   with_server(() => {
     expect announce() == Reply.done
