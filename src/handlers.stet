@@ -2,6 +2,7 @@
 import error
 import server/rules
 import ./ballot_boxes { Reception, Source }
+import ./bulletins { BulletinId }
 import ./envelopes { Signed }
 import ./keys { Name }
 import ./messages { Refusal, Reply, Request }
@@ -30,11 +31,8 @@ fn carry_out(caller: Name, request: Request) -> Reply {
       :done
     }
     :remove(id) => {
-      database.change(rules.no_caller(), (state, tx) => {
-        tx.allow_when_full()
-        state.remove(id)
-      })
-
+      // If this is cut short there's no reply, and the caller's next try carries on.
+      while remove_batch(id) {}
       :done
     }
     :forward(address, broadcast, signal) => {
@@ -52,4 +50,11 @@ fn carry_out(caller: Name, request: Request) -> Reply {
     :get_block(address) => :payload(database.state().payload(address))
     :stations(after) => :stations(database.state().standings(after))
   }
+}
+
+fn remove_batch(id: BulletinId) -> Bool {
+  database.change(rules.no_caller(), (state, tx) => {
+    tx.allow_when_full()
+    state.remove_batch(id)
+  })
 }

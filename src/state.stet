@@ -10,6 +10,9 @@ import ./messages { Outcome, Refusal, Standing, Status, repeats_per_page, statio
 import ./recovery
 import ./trust { TrackRecord }
 
+// Removing a bulletin is the way out when memory is full, and then only a small change fits.
+const removal_batch_size = 250
+
 // A block that has been accepted. One that has no row is unresolved.
 data Block { frame: Frame }
 
@@ -69,12 +72,14 @@ pub fn State.announce(edit self, id: BulletinId, announcement: Announcement) {
   if @bulletin(id).announcement != announcement { fail Refusal.id_in_use }
 }
 
-// The number is never used again, so an old datagram can't be taken for part of a new bulletin.
-pub fn State.remove(edit self, id: BulletinId) {
+// Closes a bulletin, removes one batch of its rows, and returns whether more are left. The number
+// is never used again, so an old datagram can't be taken for part of a new bulletin.
+pub fn State.remove_batch(edit self, id: BulletinId) -> Bool {
   bulletin = @bulletins.get(id) else fail Refusal.no_such_bulletin
-  _ = @blocks.remove_range(:under(id))
-  _ = @boxes.remove_range(:under(id))
   @bulletins.put(id, Bulletin { ..bulletin, phase: :removed })
+  _ = @blocks.remove_range(:under(id), limit: removal_batch_size)
+  _ = @boxes.remove_range(:under(id), limit: removal_batch_size)
+  @blocks.count_under(id) > 0 or @boxes.count_under(id) > 0
 }
 
 pub fn State.receive(edit self, address: Address, reception: Reception) -> Outcome {
@@ -194,13 +199,13 @@ fn has_digest(
   id: BulletinId,
   announcement: Announcement,
 ) -> Bool {
-  var contents = List<u8>()
+  var hash = sha256.Sha256.new()
   for number in 0..announcement.block_count() {
     block = blocks.get((id, u16(number))) else return false
-    contents.extend(frames.payload(block.frame))
+    hash.add(frames.payload(block.frame))
   }
 
-  sha256.sha256(contents) == announcement.digest
+  hash.digest() == announcement.digest
 }
 
 pub fn State.status(self, id: BulletinId) -> Status {

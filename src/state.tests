@@ -200,13 +200,28 @@ test "removing a bulletin frees its rows, but not its number or what was learned
   expect state.receive((7, 1), burst(sent(1), 5, "lima")) == :waiting
   announcement = state.bulletin(7).announcement
 
-  for _ in 0..2 { state.remove(7) }
+  for _ in 0..2 { expect not state.remove_batch(7) }
   expect state.blocks.all().keys() == [(8, 0)] and state.boxes.all().keys() == [(8, 0)]
   expect state.stations.has("lima")
   expect state.announce(7, announcement) fails Refusal.removed
   expect state.receive((7, 1), heard(sent(1))) fails Refusal.removed
   expect state.repeats(7, 0) fails Refusal.removed
-  expect state.remove(9) fails Refusal.no_such_bulletin
+  expect state.remove_batch(9) fails Refusal.no_such_bulletin
+}
+
+test "a large bulletin is closed at once, and removed in batches" {
+  var state = announced("a".repeat(600), block_size: 1)
+  for number in 0..u16(600) {
+    _ = state.receive((7, number), heard(frames.encode((7, number), "a")))
+  }
+
+  expect state.payload((7, 599)) == "a"
+
+  expect state.remove_batch(7)
+  expect state.payload((7, 599)) fails Refusal.removed
+  expect state.remove_batch(7)
+  expect not state.remove_batch(7)
+  expect state.blocks.size() == 0 and state.boxes.size() == 0
 }
 
 test "the pages of the longest repeat list cover every block once" {
