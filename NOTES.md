@@ -1,17 +1,43 @@
 # Notes
 
 ## Open questions
-- **What does the broadcast look like?** SPEC.md gives no format, so this program has its own: a
-  CRC-64 on each block and a SHA-256 on the bulletin. An existing service would need its own
-  format put in.
+- **What does the broadcast look like?** SPEC.md gives no format, so this program has its own
+  (PROTOCOL.md). An existing service would need its format put into src/frames.stet. With a block
+  checksum shorter than 64 bits, the limit of 32 flips would have to come down too.
 - **What if every block passes, and the bulletin doesn't?** Nothing shows which block is wrong, so
-  they all become unresolved and go back on the repeat list. That costs a whole broadcast.
+  they all become unresolved and go back on the repeat list. That costs a whole broadcast. Noise
+  practically never causes it, but announcing the wrong file does, and so can a station that forges
+  a block. The server doesn't say which station that was, and honest stations that were graded
+  against the forged block lose some weight for a while.
 
 ## Rules that must always hold
 1. A block is accepted only when its checksum passes.
 2. Nobody is given a bulletin unless its overall checksum passes.
 3. A reception that's forwarded twice gets one vote.
 4. The repeat list has exactly the blocks that are still unresolved.
-5. A copy that was heard correctly resolves its block, however many bad copies came before it.
+5. A new reception that was heard correctly resolves its block, however many bad ones came before.
 6. Nobody can vote in another station's name.
 7. What the server has confirmed isn't lost in a crash.
+
+## Other rules
+- A reception is one station's copy of one block from one broadcast. The first copy under that label
+  stands, even if a later one is better, so each pass over the blocks needs a higher broadcast number.
+- A copy with the same bytes and confidences as one that's still in the vote is a duplicate, under
+  any station's name or broadcast number.
+- Only a station's eight highest-numbered broadcasts of a block stay in the vote.
+- After the overall checksum fails, the old receptions stay counted, so it takes a new broadcast.
+- A block's vote is taken when a copy of it arrives. A change in the weights doesn't retake it.
+- A new station is taken at its word. Its weight then follows its recent errors at each of 16 levels
+  of confidence, and is nothing where it does no better than chance.
+- A copy that arrives after its block was accepted is still graded. Unresolved blocks grade nobody.
+- `stations` gives totals for all time, and lists only the stations that have been graded.
+- A repeat list of over 512 blocks is read in pages, so it may have a block that was resolved while
+  it was being read.
+- A bulletin can't be empty, its announcement can't be changed, and its number can't be used again.
+- Any caller with a key may read any bulletin. There's no quota for each station. When memory is
+  full, new receptions are refused until a bulletin is removed.
+- A `remove` that's cut short has closed the bulletin, and has to be run again to free the rest.
+- The keys file has a line of `ROLE NAME KEY` for each caller, and is read at startup. A key has at
+  least 16 bytes, and a name has up to 32 of a-z, 0-9, - and _.
+- `forward` reports and skips a bad line, and then exits with 1. A command gives up after about 20
+  seconds without a reply, and can be run again.
