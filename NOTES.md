@@ -39,5 +39,6 @@
 - A `remove` that's cut short has closed the bulletin, and has to be run again to free the rest.
 - The keys file has a line of `ROLE NAME KEY` for each caller, and is read at startup. A key has at
   least 16 bytes, and a name has up to 32 of a-z, 0-9, - and _.
+- If a reply is lost or slow, `forward` may call a reception a duplicate of its own first try.
 - `forward` reports and skips a bad line, and then exits with 1. A command gives up after about 20
   seconds without a reply, and can be run again.

@@ -20,7 +20,9 @@ call studio announce 7 bulletin --block-size 512
 
 call studio remove 7
 call studio announce 8 keys
-"$PROGRAM" encode 8 keys | "$PROGRAM" fade --seed 1 --snr 60 | call oslo forward 8 1 | grep "1 completed"
+"$PROGRAM" encode 8 keys | "$PROGRAM" fade --seed 1 --snr 60 | call oslo forward 8 1
+call studio fetch 8 --out recovered
+cmp keys recovered
 
 kill "$server"
 wait "$server"
