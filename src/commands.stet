@@ -35,13 +35,10 @@ fn status_of(server: Client, id: BulletinId) -> Status {
 }
 
 pub fn print_status(server: Client, id: BulletinId) {
-  Status { bulletin, accepted_blocks } = status_of(server, id)
-  total = bulletin.announcement.block_count()
-  Console.print("{bulletin.phase.name}: {accepted_blocks} of {total} blocks")
-  if bulletin.restarts > 0 {
-    Console.print(
-      "the overall checksum has failed {Int(bulletin.restarts).with_noun("time", "times")}"
-    )
+  Status { announcement, phase, restarts, accepted_blocks } = status_of(server, id)
+  Console.print("{phase.name}: {accepted_blocks} of {announcement.block_count()} blocks")
+  if restarts > 0 {
+    Console.print("the overall checksum has failed {Int(restarts).with_noun("time", "times")}")
   }
 }
 
@@ -52,8 +49,8 @@ pub fn print_repeats(server: Client, id: BulletinId) {
 // A restart puts blocks back on pages that have already been read, so they're all read again.
 fn repeat_list(server: Client, id: BulletinId) -> List<BlockNumber> {
   loop {
-    bulletin = status_of(server, id).bulletin
-    page_count = bulletin.announcement.block_count().ceil_div(repeats_per_page)
+    status = status_of(server, id)
+    page_count = status.announcement.block_count().ceil_div(repeats_per_page)
     requests = List.filled_by(page_count, page => Request.repeats(id, u16(page * repeats_per_page)))
     var numbers = List<BlockNumber>()
     for reply in server.ask_all(requests) {
@@ -61,15 +58,15 @@ fn repeat_list(server: Client, id: BulletinId) -> List<BlockNumber> {
       numbers.extend(page)
     }
 
-    if status_of(server, id).bulletin.restarts == bulletin.restarts { return numbers }
+    if status_of(server, id).restarts == status.restarts { return numbers }
   }
 }
 
 pub fn fetch(server: Client, id: BulletinId, out: Path) {
-  bulletin = status_of(server, id).bulletin
-  if bulletin.phase is not :complete { fail client.Failure.refused(Refusal.incomplete) }
+  status = status_of(server, id)
+  if status.phase is not :complete { fail client.Failure.refused(Refusal.incomplete) }
 
-  block_count = bulletin.announcement.block_count()
+  block_count = status.announcement.block_count()
   requests = List.filled_by(block_count, number => Request.get_block((id, u16(number))))
   var contents = List<u8>()
   for reply in server.ask_all(requests) {
@@ -77,7 +74,7 @@ pub fn fetch(server: Client, id: BulletinId, out: Path) {
     contents.extend(bytes)
   }
 
-  save_checked(out, contents, bulletin.announcement.digest)
+  save_checked(out, contents, status.announcement.digest)
 }
 
 fn save_checked(out: Path, contents: [u8], digest: [u8; 32]) {

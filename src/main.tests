@@ -6,7 +6,7 @@ import server/scenarios {
   CommandResult, checkpoint, run_command, write_file, power_loss, send_sigterm, set_disk_fault,
   start, udp_connect_to, write_bytes,
 }
-import ./bulletins { Announcement, BlockNumber, Bulletin, Phase }
+import ./bulletins { Announcement, BlockNumber, Phase }
 import ./envelopes
 import ./frames { Signal }
 import ./keys { Key, Name }
@@ -84,7 +84,7 @@ test "the bulletin can be read once its last block is in" {
     expect ask("perth", :get_block((7, 2))) == Reply.refused(:incomplete)
     expect forward("lima", 1) == Reply.received(:completed)
     expect ask("perth", :get_block((7, 2))) is some(:payload(bytes)) and bytes == "aters."
-    expect ask("perth", :status(7)) is some(:status(status)) and status.bulletin.phase is :complete
+    expect ask("perth", :status(7)) is some(:status(status)) and status.phase is :complete
   })
 }
 
@@ -386,8 +386,7 @@ fn run_against(arguments: Str, replies: [Reply]) -> CommandResult {
 }
 
 fn status_reply(phase: Phase, restarts: u32) -> Reply {
-  bulletin = Bulletin { announcement: announcement_of("Calm"), phase, restarts }
-  :status(Status { bulletin, accepted_blocks: 0 })
+  :status(Status { announcement: announcement_of("Calm"), phase, restarts, accepted_blocks: 0 })
 }
 
 test "the repeat list is read again if the bulletin restarts meanwhile" {

@@ -1,6 +1,6 @@
 // What a caller can ask, and what the server can reply.
 import ./ballot_boxes { BroadcastNumber }
-import ./bulletins { Announcement, BlockNumber, Bulletin, BulletinId }
+import ./bulletins { Announcement, BlockNumber, BulletinId, Phase }
 import ./frames { Address, Signal }
 import ./keys { Name, Role }
 import ./trust { Totals }
@@ -34,7 +34,7 @@ pub type Reply =
   | stations(List<Standing>)
   | refused(Refusal)
 
-pub data Status { bulletin: Bulletin, accepted_blocks: u32 }
+pub data Status { announcement: Announcement, phase: Phase, restarts: u32, accepted_blocks: u32 }
 
 pub data Standing { name: Name, totals: Totals }
 

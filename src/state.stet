@@ -209,7 +209,8 @@ fn has_digest(
 }
 
 pub fn State.status(self, id: BulletinId) -> Status {
-  Status { bulletin: @bulletin(id), accepted_blocks: u32(@blocks.count_under(id)) }
+  Bulletin { announcement, phase, restarts } = @bulletin(id)
+  Status { announcement, phase, restarts, accepted_blocks: u32(@blocks.count_under(id)) }
 }
 
 // No part of a bulletin is given out until the whole of it has passed.

@@ -181,7 +181,7 @@ test "a wrong block that passes its own checksum makes the bulletin start again"
   expect state.receive((7, 1), heard(sent(1))) == :resolved
   expect state.receive((7, 2), heard(sent(2))) == :restarted
   expect state.payload((7, 0)) fails Refusal.incomplete
-  expect state.repeats(7, 0) == [0, 1, 2] and state.status(7).bulletin.restarts == 1
+  expect state.repeats(7, 0) == [0, 1, 2] and state.status(7).restarts == 1
   expect state.repeats(8, 0) == [1]
 
   expect state.receive((7, 0), forged) == :duplicate

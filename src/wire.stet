@@ -1,6 +1,6 @@
 // Turns messages into bytes and back. Numbers are big-endian.
 import cursor { Cursor }
-import ./bulletins { Announcement, BlockNumber, Bulletin, Phase }
+import ./bulletins { Announcement, BlockNumber, Phase }
 import ./frames { Address, Frame, Signal }
 import ./keys { Name }
 import ./messages { Outcome, Refusal, Reply, Request, Standing, Status }
@@ -173,9 +173,9 @@ fn read_signal(edit input: Cursor) -> Signal {
 }
 
 fn put_status(edit out: List<u8>, status: Status) {
-  put_announcement(edit out, status.bulletin.announcement)
-  out.push(status.bulletin.phase.code)
-  out.put_be32(status.bulletin.restarts)
+  put_announcement(edit out, status.announcement)
+  out.push(status.phase.code)
+  out.put_be32(status.restarts)
   out.put_be32(status.accepted_blocks)
 }
 
@@ -183,8 +183,7 @@ fn read_status(edit input: Cursor) -> Status {
   announcement = read_announcement(edit input)
   code = input.u8()
   phase = Phase.all.first_where(each => each.code == code) else fail Malformed {}
-  bulletin = Bulletin { announcement, phase, restarts: input.be32() }
-  Status { bulletin, accepted_blocks: input.be32() }
+  Status { announcement, phase, restarts: input.be32(), accepted_blocks: input.be32() }
 }
 
 fn put_name(edit out: List<u8>, name: Name) {
