@@ -26,6 +26,7 @@
   any station's name or broadcast number.
 - Only a station's eight highest-numbered broadcasts of a block stay in the vote.
 - After the overall checksum fails, the old receptions stay counted, so it takes a new broadcast.
+  The old blocks keep their memory until new ones replace them, or the bulletin is removed.
 - A block's vote is taken when a copy of it arrives. A change in the weights doesn't retake it.
 - A new station is taken at its word. Its weight then follows its recent errors at each of 16 levels
   of confidence, and is nothing where it does no better than chance.

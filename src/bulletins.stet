@@ -19,8 +19,17 @@ pub table Phase | code: u8 {
   removed       | 3  // Only its announcement is left.
 }
 
-// `restarts` counts the times that every block passed and the overall checksum didn't.
-pub data Bulletin { announcement: Announcement, phase: Phase = :collecting, restarts: u32 = 0 }
+// One attempt to collect a bulletin's blocks.
+pub type Round = u32
+
+// `restarts` counts the times that every block passed and the overall checksum didn't. Each begins
+// a new round, but a bulletin that was saved before rounds were numbered is in round 0.
+pub data Bulletin {
+  announcement: Announcement,
+  phase: Phase = :collecting,
+  restarts: u32 = 0,
+  round: Round = 0,
+}
 
 // Returns none if the sizes are out of range, or would make too many blocks.
 pub fn Announcement.checked(size: Int, block_size: Int, digest: [u8; 32]) -> Announcement? {

@@ -3,7 +3,7 @@ import sha256
 import server/saved_state
 import server/store
 import ./ballot_boxes { BallotBox, Reception, Source }
-import ./bulletins { Announcement, BlockNumber, Bulletin, BulletinId }
+import ./bulletins { Announcement, BlockNumber, Bulletin, BulletinId, Round }
 import ./frames { Address, Frame, Signal }
 import ./keys { Name }
 import ./messages { Outcome, Refusal, Standing, Status, repeats_per_page, stations_per_page }
@@ -13,12 +13,21 @@ import ./trust { TrackRecord }
 // Removing a bulletin is the way out when memory is full, and then only a small change fits.
 const removal_batch_size = 250
 
-// A block that has been accepted. One that has no row is unresolved.
-data Block { frame: Frame }
+// A block stays accepted only for its round. So a restart needn't remove any rows, which would be
+// too large a change when memory is nearly full. The next round overwrites them.
+data Block { frame: Frame, round: Round = 0 }
+
+data BlockIndexes { round: store.Index<(BulletinId, Round)> }
+
+BlockIndexes is store.Indexes<Address, Block> {
+  fn add_keys(edit self, address: Address, block: Block) { @round.add((address.0, block.round)) }
+}
+
+type Blocks = store.Table<Address, Block, store.InMemory, BlockIndexes>
 
 pub type State {
   bulletins: store.Table<BulletinId, Bulletin> = store.Table(),
-  blocks: store.Table<Address, Block> = store.Table(),
+  blocks: Blocks = store.Table(),
   boxes: store.Table<Address, BallotBox> = store.Table(),
   stations: store.Table<Name, TrackRecord> = store.Table(),
 }
@@ -101,14 +110,12 @@ pub fn State.receive(edit self, address: Address, reception: Reception) -> Outco
   claim if is_counted and frames.passes(address, reception.signal.frame) { result is not :waiting }
 
   // A block that's been accepted stays so, unless its bulletin's overall checksum fails.
-  claim if succeeds and result is :resolved | :completed | :late {
-    @blocks.row(address) is not none
-  }
+  claim if succeeds and result is :resolved | :completed | :late { @accepted(address) is not none }
 
   claim every other: Address {
-    if old @blocks.row(other) is some(block)
+    if old @accepted(other) is some(frame)
         and not (succeeds and result is :restarted and other.0 == address.0) {
-      @blocks.row(other) == block
+      @accepted(other) == frame
     }
   }
 
@@ -120,8 +127,9 @@ pub fn State.receive(edit self, address: Address, reception: Reception) -> Outco
     fail Refusal.wrong_size
   }
 
-  outcome = @count_vote(address, reception)
-  is_last = outcome is :resolved and @blocks.count_under(id) == announcement.block_count()
+  outcome = @count_vote(address, bulletin.round, reception)
+  is_last =
+    outcome is :resolved and @accepted_count(id, bulletin.round) == announcement.block_count()
   if is_last { @finish(id, bulletin) } else { outcome }
 }
 
@@ -129,7 +137,13 @@ spec fn State.is_spent(self, address: Address, source: Source) -> Bool {
   @boxes.row(address) is some(box) and box.is_spent(source)
 }
 
-fn State.count_vote(edit self, address: Address, reception: Reception) -> Outcome {
+// The frame of a block that's been accepted, or none if the block is unresolved.
+spec fn State.accepted(self, address: Address) -> Frame? {
+  block = try @blocks.row(address)
+  if @bulletins.row(address.0)?.round == block.round { block.frame } else { none }
+}
+
+fn State.count_vote(edit self, address: Address, round: Round, reception: Reception) -> Outcome {
   var box = @boxes.get(address) else BallotBox()
   match box.admit(reception) {
     :duplicate => return :duplicate
@@ -137,10 +151,10 @@ fn State.count_vote(edit self, address: Address, reception: Reception) -> Outcom
     :counted => {}
   }
 
-  outcome = @try_to_accept(address, reception.signal, box.voters)
+  outcome = @try_to_accept(address, round, reception.signal, box.voters)
 
   // A late copy is graded too, or nothing would be learned about a slow station.
-  if @blocks.get(address) is some(block) {
+  if @block_in(round, address) is some(block) {
     for voter in box.empty() { @grade(voter, block.frame) }
   }
 
@@ -151,13 +165,14 @@ fn State.count_vote(edit self, address: Address, reception: Reception) -> Outcom
 fn State.try_to_accept(
   edit self,
   address: Address,
+  round: Round,
   newest: Signal,
   voters: [Reception],
 ) -> Outcome {
-  if @blocks.has(address) { return :late }
+  if @block_in(round, address) is not none { return :late }
   ballots = voters.map(voter => @track_record(voter.source.station).ballot(voter.signal))
   frame = recovery.recover(address, newest, ballots) else return :waiting
-  @blocks.insert(address, Block { frame })
+  @blocks.put(address, Block { frame, round })
   :resolved
 }
 
@@ -174,8 +189,8 @@ fn State.finish(edit self, id: BulletinId, bulletin: Bulletin) -> Outcome {
     return :completed
   }
 
-  _ = @blocks.remove_range(:under(id))
-  @bulletins.put(id, Bulletin { ..bulletin, phase: :collecting, restarts: bulletin.restarts + 1 })
+  (restarts, round) = (bulletin.restarts + 1, bulletin.round + 1)
+  @bulletins.put(id, Bulletin { ..bulletin, phase: :collecting, restarts, round })
   :restarted
 }
 
@@ -187,6 +202,15 @@ fn State.bulletin(self, id: BulletinId) -> Bulletin {
   bulletin
 }
 
+fn State.block_in(self, round: Round, address: Address) -> Block? {
+  block = try @blocks.get(address)
+  if block.round == round { block } else { none }
+}
+
+fn State.accepted_count(self, id: BulletinId, round: Round) -> Int {
+  @blocks.count_by(it => it.round, (id, round))
+}
+
 fn State.track_record(self, station: Name) -> TrackRecord {
   @stations.get(station) else TrackRecord {}
 }
@@ -194,11 +218,7 @@ fn State.track_record(self, station: Name) -> TrackRecord {
 fn State.is_complete(self, id: BulletinId) -> Bool { @bulletins.get(id)?.phase == :complete }
 
 // Whether every block is in, and together they have the announced overall checksum.
-fn has_digest(
-  blocks: store.Table<Address, Block>,
-  id: BulletinId,
-  announcement: Announcement,
-) -> Bool {
+fn has_digest(blocks: Blocks, id: BulletinId, announcement: Announcement) -> Bool {
   var hash = sha256.Sha256.new()
   for number in 0..announcement.block_count() {
     block = blocks.get((id, u16(number))) else return false
@@ -209,8 +229,8 @@ fn has_digest(
 }
 
 pub fn State.status(self, id: BulletinId) -> Status {
-  Bulletin { announcement, phase, restarts } = @bulletin(id)
-  Status { announcement, phase, restarts, accepted_blocks: u32(@blocks.count_under(id)) }
+  Bulletin { announcement, phase, restarts, round } = @bulletin(id)
+  Status { announcement, phase, restarts, accepted_blocks: u32(@accepted_count(id, round)) }
 }
 
 // No part of a bulletin is given out until the whole of it has passed.
@@ -230,14 +250,15 @@ pub fn State.repeats(self, id: BulletinId, first: BlockNumber) -> List<BlockNumb
       result.has(number)
         == (first <= number < first + 512
           and number * bulletin.announcement.block_size < bulletin.announcement.size
-          and @blocks.row((id, number)) is none)
+          and @accepted((id, number)) is none)
     }
   }
 
-  end = min(Int(first) + repeats_per_page, @bulletin(id).announcement.block_count())
+  Bulletin { announcement, round, .. } = @bulletin(id)
+  end = min(Int(first) + repeats_per_page, announcement.block_count())
   var numbers = List<BlockNumber>()
   for number in Int(first)..end {
-    if not @blocks.has((id, u16(number))) { numbers.push(u16(number)) }
+    if @block_in(round, (id, u16(number))) is none { numbers.push(u16(number)) }
   }
 
   numbers

@@ -192,6 +192,20 @@ test "a wrong block that passes its own checksum makes the bulletin start again"
   expect state.payload((7, 0)) == "Storm warning fo"
 }
 
+test "a block from before a restart doesn't count in any later round" {
+  var state = announced(text.upper_ascii())
+  for broadcast in 1..=u32(3) {
+    for number in 0..u16(3) {
+      expect state.status(7).accepted_blocks == number and state.repeats(7, 0).size == 3 - number
+      outcome = state.receive((7, number), heard(sent(number), broadcast: broadcast))
+      expect outcome == if number < 2 { :resolved } else { :restarted }
+    }
+  }
+
+  expect state.receive((7, 0), burst(sent(0), 5, "lima")) == :waiting
+  expect not state.stations.has("lima") and state.status(7).restarts == 3
+}
+
 test "removing a bulletin frees its rows, but not its number or what was learned" {
   var state = announced()
   state.announce(8, Announcement { size: 2, block_size: 1, digest: sha256.sha256("ab") })
