@@ -60,6 +60,14 @@ pub fn BallotBox.admit(edit self, reception: Reception) -> Admission {
     old @is_spent(reception.source) or any voter in old @voters { voter.signal == reception.signal }
   }
 
+  // Nothing else joins the vote, and a voter leaves only for its own station's later broadcasts.
+  claim every voter in @voters { voter == reception or (old @voters).has(voter) }
+  claim every voter in old @voters {
+    @voters.has(voter)
+      or (voter.source.station == reception.source.station
+        and later_count(voter.source, old @sources + [reception.source]) >= 8)
+  }
+
   source = reception.source
   if @sources.has(source) { return :duplicate }
 
@@ -85,6 +93,13 @@ pub fn BallotBox.admit(edit self, reception: Reception) -> Admission {
   }
 
   :counted
+}
+
+// The box as `admit` leaves it. This is for claims, which can't make a call that edits.
+pub fn BallotBox.after_admitting(self, reception: Reception) -> BallotBox {
+  var box = copy self
+  _ = box.admit(reception)
+  box
 }
 
 fn is_outdated(source: Source, sources: [Source]) -> Bool {

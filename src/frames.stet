@@ -40,6 +40,21 @@ pub fn passes(address: Address, frame: Frame) -> Bool { syndrome(address, frame)
 // Bits are numbered from the top of the first byte.
 fn mask(bit: Size) -> u8 { u8(0x80) >> (bit % 8) }
 
-pub fn is_set(bytes: [u8], bit: Size) -> Bool { (bytes[bit / 8] & mask(bit)) != 0 }
+pub spec fn has_bit(bytes: [u8], bit: Int) -> Bool {
+  opaque
+  0 <= bit < 8 * bytes.size and (bytes[bit / 8] >> (7 - bit % 8)) & 1 == 1
+}
 
-pub fn flip(edit bytes: [u8], bit: Size) { bytes[bit / 8] ^= mask(bit) }
+pub fn is_set(bytes: [u8], bit: Size) -> Bool {
+  claim result == has_bit(bytes, bit)
+
+  (bytes[bit / 8] & mask(bit)) != 0
+}
+
+pub fn flip(edit bytes: [u8], bit: Size) {
+  claim every other: Int {
+    has_bit(bytes, other) == (has_bit(old bytes, other) != (other == bit))
+  }
+
+  bytes[bit / 8] ^= mask(bit)
+}

@@ -9,6 +9,11 @@ pub fn recover(address: Address, newest: Signal, ballots: [Ballot]) -> Frame? {
   claim if result is some(frame) { frames.passes(address, frame) }
   claim if frames.passes(address, newest.frame) { result is some(frame) and frame == newest.frame }
 
+  // Unless the newest copy can be mended alone, the vote of just these ballots decides.
+  claim if flips.mend(address, taken_alone(newest)) is none {
+    result == flips.mend(address, vote.count(ballots, newest.frame.size))
+  }
+
   if flips.mend(address, taken_alone(newest)) is some(frame) { return frame }
   flips.mend(address, vote.count(ballots, newest.frame.size))
 }

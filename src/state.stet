@@ -9,6 +9,7 @@ import ./keys { Name }
 import ./messages { Outcome, Refusal, Standing, Status, repeats_per_page, stations_per_page }
 import ./recovery
 import ./trust { TrackRecord }
+import ./vote { Ballot }
 
 // Removing a bulletin is the way out when memory is full, and then only a small change fits.
 const removal_batch_size = 250
@@ -106,6 +107,13 @@ pub fn State.receive(edit self, address: Address, reception: Reception) -> Outco
     }
   }
 
+  // An unresolved block is decided by one ballot for each reception in its box, and by no others.
+  claim if is_counted and old @accepted(address) is none {
+    voters = (old @box(address)).after_admitting(reception).voters
+    verdict = recovery.recover(address, reception.signal, (old self).ballots_of(voters))
+    if result is :restarted { verdict is not none } else { @accepted(address) == verdict }
+  }
+
   // No number of bad copies can keep a good one from resolving its block.
   claim if is_counted and frames.passes(address, reception.signal.frame) { result is not :waiting }
 
@@ -144,7 +152,7 @@ spec fn State.accepted(self, address: Address) -> Frame? {
 }
 
 fn State.count_vote(edit self, address: Address, round: Round, reception: Reception) -> Outcome {
-  var box = @boxes.get(address) else BallotBox()
+  var box = @box(address)
   match box.admit(reception) {
     :duplicate => return :duplicate
     :stale => return :stale
@@ -170,10 +178,18 @@ fn State.try_to_accept(
   voters: [Reception],
 ) -> Outcome {
   if @block_in(round, address) is not none { return :late }
-  ballots = voters.map(voter => @track_record(voter.source.station).ballot(voter.signal))
-  frame = recovery.recover(address, newest, ballots) else return :waiting
+  frame = recovery.recover(address, newest, @ballots_of(voters)) else return :waiting
   @blocks.put(address, Block { frame, round })
   :resolved
+}
+
+fn State.ballots_of(self, voters: [Reception]) -> List<Ballot> {
+  claim result.size == voters.size
+  claim every at, voter in voters {
+    result[at] == (@stations.row(voter.source.station) else TrackRecord {}).ballot(voter.signal)
+  }
+
+  voters.map(voter => @track_record(voter.source.station).ballot(voter.signal))
 }
 
 fn State.grade(edit self, reception: Reception, truth: Frame) {
@@ -201,6 +217,8 @@ fn State.bulletin(self, id: BulletinId) -> Bulletin {
   if bulletin.phase is :removed { fail Refusal.removed }
   bulletin
 }
+
+fn State.box(self, address: Address) -> BallotBox { @boxes.get(address) else BallotBox() }
 
 fn State.block_in(self, round: Round, address: Address) -> Block? {
   block = try @blocks.get(address)

@@ -83,6 +83,20 @@ test "a bad copy that's forwarded again and again can't outvote the others" {
   expect state.receive((7, 0), burst(sent(0), 15, "perth")) == :resolved
 }
 
+// Each copy has one more wrong bit of its own, so no two are the same and none is enough alone.
+test "in a crowd of any size, a majority of one decides and a tie doesn't" {
+  var state = announced()
+  wrong_copies = each(1, 2, 3, 4, 5, 20, 50)
+  for index in 0..=2 * wrong_copies {
+    var frame = sent(0)
+    frames.flip(edit frame, 80 + index)
+    station: Name = "s{index}"
+    next = if index < wrong_copies { burst(frame, 5, station) } else { heard(frame, [], station) }
+    expect state.receive((7, 0), next)
+      == if index < 2 * wrong_copies { :waiting } else { :resolved }
+  }
+}
+
 test "a good copy wins against any number of bad ones, even if it claims no confidence" {
   var state = announced()
   for at in 10..24 {

@@ -54,6 +54,8 @@ fn Tally.with_byte(self, errors: u8) -> Tally {
 }
 
 pub fn TrackRecord.ballot(self, signal: Signal) -> Ballot {
+  claim result.frame == signal.frame
+
   by_level = List.filled_by(level_count, level => @weight(level))
   weights = signal.confidence.map(confidence => {
     if level_of(confidence) is some(level) { by_level[level] } else { Weight(0) }

@@ -12,15 +12,35 @@ pub data Guess { frame: Frame, certainty: List<Int> } where certainty.size == 8 
 // A tie gives a 0, with no certainty at all.
 pub fn count(ballots: [Ballot], size: frames.FrameSize) -> Guess {
   require ballots.all(ballot => ballot.frame.size == size)
+  claim result.frame.size == size
+  claim every bit in 0..8 * size {
+    frames.has_bit(result.frame, bit) == (margin(ballots, bit) > 0)
+      and result.certainty[bit] == margin(ballots, bit).abs()
+  }
 
   var frame = List.filled(size, u8(0)), certainty = List<Int>()
   for bit in 0..8 * size {
+    invariant frame.size == size and certainty.size == bit
+    invariant every done in 0..bit { certainty[done] == margin(ballots, done).abs() }
+    invariant every other in 0..8 * size {
+      frames.has_bit(frame, other) == (other < bit and margin(ballots, other) > 0)
+    }
+
     lead = ballots.sum(ballot => ballot.support(bit))
+    prove lead == margin(ballots, bit)
     if lead > 0 { frames.flip(edit frame, bit) }
     certainty.push(lead.abs())
   }
 
   Guess { frame, certainty }
+}
+
+// The weight of the ballots that say 1, less the weight of those that say 0. Each counts once.
+spec fn margin(ballots: [Ballot], bit: Int) -> Int {
+  ballots.sum(ballot => {
+    weight = Int(ballot.weights.get(bit / 8) else 0)
+    if frames.has_bit(ballot.frame, bit) { weight } else { -weight }
+  })
 }
 
 // This is positive if the ballot says that the bit is a 1, and negative if it says 0.
