@@ -6,3 +6,4 @@ limits src/main.stet
   may read $BACKUP_SENT, $--keys, $--key, args
   may edit $--data, $--out
   may connect to $--server
+  nobody may use saved_state.Tx.skip_proof

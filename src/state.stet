@@ -71,8 +71,24 @@ pub State is saved_state.Stored {
     })
 
     tx.guard_rule("a complete bulletin's blocks never change", complete_is_fixed)
+
+    if not tx.skips_proof {
+      proved require if before.is_valid() { after.is_valid() }
+    }
   }
 }
+
+// What's true of every state that the server can reach.
+spec fn State.is_valid(self) -> Bool {
+  // A good copy is never left waiting, so another that's just like it isn't taken for a duplicate.
+  every address: Address {
+    if @boxes.row(address) is some(box) {
+      every voter in box.voters { not frames.passes(address, voter.signal.frame) }
+    }
+  }
+}
+
+pub proof fn new_state_is_valid() { claim State {}.is_valid() }
 
 // ## Changes
 
@@ -114,8 +130,23 @@ pub fn State.receive(edit self, address: Address, reception: Reception) -> Outco
     if result is :restarted { verdict is not none } else { @accepted(address) == verdict }
   }
 
+  // Every reception that fits its bulletin is taken, and counted unless it's been counted before.
+  claim succeeds == old @expects(address, reception.signal.frame)
+  claim if succeeds and not old @is_spent(address, reception.source) {
+    is_counted or any voter in (old @box(address)).voters { voter.signal == reception.signal }
+  }
+
   // No number of bad copies can keep a good one from resolving its block.
   claim if is_counted and frames.passes(address, reception.signal.frame) { result is not :waiting }
+  claim if old @is_valid()
+      and old @expects(address, reception.signal.frame)
+      and old @accepted(address) is none
+      and not old @is_spent(address, reception.source)
+      and frames.passes(address, reception.signal.frame) {
+    succeeds
+      and (result is :restarted
+        or (result is :resolved | :completed and @accepted(address) == reception.signal.frame))
+  }
 
   // A block that's been accepted stays so, unless its bulletin's overall checksum fails.
   claim if succeeds and result is :resolved | :completed | :late { @accepted(address) is not none }
@@ -139,6 +170,15 @@ pub fn State.receive(edit self, address: Address, reception: Reception) -> Outco
   is_last =
     outcome is :resolved and @accepted_count(id, bulletin.round) == announcement.block_count()
   if is_last { @finish(id, bulletin) } else { outcome }
+}
+
+// Whether an open bulletin has such a block, and the frame is the size that the block was sent at.
+spec fn State.expects(self, address: Address, frame: Frame) -> Bool {
+  bulletin = @bulletins.row(address.0) else return false
+  bytes_left = bulletin.announcement.size - address.1 * bulletin.announcement.block_size
+  bulletin.phase is not :removed
+    and bytes_left > 0
+    and frame.size == min(bytes_left, bulletin.announcement.block_size) + 8
 }
 
 spec fn State.is_spent(self, address: Address, source: Source) -> Bool {

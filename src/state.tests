@@ -110,6 +110,22 @@ test "a good copy wins against any number of bad ones, even if it claims no conf
   expect state.receive((7, 0), good) == :resolved
 }
 
+// The claims say nothing about a call that panics, as one might at some size.
+test "a good copy gets into a box of two thousand bad ones" {
+  var state = announced(), box = BallotBox()
+  for index in 0..2_000 {
+    var frame = sent(2)
+    frame[0] = ~frame[0]
+    frame[1] = u8(index / 256)
+    frame[2] = u8(index % 256)
+    expect box.admit(burst(frame, 5, "s{index}")) == :counted
+  }
+
+  state.boxes.put((7, 2), box)
+  expect state.receive((7, 2), heard(sent(2))) == :resolved
+  expect state.accepted_count(7, 0) == 1 and state.stations.size() == 2_001
+}
+
 fn inverted(frame: Frame) -> Frame { frame.map(byte => ~byte) }
 
 // Oslo is wrong throughout, and sure of itself. Lima and Perth know where they faded.
