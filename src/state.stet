@@ -1,4 +1,6 @@
 // The stored data, and the rules that every change to it has to follow.
+part state_specs
+
 import sha256
 import server/saved_state
 import server/store
@@ -74,26 +76,17 @@ pub State is saved_state.Stored {
 
     if not tx.skips_proof {
       proved require if before.is_valid() { after.is_valid() }
+      proved require if before.is_valid() { complete_is_fixed }
     }
   }
 }
-
-// What's true of every state that the server can reach.
-spec fn State.is_valid(self) -> Bool {
-  // A good copy is never left waiting, so another that's just like it isn't taken for a duplicate.
-  every address: Address {
-    if @boxes.row(address) is some(box) {
-      every voter in box.voters { not frames.passes(address, voter.signal.frame) }
-    }
-  }
-}
-
-pub proof fn new_state_is_valid() { claim State {}.is_valid() }
 
 // ## Changes
 
 // Making the same announcement again is fine, since the first reply may have been lost.
 pub fn State.announce(edit self, id: BulletinId, announcement: Announcement) {
+  claim if old @is_valid() { @is_valid() }
+
   if not @bulletins.has(id) { return @bulletins.insert(id, Bulletin { announcement }) }
   if @bulletin(id).announcement != announcement { fail Refusal.id_in_use }
 }
@@ -101,15 +94,20 @@ pub fn State.announce(edit self, id: BulletinId, announcement: Announcement) {
 // Closes a bulletin, removes one batch of its rows, and returns whether more are left. The number
 // is never used again, so an old datagram can't be taken for part of a new bulletin.
 pub fn State.remove_batch(edit self, id: BulletinId) -> Bool {
+  claim if old @is_valid() { @is_valid() }
+
   bulletin = @bulletins.get(id) else fail Refusal.no_such_bulletin
   @bulletins.put(id, Bulletin { ..bulletin, phase: :removed })
   _ = @blocks.remove_range(:under(id), limit: removal_batch_size)
   _ = @boxes.remove_range(:under(id), limit: removal_batch_size)
+  proof if old @is_valid() { after_a_removal(old self, self, id) }
   @blocks.count_under(id) > 0 or @boxes.count_under(id) > 0
 }
 
 pub fn State.receive(edit self, address: Address, reception: Reception) -> Outcome {
   spec is_counted = succeeds and result is not :duplicate | :stale
+
+  claim if old @is_valid() { @is_valid() }
 
   // A reception is counted once. After that, it changes nothing, whatever has come in between.
   claim if is_counted {
@@ -158,6 +156,19 @@ pub fn State.receive(edit self, address: Address, reception: Reception) -> Outco
     }
   }
 
+  // The last block completes a bulletin whose blocks are right, and restarts any other.
+  claim if old @is_valid() and succeeds and old @bulletins.row(address.0) is some(bulletin) {
+    was_last = is_counted and result is not :waiting and old @lacks_only(address, bulletin)
+    is_whole = is_right(@blocks, address.0, bulletin.announcement)
+    (result is :completed) == (was_last and is_whole)
+      and (result is :restarted) == (was_last and not is_whole)
+  }
+
+  claim if succeeds and result is :completed { @is_complete(address.0) }
+  claim if old @is_valid() and succeeds and result is :restarted {
+    every number: BlockNumber { @accepted((address.0, number)) is none }
+  }
+
   (id, number) = address
   bulletin = @bulletin(id)
   announcement = bulletin.announcement
@@ -167,31 +178,15 @@ pub fn State.receive(edit self, address: Address, reception: Reception) -> Outco
   }
 
   outcome = @count_vote(address, bulletin.round, reception)
+  proof if old @is_valid() { after_a_vote(old self, self, address, bulletin) }
   is_last =
     outcome is :resolved and @accepted_count(id, bulletin.round) == announcement.block_count()
   if is_last { @finish(id, bulletin) } else { outcome }
 }
 
-// Whether an open bulletin has such a block, and the frame is the size that the block was sent at.
-spec fn State.expects(self, address: Address, frame: Frame) -> Bool {
-  bulletin = @bulletins.row(address.0) else return false
-  bytes_left = bulletin.announcement.size - address.1 * bulletin.announcement.block_size
-  bulletin.phase is not :removed
-    and bytes_left > 0
-    and frame.size == min(bytes_left, bulletin.announcement.block_size) + 8
-}
-
-spec fn State.is_spent(self, address: Address, source: Source) -> Bool {
-  @boxes.row(address) is some(box) and box.is_spent(source)
-}
-
-// The frame of a block that's been accepted, or none if the block is unresolved.
-spec fn State.accepted(self, address: Address) -> Frame? {
-  block = try @blocks.row(address)
-  if @bulletins.row(address.0)?.round == block.round { block.frame } else { none }
-}
-
 fn State.count_vote(edit self, address: Address, round: Round, reception: Reception) -> Outcome {
+  claim if old @no_good_copy_waits() { @no_good_copy_waits() }
+
   var box = @box(address)
   match box.admit(reception) {
     :duplicate => return :duplicate
@@ -240,6 +235,8 @@ fn State.grade(edit self, reception: Reception, truth: Frame) {
 
 // Tests the overall checksum once every block is in. If it fails, any block could be the wrong one.
 fn State.finish(edit self, id: BulletinId, bulletin: Bulletin) -> Outcome {
+  claim if old @is_ready_to_finish(id, bulletin) { @is_valid() }
+
   if has_digest(@blocks, id, bulletin.announcement) {
     @bulletins.put(id, Bulletin { ..bulletin, phase: :complete })
     return :completed
@@ -277,8 +274,16 @@ fn State.is_complete(self, id: BulletinId) -> Bool { @bulletins.get(id)?.phase =
 
 // Whether every block is in, and together they have the announced overall checksum.
 fn has_digest(blocks: Blocks, id: BulletinId, announcement: Announcement) -> Bool {
+  spec count = announcement.block_count()
+  claim result
+    == ((every number in 0..count { blocks.row((id, u16(number))) is not none })
+      and is_right(blocks, id, announcement))
+
   var hash = sha256.Sha256.new()
   for number in 0..announcement.block_count() {
+    invariant every earlier in 0..number { blocks.row((id, u16(earlier))) is not none }
+    invariant hash.has_input(contents(blocks, id, number))
+
     block = blocks.get((id, u16(number))) else return false
     hash.add(frames.payload(block.frame))
   }
@@ -293,7 +298,15 @@ pub fn State.status(self, id: BulletinId) -> Status {
 
 // No part of a bulletin is given out until the whole of it has passed.
 pub fn State.payload(self, address: Address) -> List<u8> {
-  claim if succeeds { @bulletins.row(address.0)?.phase == :complete }
+  spec id = address.0
+  claim if succeeds { @bulletins.row(id)?.phase == :complete }
+
+  // What's given out is that block's part of the bytes that have the announced overall checksum.
+  claim if succeeds { result == piece(@blocks, id, address.1) }
+  claim if @is_valid() and @bulletins.row(id) is some(bulletin) and bulletin.phase is :complete {
+    is_right(@blocks, id, bulletin.announcement)
+      and succeeds == (address.1 < bulletin.announcement.block_count())
+  }
 
   if @bulletin(address.0).phase is not :complete { fail Refusal.incomplete }
   block = @blocks.get(address) else fail Refusal.no_such_block

@@ -1,3 +1,4 @@
+import random
 import sha256
 import ./ballot_boxes { BroadcastNumber }
 
@@ -234,6 +235,22 @@ test "a block from before a restart doesn't count in any later round" {
 
   expect state.receive((7, 0), burst(sent(0), 5, "lima")) == :waiting
   expect not state.stations.has("lima") and state.status(7).restarts == 3
+}
+
+test "the last block completes a bulletin of any size, in any order" {
+  (size, block_size) = each((1, 1), (1, 512), (512, 512), (513, 512), (300, 1), (1_000, 7))
+  bulletin = List.filled_by(size, at => u8.wrap(at * 7))
+  var state = announced(bulletin, block_size)
+  payloads = bulletin.chunks(block_size).list()
+  var order = List.filled_by(payloads.size, number => u16(number)), rng = random.new(1)
+  rng.shuffle(edit order)
+  for done, number in order {
+    expect state.payload((7, number)) fails Refusal.incomplete
+    outcome = state.receive((7, number), heard(frames.encode((7, number), payloads[number])))
+    expect outcome == if done + 1 < order.size { :resolved } else { :completed }
+  }
+
+  expect order.sorted().map(number => state.payload((7, number))).join([]) == bulletin
 }
 
 test "removing a bulletin frees its rows, but not its number or what was learned" {

@@ -20,8 +20,6 @@ pub fn count(ballots: [Ballot], size: frames.FrameSize) -> Guess {
 
   var frame = List.filled(size, u8(0)), certainty = List<Int>()
   for bit in 0..8 * size {
-    invariant frame.size == size and certainty.size == bit
-    invariant every done in 0..bit { certainty[done] == margin(ballots, done).abs() }
     invariant every other in 0..8 * size {
       frames.has_bit(frame, other) == (other < bit and margin(ballots, other) > 0)
     }

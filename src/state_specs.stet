@@ -1,0 +1,200 @@
+// The terms that the claims in state.stet use, and their lemmas. None of this runs.
+part of state
+
+// ## Terms
+
+// Whether an open bulletin has such a block, and the frame is the size that the block was sent at.
+spec fn State.expects(self, address: Address, frame: Frame) -> Bool {
+  bulletin = @bulletins.row(address.0) else return false
+  bytes_left = bulletin.announcement.size - address.1 * bulletin.announcement.block_size
+  bulletin.phase is not :removed
+    and bytes_left > 0
+    and frame.size == min(bytes_left, bulletin.announcement.block_size) + 8
+}
+
+spec fn State.is_spent(self, address: Address, source: Source) -> Bool {
+  @boxes.row(address) is some(box) and box.is_spent(source)
+}
+
+// The frame of a block that's been accepted, or none if the block is unresolved.
+spec fn State.accepted(self, address: Address) -> Frame? {
+  block = try @blocks.row(address)
+  if @bulletins.row(address.0)?.round == block.round { block.frame } else { none }
+}
+
+spec fn State.all_in(self, id: BulletinId, announcement: Announcement) -> Bool {
+  every number: BlockNumber {
+    if number < announcement.block_count() { @accepted((id, number)) is not none }
+  }
+}
+
+// Whether this is the bulletin's one unresolved block.
+spec fn State.lacks_only(self, address: Address, bulletin: Bulletin) -> Bool {
+  every number: BlockNumber {
+    if number < bulletin.announcement.block_count() {
+      (@accepted((address.0, number)) is none) == (number == address.1)
+    }
+  }
+}
+
+// Whether a bulletin's blocks, joined in order, have the SHA-256 that was announced.
+spec fn is_right(blocks: Blocks, id: BulletinId, announcement: Announcement) -> Bool {
+  sha256.sha256_of(contents(blocks, id, announcement.block_count())) == announcement.digest
+}
+
+spec fn contents(blocks: Blocks, id: BulletinId, count: Int) -> [u8] {
+  claim result.size <= 512 * max(count, 0)
+
+  if count <= 0 {
+    []
+  } else {
+    contents(blocks, id, count - 1) + piece(blocks, id, count - 1)
+  }
+}
+
+// A block without its checksum.
+spec fn piece(blocks: Blocks, id: BulletinId, number: Int) -> [u8] {
+  if not (0 <= number < 65_536) { return [] }
+  block = blocks.row((id, u16(number))) else return []
+  block.frame[..block.frame.size - 8]
+}
+
+// ## Valid states
+
+// What's true of every state that the server can reach. `State.rules` proves that each change keeps
+// it true.
+spec fn State.is_valid(self) -> Bool {
+  @no_good_copy_waits()
+    and @blocks_belong()
+    and @complete_means_right()
+    and every id: BulletinId { @is_complete_when_all_in(id) }
+}
+
+pub proof fn new_state_is_valid() { claim State {}.is_valid() }
+
+// So a good copy is never taken for a duplicate of one that's in the vote.
+spec fn State.no_good_copy_waits(self) -> Bool {
+  every address: Address {
+    if @boxes.row(address) is some(box) {
+      every voter in box.voters { not frames.passes(address, voter.signal.frame) }
+    }
+  }
+}
+
+spec fn State.blocks_belong(self) -> Bool {
+  every address: Address {
+    if @blocks.row(address) is some(block) {
+      @bulletins.row(address.0) is some(bulletin)
+        and address.1 < bulletin.announcement.block_count()
+        and block.round <= bulletin.round
+    }
+  }
+}
+
+spec fn State.complete_means_right(self) -> Bool {
+  every id: BulletinId {
+    if @bulletins.row(id) is some(bulletin) and bulletin.phase is :complete {
+      is_right(@blocks, id, bulletin.announcement)
+    }
+  }
+}
+
+// So a bulletin is never stuck with nothing left to repeat.
+spec fn State.is_complete_when_all_in(self, id: BulletinId) -> Bool {
+  if @bulletins.row(id) is some(bulletin) and bulletin.phase is not :removed {
+    (bulletin.phase is :complete) == @all_in(id, bulletin.announcement)
+  }
+}
+
+// Valid, except that this bulletin's last block has just come in.
+spec fn State.is_ready_to_finish(self, id: BulletinId, bulletin: Bulletin) -> Bool {
+  @bulletins.row(id) == bulletin
+    and bulletin.phase is :collecting
+    and @all_in(id, bulletin.announcement)
+    and @no_good_copy_waits()
+    and @blocks_belong()
+    and @complete_means_right()
+    and every other: BulletinId { other == id or @is_complete_when_all_in(other) }
+}
+
+// ## Lemmas
+
+// A vote leaves a valid state valid, unless it has accepted the last block.
+proof fn after_a_vote(was: State, now: State, address: Address, bulletin: Bulletin) {
+  spec id = address.0
+  spec count = bulletin.announcement.block_count()
+  spec accepted_count = now.blocks.rows_with(it => it.round, (id, bulletin.round)).size()
+  spec is_new = was.accepted(address) is none and now.accepted(address) is not none
+
+  require was.is_valid(), now.no_good_copy_waits(), identical(now.bulletins, was.bulletins)
+  require was.bulletins.row(id) == bulletin, bulletin.phase is not :removed, address.1 < count
+  require every other: Address {
+    now.blocks.row(other) == was.blocks.row(other) or (other == address and is_new)
+  }
+
+  claim accepted_count <= count
+  claim if is_new {
+    (accepted_count == count) == was.lacks_only(address, bulletin)
+  }
+
+  claim if is_new and accepted_count == count {
+    now.is_ready_to_finish(id, bulletin)
+  } else {
+    now.is_valid()
+  }
+
+  prove now.blocks_belong()
+  counts_all_in(now, id, bulletin)
+  prove every other: BulletinId { other == id or now.is_complete_when_all_in(other) }
+  prove every other: BulletinId {
+    every size: Int {
+      if other != id or not is_new {
+        contents(now.blocks, other, size) == contents(was.blocks, other, size)
+      }
+    }
+  }
+
+  prove now.complete_means_right()
+}
+
+proof fn after_a_removal(was: State, now: State, id: BulletinId) {
+  require was.is_valid(), now.no_good_copy_waits(), now.blocks_belong()
+  require now.bulletins.row(id)?.phase == :removed
+  require every other: BulletinId {
+    other == id or now.bulletins.row(other) == was.bulletins.row(other)
+  }
+
+  require every other: Address {
+    other.0 == id or now.blocks.row(other) == was.blocks.row(other)
+  }
+
+  claim now.is_valid()
+
+  prove every other: BulletinId { now.is_complete_when_all_in(other) }
+  prove every other: BulletinId {
+    every size: Int {
+      other == id or contents(now.blocks, other, size) == contents(was.blocks, other, size)
+    }
+  }
+}
+
+// The index counts as many blocks as the bulletin has just when they're all in.
+proof fn counts_all_in(state: State, id: BulletinId, bulletin: Bulletin) {
+  spec rows = state.blocks.rows_with(it => it.round, (id, bulletin.round))
+  spec count = bulletin.announcement.block_count()
+
+  require state.blocks_belong(), state.bulletins.row(id) == bulletin
+
+  claim rows.size() <= count
+  claim (rows.size() == count) == state.all_in(id, bulletin.announcement)
+
+  keys = rows.keys()
+  prove every key: Address {
+    keys.has(key) == (key.0 == id and state.accepted(key) is not none)
+  }
+
+  pigeonhole_in_range(keys, key => Int(key.1), 0, count)
+  if state.all_in(id, bulletin.announcement) {
+    pigeonhole(range_list(0, count), n => (id, u16.wrap(n)), keys)
+  }
+}
