@@ -68,6 +68,11 @@ pub fn BallotBox.admit(edit self, reception: Reception) -> Admission {
         and later_count(voter.source, old @sources + [reception.source]) >= 8)
   }
 
+  // No station can use up another's vote.
+  claim every other: Source {
+    other.station == reception.source.station or @is_spent(other) == old @is_spent(other)
+  }
+
   source = reception.source
   if @sources.has(source) { return :duplicate }
 

@@ -5,6 +5,7 @@ import tasks
 import ./envelopes
 import ./handlers
 import ./keys { Keys }
+import ./state { State }
 import ./wire
 
 const max_datagram_size = 1_200  // This much crosses any usual network without being split.
@@ -50,9 +51,27 @@ fn answer(callers: Keys, datagram: [u8]) -> List<u8>? {
   // Someone who replays a request from a forged address can't use the server to amplify a flood.
   claim if result is some(reply) { reply.size <= datagram.size }
 
+  // A vote is cast only in the name of the station that signed it, and is just what that one sent.
+  claim before State.receive(_, address, reception) {
+    callers.by_name.get(reception.source.station) is some(caller)
+      and caller.role is :station
+      and envelopes.is_from(callers, datagram, caller)
+      and wire.decode_request(envelopes.body_of(datagram)) is some(:forward(to, broadcast, signal))
+      and (to, broadcast, signal) == (address, reception.source.broadcast, reception.signal)
+  }
+
+  claim before State.announce(_, _, _) { is_from_broadcaster(callers, datagram) }
+  claim before State.remove_batch(_, _) { is_from_broadcaster(callers, datagram) }
+
   signed = try envelopes.open_request(callers, datagram)
   key = signed.caller.key
   reply = envelopes.seal_reply(key, datagram, wire.encode_reply(handlers.respond(signed)))
   if reply.size <= datagram.size { return reply }
   envelopes.seal_reply(key, datagram, wire.encode_reply(:refused(:needs_padding)))
+}
+
+spec fn is_from_broadcaster(callers: Keys, datagram: [u8]) -> Bool {
+  any _, caller in callers.by_name {
+    caller.role is :broadcaster and envelopes.is_from(callers, datagram, caller)
+  }
 }

@@ -19,14 +19,33 @@ pub fn seal_request(name: Name, key: Key, nonce: u64, body: [u8]) -> List<u8> {
 
 pub fn open_request(callers: Keys, datagram: [u8]) -> Signed? {
   claim if result is some(signed) {
-    at = datagram.size - 32
-    at >= 0 and sha256.verify(signed.caller.key, datagram[..at], datagram[at..])
+    is_from(callers, datagram, signed.caller) and signed.body == body_of(datagram)
+  }
+
+  claim every caller: Caller {
+    if is_from(callers, datagram, caller) { result is not none }
   }
 
   (unsigned, tag) = try split_tag(datagram)
   (name, body) = read_header(try unsigned.strip_prefix(request_mark)) catch _ { return none }
-  caller = try callers.get(try Name.of(try name.utf8()))
+  caller = try callers.by_name.get(try Name.of(try name.utf8()))
   if sha256.verify(caller.key, unsigned, tag) { Signed { caller, body } } else { none }
+}
+
+// Whether a request has the name of this caller in the keys file, and a tag made with their key.
+pub spec fn is_from(callers: Keys, datagram: [u8], caller: Caller) -> Bool {
+  end = datagram.size - 32
+  callers.by_name.get(caller.name) == caller
+    and end >= 13 + caller.name.size
+    and datagram[..4] == "GFQ1"
+    and datagram[4] == caller.name.size
+    and datagram[5..5 + caller.name.size] == caller.name
+    and datagram[end..] == sha256.hmac_of(caller.key, datagram[..end])
+}
+
+pub spec fn body_of(datagram: [u8]) -> [u8] {
+  start = 13 + Int(datagram.get(4) else 0)
+  if start <= datagram.size - 32 { datagram[start..datagram.size - 32] } else { [] }
 }
 
 // A reply's tag also covers the whole of the request that it answers.

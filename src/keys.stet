@@ -14,7 +14,12 @@ pub type Role = broadcaster | station
 
 pub data Caller { role: Role, name: Name, key: Key }
 
-pub type Keys = Map<Name, Caller>
+pub type Keys { pub readonly by_name: Map<Name, Caller> = Map() }
+  claim every name, caller in @by_name { caller.name == name }
+  // Callers who shared a key could sign in each other's names.
+  claim every name, caller in @by_name {
+    every other_name, other in @by_name { other_name == name or other.key != caller.key }
+  }
 
 pub data BadLine { number: Int, problem: LogLine }
 
@@ -24,8 +29,24 @@ BadLine is Shown {
 
 // Reads lines of the form `ROLE NAME KEY`. Blank lines are skipped, as are those that begin with #.
 pub fn parse(text: Str) -> Keys {
-  var keys = Keys()
+  // Each caller's role, name and key come from one line, which isn't a comment.
+  claim if succeeds {
+    every _, caller in result.by_name {
+      any line in text.lines() { describes(line, caller) }
+    }
+  }
+
+  var keys = Map<Name, Caller>()
   for index, line in text.lines() {
+    invariant every name, caller in keys { caller.name == name }
+    invariant every name, caller in keys {
+      every other_name, other in keys { other_name == name or other.key != caller.key }
+    }
+
+    invariant every _, caller in keys {
+      any known in text.lines() { describes(known, caller) }
+    }
+
     if line.is_blank() or line.starts_with("#") { continue }
     number = index + 1
     [role, name, key] = line.words().list()[..]
@@ -37,13 +58,22 @@ pub fn parse(text: Str) -> Keys {
       key: Key.of(key) else fail BadLine { number, problem: "has a key of under 16 bytes" },
     }
 
-    // Callers who shared a key could sign in each other's names.
     if keys.any((_, other) => other.name == name or other.key == key) {
       fail BadLine { number, problem: "repeats a name or a key" }
     }
 
+    prove describes(line, caller)
     keys[caller.name] = caller
   }
 
-  keys
+  Keys { by_name: keys }
+}
+
+spec fn describes(line: [u8], caller: Caller) -> Bool {
+  words = line.word_list()
+  not line.starts_with("#")
+    and words.size == 3
+    and words[0] == caller.role.name
+    and words[1] == caller.name
+    and words[2] == caller.key
 }

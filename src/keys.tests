@@ -1,6 +1,6 @@
 test "comments and blank lines are skipped" {
   keys = parse("# Norway\n\nstation  oslo 0123456789abcdef\r\nbroadcaster studio fedcba9876543210")
-  expect keys.values() == [
+  expect keys.by_name.values() == [
     Caller { role: :station, name: "oslo", key: "0123456789abcdef" },
     Caller { role: :broadcaster, name: "studio", key: "fedcba9876543210" },
   ]

@@ -15,6 +15,14 @@ import ./keys
 import ./state { database }
 import ./transmitter
 
+// Nothing changes the state but a request, whose caller is looked up in the keys file.
+claim never uses saved_state.Database.change except [datagrams.answer]
+claim never uses ballot_boxes.BallotBox.admit except [state.State.receive]
+
+claim before datagrams.answer(callers, _) {
+  any keys.parse(_) returned parsed { identical(parsed, callers) }
+}
+
 data Serve {
   listen: net.Address,  // where to receive datagrams
   keys: cli.File,       // a line of ROLE NAME KEY for each caller
@@ -90,7 +98,7 @@ fn main() -> u8 {
 }
 
 fn client_for(remote: Remote) -> Client {
-  [caller] = keys.parse(io.read_text(remote.key.path())).values()[..]
+  [caller] = keys.parse(io.read_text(remote.key.path())).by_name.values()[..]
     else fail Problem { message: "the key file has to have exactly one key" }
 
   Client { server: remote.server, caller }

@@ -230,6 +230,17 @@ test "a station can't announce, and a stranger gets no reply" {
   })
 }
 
+test "a station that signs in another's name neither casts nor uses up that one's vote" {
+  with_server(() => {
+    expect announce() == Reply.done
+    body = wire.encode_request(:forward((7, 0), 1, heard(0)))
+    expect send("oslo", envelopes.seal_request("lima", key_of("oslo"), 0, body)).is_empty()
+    expect repeats() == Reply.repeats([0, 1, 2])
+    expect forward("lima", 0) == Reply.received(:resolved)
+    expect ask("studio", :stations(none)) is some(:stations([only])) and only.name == "lima"
+  })
+}
+
 test "the server won't start with a bad keys file" {
   scenarios.run(main, autostart: false, files: [("keys", "station oslo short")], () => {
     result = run_command(serve_arguments.join(" "))

@@ -121,6 +121,21 @@ pub fn State.receive(edit self, address: Address, reception: Reception) -> Outco
     }
   }
 
+  // Only this reception joins a box, and the box keeps its voters until the block is accepted.
+  claim every other: Address {
+    other == address or @boxes.row(other) == old @boxes.row(other)
+  }
+
+  claim if is_counted {
+    box = (old @box(address)).after_admitting(reception)
+    @box(address).sources == box.sources
+      and if result is :waiting {
+        @box(address).voters == box.voters
+      } else {
+        @box(address).voters.is_empty()
+      }
+  }
+
   // An unresolved block is decided by one ballot for each reception in its box, and by no others.
   claim if is_counted and old @accepted(address) is none {
     voters = (old @box(address)).after_admitting(reception).voters
