@@ -51,6 +51,9 @@ fn answer(callers: Keys, datagram: [u8]) -> List<u8>? {
   // Someone who replays a request from a forged address can't use the server to amplify a flood.
   claim if result is some(reply) { reply.size <= datagram.size }
 
+  // Every request that's properly signed is carried out.
+  claim if envelopes.open_request(callers, datagram) is not none { handlers.respond called }
+
   // A vote is cast only in the name of the station that signed it, and is just what that one sent.
   claim before State.receive(_, address, reception) {
     callers.by_name.get(reception.source.station) is some(caller)

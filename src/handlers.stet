@@ -1,15 +1,44 @@
 // Carries out one request. A change gets its reply only once it's on disk.
 import error
 import server/rules
+import server/saved_state { Database }
 import ./ballot_boxes { Reception, Source }
 import ./bulletins { BulletinId }
 import ./envelopes { Signed }
 import ./keys { Name }
 import ./messages { Refusal, Reply, Request }
-import ./state { database }
+import ./state { State, database }
 import ./wire
 
 pub fn respond(signed: Signed) -> Reply {
+  spec asked = wire.decode_request(signed.body)
+
+  // A change is confirmed only after the store has saved it.
+  claim if result is :done | :received(_) { Database.change returned _ }
+  claim if result is not :refused(_) { Database.change never failed }
+
+  // A station's reception is always put to the store, and is refused only if that change fails.
+  claim if signed.caller.role is :station and asked is some(:forward(_, _, _)) {
+    result is :received(_) or Database.change failed _
+  }
+
+  // A reply has what the state gave for that request.
+  claim if result is :received(outcome) {
+    any State.receive(_, _, _) returned given { given == outcome }
+  }
+
+  claim if result is :payload(bytes) {
+    any State.payload(_, address) returned given {
+      given == bytes and asked == Request.get_block(address)
+    }
+  }
+
+  claim if result is :repeats(numbers) {
+    any State.repeats(_, id, first) returned given {
+      given == numbers and asked == Request.repeats(id, first)
+    }
+  }
+
   request = wire.decode_request(signed.body) else return :refused(:malformed)
   if not request.is_allowed_for(signed.caller.role) { return :refused(:not_allowed) }
 

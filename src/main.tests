@@ -168,6 +168,60 @@ test "whatever fails, the last block and the bulletin are accepted together" {
   })
 }
 
+test "whatever fails, a restart takes back every block or none" {
+  with_server(() => {
+    expect announce(news.upper_ascii()) == Reply.done
+    for number in 0..u16(2) { expect forward("oslo", number) == Reply.received(:resolved) }
+    reply = simulate(() => forward("oslo", 2))
+
+    power_loss()
+    start([])
+    has_restarted = repeats() == Reply.repeats([0, 1, 2])
+    expect has_restarted
+      or (reply != Reply.received(:restarted) and repeats() == Reply.repeats([2]))
+    expect forward("oslo", 2) == Reply.received(if has_restarted { :duplicate } else { :restarted })
+
+    // The first round's rows are still on disk, and mustn't count in the second.
+    expect forward("lima", 1) == Reply.received(:resolved)
+    power_loss()
+    start([])
+    expect repeats() == Reply.repeats([0, 2])
+    expect ask("studio", :status(7)) is some(:status(status))
+      and (status.restarts, status.accepted_blocks) == (1, 1)
+  })
+}
+
+test "stations that bring the last block at the same time end the round once" {
+  with_server(() => {
+    is_right = each(true, false)
+    expect announce(if is_right { news } else { news.upper_ascii() }) == Reply.done
+    for number in 0..u16(2) { expect forward("oslo", number) == Reply.received(:resolved) }
+    replies = simulate(only: [], () => tasks.map(stations, station => forward(station, 2)))
+    if is_right {
+      expect count_of(replies, :completed) == 1 and count_of(replies, :late) == 2
+      expect repeats() == Reply.repeats([])
+    } else {
+      expect [Outcome.restarted, :resolved, :late].all(outcome => count_of(replies, outcome) == 1)
+      expect repeats() == Reply.repeats([0, 1])
+    }
+  })
+}
+
+test "whatever fails, a confirmed announcement or removal is kept" {
+  with_server(() => {
+    expect announce() == Reply.done
+    (announced, removed) = simulate(() => {
+      (ask("studio", :announce(8, announcement_of("Calm"))), ask("studio", :remove(7)))
+    })
+
+    power_loss()
+    start([])
+    expect announced != Reply.done or ask("studio", :repeats(8, 0)) == Reply.repeats([0])
+    expect repeats() == Reply.refused(:removed)
+      or (removed != Reply.done and repeats() == Reply.repeats([0, 1, 2]))
+  })
+}
+
 test "what's been learned about the stations survives a power failure" {
   with_server(() => {
     expect announce() == Reply.done
