@@ -54,6 +54,15 @@ fn answer(callers: Keys, datagram: [u8]) -> List<u8>? {
   // Every request that's properly signed is carried out.
   claim if envelopes.open_request(callers, datagram) is not none { handlers.respond called }
 
+  // A reply holds only what `respond` gave, which can't read a key, and the caller's own tag.
+  claim if result is some(sealed) {
+    envelopes.open_request(callers, datagram) is some(signed)
+      and (sealed == signed.seal_reply(datagram, wire.encode_reply(:refused(:needs_padding)))
+        or any handlers.respond(_) returned reply {
+          sealed == signed.seal_reply(datagram, wire.encode_reply(reply))
+        })
+  }
+
   // A vote is cast only in the name of the station that signed it, and is just what that one sent.
   claim before State.receive(_, address, reception) {
     callers.by_name.get(reception.source.station) is some(caller)
@@ -67,10 +76,9 @@ fn answer(callers: Keys, datagram: [u8]) -> List<u8>? {
   claim before State.remove_batch(_, _) { is_from_broadcaster(callers, datagram) }
 
   signed = try envelopes.open_request(callers, datagram)
-  key = signed.caller.key
-  reply = envelopes.seal_reply(key, datagram, wire.encode_reply(handlers.respond(signed)))
+  reply = signed.seal_reply(datagram, wire.encode_reply(handlers.respond(signed)))
   if reply.size <= datagram.size { return reply }
-  envelopes.seal_reply(key, datagram, wire.encode_reply(:refused(:needs_padding)))
+  signed.seal_reply(datagram, wire.encode_reply(:refused(:needs_padding)))
 }
 
 spec fn is_from_broadcaster(callers: Keys, datagram: [u8]) -> Bool {

@@ -2,14 +2,22 @@
 // the HMAC at the end of its request.
 import cursor
 import sha256
-import ./keys { Caller, Key, Keys, Name }
+import ./keys { Caller, Key, Keys, Name, Role }
 
 const request_mark = "GFQ1"
 const reply_mark = "GFR1"
 const tag_size = 32
 
-// A request whose signature was right. Only this module can make one.
-pub check Signed { pub caller: read Caller, pub body: [u8] }
+// A request whose signature was right. Only this module can make one, or read the key in it.
+pub check Signed { caller: read Caller, pub body: [u8] }
+
+pub fn Signed.name(self) -> Name { @caller.name }
+
+pub fn Signed.role(self) -> Role { @caller.role }
+
+pub fn Signed.seal_reply(self, request: [u8], body: [u8]) -> List<u8> {
+  seal_reply(@caller.key, request, body)
+}
 
 // The nonce makes each request different, so that an old reply can't pass for a new one.
 pub fn seal_request(name: Name, key: Key, nonce: u64, body: [u8]) -> List<u8> {
@@ -50,6 +58,10 @@ pub spec fn body_of(datagram: [u8]) -> [u8] {
 
 // A reply's tag also covers the whole of the request that it answers.
 pub fn seal_reply(key: Key, request: [u8], body: [u8]) -> List<u8> {
+  // The key is used for the tag, and for nothing else.
+  spec marked = "GFR1".bytes + body
+  claim result == marked + sha256.hmac_of(key, marked + sha256.sha256_of(request))
+
   unsigned = concat([reply_mark, body])
   concat([unsigned, sha256.hmac_bytes(key, concat([unsigned, sha256.sha256(request)]))])
 }

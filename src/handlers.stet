@@ -18,7 +18,7 @@ pub fn respond(signed: Signed) -> Reply {
   claim if result is not :refused(_) { Database.change never failed }
 
   // A station's reception is always put to the store, and is refused only if that change fails.
-  claim if signed.caller.role is :station and asked is some(:forward(_, _, _)) {
+  claim if signed.role() is :station and asked is some(:forward(_, _, _)) {
     result is :received(_) or Database.change failed _
   }
 
@@ -40,9 +40,9 @@ pub fn respond(signed: Signed) -> Reply {
   }
 
   request = wire.decode_request(signed.body) else return :refused(:malformed)
-  if not request.is_allowed_for(signed.caller.role) { return :refused(:not_allowed) }
+  if not request.is_allowed_for(signed.role()) { return :refused(:not_allowed) }
 
-  carry_out(signed.caller.name, request) catch e {
+  carry_out(signed.name(), request) catch e {
     match e {
       Refusal(refusal) => :refused(refusal)
       error.Error(failure) => {

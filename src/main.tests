@@ -295,6 +295,46 @@ test "a station that signs in another's name neither casts nor uses up that one'
   })
 }
 
+// All that Oslo is sent for a request of each kind, and for forgeries, while Lima has this key.
+fn sent_to_oslo(limas_key: Key) -> List<List<u8>> {
+  scenarios.kill()
+  write_file("keys", keys_file().replace(key_of("lima"), limas_key))
+  start([])
+  requests = [
+    Request.announce(7, announcement_of(news)),
+    :remove(7),
+    :forward((7, 0), 1, heard(0)),
+    :forward((8, 0), 1, heard(0)),
+    :repeats(7, 0),
+    :status(7),
+    :get_block((7, 0)),
+    :stations(none),
+    :stations("lima"),
+  ]
+  var replies = List<List<u8>>()
+  for body in requests.map(request => wire.encode_request(request))
+      + [['?'], ['R', 0, 0, 0, 7, 0, 0]] {
+    for name in ["oslo", "lima", "nobody"] {
+      replies.push(send("oslo", envelopes.seal_request(Name(name), key_of("oslo"), 0, body)))
+    }
+  }
+
+  replies
+}
+
+test "nothing that a station is sent depends on another's key, or holds its own" {
+  with_server(() => {
+    since = checkpoint()
+    expect announce() == Reply.done
+    expect forward("oslo", 0) == Reply.received(:resolved)
+    expect forward("lima", 0) == Reply.received(:late)
+    replies = sent_to_oslo(key_of("lima"))
+    expect replies.count(reply => not reply.is_empty()) == 11
+    expect replies == sent_to_oslo("quite-another-secret-of-another-length")
+    expect not replies.any(reply => reply.contains("secret")) and not since.was_logged("secret")
+  })
+}
+
 test "the server won't start with a bad keys file" {
   scenarios.run(main, autostart: false, files: [("keys", "station oslo short")], () => {
     result = run_command(serve_arguments.join(" "))
