@@ -18,11 +18,24 @@ pub type Address = (BulletinId, BlockNumber)
 pub data Signal { frame: Frame, confidence: List<u8> } where confidence.size == frame.size
 
 fn checksum(address: Address, payload: [u8]) -> u64 {
+  claim result == crc.crc64_of(0, label(address) + payload)
+
+  proof crc_continues(address.0.be_bytes(), address.1.be_bytes())
+  proof crc_continues(label(address), payload)
   crc.crc64(crc.crc64(crc.crc64(0, address.0.be_bytes()), address.1.be_bytes()), payload)
+}
+
+spec fn label(address: Address) -> [u8] {
+  big_endian_bytes(address.0, 4) + big_endian_bytes(address.1, 2)
+}
+
+proof fn crc_continues(first: [u8], rest: [u8]) {
+  claim crc.crc64_of(crc.crc64_of(0, first), rest) == crc.crc64_of(0, first + rest)
 }
 
 pub fn encode(address: Address, payload: [u8]) -> Frame {
   require 1 <= payload.size <= bulletins.max_block_size
+  claim passes(address, result) and result[..result.size - 8] == payload
 
   concat([payload, checksum(address, payload).be_bytes()])
 }
@@ -35,7 +48,13 @@ pub fn syndrome(address: Address, frame: Frame) -> u64 {
   checksum(address, payload(frame)) ^ heard
 }
 
-pub fn passes(address: Address, frame: Frame) -> Bool { syndrome(address, frame) == 0 }
+pub fn passes(address: Address, frame: Frame) -> Bool {
+  // The last eight bytes are the CRC-64 of the address and all the bytes before them.
+  spec end = frame.size - 8
+  claim result == (big_endian(frame[end..]) == crc.crc64_of(0, label(address) + frame[..end]))
+
+  syndrome(address, frame) == 0
+}
 
 // Bits are numbered from the top of the first byte.
 fn mask(bit: Size) -> u8 { u8(0x80) >> (bit % 8) }
