@@ -125,6 +125,7 @@ test "a good copy gets into a box of two thousand bad ones" {
   state.boxes.put((7, 2), box)
   expect state.receive((7, 2), heard(sent(2))) == :resolved
   expect state.accepted_count(7, 0) == 1 and state.stations.size() == 2_001
+  expect state.stations.all().values().all(record => record.totals.copies == 1)
 }
 
 fn inverted(frame: Frame) -> Frame { frame.map(byte => ~byte) }
