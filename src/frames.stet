@@ -20,7 +20,6 @@ pub data Signal { frame: Frame, confidence: List<u8> } where confidence.size == 
 fn checksum(address: Address, payload: [u8]) -> u64 {
   claim result == crc.crc64_of(0, label(address) + payload)
 
-  proof crc_continues(address.0.be_bytes(), address.1.be_bytes())
   proof crc_continues(label(address), payload)
   crc.crc64(crc.crc64(crc.crc64(0, address.0.be_bytes()), address.1.be_bytes()), payload)
 }

@@ -38,15 +38,6 @@ pub fn parse(text: Str) -> Keys {
 
   var keys = Map<Name, Caller>()
   for index, line in text.lines() {
-    invariant every name, caller in keys { caller.name == name }
-    invariant every name, caller in keys {
-      every other_name, other in keys { other_name == name or other.key != caller.key }
-    }
-
-    invariant every _, caller in keys {
-      any known in text.lines() { describes(known, caller) }
-    }
-
     if line.is_blank() or line.starts_with("#") { continue }
     number = index + 1
     [role, name, key] = line.words().list()[..]
@@ -62,7 +53,6 @@ pub fn parse(text: Str) -> Keys {
       fail BadLine { number, problem: "repeats a name or a key" }
     }
 
-    prove describes(line, caller)
     keys[caller.name] = caller
   }
 

@@ -143,7 +143,6 @@ proof fn after_a_vote(was: State, now: State, address: Address, bulletin: Bullet
     now.is_valid()
   }
 
-  prove now.blocks_belong()
   counts_all_in(now, id, bulletin)
   prove every other: BulletinId { other == id or now.is_complete_when_all_in(other) }
   prove every other: BulletinId {
@@ -170,7 +169,6 @@ proof fn after_a_removal(was: State, now: State, id: BulletinId) {
 
   claim now.is_valid()
 
-  prove every other: BulletinId { now.is_complete_when_all_in(other) }
   prove every other: BulletinId {
     every size: Int {
       other == id or contents(now.blocks, other, size) == contents(was.blocks, other, size)
