@@ -87,6 +87,10 @@ pub State is saved_state.Stored {
 pub fn State.announce(edit self, id: BulletinId, announcement: Announcement) {
   claim if old @is_valid() { @is_valid() }
 
+  // Announcing a number again doesn't reset its bulletin.
+  claim if old @bulletins.row(id) is not none { identical(self, old self) }
+  claim identical(self, State { ..old self, bulletins: @bulletins })
+
   if not @bulletins.has(id) { return @bulletins.insert(id, Bulletin { announcement }) }
   if @bulletin(id).announcement != announcement { fail Refusal.id_in_use }
 }
@@ -95,6 +99,12 @@ pub fn State.announce(edit self, id: BulletinId, announcement: Announcement) {
 // is never used again, so an old datagram can't be taken for part of a new bulletin.
 pub fn State.remove_batch(edit self, id: BulletinId) -> Bool {
   claim if old @is_valid() { @is_valid() }
+
+  // No other bulletin loses a block, or forgets which receptions it has counted.
+  claim every other: Address {
+    other.0 == id
+      or (@accepted(other) == old @accepted(other) and @boxes.row(other) == old @boxes.row(other))
+  }
 
   bulletin = @bulletins.get(id) else fail Refusal.no_such_bulletin
   @bulletins.put(id, Bulletin { ..bulletin, phase: :removed })
