@@ -50,25 +50,47 @@ in memory and on disk until the broadcaster runs `remove`.
 
 ## How sure it is
 **Proved**
-- Every block that the server accepts passes its checksum. For a block that was mended by flips,
-  that holds because the checksum is tested again on every call.
-- A bulletin is marked complete only when it passes the test of its overall checksum, and no block
-  is given out before that.
+- Every block that the server accepts has the CRC-64 that PROTOCOL.md describes. For a block that
+  was mended by flips, that holds because the checksum is tested again on every call.
+- A block is given out only from a complete bulletin, and is its part of the bytes that have the
+  announced SHA-256. A complete bulletin's blocks never change, and each can be read.
+- The last block completes a bulletin whose blocks have that SHA-256. It puts every block of any
+  other back on the repeat list.
 - Once a station's reception of a block from one broadcast has been counted, sending it again
   changes nothing, whatever has been forwarded in between. No two copies in a block's vote are
   identical.
-- A copy that passes its checksum resolves its block whenever it's counted, however many bad copies
-  came first. No reception undoes an accepted block, unless the overall checksum then fails.
+- Each copy in the vote has exactly one ballot, and each bit goes to the side with more weight. A
+  copy leaves the vote only when the block is accepted, or for eight later ones from its station.
+- A station's reception that fits its bulletin is counted, unless its label has been used or is
+  stale, the same copy is in the vote, or the store can't save it.
+- A copy that passes its checksum, under a new label, resolves its block however many bad copies
+  came first. An accepted block stays so, unless its bulletin restarts or is removed.
 - Each page of the repeat list has exactly the unresolved blocks in its range.
-- A reply is never larger than its request, so the server can't amplify a flood.
+- A vote is cast only for the station that the datagram names, and only if the datagram's tag was
+  made with the key on that station's line of the keys file. No two callers share a key. Announcing
+  and removing take a broadcaster's tag in the same way.
+- A change is confirmed only after the store has said that it's saved.
+- A reply has only the handler's answer and the caller's own tag, and the compiler keeps the keys
+  from the handlers. It's never larger than its request, so the server can't amplify a flood.
+
+**Where the proofs stop**
+- They say nothing about a request that panics, or runs out of time or memory. That gets no reply.
+- They begin at a datagram's bytes and the keys file's text, and take a request's body to mean
+  whatever the program's reader says it does. They end at the reply that's handed to the writer.
+- They take the store's word for its tables and its disk, and suppose that a tag can't be forged.
+- Those about complete bulletins and good copies start from an empty server. Data that was saved by
+  an earlier version is assumed to be as sound.
 
 **Checked as it runs**
-- A complete bulletin's blocks never change.
+- The store also refuses any change that would accept a bad block, complete a bad bulletin, or alter
+  an announcement or a complete bulletin's blocks.
 - `fetch` tests the overall checksum again before it saves anything.
 
 **Only tested**
-- That the two checksums are worked out as PROTOCOL.md says, and the format of the datagrams.
-- The vote, the learning, and that the flips find a mend whenever there is one.
-- That nobody can vote in another station's name, or act outside their role.
-- That `repeats` joins the pages into the whole list.
+- The format of the requests' and replies' bodies, the sockets, and that the server reads the keys
+  file that it was given.
+- What weight a ballot gets, the learning, and that the flips find a mend whenever there is one.
+- That `repeats` joins the pages into the whole list, and the count of blocks in `status`.
 - That confirmed changes survive a crash, a power failure or a full disk.
+- That the largest bulletin can be recovered, and a good copy gets past two thousand bad ones. With
+  memory nearly full, a bulletin of 65,536 blocks can still complete, restart or be removed.
