@@ -59,12 +59,14 @@ in memory and on disk until the broadcaster runs `remove`.
 - Once a station's reception of a block from one broadcast has been counted, sending it again
   changes nothing, whatever has been forwarded in between. No two copies in a block's vote are
   identical.
-- Each copy in the vote has exactly one ballot, and each bit goes to the side with more weight. A
-  copy leaves the vote only when the block is accepted, or for eight later ones from its station.
+- Each copy in the vote has exactly one ballot, and each bit goes to the side with more weight. No
+  reception pushes a copy out of an unresolved block's vote, until its own station has sent eight
+  later ones.
 - A station's reception that fits its bulletin is counted, unless its label has been used or is
   stale, the same copy is in the vote, or the store can't save it.
-- A copy that passes its checksum, under a new label, resolves its block however many bad copies
-  came first. An accepted block stays so, unless its bulletin restarts or is removed.
+- A copy that passes its checksum resolves its block however many bad copies came first, unless its
+  label has been used or is stale. An accepted block stays so until its bulletin restarts or is
+  removed.
 - Each page of the repeat list has exactly the unresolved blocks in its range.
 - A vote is cast only for the station that the datagram names, and only if the datagram's tag was
   made with the key on that station's line of the keys file. No two callers share a key. Announcing
