@@ -37,9 +37,17 @@ fn send(socket: Str, datagram: [u8]) -> List<u8> {
   write_bytes(socket, datagram, 5s).bytes()
 }
 
+// Like a real client, this uses a new nonce and passes over late replies to earlier requests.
 fn ask_in_bytes(caller: Name, body: [u8]) -> List<u8>? {
-  datagram = envelopes.seal_request(caller, key_of(caller), 0, body)
-  envelopes.open_reply(key_of(caller), datagram, send(caller, datagram))
+  nonce = Random.bytes(8).be64(0) else panic("there are 8 bytes")
+  datagram = envelopes.seal_request(caller, key_of(caller), nonce, body)
+  var reply = send(caller, datagram)
+  while not reply.is_empty() {
+    if envelopes.open_reply(key_of(caller), datagram, reply) is some(answer) { return answer }
+    reply = send(caller, [])
+  }
+
+  none
 }
 
 fn ask(caller: Name, request: Request) -> Reply? {
@@ -135,6 +143,16 @@ test "whatever fails, a confirmed vote is kept, and a retry doesn't count it aga
     power_loss()
     start([])
     expect forward_damaged(2, 0) == Reply.received(:resolved)
+  })
+}
+
+test "a refusal that the network delivers twice isn't taken for the retry's reply" {
+  with_server(() => {
+    expect announce() == Reply.done
+    expect forward_damaged(0, 0) == Reply.received(:waiting)
+    faults = "error(Disk.write_at, 1, failed(other)), repeated(datagram, 2)"
+    expect simulate(replay: faults, () => forward_damaged(1, 0)) == Reply.refused(:try_later)
+    expect forward_damaged(1, 0) == Reply.received(:waiting)
   })
 }
 
