@@ -159,6 +159,21 @@ test "a station that was wrong before can't spoil the next block" {
   expect vote_on_block_1(edit taught) == :resolved
 }
 
+test "honest stations that were graded against a forged block can still recover the others" {
+  var state = announced()
+  forged = frames.encode((7, 0), frames.payload(inverted(sent(0))))
+  expect state.receive((7, 0), heard(forged, station: "cairo")) == :resolved
+  for station in [Name("oslo"), "lima", "perth"] {
+    for broadcast in 1..=u32(4) {
+      expect state.receive((7, 0), heard(sent(0), [], station, broadcast)) == :late
+    }
+  }
+
+  expect state.receive((7, 1), burst(sent(1), 5, "oslo")) == :waiting
+  expect state.receive((7, 1), burst(sent(1), 10, "lima")) == :waiting
+  expect state.receive((7, 1), burst(sent(1), 15, "perth")) == :resolved
+}
+
 test "a reception that's forwarded again isn't graded again" {
   var state = announced()
   copies = [burst(sent(0), 5, "oslo"), heard(sent(0), station: "lima"), burst(sent(0), 9, "perth")]
