@@ -153,6 +153,14 @@ pub fn State.receive(edit self, address: Address, reception: Reception) -> Outco
     if result is :restarted { verdict is not none } else { @accepted(address) == verdict }
   }
 
+  // Nothing that's been learned can hold up a block that a new server would recover from its
+  // copies.
+  claim if is_counted {
+    voters = (old @box(address)).after_admitting(reception).voters
+    result is not :waiting
+      or recovery.recover(address, reception.signal, State {}.ballots_of(voters)) is none
+  }
+
   // Every reception that fits its bulletin is taken, and counted unless it's been counted before.
   claim succeeds == old @expects(address, reception.signal.frame)
   claim if succeeds and not old @is_spent(address, reception.source) {
