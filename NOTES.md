@@ -30,6 +30,8 @@
 - A block's vote is taken when a copy of it arrives. A change in the weights doesn't retake it.
 - A new station is taken at its word. Its weight then follows its recent errors at each of 16 levels
   of confidence, and is nothing where it does no better than chance.
+- If the learned weights don't recover a block, the vote is taken again with every station at its
+  word. So stations that were graded against wrong blocks still recover others, and earn trust back.
 - A copy that arrives after its block was accepted is still graded. Unresolved blocks grade nobody.
 - `stations` gives totals for all time, and lists only the stations that have been graded.
 - A repeat list of over 512 blocks is read in pages, so it may have a block that was resolved while

@@ -62,6 +62,8 @@ in memory and on disk until the broadcaster runs `remove`.
 - Each copy in the vote has exactly one ballot, and each bit goes to the side with more weight. No
   reception pushes a copy out of an unresolved block's vote, until its own station has sent eight
   later ones.
+- Whatever has been learned about the stations, a vote that would recover a block on a new server
+  recovers it on this one.
 - A station's reception that fits its bulletin is counted, unless its label has been used or is
   stale, the same copy is in the vote, or the store can't save it.
 - A copy that passes its checksum resolves its block however many bad copies came first, unless its

@@ -150,11 +150,11 @@ pub fn State.receive(edit self, address: Address, reception: Reception) -> Outco
   claim if is_counted and old @accepted(address) is none {
     voters = (old @box(address)).after_admitting(reception).voters
     verdict = recovery.recover(address, reception.signal, (old self).ballots_of(voters))
+      else recovery.recover(address, reception.signal, State {}.ballots_of(voters))
     if result is :restarted { verdict is not none } else { @accepted(address) == verdict }
   }
 
-  // Nothing that's been learned can hold up a block that a new server would recover from its
-  // copies.
+  // Nothing that's been learned can hold up a block that a new server would recover.
   claim if is_counted {
     voters = (old @box(address)).after_admitting(reception).voters
     result is not :waiting
@@ -246,9 +246,16 @@ fn State.try_to_accept(
   voters: [Reception],
 ) -> Outcome {
   if @block_in(round, address) is not none { return :late }
-  frame = recovery.recover(address, newest, @ballots_of(voters)) else return :waiting
+  frame = @verdict(address, newest, voters) else return :waiting
   @blocks.put(address, Block { frame, round })
   :resolved
+}
+
+// The weights may have been learned from wrong blocks, and only an accepted block can correct them.
+// So if they fail, the vote is taken again as on a new server, with every station at its word.
+fn State.verdict(self, address: Address, newest: Signal, voters: [Reception]) -> Frame? {
+  recovery.recover(address, newest, @ballots_of(voters))
+    else recovery.recover(address, newest, State {}.ballots_of(voters))
 }
 
 fn State.ballots_of(self, voters: [Reception]) -> List<Ballot> {

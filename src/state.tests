@@ -172,6 +172,9 @@ test "honest stations that were graded against a forged block can still recover 
   expect state.receive((7, 1), burst(sent(1), 5, "oslo")) == :waiting
   expect state.receive((7, 1), burst(sent(1), 10, "lima")) == :waiting
   expect state.receive((7, 1), burst(sent(1), 15, "perth")) == :resolved
+
+  // That block grades them again, which is how they get their weight back.
+  expect state.track_record("oslo").totals.copies == 5
 }
 
 test "a reception that's forwarded again isn't graded again" {
