@@ -380,10 +380,10 @@ test "SIGTERM stops the server at once" {
 
 // ## The commands that call the server
 
-fn run_as(caller: Name, arguments: Str, input: Str = "") -> CommandResult {
+fn run_as(caller: Name, arguments: Str, input: Str = "", port_number: Int = 8090) -> CommandResult {
   role = if caller == "studio" { "broadcaster" } else { "station" }
   write_file("{caller}.key", "{role} {caller} {key_of(caller)}\n")
-  run_command("{arguments} --server 127.0.0.1:8090 --key {caller}.key", input: input)
+  run_command("{arguments} --server 127.0.0.1:{port_number} --key {caller}.key", input: input)
 }
 
 fn printed(stdout: Str) -> CommandResult { CommandResult { stdout } }
@@ -481,6 +481,33 @@ test "a bulletin with the wrong overall checksum isn't fetched, and is repeated 
     expect run_as("studio", "repeats 7") == printed("0\n1\n2\n")
     expect run_as("studio", "status 7")
       == printed("collecting: 0 of 3 blocks\nthe overall checksum has failed 1 time\n")
+  })
+}
+
+// Runs a command through an eavesdropper, and also returns the datagrams that it sent.
+fn run_overheard(caller: Name, arguments: Str, input: Str = "") -> (CommandResult, List<List<u8>>) {
+  scenarios.udp_listen_at("eavesdropper", 9000)
+  tasks.all(
+    () => run_as(caller, arguments, input, port_number: 9000),
+    () => {
+      var overheard = List<List<u8>>(), datagram = write_bytes("eavesdropper", [], 1s).bytes()
+      while not datagram.is_empty() {
+        overheard.push(datagram)
+        datagram = write_bytes("eavesdropper", send("onward", datagram), 1s).bytes()
+      }
+
+      overheard
+    },
+  )
+}
+
+test "a stranger can't remove a bulletin by replaying a removal from before it was announced" {
+  with_server(() => {
+    (result, overheard) = run_overheard("studio", "remove 7")
+    expect failed_with(result, "hasn't been announced")
+    expect announce() == Reply.done
+    for datagram in overheard { _ = send("stranger", datagram) }
+    expect repeats() == Reply.repeats([0, 1, 2])
   })
 }
 
