@@ -511,6 +511,20 @@ test "a stranger can't remove a bulletin by replaying a removal from before it w
   })
 }
 
+test "a command that's run too early sends nothing that can change the bulletin later" {
+  with_server(() => {
+    caller = each(Name("studio"), "oslo")
+    arguments = each("remove 7", "forward 7 1", "status 7", "repeats 7", "fetch 7 --out copy")
+    (result, overheard) = run_overheard(caller, arguments, line_of(0, heard(0, [9])))
+    expect result.exit_code == 1 and not overheard.is_empty()
+    expect announce() == Reply.done
+    for datagram in overheard { _ = send("stranger", datagram) }
+
+    expect repeats() == Reply.repeats([0, 1, 2])
+    expect forward("oslo", 0) == Reply.received(:resolved)
+  })
+}
+
 // Plays the server for one request, and returns that request.
 fn reply_with(reply: Reply, edit pending: List<u8>) -> Request? {
   if pending.is_empty() { pending = write_bytes("server", [], 1s).bytes() }
