@@ -27,6 +27,8 @@ request. Use a random nonce, so that an old reply can't pass for a new one. Noth
 
 - A datagram with an unknown name or a wrong tag gets no reply.
 - Any request is safe to repeat, so send it again if no reply comes.
+- Don't send `D` or `F` until `S` has shown that the bulletin was announced. A datagram never
+  expires, so whoever overheard one that came too early could make it take effect later.
 - A change is on disk before it's confirmed.
 - A reply is never larger than its request. A body may end with any number of zeros, so pad `R`,
   `S`, `G` and `T` to 1,025 bytes.

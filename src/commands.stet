@@ -21,7 +21,17 @@ pub fn announce(server: Client, id: BulletinId, contents: [u8], block_size: Bloc
   make_change(server, :announce(id, announcement_of(contents, block_size)))
 }
 
-pub fn remove(server: Client, id: BulletinId) { make_change(server, :remove(id)) }
+pub fn remove(server: Client, id: BulletinId) {
+  check_announced(server, id)
+  make_change(server, :remove(id))
+}
+
+// Call this before signing a change to a bulletin. One that's refused for being too early would
+// still be good later, when anyone who had overheard it could send it again.
+pub fn check_announced(server: Client, id: BulletinId) {
+  reply = server.ask(:status(id))
+  if reply is not :status(_) | :refused(:removed) { fail client.unexpected(reply) }
+}
 
 fn make_change(server: Client, request: Request) {
   reply = server.ask(request)

@@ -3,6 +3,7 @@ import io
 import ./ballot_boxes { BroadcastNumber }
 import ./bulletins { BulletinId }
 import ./client { Client }
+import ./commands
 import ./lines
 import ./messages { Outcome, Request }
 
@@ -26,6 +27,9 @@ pub fn forward(server: Client, id: BulletinId, broadcast: BroadcastNumber) -> Bo
       requests.push(:forward((id, number), broadcast, signal))
       line_numbers.push(line_number)
     }
+
+    // A station may start listening before the announcement, so this waits for its first reception.
+    if outcomes.is_empty() and not requests.is_empty() { commands.check_announced(server, id) }
 
     for index, reply in server.ask_all(requests) {
       match reply {

@@ -402,7 +402,7 @@ test "the broadcaster announces a file, follows it and removes it" {
     expect run_as("studio", "stations")
       == printed("lima: 1 graded, 0.00% of bits wrong\noslo: 1 graded, 20.83% of bits wrong\n")
 
-    expect run_as("studio", "remove 7") == printed("")
+    for _ in 0..2 { expect run_as("studio", "remove 7") == printed("") }
     expect failed_with(run_as("studio", "status 7"), "has been removed")
   })
 }
@@ -441,6 +441,19 @@ test "a reception is forwarded without waiting for the next" {
     expect announce() == Reply.done
     expect run_as("oslo", "stations") == printed("")
     process = scenarios.start_command("forward 7 1 --server 127.0.0.1:8090 --key oslo.key")
+    process.type_text(line_of(1, heard(1)))
+    scenarios.wait(1s)
+    expect repeats() == Reply.repeats([0, 2]) and process.exit_code() is none
+  })
+}
+
+test "a station can start listening before the bulletin is announced" {
+  with_server(() => {
+    expect run_as("oslo", "stations") == printed("")
+    process = scenarios.start_command("forward 7 1 --server 127.0.0.1:8090 --key oslo.key")
+    process.type_text("\n")
+    scenarios.wait(1s)
+    expect announce() == Reply.done
     process.type_text(line_of(1, heard(1)))
     scenarios.wait(1s)
     expect repeats() == Reply.repeats([0, 2]) and process.exit_code() is none
