@@ -436,6 +436,14 @@ test "a bad line is reported, and the lines after it are still forwarded" {
   })
 }
 
+test "a good copy isn't overtaken by a bad one from later in the input" {
+  with_server(() => {
+    expect announce() == Reply.done
+    input = line_of(0, heard(0)) + line_of(1, heard(1)) + line_of(1, heard(1, [9])).repeat(40)
+    expect run_as("oslo", "forward 7 1", input) == printed("2 resolved, 40 duplicate\n")
+  })
+}
+
 test "a reception is forwarded without waiting for the next" {
   with_server(() => {
     expect announce() == Reply.done
