@@ -444,6 +444,29 @@ test "a good copy isn't overtaken by a bad one from later in the input" {
   })
 }
 
+type NewsBlock = BlockNumber where it < 3
+
+data Line { number: NewsBlock, is_good: Bool }
+
+test "each block's first line is the one that counts, in any input" (drawn: List<Line>) {
+  with_server(() => {
+    expect announce() == Reply.done
+
+    // These make the input too long to be sent all at once, and disagree with the drawn lines.
+    opposites = drawn.map(line => Line { ..line, is_good: not line.is_good })
+    lines = drawn + List.filled(64.ceil_div(max(drawn.size, 1)), opposites).join([])
+    input = lines.map(line => {
+      line_of(line.number, if line.is_good { heard(line.number) } else { heard(line.number, [9]) })
+    })
+
+    expect run_as("oslo", "forward 7 1", input.join("")).exit_code == 0
+    unresolved = List
+      .filled_by(3, number => u16(number))
+      .filter(number => lines.first_where(line => line.number == number)?.is_good != true)
+    expect repeats() == Reply.repeats(unresolved)
+  })
+}
+
 test "a reception is forwarded without waiting for the next" {
   with_server(() => {
     expect announce() == Reply.done
