@@ -34,16 +34,21 @@ pub fn unexpected(reply: Reply) -> Failure {
 
 pub fn Client.ask(self, request: Request) -> Reply { @exchange(@connect(), request) }
 
-// Returns the replies in the order of the requests.
+// Returns the replies in the order of the requests. Several are in flight at once, but copies of
+// one block are sent in turn, since the first to arrive is the one that counts.
 pub fn Client.ask_all(self, requests: [Request]) -> List<Reply> {
   if requests.is_empty() { return [] }
-  shares = requests.chunks(requests.size.ceil_div(max_in_flight)).list()
+  positions = List.filled_by(requests.size, at => at)
+  queues = positions
+    .group_by(at => if requests[at] is :forward(address, _, _) { Int(address.1) } else { at })
+    .values()
+  shares = queues.chunks(queues.size.ceil_div(max_in_flight)).list()
   replies = tasks.map(shares, share => {
     socket = @connect()
-    share.map(request => @exchange(socket, request))
+    share.join([]).map(at => (at, @exchange(socket, requests[at])))
   })
 
-  replies.join([])
+  replies.join([]).sorted_by(((at, _)) => at).map(((_, reply)) => reply)
 }
 
 fn Client.connect(self) -> net.Socket {

@@ -436,6 +436,15 @@ test "a bad line is reported, and the lines after it are still forwarded" {
   })
 }
 
+test "a refusal is reported under its own line when a block has several" {
+  with_server(() => {
+    expect announce() == Reply.done
+    input = line_of(0, heard(0)) + line_of(3, heard(0)) + line_of(0, heard(0))
+    expect run_as("oslo", "forward 7 1", input).stderr
+      == "line 2: the bulletin has no block with that number\n"
+  })
+}
+
 test "a good copy isn't overtaken by a bad one from later in the input" {
   with_server(() => {
     expect announce() == Reply.done
