@@ -71,8 +71,10 @@ in memory and on disk until the broadcaster runs `remove`.
   removed.
 - Each page of the repeat list has exactly the unresolved blocks in its range.
 - A vote is cast only for the station that the datagram names, and only if the datagram's tag was
-  made with the key on that station's line of the keys file. No two callers share a key. Announcing
-  and removing take a broadcaster's tag in the same way.
+  made with the key on that station's line of the keys file. No two callers share a key.
+- A bulletin is announced or removed only by a datagram that asks for just that, with a
+  broadcaster's tag. Neither touches another bulletin, and an announcement is confirmed only if it's
+  the one that the server holds.
 - A change is confirmed only after the store has said that it's saved.
 - A reply has only the handler's answer and the caller's own tag, and the compiler keeps the keys
   from the handlers. It's never larger than its request, so the server can't amplify a flood.

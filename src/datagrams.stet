@@ -5,6 +5,7 @@ import tasks
 import ./envelopes
 import ./handlers
 import ./keys { Keys }
+import ./messages { Request }
 import ./state { State }
 import ./wire
 
@@ -72,8 +73,16 @@ fn answer(callers: Keys, datagram: [u8]) -> List<u8>? {
       and (to, broadcast, signal) == (address, reception.source.broadcast, reception.signal)
   }
 
-  claim before State.announce(_, _, _) { is_from_broadcaster(callers, datagram) }
-  claim before State.remove_batch(_, _) { is_from_broadcaster(callers, datagram) }
+  // A bulletin is announced or removed only if a broadcaster asked for just that.
+  claim before State.announce(_, id, announcement) {
+    is_from_broadcaster(callers, datagram)
+      and wire.decode_request(envelopes.body_of(datagram)) == Request.announce(id, announcement)
+  }
+
+  claim before State.remove_batch(_, id) {
+    is_from_broadcaster(callers, datagram)
+      and wire.decode_request(envelopes.body_of(datagram)) == Request.remove(id)
+  }
 
   signed = try envelopes.open_request(callers, datagram)
   reply = signed.seal_reply(datagram, wire.encode_reply(handlers.respond(signed)))

@@ -27,6 +27,14 @@ pub fn respond(signed: Signed) -> Reply {
     any State.receive(_, _, _) returned given { given == outcome }
   }
 
+  claim if result is :done {
+    if asked is some(:remove(_)) {
+      State.remove_batch returned false
+    } else {
+      State.announce returned _
+    }
+  }
+
   claim if result is :payload(bytes) {
     any State.payload(_, address) returned given {
       given == bytes and asked == Request.get_block(address)

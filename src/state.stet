@@ -90,6 +90,17 @@ pub fn State.announce(edit self, id: BulletinId, announcement: Announcement) {
   // Announcing a number again doesn't reset its bulletin.
   claim if old @bulletins.row(id) is not none { identical(self, old self) }
   claim identical(self, State { ..old self, bulletins: @bulletins })
+  claim every other: BulletinId {
+    other == id or @bulletins.row(other) == old @bulletins.row(other)
+  }
+
+  // A new number is always taken, and success means that this very bulletin is open.
+  claim if old @bulletins.row(id) is none { succeeds }
+  claim if succeeds {
+    @bulletins.row(id) is some(bulletin)
+      and bulletin.announcement == announcement
+      and bulletin.phase is not :removed
+  }
 
   if not @bulletins.has(id) { return @bulletins.insert(id, Bulletin { announcement }) }
   if @bulletin(id).announcement != announcement { fail Refusal.id_in_use }
@@ -99,8 +110,14 @@ pub fn State.announce(edit self, id: BulletinId, announcement: Announcement) {
 // is never used again, so an old datagram can't be taken for part of a new bulletin.
 pub fn State.remove_batch(edit self, id: BulletinId) -> Bool {
   claim if old @is_valid() { @is_valid() }
+  claim succeeds == (old @bulletins.row(id) is not none)
+  claim if succeeds { @bulletins.row(id)?.phase == :removed }
 
-  // No other bulletin loses a block, or forgets which receptions it has counted.
+  // No other bulletin is closed, loses a block, or forgets which receptions it has counted.
+  claim every other: BulletinId {
+    other == id or @bulletins.row(other) == old @bulletins.row(other)
+  }
+
   claim every other: Address {
     other.0 == id
       or (@accepted(other) == old @accepted(other) and @boxes.row(other) == old @boxes.row(other))
