@@ -7,8 +7,28 @@
 - **What if every block passes, and the bulletin doesn't?** Nothing shows which block is wrong, so
   they all become unresolved and go back on the repeat list. That costs a whole broadcast. Noise
   practically never causes it, but announcing the wrong file does, and so can a station that forges
-  a block. The server doesn't say which station that was, and honest stations that were graded
-  against the forged block lose some weight for a while.
+  a block. One forged block in each broadcast keeps a bulletin from ever completing, and `stations`
+  shows the forger as never wrong. The alternative is for the broadcaster to announce a hash of each
+  block, which changes the protocol.
+- **Should a good copy get in when memory is full?** Rule 5 gives way there: every new reception is
+  refused until a bulletin is removed, and one station's noise can fill the memory. The alternatives
+  are a quota for each station, or dropping unresolved copies to make room.
+- **Should the server itself refuse an old datagram?** Nothing expires. This program's commands sign
+  no change until its bulletin is announced, but another client that ignores that rule in
+  PROTOCOL.md can have an early `D` or `F` replayed. The alternative is to put the bulletin's
+  SHA-256 in those requests, which changes the protocol.
+- **Should a later, better copy replace the first under its label?** If a modem gives a frame the
+  wrong number, that block's real frame is then a duplicate, even if it's perfect, and may have to
+  be repeated. The alternative is to take any copy that passes its checksum, whatever its label.
+- **Should `forward` wait out a long outage?** It exits after about 20 seconds without a reply, so a
+  receiver that's piped straight in loses the rest of the broadcast unless it keeps a copy. The
+  alternative is to hold the lines and keep trying.
+- **Do any receivers have a short scale of confidence?** The vote can't tell 1 from 15. Three
+  stations that recover 92% of the blocks on the full scale recover 1% on that one, so they have to
+  stretch it. The alternative is finer levels, which changes the saved weights.
+- **Should a station get one vote for each of eight broadcasts?** One that isn't yet discredited can
+  send eight made-up copies at once. That held three honest stations up until their fifth broadcast.
+  The alternative is for the broadcaster to say which broadcasts there have been.
 
 ## Rules that must always hold
 1. A block is accepted only when its checksum passes.
@@ -23,7 +43,7 @@
 - A reception is one station's copy of one block from one broadcast. The first copy under that label
   stands, even if a later one is better, so each pass over the blocks needs a higher broadcast number.
 - A copy with the same bytes and confidences as one that's still in the vote is a duplicate, under
-  any station's name or broadcast number.
+  any station's name or broadcast number. Once the block is accepted, such a copy is graded again.
 - Only a station's eight highest-numbered broadcasts of a block stay in the vote.
 - After the overall checksum fails, the old receptions stay counted, so it takes a new broadcast.
   The old blocks keep their memory until new ones replace them, or the bulletin is removed.
@@ -42,6 +62,7 @@
 - A `remove` that's cut short has closed the bulletin, and has to be run again to free the rest.
 - The keys file has a line of `ROLE NAME KEY` for each caller, and is read at startup. A key has at
   least 16 bytes, and a name has up to 32 of a-z, 0-9, - and _.
+- A file that `fetch` creates can be read only by its owner.
 - If a reply is lost or slow, `forward` may call a reception a duplicate of its own first try.
 - `forward` reports and skips a bad line, and then exits with 1. A command gives up after about 20
   seconds without a reply, and can be run again.

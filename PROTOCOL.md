@@ -13,7 +13,8 @@ its SHA-256. Finding where a frame begins, and which block it is, is left to the
 
 A station gives each byte of the frame a *confidence*, from 1 for little better than a guess to 255
 for sure. A byte that it didn't hear has 0. The scale needn't match other stations', since the
-server learns what each station's numbers are worth.
+server learns what each station's numbers are worth. But spread them over the whole range: the vote
+takes them in steps of 16, so it can't tell 1 from 15.
 
 ## Datagrams
 A request is one datagram of at most 1,200 bytes, and so is its reply.

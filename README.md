@@ -84,6 +84,7 @@ in memory and on disk until the broadcaster runs `remove`.
 - They begin at a datagram's bytes and the keys file's text, and take a request's body to mean
   whatever the program's reader says it does. They end at the reply that's handed to the writer.
 - They take the store's word for its tables and its disk, and suppose that a tag can't be forged.
+  A tag shows who made a datagram, but not when, or who sent it this time.
 - Those about complete bulletins and good copies start from an empty server. Data that was saved by
   an earlier version is assumed to be as sound.
 
@@ -96,6 +97,9 @@ in memory and on disk until the broadcaster runs `remove`.
 - The format of the requests' and replies' bodies, the sockets, and that the server reads the keys
   file that it was given.
 - What weight a ballot gets, the learning, and that the flips find a mend whenever there is one.
+- That `forward` keeps a block's copies in order, and that a command that's run before its bulletin
+  is announced sends nothing that a stranger could replay to change it.
+- That `remove` frees all of a bulletin's memory.
 - That `repeats` joins the pages into the whole list, and the count of blocks in `status`.
 - That confirmed changes survive a crash, a power failure or a full disk.
 - That the largest bulletin can be recovered, and a good copy gets past two thousand bad ones. With
