@@ -453,6 +453,63 @@ test "a good copy isn't overtaken by a bad one from later in the input" {
   })
 }
 
+const letters = "aaaaaaaaaaaaaaaabbbbbbbbbbbbbbbbcccccccccccccccc"
+
+// A perfect copy of a block of the letters.
+fn letters_heard(address: frames.Address) -> Signal {
+  frame = frames.encode(address, letters.bytes.chunks(16).list()[address.1])
+  Signal { frame, confidence: List.filled(24, u8(255)) }
+}
+
+test "a frame with a misread number doesn't shut out the real block" {
+  with_server(() => {
+    expect announce(letters) == Reply.done
+    misread = line_of(2, letters_heard((7, 1)))
+    real = line_of(2, letters_heard((7, 2)))
+    expect run_as("oslo", "forward 7 1", misread) == printed("1 waiting\n")
+    scenarios.kill()
+    start([])
+    expect run_as("oslo", "forward 7 1", real) == printed("1 resolved\n")
+    expect run_as("studio", "repeats 7") == printed("0\n1\n")
+    oslo = "oslo: 1 graded, 0.00% of bits wrong\n"
+    expect run_as("studio", "stations") == printed(oslo)
+
+    expect run_as("oslo", "forward 7 1", misread + real) == printed("2 duplicate\n")
+    expect run_as("studio", "stations") == printed(oslo)
+
+    // A later copy that fails its checksum is still a duplicate.
+    expect ask("lima", :forward((7, 0), 1, letters_heard((7, 1)))) == Reply.received(:waiting)
+    var bad = letters_heard((7, 0))
+    for at in 16..24 { bad.frame[at] ^= 0xff }
+    expect ask("lima", :forward((7, 0), 1, bad)) == Reply.received(:duplicate)
+
+    // One that flips can mend is taken.
+    var mendable = letters_heard((7, 0))
+    mendable.frame[9] ^= 1
+    mendable.confidence[9] = 1
+    expect ask("lima", :forward((7, 0), 1, mendable)) == Reply.received(:resolved)
+    expect run_as("studio", "repeats 7") == printed("1\n")
+    expect ask("studio", :stations(none)) is some(:stations([lima, _]))
+      and (lima.totals.copies, lima.totals.bits, lima.totals.wrong) == (1, 192, 1)
+  })
+}
+
+test "a label whose copy was replaced stays used after the overall checksum fails" {
+  with_server(() => {
+    expect ask("studio", :announce(8, announcement_of("z".repeat(48)))) == Reply.done
+    requests = [(0, 1), (0, 0), (1, 1), (2, 2)].map(((label, block)) => {
+      Request.forward((8, u16(label)), 1, letters_heard((8, u16(block))))
+    })
+
+    for at, outcome in [Outcome.waiting, :resolved, :resolved, :restarted] {
+      expect ask("oslo", requests[at]) == Reply.received(outcome)
+    }
+
+    for request in requests { expect ask("oslo", request) == Reply.received(:duplicate) }
+    expect run_as("studio", "repeats 8") == printed("0\n1\n2\n")
+  })
+}
+
 type NewsBlock = BlockNumber where it < 3
 
 data Line { number: NewsBlock, is_good: Bool }
