@@ -184,12 +184,13 @@ pub fn State.receive(edit self, address: Address, reception: Reception) -> Outco
     is_counted or any voter in (old @box(address)).voters { voter.signal == reception.signal }
   }
 
-  // No number of bad copies can keep a good one from resolving its block.
+  // No bad copies can keep a good one from resolving its block, even one under its own label.
   claim if is_counted and frames.passes(address, reception.signal.frame) { result is not :waiting }
   claim if old @is_valid()
       and old @expects(address, reception.signal.frame)
       and old @accepted(address) is none
-      and not old @is_spent(address, reception.source)
+      and (not old @is_spent(address, reception.source)
+        or old @is_waiting(address, reception.source))
       and frames.passes(address, reception.signal.frame) {
     succeeds
       and (result is :restarted

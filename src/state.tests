@@ -188,6 +188,82 @@ test "a reception that's forwarded again isn't graded again" {
   expect state.stations.all().to_list() == graded
 }
 
+table Quality | wrong_bits: u64 {
+  perfect     | 0
+  mendable    | 1
+  hopeless    | 40
+  worse       | 48
+}
+
+type TextBlock = BlockNumber where it < 3
+
+data Label { number: TextBlock, is_oslo: Bool, is_repeat: Bool }
+
+fn Label.station(self) -> Name {
+  if @is_oslo { "oslo" } else { "lima" }
+}
+
+// Each label has its own confidences. The bad copies share 40 errors, so no vote can mend them.
+fn copy_under(label: Label, quality: Quality) -> Reception {
+  broadcast = u32(if label.is_repeat { 2 } else { 1 })
+  var frame = sent(label.number)
+  for bit in 0..Int(quality.wrong_bits) { frames.flip(edit frame, 40 + bit) }
+  var confidence = List.filled(frame.size, u8(broadcast) + if label.is_oslo { 200 } else { 210 })
+  if quality is :mendable { confidence[5] = 1 }
+  source = Source { station: label.station(), broadcast }
+  Reception { source, signal: Signal { frame, confidence } }
+}
+
+// A plain account of which copies count, and which are graded.
+data Model {
+  is_right: Bool,
+  used: List<Label> = [],
+  waiting: List<(Label, Quality)> = [],
+  graded: List<(Label, Quality)> = [],
+  accepted: Set<BlockNumber> = Set(),
+}
+
+fn Model.receive(edit self, label: Label, quality: Quality) -> Outcome {
+  is_good = quality is :perfect | :mendable
+  if @used.has(label) {
+    at = @waiting.find_where(((other, _)) => other == label) else return :duplicate
+    if not is_good { return :duplicate }
+    _ = @waiting.remove(at)
+  }
+
+  @used.push(label)
+  @waiting.push((label, quality))
+  if not is_good and not @accepted.has(label.number) { return :waiting }
+
+  @graded.append(@waiting.filter(((other, _)) => other.number == label.number))
+  @waiting.retain(((other, _)) => other.number != label.number)
+  if not @accepted.add(label.number) { return :late }
+  if @accepted.size < 3 { return :resolved }
+  if @is_right { return :completed }
+  @accepted = Set()
+  :restarted
+}
+
+test "a good copy beats a bad one that's waiting under its label, and no label is graded twice" (
+  is_right: Bool,
+  copies: List<(Label, Quality)>,
+) {
+  var state = announced(if is_right { text } else { text.upper_ascii() })
+  var model = Model { is_right }
+  for (label, quality) in copies + copies {
+    expect state.receive((7, label.number), copy_under(label, quality))
+      == model.receive(label, quality)
+  }
+
+  expect Set.of(model.graded.map(((label, _)) => label)).size == model.graded.size
+  for station in [Name("oslo"), "lima"] {
+    graded = model.graded.filter(((label, _)) => label.station() == station)
+    totals = state.track_record(station).totals
+    expect totals.copies == graded.size
+    expect totals.wrong == graded.sum(((_, quality)) => quality.wrong_bits)
+  }
+}
+
 test "the stations come in pages, by name" {
   var state = announced()
   for index in reverse 10..30 {

@@ -16,6 +16,11 @@ spec fn State.is_spent(self, address: Address, source: Source) -> Bool {
   @boxes.row(address) is some(box) and box.is_spent(source)
 }
 
+// Whether a copy under this label is in the block's vote.
+spec fn State.is_waiting(self, address: Address, source: Source) -> Bool {
+  @boxes.row(address) is some(box) and any voter in box.voters { voter.source == source }
+}
+
 // The frame of a block that's been accepted, or none if the block is unresolved.
 spec fn State.accepted(self, address: Address) -> Frame? {
   block = try @blocks.row(address)
