@@ -17,9 +17,6 @@
   no change until its bulletin is announced, but another client that ignores that rule in
   PROTOCOL.md can have an early `D` or `F` replayed. The alternative is to put the bulletin's
   SHA-256 in those requests, which changes the protocol.
-- **Should a later, better copy replace the first under its label?** If a modem gives a frame the
-  wrong number, that block's real frame is then a duplicate, even if it's perfect, and may have to
-  be repeated. The alternative is to take any copy that passes its checksum, whatever its label.
 - **Should `forward` wait out a long outage?** It exits after about 20 seconds without a reply, so a
   receiver that's piped straight in loses the rest of the broadcast unless it keeps a copy. The
   alternative is to hold the lines and keep trying.
@@ -38,10 +35,16 @@
 5. A new reception that was heard correctly resolves its block, however many bad ones came before.
 6. Nobody can vote in another station's name.
 7. What the server has confirmed isn't lost in a crash.
+8. A station has at most one vote, and is graded at most once, for one block of one broadcast.
+9. A copy that passes its checksum is never shut out by a bad copy that's still waiting under its
+   label.
 
 ## Other rules
-- A reception is one station's copy of one block from one broadcast. The first copy under that label
-  stands, even if a later one is better, so each pass over the blocks needs a higher broadcast number.
+- A reception's label is its station, block and broadcast. While a copy is waiting in the vote, a
+  later one under its label replaces it if it passes its checksum by itself, as heard or with flips.
+  That resolves the block, and the replaced copy is never graded.
+- Any other copy under a used label changes nothing, so each pass over the blocks needs a higher
+  broadcast number.
 - A copy with the same bytes and confidences as one that's still in the vote is a duplicate, under
   any station's name or broadcast number. Once the block is accepted, such a copy is graded again.
 - Only a station's eight highest-numbered broadcasts of a block stay in the vote.

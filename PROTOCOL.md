@@ -58,8 +58,12 @@ the list again if it changes between the first page and the last.
 | 3 | late | The block had already been accepted. The copy was graded. |
 | 4 | completed | That was the last block, and the overall checksum passed. |
 | 5 | restarted | That was the last block, and the overall checksum failed. |
-| 6 | duplicate | The reception had been counted before. |
+| 6 | duplicate | The reception, or another under its label, had been counted before. |
 | 7 | stale | The station has sent this block from eight later broadcasts, so this one is ignored. |
+
+A reception's *label* is its station, block and broadcast, and each label has one vote. But while a
+copy is waiting, a later one under its label takes its place if it passes its checksum by itself, as
+heard or with flips. That resolves the block, so a misread number doesn't shut out the real one.
 
 Any request may get `x reason[1]` instead:
 

@@ -1,7 +1,8 @@
 // The receptions of one block, and the rule that each gets one vote.
 import server/store
-import ./frames { Signal }
+import ./frames { Address, Signal }
 import ./keys { Name }
+import ./recovery
 
 // Only a station's latest broadcasts of a block are kept. So a box can't grow without end, and no
 // station can fill it and shut the others out.
@@ -43,27 +44,39 @@ spec fn later_count(source: Source, sources: [Source]) -> Int {
   sources.count(other => other.station == source.station and other.broadcast > source.broadcast)
 }
 
+// Whether a copy under this label is in the vote.
+pub spec fn BallotBox.is_waiting(self, source: Source) -> Bool {
+  any voter in @voters { voter.source == source }
+}
+
 pub fn BallotBox.new() -> BallotBox { BallotBox {} }
 
-pub fn BallotBox.admit(edit self, reception: Reception) -> Admission {
-  // Counting a reception spends its source for good, and a spent source is never counted.
+pub fn BallotBox.admit(edit self, address: Address, reception: Reception) -> Admission {
+  spec replaces =
+    old @is_waiting(reception.source) and recovery.passes_alone(address, reception.signal)
+
+  // Counting a reception spends its source for good. A spent source is counted again only for a
+  // good copy that replaces the one that's waiting.
   claim if result is :counted { @is_spent(reception.source) and @voters.has(reception) }
   claim every other: Source {
     if old @is_spent(other) { @is_spent(other) }
   }
 
-  claim if old @is_spent(reception.source) { result is not :counted }
+  claim if old @is_spent(reception.source) and not replaces { result is not :counted }
   claim if result is not :counted { identical(self, old self) }
 
-  // Anything new is counted.
+  // Anything else is counted, unless the same copy is in the vote.
   claim if result is not :counted {
-    old @is_spent(reception.source) or any voter in old @voters { voter.signal == reception.signal }
+    (old @is_spent(reception.source) and not replaces)
+      or any voter in old @voters { voter.signal == reception.signal }
   }
 
-  // Nothing else joins the vote, and a voter leaves only for its own station's later broadcasts.
+  // Nothing else joins the vote, and a voter leaves only for a good copy under its own label, or
+  // for its own station's later broadcasts.
   claim every voter in @voters { voter == reception or (old @voters).has(voter) }
   claim every voter in old @voters {
     @voters.has(voter)
+      or (voter.source == reception.source and replaces)
       or (voter.source.station == reception.source.station
         and later_count(voter.source, old @sources + [reception.source]) >= 8)
   }
@@ -73,11 +86,17 @@ pub fn BallotBox.admit(edit self, reception: Reception) -> Admission {
     other.station == reception.source.station or @is_spent(other) == old @is_spent(other)
   }
 
-  source = reception.source
-  if @sources.has(source) { return :duplicate }
-
   // The same errors with the same confidences are the same reception, under whatever name.
   if @voters.any(voter => voter.signal == reception.signal) { return :duplicate }
+
+  // The copy that's waiting under this label may be another block's, whose number was misread.
+  source = reception.source
+  if @sources.has(source) {
+    at = @voters.find_where(voter => voter.source == source) else return :duplicate
+    if not recovery.passes_alone(address, reception.signal) { return :duplicate }
+    @voters[at] = reception
+    return :counted
+  }
 
   // It may have been counted and then dropped.
   if is_outdated(source, @sources) { return :stale }
@@ -101,9 +120,9 @@ pub fn BallotBox.admit(edit self, reception: Reception) -> Admission {
 }
 
 // The box as `admit` leaves it. This is for claims, which can't make a call that edits.
-pub fn BallotBox.after_admitting(self, reception: Reception) -> BallotBox {
+pub fn BallotBox.after_admitting(self, address: Address, reception: Reception) -> BallotBox {
   var box = copy self
-  _ = box.admit(reception)
+  _ = box.admit(address, reception)
   box
 }
 

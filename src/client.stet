@@ -35,7 +35,7 @@ pub fn unexpected(reply: Reply) -> Failure {
 pub fn Client.ask(self, request: Request) -> Reply { @exchange(@connect(), request) }
 
 // Returns the replies in the order of the requests. Several are in flight at once, but copies of
-// one block are sent in turn, since the first to arrive is the one that counts.
+// one block are sent in turn, since the order in which they arrive decides which counts.
 pub fn Client.ask_all(self, requests: [Request]) -> List<Reply> {
   if requests.is_empty() { return [] }
   positions = List.filled_by(requests.size, at => at)

@@ -514,7 +514,9 @@ type NewsBlock = BlockNumber where it < 3
 
 data Line { number: NewsBlock, is_good: Bool }
 
-test "each block's first line is the one that counts, in any input" (drawn: List<Line>) {
+test "each block's lines count in the order in which they were read, in any input" (
+  drawn: List<Line>,
+) {
   with_server(() => {
     expect announce() == Reply.done
 
@@ -525,10 +527,20 @@ test "each block's first line is the one that counts, in any input" (drawn: List
       line_of(line.number, if line.is_good { heard(line.number) } else { heard(line.number, [9]) })
     })
 
-    expect run_as("oslo", "forward 7 1", input.join("")).exit_code == 0
-    unresolved = List
-      .filled_by(3, number => u16(number))
-      .filter(number => lines.first_where(line => line.number == number)?.is_good != true)
+    result = run_as("oslo", "forward 7 1", input.join(""))
+    expect result.exit_code == 0
+
+    // A bad copy waits only if it's the block's first line. Any good one then resolves the block.
+    numbers = List.filled_by(3, number => u16(number))
+    waited =
+      numbers.count(number => lines.first_where(line => line.number == number)?.is_good == false)
+    expect if waited == 0 {
+      not result.stdout.contains("waiting")
+    } else {
+      result.stdout.contains("{waited} waiting")
+    }
+
+    unresolved = numbers.filter(number => not lines.has(Line { number, is_good: true }))
     expect repeats() == Reply.repeats(unresolved)
   })
 }

@@ -18,6 +18,11 @@ pub fn recover(address: Address, newest: Signal, ballots: [Ballot]) -> Frame? {
   flips.mend(address, vote.count(ballots, newest.frame.size))
 }
 
+// Whether a copy passes its checksum by itself, as heard or with flips.
+pub fn passes_alone(address: Address, signal: Signal) -> Bool {
+  flips.mend(address, taken_alone(signal)) is not none
+}
+
 fn taken_alone(signal: Signal) -> Guess {
   certainty = List.filled_by(8 * signal.frame.size, bit => Int(signal.confidence[bit / 8]))
   Guess { frame: signal.frame, certainty }

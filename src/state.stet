@@ -133,18 +133,27 @@ pub fn State.remove_batch(edit self, id: BulletinId) -> Bool {
 
 pub fn State.receive(edit self, address: Address, reception: Reception) -> Outcome {
   spec is_counted = succeeds and result is not :duplicate | :stale
+  spec is_good = recovery.passes_alone(address, reception.signal)
+  spec is_open = not old @is_spent(address, reception.source)
+    or (is_good and old @is_waiting(address, reception.source))
 
   claim if old @is_valid() { @is_valid() }
 
-  // A reception is counted once. After that, it changes nothing, whatever has come in between.
-  claim if is_counted {
-    not old @is_spent(address, reception.source) and @is_spent(address, reception.source)
-  }
-
+  // A reception is counted once. After that, it changes nothing, whatever has come in between. Its
+  // label stays open only to a good copy, and only while a bad one is waiting under it.
+  claim if is_counted { is_open and @is_spent(address, reception.source) }
+  claim if is_counted and is_good { result is not :waiting }
   claim if not is_counted { identical(self, old self) }
   claim every other: Address {
     every source: Source {
       if old @is_spent(other, source) { @is_spent(other, source) }
+    }
+  }
+
+  // A label whose copy has left the vote never returns to it, so it can't be graded again.
+  claim every source: Source {
+    if old @is_spent(address, source) and @is_waiting(address, source) {
+      old @is_waiting(address, source)
     }
   }
 
@@ -154,7 +163,7 @@ pub fn State.receive(edit self, address: Address, reception: Reception) -> Outco
   }
 
   claim if is_counted {
-    box = (old @box(address)).after_admitting(reception)
+    box = (old @box(address)).after_admitting(address, reception)
     @box(address).sources == box.sources
       and if result is :waiting {
         @box(address).voters == box.voters
@@ -165,7 +174,7 @@ pub fn State.receive(edit self, address: Address, reception: Reception) -> Outco
 
   // An unresolved block is decided by one ballot for each reception in its box, and by no others.
   claim if is_counted and old @accepted(address) is none {
-    voters = (old @box(address)).after_admitting(reception).voters
+    voters = (old @box(address)).after_admitting(address, reception).voters
     verdict = recovery.recover(address, reception.signal, (old self).ballots_of(voters))
       else recovery.recover(address, reception.signal, State {}.ballots_of(voters))
     if result is :restarted { verdict is not none } else { @accepted(address) == verdict }
@@ -173,14 +182,14 @@ pub fn State.receive(edit self, address: Address, reception: Reception) -> Outco
 
   // Nothing that's been learned can hold up a block that a new server would recover.
   claim if is_counted {
-    voters = (old @box(address)).after_admitting(reception).voters
+    voters = (old @box(address)).after_admitting(address, reception).voters
     result is not :waiting
       or recovery.recover(address, reception.signal, State {}.ballots_of(voters)) is none
   }
 
   // Every reception that fits its bulletin is taken, and counted unless it's been counted before.
   claim succeeds == old @expects(address, reception.signal.frame)
-  claim if succeeds and not old @is_spent(address, reception.source) {
+  claim if succeeds and is_open {
     is_counted or any voter in (old @box(address)).voters { voter.signal == reception.signal }
   }
 
@@ -239,7 +248,7 @@ fn State.count_vote(edit self, address: Address, round: Round, reception: Recept
   claim if old @no_good_copy_waits() { @no_good_copy_waits() }
 
   var box = @box(address)
-  match box.admit(reception) {
+  match box.admit(address, reception) {
     :duplicate => return :duplicate
     :stale => return :stale
     :counted => {}

@@ -119,7 +119,7 @@ test "a good copy gets into a box of two thousand bad ones" {
     frame[0] = ~frame[0]
     frame[1] = u8(index / 256)
     frame[2] = u8(index % 256)
-    expect box.admit(burst(frame, 5, "s{index}")) == :counted
+    expect box.admit((7, 2), burst(frame, 5, "s{index}")) == :counted
   }
 
   state.boxes.put((7, 2), box)

@@ -18,7 +18,7 @@ spec fn State.is_spent(self, address: Address, source: Source) -> Bool {
 
 // Whether a copy under this label is in the block's vote.
 spec fn State.is_waiting(self, address: Address, source: Source) -> Bool {
-  @boxes.row(address) is some(box) and any voter in box.voters { voter.source == source }
+  @boxes.row(address) is some(box) and box.is_waiting(source)
 }
 
 // The frame of a block that's been accepted, or none if the block is unresolved.
