@@ -59,16 +59,20 @@ in memory and on disk until the broadcaster runs `remove`.
 - Once a station's reception of a block from one broadcast has been counted, sending it again
   changes nothing, whatever has been forwarded in between. No two copies in a block's vote are
   identical.
+- A station has at most one copy in the vote under each label, which is one block of one broadcast.
+  The copies that are in a vote when it ends are each graded once, and a reception grades no others.
+  A label that has left the vote never returns to it.
 - Each copy in the vote has exactly one ballot, and each bit goes to the side with more weight. No
-  reception pushes a copy out of an unresolved block's vote, until its own station has sent eight
-  later ones.
+  reception pushes a copy out of an unresolved block's vote, unless it's a good one under the same
+  label, or that copy's own station has sent eight later ones.
 - Whatever has been learned about the stations, a vote that would recover a block on a new server
   recovers it on this one.
 - A station's reception that fits its bulletin is counted, unless its label has been used or is
   stale, the same copy is in the vote, or the store can't save it.
-- A copy that passes its checksum resolves its block however many bad copies came first, unless its
-  label has been used or is stale. An accepted block stays so until its bulletin restarts or is
-  removed.
+- A copy that passes its checksum resolves its block however many bad copies came first, even if one
+  is waiting under its own label. So does one that flips can mend by itself, unless the same copy is
+  in the vote. The exceptions are a label that's stale or whose copy has been graded, and a change
+  that the store can't save. An accepted block stays so until its bulletin restarts or is removed.
 - Each page of the repeat list has exactly the unresolved blocks in its range.
 - A vote is cast only for the station that the datagram names, and only if the datagram's tag was
   made with the key on that station's line of the keys file. No two callers share a key.

@@ -206,6 +206,16 @@ pub fn State.receive(edit self, address: Address, reception: Reception) -> Outco
         or (result is :resolved | :completed and @accepted(address) == reception.signal.frame))
   }
 
+  // Each copy that's in the vote when it ends is graded once, and no other is.
+  claim if is_counted {
+    voters = (old @box(address)).after_admitting(address, reception).voters
+    every station: Name {
+      @times_graded(station)
+        == old @times_graded(station)
+          + if result is :waiting { 0 } else { sent_by(station, voters) }
+    }
+  }
+
   // A block that's been accepted stays so, unless its bulletin's overall checksum fails.
   claim if succeeds and result is :resolved | :completed | :late { @accepted(address) is not none }
 
@@ -257,9 +267,7 @@ fn State.count_vote(edit self, address: Address, round: Round, reception: Recept
   outcome = @try_to_accept(address, round, reception.signal, box.voters)
 
   // A late copy is graded too, or nothing would be learned about a slow station.
-  if @block_in(round, address) is some(block) {
-    for voter in box.empty() { @grade(voter, block.frame) }
-  }
+  if @block_in(round, address) is some(block) { @grade_all(box.empty(), block.frame) }
 
   @boxes.put(address, box)
   outcome
@@ -294,10 +302,20 @@ fn State.ballots_of(self, voters: [Reception]) -> List<Ballot> {
   voters.map(voter => @track_record(voter.source.station).ballot(voter.signal))
 }
 
-fn State.grade(edit self, reception: Reception, truth: Frame) {
-  var record = @track_record(reception.source.station)
-  record.grade(reception.signal, truth)
-  @stations.put(reception.source.station, record)
+fn State.grade_all(edit self, voters: [Reception], truth: Frame) {
+  claim every station: Name {
+    @times_graded(station) == old @times_graded(station) + sent_by(station, voters)
+  }
+
+  for at, voter in voters {
+    invariant every station: Name {
+      @times_graded(station) == old @times_graded(station) + sent_by(station, voters[..at])
+    }
+
+    var record = @track_record(voter.source.station)
+    record.grade(voter.signal, truth)
+    @stations.put(voter.source.station, record)
+  }
 }
 
 // Tests the overall checksum once every block is in. If it fails, any block could be the wrong one.

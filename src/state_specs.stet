@@ -21,6 +21,14 @@ spec fn State.is_waiting(self, address: Address, source: Source) -> Bool {
   @boxes.row(address) is some(box) and box.is_waiting(source)
 }
 
+spec fn State.times_graded(self, station: Name) -> Int {
+  @stations.row(station)?.totals.copies else 0
+}
+
+spec fn sent_by(station: Name, voters: [Reception]) -> Int {
+  voters.count(voter => voter.source.station == station)
+}
+
 // The frame of a block that's been accepted, or none if the block is unresolved.
 spec fn State.accepted(self, address: Address) -> Frame? {
   block = try @blocks.row(address)

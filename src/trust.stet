@@ -32,6 +32,7 @@ fn level_of(confidence: u8) -> Level? {
 
 pub fn TrackRecord.grade(edit self, signal: Signal, truth: Frame) {
   require signal.frame.size == truth.size
+  claim @totals.copies == old @totals.copies + 1
 
   @totals.copies += 1
   for at, confidence in signal.confidence {
