@@ -726,6 +726,76 @@ test "a command says so if the server's disk stays full" {
   })
 }
 
+// ## Forwarding through an outage
+
+const no_reply = "no reply: the server is down, or doesn't know this key"
+
+// In these scenes the server is a command, so that it can be killed without the others.
+fn with_outages(scenario: fn(scenarios.HostProcess)) {
+  scenarios.run(main, autostart: false, files: [("keys", keys_file())], () => {
+    scenario(start_server())
+  })
+}
+
+fn start_server() -> scenarios.HostProcess {
+  server = scenarios.start_command(serve_arguments.join(" "))
+  expect scenarios.becomes_true(5s, () => server.stdout().contains("listening"))
+  server
+}
+
+// Starts Oslo's `forward`, and leaves its input open.
+fn start_forwarding() -> scenarios.HostProcess {
+  write_file("oslo.key", "station oslo {key_of("oslo")}\n")
+  scenarios.start_command("forward 7 1 --server 127.0.0.1:8090 --key oslo.key")
+}
+
+test "a live broadcast outlasts an outage of 30 seconds" {
+  with_outages(server => {
+    bulletin = "a".repeat(391 * 256)
+    write_file("news", bulletin)
+    expect run_as("studio", "announce 7 news") == printed("")
+    process = start_forwarding()
+    for number in 0..u16(391) {
+      if number == 50 { server.signal(:kill) }
+      if number == 350 { _ = start_server() }
+      frame = frames.encode((7, number), bulletin[..256])
+      process.type_text(line_of(number, Signal { frame, confidence: List.filled(264, u8(255)) }))
+      scenarios.wait(100ms)
+    }
+
+    process.close_input()
+    expect process.wait_for_exit(5s) == 0
+    expect process.stdout() == "390 resolved, 1 completed\n"
+    expect process.stderr() == "still trying: {no_reply}\n"
+  })
+}
+
+test "a first line is held until the server starts, with no need for a second" {
+  with_outages(server => {
+    expect announce() == Reply.done
+    server.signal(:kill)
+    process = start_forwarding()
+    process.type_text(line_of(1, heard(1)))
+    scenarios.wait(60s)
+    _ = start_server()
+    scenarios.wait(5s)
+    expect repeats() == Reply.repeats([0, 2]) and process.exit_code() is none
+    expect process.stderr() == "still trying: {no_reply}\n"
+  })
+}
+
+test "forward says what it couldn't send, if its input has ended and the server stays down" {
+  with_outages(server => {
+    server.signal(:kill)
+    process = start_forwarding()
+    for number in 0..u16(3) { process.type_text(line_of(number, heard(number))) }
+    process.close_input()
+    expect process.wait_for_exit(19s) is none and process.wait_for_exit(3s) == 1
+    expect process.stdout() == "nothing forwarded\n"
+    expect process.stderr() == "gave up: {no_reply}\n3 receptions weren't confirmed\n"
+  })
+}
+
 // ## The commands that need no server
 
 fn frame_line(number: BlockNumber) -> Text { "{number} {codec.hex(heard(number).frame)}\n" }
