@@ -796,6 +796,55 @@ test "forward says what it couldn't send, if its input has ended and the server 
   })
 }
 
+type Trouble = killed | paused | full_disk | no_trouble
+type Damage = Int where 0 <= it <= 3
+type Seconds = Int where 0 <= it <= 50
+
+// Lines arrive, each with some wrong bytes, and then time passes, all while the trouble lasts.
+data Spell { trouble: Trouble, lines: List<(NewsBlock, Damage)>, seconds: Seconds }
+
+test "every line arrives, in its block's order, through any outages" (spells: List<Spell>) {
+  with_outages(first_server => {
+    expect announce() == Reply.done
+    var server = first_server
+    process = start_forwarding()
+    for spell in spells {
+      match spell.trouble {
+        :killed => server.signal(:kill)
+        :paused => server.signal(:stop)
+        :full_disk => set_disk_fault(:full, optional: true)
+        :no_trouble => {}
+      }
+
+      for (number, damage) in spell.lines {
+        process.type_text(line_of(number, heard(number, List.filled_by(damage, i => 9 + i))))
+      }
+
+      scenarios.wait(Duration.from_seconds(spell.seconds))
+      match spell.trouble {
+        :killed => server = start_server()
+        :paused => server.signal(:cont)
+        :full_disk => set_disk_fault(:ok)
+        :no_trouble => {}
+      }
+    }
+
+    process.close_input()
+    expect process.wait_for_exit(60s) == 0
+    lines = spells.flat_map(spell => spell.lines)
+    expect process.stdout().words().filter_map(word => word.to_int()).sum() == lines.size
+
+    // A block with no good line is left with its first, whose errors show once it's graded.
+    unresolved =
+      List.filled_by(3, number => u16(number)).filter(number => not lines.has((number, 0)))
+    expect repeats() == Reply.repeats(unresolved)
+    for number in unresolved { expect forward("lima", number) is some(:received(_)) }
+    firsts = unresolved.filter_map(number => lines.first_where(line => line.0 == number)?.1)
+    expect ask("studio", :stations(none)) is some(:stations(standings))
+      and standings.sum(standing => standing.totals.wrong) == 8 * firsts.sum()
+  })
+}
+
 // ## The commands that need no server
 
 fn frame_line(number: BlockNumber) -> Text { "{number} {codec.hex(heard(number).frame)}\n" }
