@@ -17,9 +17,6 @@
   no change until its bulletin is announced, but another client that ignores that rule in
   PROTOCOL.md can have an early `D` or `F` replayed. The alternative is to put the bulletin's
   SHA-256 in those requests, which changes the protocol.
-- **Should `forward` wait out a long outage?** It exits after about 20 seconds without a reply, so a
-  receiver that's piped straight in loses the rest of the broadcast unless it keeps a copy. The
-  alternative is to hold the lines and keep trying.
 - **Do any receivers have a short scale of confidence?** The vote can't tell 1 from 15. Three
   stations that recover 92% of the blocks on the full scale recover 1% on that one, so they have to
   stretch it. The alternative is finer levels, which changes the saved weights.
@@ -38,6 +35,7 @@
 8. A station has at most one vote, and is graded at most once, for one block of one broadcast.
 9. A copy that passes its checksum is never shut out by a bad copy that's still waiting under its
    label.
+10. `forward` exits with 0 only if the server confirmed every reception in its input.
 
 ## Other rules
 - A reception's label is its station, block and broadcast. While a copy is waiting in the vote, a
@@ -67,5 +65,14 @@
   least 16 bytes, and a name has up to 32 of a-z, 0-9, - and _.
 - A file that `fetch` creates can be read only by its owner.
 - If a reply is lost or slow, `forward` may call a reception a duplicate of its own first try.
-- `forward` reports and skips a bad line, and then exits with 1. A command gives up after about 20
-  seconds without a reply, and can be run again.
+- `forward` reports and skips a bad line, and then exits with 1.
+- While the server is silent, can't be reached or says to try later, `forward` keeps reading and
+  keeps trying. Each block's copies are sent in the order read. With 100,000 unconfirmed receptions,
+  it stops reading until there's room.
+- After about 20 seconds with nothing confirmed, `forward` says why it's still trying, once for each
+  outage. Time with nothing to send doesn't count, and a line that the server refuses ends an outage.
+- `forward` gives up once its input has ended or it's full, and about 20 seconds then pass with
+  nothing confirmed. It prints its summary, says why it stopped and how many of the receptions read
+  weren't confirmed, including any that were refused, and exits with 1.
+- A bulletin that's unannounced or removed, or the wrong role, ends `forward` at once.
+- Any other command gives up after about 20 seconds without a reply, and can be run again.

@@ -10,13 +10,13 @@ import ./wire
 // These add up to about 20 seconds.
 const reply_timeouts = [250ms, 500ms, 1s, 2s, 4s, 4s, 4s, 4s]
 
-const max_in_flight = 32  // Many more would overflow a server's usual socket buffer.
+pub const max_in_flight = 32  // Many more would overflow a server's usual socket buffer.
 
 pub data Client { server: settings.Peer, caller: Caller }
 
 pub type Failure = unreachable | no_reply | odd_reply | refused(Refusal)
 
-Failure is Shown {
+pub Failure is Shown {
   fn text(self) -> LogLine {
     match self {
       :unreachable => "can't reach the server's address"
@@ -34,29 +34,30 @@ pub fn unexpected(reply: Reply) -> Failure {
 
 pub fn Client.ask(self, request: Request) -> Reply { @exchange(@connect(), request) }
 
-// Returns the replies in the order of the requests. Several are in flight at once, but copies of
-// one block are sent in turn, since the order in which they arrive decides which counts.
+// Returns the replies in the order of the requests. Several are in flight at once.
 pub fn Client.ask_all(self, requests: [Request]) -> List<Reply> {
   if requests.is_empty() { return [] }
-  positions = List.filled_by(requests.size, at => at)
-  queues = positions
-    .group_by(at => if requests[at] is :forward(address, _, _) { Int(address.1) } else { at })
-    .values()
-  shares = queues.chunks(queues.size.ceil_div(max_in_flight)).list()
+  shares = requests.chunks(requests.size.ceil_div(max_in_flight)).list()
   replies = tasks.map(shares, share => {
     socket = @connect()
-    share.join([]).map(at => (at, @exchange(socket, requests[at])))
+    share.map(request => @exchange(socket, request))
   })
 
-  replies.join([]).sorted_by(((at, _)) => at).map(((_, reply)) => reply)
+  replies.join([])
 }
 
-fn Client.connect(self) -> net.Socket {
+pub fn Client.connect(self) -> net.Socket {
   :ok(socket) = Udp.connect(@server.host, @server.port) else fail Failure.unreachable
   socket
 }
 
-fn Client.exchange(self, socket: net.Socket, request: Request) -> Reply {
+// Without `waits_for_room`, a reply that says to try later is returned like any other.
+pub fn Client.exchange(
+  self,
+  socket: net.Socket,
+  request: Request,
+  waits_for_room: Bool = true,
+) -> Reply {
   nonce = Random.bytes(8).be64(0) else panic("there are 8 bytes")
   datagram = envelopes.seal_request(@caller.name, @caller.key, nonce, wire.encode_request(request))
   var failure = Failure.no_reply
@@ -64,7 +65,7 @@ fn Client.exchange(self, socket: net.Socket, request: Request) -> Reply {
     _ = Udp.write(socket, datagram)  // A failure here is the same as a loss on the way.
     body = @wait_for_reply(socket, datagram, timeout) else continue
     reply = wire.decode_reply(body) else fail Failure.odd_reply
-    if reply is not :refused(:try_later) { return reply }
+    if reply is not :refused(:try_later) or not waits_for_room { return reply }
     failure = :refused(:try_later)
     if tasks.sleep(timeout) is not :woke { break }
   }

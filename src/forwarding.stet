@@ -1,63 +1,235 @@
-// A station's command, which forwards the receptions on its standard input as they arrive.
+// A station's command, which forwards the receptions on its standard input as they arrive. Reading
+// and sending are separate tasks, so that an outage doesn't hold up the receiver.
 import io
+import tasks
+import ./backlog { Backlog, Held }
 import ./ballot_boxes { BroadcastNumber }
 import ./bulletins { BulletinId }
-import ./client { Client }
+import ./client { Client, Failure }
 import ./commands
 import ./lines
-import ./messages { Outcome, Request }
+import ./messages { Outcome, Refusal }
 
-const max_batch_size = 1_024
+const patience = 20s
+const watch_interval = 250ms
+const retry_pause = 500ms
 
-// Prints what came of the receptions. One bad line mustn't lose the rest of a live broadcast, so
-// it's reported and skipped, and then the result is false.
+const turn_added = tasks.Notify.new()
+const reception_answered = tasks.Notify.new()
+
+// Prints what came of the receptions, and returns whether every one was confirmed. One bad line
+// mustn't lose the rest of a live broadcast, so it's reported and skipped.
 pub fn forward(server: Client, id: BulletinId, broadcast: BroadcastNumber) -> Bool {
-  var input = io.stdin(), line_number = 0, outcomes = Map<Outcome, Int>(), skipped = 0
-  while next_batch(edit input) is some(batch) {
-    var requests = List<Request>(), line_numbers = List<Int>()
-    for line in batch {
-      line_number += 1
-      if line.trim().is_empty() { continue }
-      (number, signal) = lines.parse_reception(line) else {
-        Log.line("line {line_number}: it isn't BLOCK FRAME CONFIDENCE")
-        skipped += 1
-        continue
-      }
+  with Shared = Progress {} {
+    (was_all_read, _) =
+      tasks.cancel_when(() => tasks.all(read_input, () => send_all(server, id, broadcast)), watch)
 
-      requests.push(:forward((id, number), broadcast, signal))
-      line_numbers.push(line_number)
+    Console.print(Shared.summary())
+    unconfirmed = Shared.unconfirmed()
+    if not Shared.is_finished() {
+      Log.line("gave up: {Shared.latest_setback()}")
+      if unconfirmed == 1 {
+        Log.line("1 reception wasn't confirmed")
+      } else {
+        Log.line("{unconfirmed} receptions weren't confirmed")
+      }
     }
 
-    // A station may start listening before the announcement, so this waits for its first reception.
-    if outcomes.is_empty() and not requests.is_empty() { commands.check_announced(server, id) }
+    was_all_read and unconfirmed == 0
+  }
+}
 
-    for index, reply in server.ask_all(requests) {
-      match reply {
-        :received(outcome) => outcomes.increment(outcome)
-        :refused(refusal) if refusal is :no_such_block | :wrong_size => {
-          Log.line("line {line_numbers[index]}: {refusal.message}")
-          skipped += 1
-        }
-        else => fail client.unexpected(reply)
-      }
+// ## Reading
+
+// Returns whether it reached the end of the input, and understood every line.
+fn read_input() -> Bool {
+  is_clean = read_lines() catch io.Error(failure) {
+    if tasks.is_canceled() { return false }
+    Log.line("{failure}")  // What's held is still worth sending.
+    false
+  }
+
+  if tasks.is_canceled() { return false }
+  Shared.end_input()
+  is_clean
+}
+
+fn read_lines() -> Bool {
+  var input = io.stdin(), line_number = 0, is_clean = true
+
+  // Reading a file never waits, so this has to let the senders run.
+  while tasks.yield_now() and reception_answered.wait_until(forever, () => Shared.has_room()) {
+    line = input.read_line() else return is_clean
+    line_number += 1
+    if line.trim().is_empty() { continue }
+    if lines.parse_reception(line) is some((number, signal)) {
+      Shared.hold(Held { line_number, number, signal })
+    } else {
+      Log.line("line {line_number}: it isn't BLOCK FRAME CONFIDENCE")
+      is_clean = false
     }
   }
 
-  Console.print(summary(outcomes))
-  skipped == 0
+  false
 }
 
-// Waits for one line, and adds those that have already arrived behind it.
-fn next_batch(edit input: io.Reader) -> List<List<u8>>? {
-  var batch: List<List<u8>> = [try input.read_line()]
-  while batch.size < max_batch_size and input.buffered().has('\n') {
-    batch.push(input.read_line() else panic("a line is buffered"))
+// ## Sending
+
+// Runs until it's canceled, or the server refuses the whole job.
+fn send_all(server: Client, id: BulletinId, broadcast: BroadcastNumber) {
+  // A station may start listening before the announcement, so this waits for its first reception.
+  if not wait_for_turn() { return }
+  if not keep_trying(() => commands.check_announced(server, id)) { return }
+
+  tasks.each_index(client.max_in_flight, _ => {
+    while wait_for_turn() and keep_trying(() => send_turns(server, id, broadcast)) {}
+  })
+}
+
+fn wait_for_turn() -> Bool {
+  tasks.may_wait() and turn_added.wait_until(forever, () => Shared.has_turn())
+}
+
+// Repeats the work for as long as an outage stops it. Returns false if it's canceled first.
+fn keep_trying(work: fn() fails Failure) -> Bool {
+  loop {
+    work() catch failure {
+      if failure is not :unreachable | :no_reply | :refused(:try_later) { fail failure }
+      if tasks.is_canceled() { return false }
+      Shared.note_setback(failure)
+      if tasks.sleep(retry_pause) is not :woke { return false }
+      continue
+    }
+
+    return true
   }
-
-  batch
 }
 
-fn summary(outcomes: Map<Outcome, Int>) -> Text {
-  parts = Outcome.all.filter_map(outcome => outcomes.get(outcome).map(n => "{n} {outcome.name}"))
+// A copy that isn't answered goes to the back of the line, since a server that can't save one block
+// may still take another. Each call has a new socket, in case the link has changed its address.
+fn send_turns(server: Client, id: BulletinId, broadcast: BroadcastNumber) {
+  socket = server.connect()
+  while Shared.take_turn() is some(held) {
+    {
+      request = messages.Request.forward((id, held.number), broadcast, held.signal)
+      match server.exchange(socket, request, waits_for_room: false) {
+        :received(outcome) => Shared.confirm(held, outcome)
+        :refused(refusal) if refusal is :no_such_block | :wrong_size => Shared.skip(held, refusal)
+        reply => fail client.unexpected(reply)
+      }
+    } catch failure {
+      Shared.put_back(held)
+      fail failure
+    }
+  }
+}
+
+// ## Watching
+
+// Reports how the sending goes. Returns when it's finished, or it's time to give up.
+fn watch() {
+  // How long receptions have gone unanswered, and for how much of that no more could be read.
+  var quiet = 0s, stuck = 0s
+  loop {
+    answered = Shared.answered()
+    is_finished = reception_answered.wait_until(watch_interval, () => Shared.is_finished())
+    for (line_number, refusal) in Shared.take_refusals().sorted_by(((line, _)) => line) {
+      Log.line("line {line_number}: {refusal.message}")
+    }
+
+    if is_finished or tasks.is_canceled() { return }
+    is_quiet = Shared.is_holding() and Shared.answered() == answered
+    quiet = if is_quiet { quiet + watch_interval } else { 0s }
+    stuck = if is_quiet and not Shared.can_read_more() { stuck + watch_interval } else { 0s }
+    if stuck == patience { return }
+    if quiet == patience { Log.line("still trying: {Shared.latest_setback()}") }
+  }
+}
+
+// ## What the tasks share
+
+shared port Shared = Progress {
+  hold,
+  end_input,
+  take_turn,
+  put_back,
+  confirm,
+  skip,
+  note_setback,
+  take_refusals,
+  has_room,
+  has_turn,
+  is_holding,
+  can_read_more,
+  is_finished,
+  answered,
+  unconfirmed,
+  latest_setback,
+  summary,
+}
+
+type Progress {
+  backlog: Backlog = Backlog(),
+  has_input_ended: Bool = false,
+  read_count: Size = 0,
+  outcomes: Map<Outcome, Int> = Map(),
+  refusals: List<(Int, Refusal)> = [],  // those not yet reported, with their lines' numbers
+  setback: Failure? = none,
+}
+
+fn Progress.hold(edit self, take held: Held) {
+  @backlog.add(held)
+  @read_count += 1
+  turn_added.wake_one()
+}
+
+fn Progress.end_input(edit self) {
+  @has_input_ended = true
+  reception_answered.wake_all()
+}
+
+fn Progress.take_turn(edit self) -> Held? { @backlog.take_turn() }
+
+fn Progress.put_back(edit self, held: Held) { @backlog.put_back(held.number) }
+
+fn Progress.confirm(edit self, held: Held, outcome: Outcome) {
+  @outcomes.increment(outcome)
+  @let_go(held)
+}
+
+fn Progress.skip(edit self, held: Held, refusal: Refusal) {
+  @refusals.push((held.line_number, refusal))
+  @let_go(held)
+}
+
+fn Progress.let_go(edit self, held: Held) {
+  @backlog.remove(held.number)
+  @setback = none
+  reception_answered.wake_all()
+}
+
+fn Progress.note_setback(edit self, failure: Failure) { @setback = failure }
+
+fn Progress.take_refusals(edit self) -> List<(Int, Refusal)> { replace(edit @refusals, []) }
+
+fn Progress.has_room(self) -> Bool { @backlog.has_room() }
+
+fn Progress.has_turn(self) -> Bool { @backlog.has_turn() }
+
+fn Progress.is_holding(self) -> Bool { @backlog.size > 0 }
+
+fn Progress.can_read_more(self) -> Bool { not @has_input_ended and @has_room() }
+
+fn Progress.is_finished(self) -> Bool { @has_input_ended and not @is_holding() }
+
+fn Progress.answered(self) -> Int { @read_count - @backlog.size }
+
+fn Progress.unconfirmed(self) -> Int { @read_count - @outcomes.values().sum() }
+
+// Silence takes a while to count as a setback, so it's the reason if there's no other.
+fn Progress.latest_setback(self) -> Failure { @setback else :no_reply }
+
+fn Progress.summary(self) -> Text {
+  parts = Outcome.all.filter_map(outcome => @outcomes.get(outcome).map(n => "{n} {outcome.name}"))
   if parts.is_empty() { "nothing forwarded" } else { parts.join(", ") }
 }

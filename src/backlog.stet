@@ -1,0 +1,45 @@
+// The receptions that `forward` has read, and that the server hasn't answered yet.
+import ./bulletins { BlockNumber }
+import ./frames { Signal }
+
+const max_held = 100_000
+
+pub data Held { line_number: Int, number: BlockNumber, signal: Signal }
+
+// Blocks take turns. Only a block's oldest copy is ever out being sent, so its copies reach the
+// server in the order in which they were read, and other blocks needn't wait for it.
+pub type Backlog {
+  queues: Map<BlockNumber, Deque<Held>> = Map(),
+  turns: Deque<BlockNumber> = Deque(),  // the blocks in `queues` that aren't being sent
+  pub readonly size: Size = 0,
+} where size <= max_held
+
+pub fn Backlog.new() -> Backlog { Backlog {} }
+
+pub fn Backlog.has_room(self) -> Bool { @size < max_held }
+
+pub fn Backlog.has_turn(self) -> Bool { not @turns.is_empty() }
+
+pub fn Backlog.add(edit self, take held: Held) {
+  require @has_room()
+
+  if not @queues.has(held.number) { @turns.push_back(held.number) }
+  @queues.get_or_insert(held.number, Deque()).push_back(held)
+  @size += 1
+}
+
+// Returns a copy to send. Its block gets no other turn until `put_back` or `remove` is called.
+pub fn Backlog.take_turn(edit self) -> Held? {
+  number = try @turns.pop_front()
+  @queues.get(number)?.first() else panic("a block with a turn has a copy")
+}
+
+pub fn Backlog.put_back(edit self, number: BlockNumber) { @turns.push_back(number) }
+
+// Lets go of the copy of this block that was being sent.
+pub fn Backlog.remove(edit self, number: BlockNumber) {
+  edit queue = @queues.get(number) else panic("the block was being sent")
+  queue.pop_front()
+  @size -= 1
+  if queue.is_empty() { @queues.swap_remove(number) } else { @turns.push_back(number) }
+}
