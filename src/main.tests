@@ -380,9 +380,13 @@ test "SIGTERM stops the server at once" {
 
 // ## The commands that call the server
 
-fn run_as(caller: Name, arguments: Str, input: Str = "", port_number: Int = 8090) -> CommandResult {
+fn write_key(caller: Name) {
   role = if caller == "studio" { "broadcaster" } else { "station" }
   write_file("{caller}.key", "{role} {caller} {key_of(caller)}\n")
+}
+
+fn run_as(caller: Name, arguments: Str, input: Str = "", port_number: Int = 8090) -> CommandResult {
+  write_key(caller)
   run_command("{arguments} --server 127.0.0.1:{port_number} --key {caller}.key", input: input)
 }
 
@@ -743,10 +747,10 @@ fn start_server() -> scenarios.HostProcess {
   server
 }
 
-// Starts Oslo's `forward`, and leaves its input open.
-fn start_forwarding() -> scenarios.HostProcess {
-  write_file("oslo.key", "station oslo {key_of("oslo")}\n")
-  scenarios.start_command("forward 7 1 --server 127.0.0.1:8090 --key oslo.key")
+// Starts `forward`, and leaves its input open.
+fn start_forwarding(caller: Name = "oslo", id: Int = 7) -> scenarios.HostProcess {
+  write_key(caller)
+  scenarios.start_command("forward {id} 1 --server 127.0.0.1:8090 --key {caller}.key")
 }
 
 test "a live broadcast outlasts an outage of 30 seconds" {
@@ -794,6 +798,116 @@ test "forward says what it couldn't send, if its input has ended and the server 
     expect process.stdout() == "nothing forwarded\n"
     expect process.stderr() == "gave up: {no_reply}\n3 receptions weren't confirmed\n"
   })
+}
+
+test "the time to give up counts from the end of the input" {
+  with_outages(server => {
+    expect announce() == Reply.done
+    process = start_forwarding()
+    process.type_text(line_of(0, heard(0)))
+    scenarios.wait(1s)
+    server.signal(:kill)
+    process.type_text(line_of(1, heard(1)))
+    scenarios.wait(50s)
+    process.close_input()
+    expect process.wait_for_exit(19s) is none and process.wait_for_exit(3s) == 1
+    expect process.stdout() == "1 resolved\n"
+    expect process.stderr().lines()
+      == ["still trying: {no_reply}", "gave up: {no_reply}", "1 reception wasn't confirmed"]
+  })
+}
+
+test "forward warns once of each outage, with its reason, and never of an idle spell" {
+  with_outages(server => {
+    expect announce() == Reply.done
+    process = start_forwarding()
+    scenarios.wait(30s)
+    set_disk_fault(:full)
+    process.type_text(line_of(0, heard(0)))
+    scenarios.wait(19s)
+    expect process.stderr() == ""
+    scenarios.wait(30s)
+    set_disk_fault(:ok)
+    scenarios.wait(30s)
+
+    server.signal(:stop)
+    process.type_text(line_of(1, heard(1)))
+    scenarios.wait(45s)
+    server.signal(:cont)
+    process.close_input()
+    expect process.wait_for_exit(5s) == 0
+    expect process.stderr().lines()
+      == ["still trying: the server can't save anything just now", "still trying: {no_reply}"]
+  })
+}
+
+test "a bulletin that's unannounced or removed, or the wrong role, ends forward at once" {
+  with_server(() => {
+    (caller, id, message) = each(
+      (Name("oslo"), 9, "hasn't been announced"),
+      (Name("oslo"), 8, "has been removed"),
+      (Name("studio"), 7, "role doesn't allow"),
+    )
+    expect announce() == Reply.done
+    expect ask("studio", :announce(8, announcement_of(news))) == Reply.done
+    expect run_as("studio", "remove 8") == printed("")
+    process = start_forwarding(caller, id)
+    process.type_text(line_of(0, heard(0)))
+    expect process.wait_for_exit(1s) == 1 and process.stderr().contains(message)
+  })
+}
+
+test "a slow server isn't given up on while it's still confirming" {
+  with_server(() => {
+    expect announce() == Reply.done
+    set_disk_fault(:slow(8s))
+    input = [0, 1, 2].map(n => line_of(u16(n), heard(u16(n), [9]))).join("")
+    result = run_as("oslo", "forward 7 1", input + line_of(0, heard(0)) + line_of(1, heard(1)))
+    expect result.exit_code == 0 and result.stderr == ""
+    expect repeats() == Reply.repeats([2])
+  })
+}
+
+test "whatever fails, forward exits with 0 only if every reception was counted" {
+  with_server(() => {
+    expect announce() == Reply.done
+    write_key("oslo")
+    input = line_of(0, heard(0, [9])) + line_of(1, heard(1)) + line_of(0, heard(0))
+    command = "forward 7 1 --server 127.0.0.1:8090 --key oslo.key"
+    result = simulate(() => run_command(command, input: input))
+    expect result.exit_code != 0 or repeats() == Reply.repeats([2])
+  })
+}
+
+// A server whose memory is full still takes the copies that need no more of it.
+test "copies that the server can't save don't hold up other blocks" {
+  scenarios.run(main, autostart: false, () => {
+    scenarios.udp_listen_at("server", 9000)
+    input = List.filled_by(50, number => line_of(u16(number), heard(0))).join("")
+    (result, _) = tasks.all(
+      () => run_as("oslo", "forward 7 1", input, port_number: 9000),
+      () => serve_only_from(40),
+    )
+    expect result.exit_code == 1 and result.stdout == "10 resolved\n"
+    expect result.stderr.lines()
+      == ["gave up: the server can't save anything just now", "40 receptions weren't confirmed"]
+  })
+}
+
+// Plays a server that says to try later for any block before this one, until nobody is asking.
+fn serve_only_from(first: BlockNumber) {
+  callers = keys.parse(keys_file()) catch _ { panic("the keys are valid") }
+  var datagram = write_bytes("server", [], 2s).bytes()
+  while envelopes.open_request(callers, datagram) is some(signed) {
+    reply: Reply = match wire.decode_request(signed.body) {
+      some(:forward((_, number), _, _)) if number < first => :refused(:try_later)
+      some(:forward(_, _, _)) => :received(:resolved)
+      else => status_reply(:collecting, 0)
+    }
+
+    sealed = signed.seal_reply(datagram, wire.encode_reply(reply))
+    datagram = write_bytes("server", sealed, 2s).bytes()
+  }
 }
 
 type Trouble = killed | paused | full_disk | no_trouble
