@@ -1,6 +1,7 @@
 #!/bin/bash
-# Fills the server's memory with hopeless receptions. It has to refuse more, keep answering, and let
-# the broadcaster make room. The test runner sets PROGRAM and PORT.
+# Fills the server's memory with hopeless receptions. It has to refuse more, keep answering, take
+# good copies in their place, and let the broadcaster make room. The test runner sets PROGRAM and
+# PORT.
 set -e
 trap 'kill $(jobs -p) 2> /dev/null || true' EXIT
 
@@ -17,6 +18,11 @@ call studio announce 7 bulletin --block-size 512
 "$PROGRAM" encode 7 bulletin --block-size 512 | "$PROGRAM" fade --seed 1 --snr=-10 \
   | call oslo forward 7 1 2>&1 | grep "can't save anything"
 [ "$(call studio repeats 7 | wc -l)" = 65536 ]
+
+# A good copy frees the copies that were waiting for it, so it still gets in.
+"$PROGRAM" encode 7 bulletin --block-size 512 | "$PROGRAM" fade --seed 1 --snr 60 > good
+head -n 1000 good | call oslo forward 7 1
+[ "$(call studio repeats 7 | wc -l)" = 64536 ]
 
 call studio remove 7
 call studio announce 8 keys
