@@ -65,7 +65,8 @@
   least 16 bytes, and a name has up to 32 of a-z, 0-9, - and _.
 - A file that `fetch` creates can be read only by its owner.
 - If a reply is lost or slow, `forward` may call a reception a duplicate of its own first try.
-- `forward` reports and skips a bad line, and then exits with 1.
+- `forward` reports and skips a bad line, and then exits with 1. If its input fails, it says so,
+  sends what it holds, and exits with 1.
 - While the server is silent, can't be reached or says to try later, `forward` keeps reading and
   keeps trying. Each block's copies are sent in the order read. With 100,000 unconfirmed receptions,
   it stops reading until there's room.

@@ -48,6 +48,11 @@ lines of `BLOCK FRAME CONFIDENCE` into `forward`. The block's number is in decim
 in hex. A bulletin may have 65,536 blocks of up to 512 bytes, which is 32 MiB. The server keeps it
 in memory and on disk until the broadcaster runs `remove`.
 
+`forward` can run unattended. While the server is away it keeps reading and keeps trying, and holds
+up to 100,000 receptions, which take about 150 MB at the largest size. They're held only in memory.
+It gives up only when its input has ended or it's full, and about 20 seconds then pass with nothing
+confirmed.
+
 ## How sure it is
 **Proved**
 - Every block that the server accepts has the CRC-64 that PROTOCOL.md describes. For a block that
@@ -82,6 +87,9 @@ in memory and on disk until the broadcaster runs `remove`.
 - A change is confirmed only after the store has said that it's saved.
 - A reply has only the handler's answer and the caller's own tag, and the compiler keeps the keys
   from the handlers. It's never larger than its request, so the server can't amplify a flood.
+- `forward` counts a reception as confirmed only if that was the server's reply to it, and exits
+  with 0 only if it has counted as many as it took in, and holds none. Its backlog gives out only a
+  block's oldest copy, and lets go of no other.
 
 **Where the proofs stop**
 - They say nothing about a request that panics, or runs out of time or memory. That gets no reply.
@@ -101,8 +109,10 @@ in memory and on disk until the broadcaster runs `remove`.
 - The format of the requests' and replies' bodies, the sockets, and that the server reads the keys
   file that it was given.
 - What weight a ballot gets, the learning, and that the flips find a mend whenever there is one.
-- That `forward` keeps a block's copies in order, and that a command that's run before its bulletin
-  is announced sends nothing that a stranger could replay to change it.
+- That `forward` takes in every line of its input, sends each block's copies one at a time, and
+  outlasts an outage, and when it warns or gives up.
+- That a command that's run before its bulletin is announced sends nothing that a stranger could
+  replay to change it.
 - That `remove` frees all of a bulletin's memory.
 - That `repeats` joins the pages into the whole list, and the count of blocks in `status`.
 - That confirmed changes survive a crash, a power failure or a full disk.

@@ -13,6 +13,15 @@ pub type Backlog {
   turns: Deque<BlockNumber> = Deque(),  // the blocks in `queues` that aren't being sent
   pub readonly size: Size = 0,
 } where size <= max_held
+  claim every number, queue in @queues {
+    queue.size > 0 and every held in queue { held.number == number }
+  }
+  claim @size == @queues.values().sum(queue => queue.size)
+
+// A block's copies, oldest first.
+pub spec fn Backlog.copies(self, number: BlockNumber) -> [Held] {
+  if @queues.get(number) is some(queue) { queue.stand_in() } else { [] }
+}
 
 pub fn Backlog.new() -> Backlog { Backlog {} }
 
@@ -22,6 +31,8 @@ pub fn Backlog.has_turn(self) -> Bool { not @turns.is_empty() }
 
 pub fn Backlog.add(edit self, take held: Held) {
   require @has_room()
+  claim @copies(held.number) == old @copies(held.number) + [held]
+  claim every other: BlockNumber { other == held.number or @copies(other) == old @copies(other) }
 
   if not @queues.has(held.number) { @turns.push_back(held.number) }
   @queues.get_or_insert(held.number, Deque()).push_back(held)
@@ -30,6 +41,9 @@ pub fn Backlog.add(edit self, take held: Held) {
 
 // Returns a copy to send. Its block gets no other turn until `put_back` or `remove` is called.
 pub fn Backlog.take_turn(edit self) -> Held? {
+  claim if result is some(held) { @copies(held.number).first() == held }
+  claim every number: BlockNumber { @copies(number) == old @copies(number) }
+
   number = try @turns.pop_front()
   @queues.get(number)?.first() else panic("a block with a turn has a copy")
 }
@@ -38,6 +52,9 @@ pub fn Backlog.put_back(edit self, number: BlockNumber) { @turns.push_back(numbe
 
 // Lets go of the copy of this block that was being sent.
 pub fn Backlog.remove(edit self, number: BlockNumber) {
+  claim @copies(number) == (old @copies(number))[1..]
+  claim every other: BlockNumber { other == number or @copies(other) == old @copies(other) }
+
   edit queue = @queues.get(number) else panic("the block was being sent")
   queue.pop_front()
   @size -= 1

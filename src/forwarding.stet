@@ -8,7 +8,7 @@ import ./bulletins { BulletinId }
 import ./client { Client, Failure }
 import ./commands
 import ./lines
-import ./messages { Outcome, Refusal }
+import ./messages { Outcome, Refusal, Reply, Request }
 
 const patience = 20s
 const watch_interval = 250ms
@@ -20,6 +20,8 @@ const reception_answered = tasks.Notify.new()
 // Prints what came of the receptions, and returns whether every one was confirmed. One bad line
 // mustn't lose the rest of a live broadcast, so it's reported and skipped.
 pub fn forward(server: Client, id: BulletinId, broadcast: BroadcastNumber) -> Bool {
+  claim if succeeds and result { read_input returned true and Progress.unconfirmed returned 0 }
+
   with Shared = Progress {} {
     (was_all_read, _) =
       tasks.cancel_when(() => tasks.all(read_input, () => send_all(server, id, broadcast)), watch)
@@ -45,7 +47,7 @@ pub fn forward(server: Client, id: BulletinId, broadcast: BroadcastNumber) -> Bo
 fn read_input() -> Bool {
   is_clean = read_lines() catch io.Error(failure) {
     if tasks.is_canceled() { return false }
-    Log.line("{failure}")  // What's held is still worth sending.
+    Log.line("error: {failure}")  // What's held is still worth sending.
     false
   }
 
@@ -108,10 +110,17 @@ fn keep_trying(work: fn() fails Failure) -> Bool {
 // A copy that isn't answered goes to the back of the line, since a server that can't save one block
 // may still take another. Each call has a new socket, in case the link has changed its address.
 fn send_turns(server: Client, id: BulletinId, broadcast: BroadcastNumber) {
+  // A copy is counted as confirmed only if that was the server's reply to it.
+  claim before Shared.confirm(held, outcome) {
+    last Client.exchange(
+      request: Request.forward((id, held.number), broadcast, held.signal)
+    ) returned Reply.received(outcome)
+  }
+
   socket = server.connect()
   while Shared.take_turn() is some(held) {
     {
-      request = messages.Request.forward((id, held.number), broadcast, held.signal)
+      request = Request.forward((id, held.number), broadcast, held.signal)
       match server.exchange(socket, request, waits_for_room: false) {
         :received(outcome) => Shared.confirm(held, outcome)
         :refused(refusal) if refusal is :no_such_block | :wrong_size => Shared.skip(held, refusal)
@@ -176,6 +185,8 @@ type Progress {
   refusals: List<(Int, Refusal)> = [],  // those not yet reported, with their lines' numbers
   setback: Failure? = none,
 }
+  // A reception that's still held is never counted as confirmed.
+  claim @outcomes.values().sum() + @backlog.size <= @read_count
 
 fn Progress.hold(edit self, take held: Held) {
   @backlog.add(held)
@@ -193,13 +204,13 @@ fn Progress.take_turn(edit self) -> Held? { @backlog.take_turn() }
 fn Progress.put_back(edit self, held: Held) { @backlog.put_back(held.number) }
 
 fn Progress.confirm(edit self, held: Held, outcome: Outcome) {
-  @outcomes.increment(outcome)
   @let_go(held)
+  @outcomes.increment(outcome)
 }
 
 fn Progress.skip(edit self, held: Held, refusal: Refusal) {
-  @refusals.push((held.line_number, refusal))
   @let_go(held)
+  @refusals.push((held.line_number, refusal))
 }
 
 fn Progress.let_go(edit self, held: Held) {
@@ -224,7 +235,11 @@ fn Progress.is_finished(self) -> Bool { @has_input_ended and not @is_holding() }
 
 fn Progress.answered(self) -> Int { @read_count - @backlog.size }
 
-fn Progress.unconfirmed(self) -> Int { @read_count - @outcomes.values().sum() }
+fn Progress.unconfirmed(self) -> Int {
+  claim result >= @backlog.size
+
+  @read_count - @outcomes.values().sum()
+}
 
 // Silence takes a while to count as a setback, so it's the reason if there's no other.
 fn Progress.latest_setback(self) -> Failure { @setback else :no_reply }
