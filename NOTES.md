@@ -1,35 +1,15 @@
 # Notes
 
 ## Open questions
-- **What does the broadcast look like?** SPEC.md gives no format, so this program has its own
-  (PROTOCOL.md). An existing service would need its format put into src/frames.stet. With a block
-  checksum shorter than 64 bits, the limit of 32 flips would have to come down too.
-- **What if every block passes, and the bulletin doesn't?** Nothing shows which block is wrong, so
-  they all become unresolved and go back on the repeat list. That costs a whole broadcast. Noise
-  practically never causes it, but announcing the wrong file does, and so can a station that forges
-  a block. One forged block in each broadcast keeps a bulletin from ever completing, and `stations`
-  shows the forger as never wrong. The alternative is for the broadcaster to announce a hash of each
-  block, which changes the protocol.
-- **Should a good copy get in when memory is full?** Rule 5 gives way there: every new reception is
-  refused until a bulletin is removed, and one station's noise can fill the memory. The alternatives
-  are a quota for each station, or dropping unresolved copies to make room.
-- **Should the server itself refuse an old datagram?** Nothing expires. This program's commands sign
-  no change until its bulletin is announced, but another client that ignores that rule in
-  PROTOCOL.md can have an early `D` or `F` replayed. The alternative is to put the bulletin's
-  SHA-256 in those requests, which changes the protocol.
-- **Do any receivers have a short scale of confidence?** The vote can't tell 1 from 15. Three
-  stations that recover 92% of the blocks on the full scale recover 1% on that one, so they have to
-  stretch it. The alternative is finer levels, which changes the saved weights.
-- **Should a station get one vote for each of eight broadcasts?** One that isn't yet discredited can
-  send eight made-up copies at once. That held three honest stations up until their fifth broadcast.
-  The alternative is for the broadcaster to say which broadcasts there have been.
+None.
 
 ## Rules that must always hold
 1. A block is accepted only when its checksum passes.
 2. Nobody is given a bulletin unless its overall checksum passes.
 3. A reception that's forwarded twice gets one vote.
 4. The repeat list has exactly the blocks that are still unresolved.
-5. A new reception that was heard correctly resolves its block, however many bad ones came before.
+5. A new reception that was heard correctly resolves its block, however many bad ones came before,
+   unless a full memory refuses it.
 6. Nobody can vote in another station's name.
 7. What the server has confirmed isn't lost in a crash.
 8. A station has at most one vote, and is graded at most once, for one block of one broadcast.
@@ -58,8 +38,9 @@
 - A repeat list of over 512 blocks is read in pages, so it may have a block that was resolved while
   it was being read.
 - A bulletin can't be empty, its announcement can't be changed, and its number can't be used again.
-- Any caller with a key may read any bulletin. There's no quota for each station. When memory is
-  full, new receptions are refused until a bulletin is removed.
+- Any caller with a key may read any bulletin.
+- When memory is full, a reception that would add to it is told to try later, even a perfect one.
+  One that resolves a block with waiting copies frees them, so it normally gets in, and makes room.
 - A `remove` that's cut short has closed the bulletin, and has to be run again to free the rest.
 - The keys file has a line of `ROLE NAME KEY` for each caller, and is read at startup. A key has at
   least 16 bytes, and a name has up to 32 of a-z, 0-9, - and _.

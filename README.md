@@ -53,6 +53,25 @@ up to 100,000 receptions, which take about 150 MB at the largest size. They're h
 It gives up only when its input has ended or it's full, and about 20 seconds then pass with nothing
 confirmed.
 
+## Limits
+- **The broadcast has this program's own format** (PROTOCOL.md). Another service's would have to be
+  put into src/frames.stet. With a block checksum shorter than 64 bits, the limit of 32 flips would
+  have to come down too.
+- **Datagrams don't expire.** This program's commands sign no change until its bulletin is
+  announced. A client that ignores that rule in PROTOCOL.md can have an early request replayed.
+- **A station has to stretch a short scale of confidence itself.** The vote can't tell 1 from 15.
+  Three stations that recover 92% of the blocks on the full scale recover 1% on that one.
+- **A full memory may refuse a good copy.** There's no quota, so one station's noise can fill it.
+  The server then refuses what would add data, such as a perfect copy of a block that has none
+  waiting. A good copy of a block with waiting copies frees them, so it normally still gets in. That
+  makes room, and so does `remove`.
+- **A forged block costs a whole broadcast.** If every block passes and the bulletin doesn't,
+  nothing shows which is wrong, so they all have to be repeated. Announcing the wrong file does the
+  same. One forged block in each broadcast keeps a bulletin from ever completing, and `stations`
+  shows the forger as never wrong.
+- **A station can send eight broadcasts' copies at once,** and each gets a vote. Made-up ones from a
+  station that wasn't yet discredited held three honest stations up until their fifth broadcast.
+
 ## How sure it is
 **Proved**
 - Every block that the server accepts has the CRC-64 that PROTOCOL.md describes. For a block that
