@@ -307,11 +307,7 @@ fn State.grade_all(edit self, voters: [Reception], truth: Frame) {
     @times_graded(station) == old @times_graded(station) + sent_by(station, voters)
   }
 
-  for at, voter in voters {
-    invariant every station: Name {
-      @times_graded(station) == old @times_graded(station) + sent_by(station, voters[..at])
-    }
-
+  for voter in voters {
     var record = @track_record(voter.source.station)
     record.grade(voter.signal, truth)
     @stations.put(voter.source.station, record)
