@@ -52,7 +52,7 @@ None.
   keeps trying. Each block's copies are sent in the order read. With 100,000 unconfirmed receptions,
   it stops reading until there's room.
 - After about 20 seconds with nothing confirmed, `forward` says why it's still trying, once for each
-  outage. Time with nothing to send doesn't count, and a line that the server refuses ends an outage.
+  outage. Time with nothing to send doesn't count. A line that the server refuses ends an outage.
 - `forward` gives up once its input has ended or it's full, and about 20 seconds then pass with
   nothing confirmed. It prints its summary, says why it stopped and how many of the receptions read
   weren't confirmed, including any that were refused, and exits with 1.
