@@ -1,7 +1,11 @@
 # Notes
 
 ## Open questions
-None.
+- **Should a muted station's waiting copy make another station's identical copy a duplicate?** The
+  ticket on muting says that duplicate means what it did, so it does. But then neither copy has a
+  say, which is one way for a muted copy's contents to matter. Rule 13 is taken to be about the vote
+  among the copies that were kept. It takes the same bytes and confidences, as when two stations
+  forward one receiver's output.
 
 ## Rules that must always hold
 1. A block is accepted only when its checksum passes.
@@ -16,6 +20,14 @@ None.
 9. A copy that passes its checksum is never shut out by a bad copy that's still waiting under its
    label.
 10. `forward` exits with 0 only if the server confirmed every reception in its input.
+11. A recount never accepts a block whose checksum fails, and never counts a copy twice in one vote
+    or grades it twice.
+12. Once a recount has finished, another changes nothing, unless something else has changed since
+    the first began.
+13. What a muted station's waiting copies contain makes no difference to how that block's vote comes
+    out.
+14. A datagram that has been carried out once never undoes a later `mute` or `unmute`.
+15. Only a broadcaster can recount, mute or unmute.
 
 ## Other rules
 - A reception's label is its station, block and broadcast. While a copy is waiting in the vote, a
@@ -28,13 +40,30 @@ None.
 - Only a station's eight highest-numbered broadcasts of a block stay in the vote.
 - After the overall checksum fails, the old receptions stay counted, so it takes a new broadcast.
   The old blocks keep their memory until new ones replace them, or the bulletin is removed.
-- A block's vote is taken when a copy of it arrives. A change in the weights doesn't retake it.
+- A block's vote is taken when a copy of it arrives, even a muted station's, and leaves out nobody
+  but the muted. Only `recount` retakes it: a change in the weights or in who is muted doesn't.
+- A recount passes through the unresolved blocks in rising order, until a pass resolves nothing. It
+  tries a block with all unmuted stations, and then without each in order of name. Each try uses the
+  learned weights and then the stations' word, and the first result that passes is accepted.
+- A block that a recount accepts has all its waiting copies graded before the next is tried, even
+  those left out or muted. Any other block stays as it was.
+- `recount` prints `N resolved, L left`, and adds `, completed` or `, restarted` if it caused that.
+  After a lost reply it tries that batch of blocks again, and may understate what it did, but never
+  stops early. If it's cut short, what was confirmed stays.
+- Recounts that run at once each report their own blocks, and go on until neither resolves any.
+- A muted station's copies have no say in any vote, whenever they came, until it's unmuted. They're
+  still taken, kept and graded, and one that passes its checksum by itself resolves its block.
+- `mute` and `unmute` print nothing, even if nothing changes, and work when memory is full. Of two
+  that overlap, either may have the last word, and both exit with 0.
+- Only a station in the keys file can be muted or unmuted. Any other name gets `no such station`. A
+  muted station whose key is taken away stays muted.
 - A new station is taken at its word. Its weight then follows its recent errors at each of 16 levels
   of confidence, and is nothing where it does no better than chance.
 - If the learned weights don't recover a block, the vote is taken again with every station at its
   word. So stations that were graded against wrong blocks still recover others, and earn trust back.
 - A copy that arrives after its block was accepted is still graded. Unresolved blocks grade nobody.
-- `stations` gives totals for all time, and lists only the stations that have been graded.
+- `stations` gives totals for all time, and lists the stations that have been graded or are muted.
+  A muted station's line ends with `, muted`, for any caller.
 - A repeat list of over 512 blocks is read in pages, so it may have a block that was resolved while
   it was being read.
 - A bulletin can't be empty, its announcement can't be changed, and its number can't be used again.
