@@ -9,6 +9,7 @@ import ./bulletins { Announcement, BlockNumber, Bulletin, BulletinId, Round }
 import ./frames { Address, Frame, Signal }
 import ./keys { Name }
 import ./messages { Outcome, Refusal, Standing, Status, repeats_per_page, stations_per_page }
+import ./mutings { Muting, Order }
 import ./recovery
 import ./trust { TrackRecord }
 import ./vote { Ballot }
@@ -33,6 +34,7 @@ pub type State {
   blocks: Blocks = store.Table(),
   boxes: store.Table<Address, BallotBox> = store.Table(),
   stations: store.Table<Name, TrackRecord> = store.Table(),
+  mutings: store.Table<Name, Muting> = store.Table(),
 }
 
 pub State is store.Tables
@@ -131,6 +133,13 @@ pub fn State.remove_batch(edit self, id: BulletinId) -> Bool {
   @blocks.count_under(id) > 0 or @boxes.count_under(id) > 0
 }
 
+// Returns how the station stands afterwards, whether or not the order was still good.
+pub fn State.order_muting(edit self, station: Name, order: Order) -> Muting {
+  muting = @muting(station).after(order)
+  if muting != @muting(station) { @mutings.put(station, muting) }
+  muting
+}
+
 pub fn State.receive(edit self, address: Address, reception: Reception) -> Outcome {
   spec is_counted = succeeds and result is not :duplicate | :stale
   spec is_good = recovery.passes_alone(address, reception.signal)
@@ -172,9 +181,9 @@ pub fn State.receive(edit self, address: Address, reception: Reception) -> Outco
       }
   }
 
-  // An unresolved block is decided by one ballot for each reception in its box, and by no others.
+  // An unresolved block is decided by one ballot for each unmuted copy in its box, and no others.
   claim if is_counted and old @accepted(address) is none {
-    voters = (old @box(address)).after_admitting(address, reception).voters
+    voters = (old self).unmuted((old @box(address)).after_admitting(address, reception).voters)
     verdict = recovery.recover(address, reception.signal, (old self).ballots_of(voters))
       else recovery.recover(address, reception.signal, State {}.ballots_of(voters))
     if result is :restarted { verdict is not none } else { @accepted(address) == verdict }
@@ -182,7 +191,7 @@ pub fn State.receive(edit self, address: Address, reception: Reception) -> Outco
 
   // Nothing that's been learned can hold up a block that a new server would recover.
   claim if is_counted {
-    voters = (old @box(address)).after_admitting(address, reception).voters
+    voters = (old self).unmuted((old @box(address)).after_admitting(address, reception).voters)
     result is not :waiting
       or recovery.recover(address, reception.signal, State {}.ballots_of(voters)) is none
   }
@@ -281,7 +290,7 @@ fn State.try_to_accept(
   voters: [Reception],
 ) -> Outcome {
   if @block_in(round, address) is not none { return :late }
-  frame = @verdict(address, newest, voters) else return :waiting
+  frame = @verdict(address, newest, @unmuted(voters)) else return :waiting
   @blocks.put(address, Block { frame, round })
   :resolved
 }
@@ -291,6 +300,10 @@ fn State.try_to_accept(
 fn State.verdict(self, address: Address, newest: Signal, voters: [Reception]) -> Frame? {
   recovery.recover(address, newest, @ballots_of(voters))
     else recovery.recover(address, newest, State {}.ballots_of(voters))
+}
+
+fn State.unmuted(self, voters: [Reception]) -> List<Reception> {
+  voters.filter(voter => not @muting(voter.source.station).is_muted)
 }
 
 fn State.ballots_of(self, voters: [Reception]) -> List<Ballot> {
@@ -350,6 +363,8 @@ fn State.accepted_count(self, id: BulletinId, round: Round) -> Int {
 fn State.track_record(self, station: Name) -> TrackRecord {
   @stations.get(station) else TrackRecord {}
 }
+
+pub fn State.muting(self, station: Name) -> Muting { @mutings.get(station) else Muting {} }
 
 fn State.is_complete(self, id: BulletinId) -> Bool { @bulletins.get(id)?.phase == :complete }
 

@@ -264,6 +264,78 @@ test "a good copy beats a bad one that's waiting under its label, and no label i
   }
 }
 
+fn State.set_muted(edit self, station: Name, mutes: Bool) {
+  order = Order { mutes, serial: @muting(station).serial }
+  expect @order_muting(station, order).is_muted == mutes
+}
+
+test "a muted station has no say, whether its copy came before or after the muting" {
+  var state = announced()
+  is_muted_first = each(true, false)
+  state.set_muted("oslo", is_muted_first)
+  expect state.receive((7, 1), heard(inverted(sent(1)))) == :waiting
+  state.set_muted("oslo", true)
+  expect state.receive((7, 1), faded(sent(1), 0, "lima")) == :waiting
+  expect state.receive((7, 1), faded(sent(1), 12, "perth")) == :resolved
+  expect state.track_record("oslo").totals == trust.Totals { copies: 1, bits: 192, wrong: 192 }
+}
+
+test "a muted station has no say when the stations are taken at their word" {
+  var state = announced()
+  expect state.receive((7, 0), heard(sent(0))) == :resolved
+  for station in [Name("lima"), "perth"] {
+    for broadcast in 1..=u32(4) {
+      wrong = faded(inverted(sent(0)), 0, station)
+      _ = state.receive((7, 0), Reception { ..wrong, source: Source { station, broadcast } })
+    }
+
+    expect state.ballots_of([faded(sent(1), 0, station)])[0].weights.all(weight => weight == 0)
+  }
+
+  state.set_muted("oslo", true)
+  expect vote_on_block_1(edit state) == :resolved
+}
+
+test "a waiting copy has its say again once its station is unmuted" {
+  var state = announced()
+  state.set_muted("oslo", true)
+  expect state.receive((7, 0), burst(sent(0), 5, "oslo")) == :waiting
+  expect state.receive((7, 0), burst(sent(0), 10, "lima")) == :waiting
+  stays_muted = each(true, false)
+  state.set_muted("oslo", stays_muted)
+  expect state.receive((7, 0), burst(sent(0), 15, "perth"))
+    == if stays_muted { :waiting } else { :resolved }
+}
+
+test "a muted station's copies are duplicate or stale as before" {
+  var state = announced()
+  state.set_muted("oslo", true)
+  for broadcast in 2..=u32(9) {
+    expect state.receive((7, 0), heard(sent(0), [9 + broadcast], "oslo", broadcast)) == :waiting
+  }
+
+  expect state.receive((7, 0), heard(sent(0), [20], "oslo", 1)) == :stale
+  expect state.receive((7, 0), heard(sent(0), [20], "oslo", 2)) == :duplicate
+  expect state.receive((7, 0), heard(sent(0), [11], "lima")) == :duplicate
+}
+
+test "a muted station's good copy still resolves its block" {
+  var state = announced()
+  state.set_muted("oslo", true)
+  label = Label { number: 0, is_oslo: true, is_repeat: false }
+  expect state.receive((7, 0), copy_under(label, each(:perfect, :mendable))) == :resolved
+}
+
+test "no order is carried out twice, whatever has come in between" (wishes: List<Bool>) {
+  var state = State {}, orders = List<Order>()
+  for mutes in wishes {
+    orders.push(Order { mutes, serial: state.muting("oslo").serial })
+    for order in reverse orders { expect state.order_muting("oslo", order).is_muted == mutes }
+  }
+
+  expect state.muting("lima") == Muting {}
+}
+
 test "the stations come in pages, by name" {
   var state = announced()
   for index in reverse 10..30 {
