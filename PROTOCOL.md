@@ -46,6 +46,8 @@ A body begins with one ASCII letter.
 | get the status | either | `S bulletin[4]` | `s size[4] block_size[2] sha256[32] phase[1] restarts[4] accepted_blocks[4]` |
 | get a block of a complete bulletin | either | `G bulletin[4] block[2]` | `g payload` |
 | list stations | either | `T name_size[1] name`, with an empty name at first | `t`, and `name_size[1] name copies[8] bits[8] wrong_bits[8]` for up to 16 stations after that name |
+| get a station's serial number | broadcaster | `Q name_size[1] name` | `m muted[1] serial[8]` |
+| mute or unmute it | broadcaster | `M name_size[1] name muted[1] serial[8]` | `m muted[1] serial[8]`, as they are afterwards |
 
 The phase is 1 while blocks are being collected, and 2 once the bulletin is complete. `restarts`
 counts the failures of the overall checksum. Each puts every block back on the repeat list, so read
@@ -79,3 +81,15 @@ Any request may get `x reason[1]` instead:
 | 8 | The bulletin isn't complete yet. |
 | 9 | The bulletin has been removed. |
 | 10 | The request needs more padding. |
+| 11 | The server has no station's key under that name. |
+
+## Muting
+`muted` is 1 or 0. Each station has a *serial number*, which begins at 0. `M` is carried out only if
+it has the station's present number, and then adds 1 to it, even if the station was already in that
+state. Any other `M` changes nothing, so none is carried out twice.
+
+Send `Q`, and then `M` with the number that it gave. Never guess a number, since whoever overheard
+that could make it take effect later. If the reply to `M` isn't the state that you asked for:
+- A number that's 1 above yours means that an opposite order came first, and yours wasn't carried
+  out. Send `M` with the new number.
+- A higher one means that a later order has overruled yours. Leave it so.

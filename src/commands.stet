@@ -5,6 +5,7 @@ import ./bulletins { Announcement, BlockNumber, BlockSize, BulletinId }
 import ./client { Client }
 import ./keys { Name }
 import ./messages { Refusal, Request, Standing, Status, repeats_per_page }
+import ./mutings { Muting, Order }
 
 pub data Problem { message: LogLine }
 
@@ -95,6 +96,23 @@ fn save_checked(out: Path, contents: [u8], digest: [u8; 32]) {
   }
 
   io.save(out, contents)
+}
+
+// This goes round again only if an opposite order took the serial number first.
+pub fn set_muted(server: Client, name: Str, mutes: Bool) {
+  station = Name.of(name) else fail client.Failure.refused(Refusal.no_such_station)
+  var muting = ask_for_muting(server, :get_muting(station))
+  loop {
+    order = Order { mutes, serial: muting.serial }
+    muting = ask_for_muting(server, :order_muting(station, order))
+    if muting.settles(order) { return }
+  }
+}
+
+fn ask_for_muting(server: Client, request: Request) -> Muting {
+  reply = server.ask(request)
+  :muting(muting) = reply else fail client.unexpected(reply)
+  muting
 }
 
 pub fn print_stations(server: Client) {

@@ -59,7 +59,7 @@ fn answer(callers: Keys, datagram: [u8]) -> List<u8>? {
   claim if result is some(sealed) {
     envelopes.open_request(callers, datagram) is some(signed)
       and (sealed == signed.seal_reply(datagram, wire.encode_reply(:refused(:needs_padding)))
-        or any handlers.respond(_) returned reply {
+        or any handlers.respond(_, _) returned reply {
           sealed == signed.seal_reply(datagram, wire.encode_reply(reply))
         })
   }
@@ -85,7 +85,8 @@ fn answer(callers: Keys, datagram: [u8]) -> List<u8>? {
   }
 
   signed = try envelopes.open_request(callers, datagram)
-  reply = signed.seal_reply(datagram, wire.encode_reply(handlers.respond(signed)))
+  body = wire.encode_reply(handlers.respond(signed, name => callers.is_station(name)))
+  reply = signed.seal_reply(datagram, body)
   if reply.size <= datagram.size { return reply }
   signed.seal_reply(datagram, wire.encode_reply(:refused(:needs_padding)))
 }

@@ -7,10 +7,12 @@ import ./bulletins { BulletinId }
 import ./envelopes { Signed }
 import ./keys { Name }
 import ./messages { Refusal, Reply, Request }
+import ./mutings { Muting, Order }
 import ./state { State, database }
 import ./wire
 
-pub fn respond(signed: Signed) -> Reply {
+// `is_station` looks a name up in the keys file, whose keys are kept from this module.
+pub fn respond(signed: Signed, is_station: pure fn(Name) -> Bool) -> Reply {
   spec asked = wire.decode_request(signed.body)
 
   // A change is confirmed only after the store has saved it.
@@ -50,7 +52,7 @@ pub fn respond(signed: Signed) -> Reply {
   request = wire.decode_request(signed.body) else return :refused(:malformed)
   if not request.is_allowed_for(signed.role()) { return :refused(:not_allowed) }
 
-  carry_out(signed.name(), request) catch e {
+  carry_out(signed.name(), request, is_station) catch e {
     match e {
       Refusal(refusal) => :refused(refusal)
       error.Error(failure) => {
@@ -61,7 +63,7 @@ pub fn respond(signed: Signed) -> Reply {
   }
 }
 
-fn carry_out(caller: Name, request: Request) -> Reply {
+fn carry_out(caller: Name, request: Request, is_station: pure fn(Name) -> Bool) -> Reply {
   match request {
     :announce(id, announcement) => {
       database.change(rules.no_caller(), (state, _) => state.announce(id, announcement))
@@ -86,6 +88,14 @@ fn carry_out(caller: Name, request: Request) -> Reply {
     :status(id) => :status(database.state().status(id))
     :get_block(address) => :payload(database.state().payload(address))
     :stations(after) => :stations(database.state().standings(after))
+    :get_muting(station) => {
+      if not is_station(station) { fail Refusal.no_such_station }
+      :muting(database.state().muting(station))
+    }
+    :order_muting(station, order) => {
+      if not is_station(station) { fail Refusal.no_such_station }
+      :muting(order_muting(station, order))
+    }
   }
 }
 
@@ -93,5 +103,13 @@ fn remove_batch(id: BulletinId) -> Bool {
   database.change(rules.no_caller(), (state, tx) => {
     tx.allow_when_full()
     state.remove_batch(id)
+  })
+}
+
+// The station that has to be muted may be the one whose noise has filled the memory.
+fn order_muting(station: Name, order: Order) -> Muting {
+  database.change(rules.no_caller(), (state, tx) => {
+    tx.allow_when_full()
+    state.order_muting(station, order)
   })
 }

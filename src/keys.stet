@@ -21,6 +21,8 @@ pub type Keys { pub readonly by_name: Map<Name, Caller> = Map() }
     every other_name, other in @by_name { other_name == name or other.key != caller.key }
   }
 
+pub fn Keys.is_station(self, name: Name) -> Bool { @by_name.get(name)?.role == :station }
+
 pub data BadLine { number: Int, problem: LogLine }
 
 BadLine is Shown {

@@ -11,6 +11,7 @@ import ./envelopes
 import ./frames { Signal }
 import ./keys { Key, Name }
 import ./messages { Outcome, Reply, Request, Status }
+import ./mutings { Muting, Order }
 import ./wire
 
 with scenarios
@@ -19,11 +20,12 @@ const news = "Storm warning for all northern waters."
 
 const serve_arguments = ["serve", "--listen", "127.0.0.1:8090", "--keys", "keys", "--data", "data"]
 const stations: List<Name> = ["oslo", "lima", "perth"]
+const bad_stations: List<Name> = ["quito", "rome"]
 
 fn key_of(name: Name) -> Key { "the-secret-key-of-{name}" }
 
 fn keys_file() -> Text {
-  lines = stations.map(name => "station {name} {key_of(name)}\n")
+  lines = (stations + bad_stations).map(name => "station {name} {key_of(name)}\n")
   "broadcaster studio {key_of("studio")}\n{lines.join("")}"
 }
 
@@ -328,6 +330,8 @@ fn sent_to_oslo(limas_key: Key) -> List<List<u8>> {
     :get_block((7, 0)),
     :stations(none),
     :stations("lima"),
+    :get_muting("lima"),
+    :order_muting("lima", Order { mutes: true, serial: 0 }),
   ]
   var replies = List<List<u8>>()
   for body in requests.map(request => wire.encode_request(request))
@@ -347,7 +351,7 @@ test "nothing that a station is sent depends on another's key, or holds its own"
     expect forward("oslo", 0) == Reply.received(:resolved)
     expect forward("lima", 0) == Reply.received(:late)
     replies = sent_to_oslo(key_of("lima"))
-    expect replies.count(reply => not reply.is_empty()) == 11
+    expect replies.count(reply => not reply.is_empty()) == 13
     expect replies == sent_to_oslo("quite-another-secret-of-another-length")
     expect not replies.any(reply => reply.contains("secret")) and not since.was_logged("secret")
   })
@@ -727,6 +731,125 @@ test "a command says so if the server's disk stays full" {
     set_disk_fault(:full)
     result = run_command("announce 7 news --server 127.0.0.1:8090 --key studio.key")
     expect failed_with(result, "can't save anything")
+  })
+}
+
+// ## Muting
+
+// Quito and Rome are sure of every bit, and wrong. Oslo and Lima each get one byte wrong.
+fn letters_heard_by(station: Name, address: frames.Address) -> Signal {
+  var frame = letters_heard(address).frame
+  for at in 0..24 {
+    if bad_stations.has(station) or at == (if station == "oslo" { 8 } else { 10 }) {
+      frame[at] = ~frame[at]
+    }
+  }
+
+  confidence: u8 = match station {
+    "quito" => 255
+    "rome" => 254
+    else => 50
+  }
+
+  Signal { frame, confidence: List.filled(24, confidence) }
+}
+
+fn forward_letters(senders: [Name], address: frames.Address, outcome: Outcome = :waiting) {
+  for station in senders {
+    request = Request.forward(address, 1, letters_heard_by(station, address))
+    expect ask(station, request) == Reply.received(outcome)
+  }
+}
+
+fn forward_perfect(station: Name, address: frames.Address) {
+  expect ask(station, :forward(address, 1, letters_heard(address))) == Reply.received(:resolved)
+}
+
+fn is_muted(station: Name) -> Bool {
+  some(:muting(muting)) = ask("studio", :get_muting(station)) else panic("it's a station")
+  muting.is_muted
+}
+
+test "a muted station has no say, but is graded, and can resolve a block by itself" {
+  with_server(() => {
+    expect announce(letters) == Reply.done
+    for _ in 0..2 { expect run_as("studio", "mute quito") == printed("") }
+    forward_letters(["quito", "oslo"], (7, 0))
+    forward_letters(["lima"], (7, 0), :resolved)
+    forward_perfect("quito", (7, 1))
+  })
+}
+
+test "only the broadcaster can mute or unmute, and only a station" {
+  with_server(() => {
+    expect run_as("studio", "mute oslo") == printed("")
+    expect failed_with(run_as("oslo", "mute lima"), "role doesn't allow")
+    expect failed_with(run_as("oslo", "unmute oslo"), "role doesn't allow")
+    for name in ["nobody", "studio", "Oslo", "n".repeat(33)] {
+      expect failed_with(run_as("studio", "mute {name}"), "no such station")
+      expect failed_with(run_as("studio", "unmute {name}"), "no such station")
+    }
+
+    // The commands stop at their query, so these orders are sent directly.
+    order = Order { mutes: true, serial: 0 }
+    expect ask("oslo", :order_muting("lima", order)) == Reply.refused(:not_allowed)
+    for name in [Name("nobody"), "studio"] {
+      expect ask("studio", :order_muting(name, order)) == Reply.refused(:no_such_station)
+    }
+
+    expect is_muted("oslo") and not is_muted("lima")
+  })
+}
+
+test "no replay undoes a later mute or unmute, even after a power failure" {
+  with_server(() => {
+    var overheard = List<List<u8>>()
+    for command in [each("mute", "unmute"), each("mute", "unmute"), each("mute", "unmute")] {
+      (result, datagrams_sent) = run_overheard("studio", "{command} oslo")
+      expect result == printed("")
+      overheard.append(datagrams_sent)
+      power_loss()
+      start([])
+      for datagram in overheard {
+        expect not send("stranger", datagram).is_empty()
+        expect is_muted("oslo") == (command == "mute")
+      }
+    }
+  })
+}
+
+test "of two orders that arrive at once with one serial number, one is carried out" {
+  with_server(() => {
+    replies = simulate(only: [], () => tasks.map([true, false], mutes => {
+      body = wire.encode_request(:order_muting("oslo", Order { mutes, serial: 0 }))
+      datagram = envelopes.seal_request("studio", key_of("studio"), 0, body)
+      reply = send("route-{mutes}", datagram)
+      wire.decode_reply(try envelopes.open_reply(key_of("studio"), datagram, reply))
+    }))
+
+    muting = Muting { is_muted: is_muted("oslo"), serial: 1 }
+    expect replies.all(reply => reply == Reply.muting(muting))
+  })
+}
+
+fn muting_reply(is_muted: Bool, serial: u64) -> Reply { :muting(Muting { is_muted, serial }) }
+
+test "mute orders again if an unmute took its number, but not if a later one overruled it" {
+  scenarios.run(main, autostart: false, () => {
+    beaten = [muting_reply(false, 4), muting_reply(false, 5), muting_reply(true, 6)]
+    expect run_against("mute oslo", beaten) == printed("")
+    overruled = [muting_reply(false, 4), muting_reply(false, 6)]
+    expect run_against("mute oslo", overruled) == printed("")
+  })
+}
+
+test "whatever fails, a mute that succeeded is kept" {
+  with_server(() => {
+    write_key("studio")
+    result = simulate(() => run_command("mute oslo --server 127.0.0.1:8090 --key studio.key"))
+    power_loss()
+    start([])
+    expect result.exit_code != 0 or is_muted("oslo")
   })
 }
 

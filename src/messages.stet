@@ -3,6 +3,7 @@ import ./ballot_boxes { BroadcastNumber }
 import ./bulletins { Announcement, BlockNumber, BulletinId, Phase }
 import ./frames { Address, Signal }
 import ./keys { Name, Role }
+import ./mutings { Muting, Order }
 import ./trust { Totals }
 
 pub const repeats_per_page = 512
@@ -16,10 +17,12 @@ pub type Request =
   | status(BulletinId)
   | get_block(Address)
   | stations(after: Name?)
+  | get_muting(Name)
+  | order_muting(Name, Order)
 
 pub fn Request.is_allowed_for(self, role: Role) -> Bool {
   match self {
-    :announce(_, _) | :remove(_) => role is :broadcaster
+    :announce(_, _) | :remove(_) | :get_muting(_) | :order_muting(_, _) => role is :broadcaster
     :forward(_, _, _) => role is :station
     :repeats(_, _) | :status(_) | :get_block(_) | :stations(_) => true
   }
@@ -32,6 +35,7 @@ pub type Reply =
   | status(Status)
   | payload(List<u8>)
   | stations(List<Standing>)
+  | muting(Muting)
   | refused(Refusal)
 
 pub data Status { announcement: Announcement, phase: Phase, restarts: u32, accepted_blocks: u32 }
@@ -60,4 +64,5 @@ pub table Refusal  | code: u8 | message: Literal {
   incomplete       | 8        | "the bulletin isn't complete yet"
   removed          | 9        | "that bulletin has been removed"
   needs_padding    | 10       | "the reply would be larger than the request"
+  no_such_station  | 11       | "no such station"
 }

@@ -11,3 +11,10 @@ pub data Order { mutes: Bool, serial: u64 }
 pub fn Muting.after(self, order: Order) -> Muting {
   if order.serial == @serial { Muting { is_muted: order.mutes, serial: @serial + 1 } } else { self }
 }
+
+// Whether the sender of an order is done, given how the station stands afterwards. If a later
+// number has been used, the order may have been carried out and then overruled, so sending it under
+// a new one could undo a later order.
+pub fn Muting.settles(self, order: Order) -> Bool {
+  @is_muted == order.mutes or i128(@serial) > i128(order.serial) + 1
+}

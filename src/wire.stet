@@ -4,6 +4,7 @@ import ./bulletins { Announcement, BlockNumber, Phase }
 import ./frames { Address, Frame, Signal }
 import ./keys { Name }
 import ./messages { Outcome, Refusal, Reply, Request, Standing, Status }
+import ./mutings { Muting, Order }
 import ./trust { Totals }
 
 const max_reply_size = 1 + 2 * messages.repeats_per_page
@@ -47,6 +48,16 @@ pub fn encode_request(request: Request) -> List<u8> {
       out.push('T')
       if after is some(name) { put_name(edit out, name) } else { out.push(0) }
     }
+    :get_muting(station) => {
+      out.push('Q')
+      put_name(edit out, station)
+    }
+    :order_muting(station, order) => {
+      out.push('M')
+      put_name(edit out, station)
+      put_flag(edit out, order.mutes)
+      out.put_be64(order.serial)
+    }
   }
 
   if request is :repeats(_, _) | :status(_) | :get_block(_) | :stations(_) {
@@ -71,6 +82,8 @@ fn read_request(edit input: Cursor) -> Request {
     'G' => :get_block(read_address(edit input))
     'T' => :stations(read_name(edit input))
     'R' => :repeats(input.be32(), input.be16())
+    'Q' => :get_muting(read_station(edit input))
+    'M' => :order_muting(read_station(edit input), read_order(edit input))
     else => fail Malformed {}
   }
 }
@@ -97,6 +110,11 @@ pub fn encode_reply(reply: Reply) -> List<u8> {
     :stations(standings) => {
       out.push('t')
       for standing in standings { put_standing(edit out, standing) }
+    }
+    :muting(muting) => {
+      out.push('m')
+      put_flag(edit out, muting.is_muted)
+      out.put_be64(muting.serial)
     }
     :refused(refusal) => out.extend(['x', refusal.code])
   }
@@ -129,6 +147,7 @@ fn read_reply(edit input: Cursor) -> Reply {
       while not input.is_at_end() { standings.push(read_standing(edit input)) }
       :stations(standings)
     }
+    'm' => :muting(Muting { is_muted: read_flag(edit input), serial: input.be64() })
     'x' => {
       code = input.u8()
       :refused(Refusal.all.first_where(refusal => refusal.code == code) else fail Malformed {})
@@ -200,6 +219,8 @@ fn read_name(edit input: Cursor) -> Name? {
   name
 }
 
+fn read_station(edit input: Cursor) -> Name { read_name(edit input) else fail Malformed {} }
+
 fn put_standing(edit out: List<u8>, standing: Standing) {
   put_name(edit out, standing.name)
   out.put_be64(standing.totals.copies)
@@ -208,9 +229,22 @@ fn put_standing(edit out: List<u8>, standing: Standing) {
 }
 
 fn read_standing(edit input: Cursor) -> Standing {
-  name = read_name(edit input) else fail Malformed {}
   Standing {
-    name,
+    name: read_station(edit input),
     totals: Totals { copies: input.be64(), bits: input.be64(), wrong: input.be64() },
   }
+}
+
+fn read_order(edit input: Cursor) -> Order {
+  Order { mutes: read_flag(edit input), serial: input.be64() }
+}
+
+fn put_flag(edit out: List<u8>, flag: Bool) {
+  out.push(if flag { 1 } else { 0 })
+}
+
+fn read_flag(edit input: Cursor) -> Bool {
+  byte = input.u8()
+  if byte > 1 { fail Malformed {} }
+  byte == 1
 }

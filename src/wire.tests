@@ -22,6 +22,8 @@ test "a request that's cut short is refused" {
     (Request.status(7), 5),
     (Request.get_block((7, 1)), 7),
     (Request.stations("oslo"), 6),
+    (Request.get_muting("oslo"), 6),
+    (Request.order_muting("oslo", Order { mutes: true, serial: 1 }), 15),
   )
   bytes = encode_request(request)
   expect decode_request(bytes[..size]) == request
