@@ -32,7 +32,7 @@ request. Use a random nonce, so that an old reply can't pass for a new one. Noth
   expires, so whoever overheard one that came too early could make it take effect later.
 - A change is on disk before it's confirmed.
 - A reply is never larger than its request. A body may end with any number of zeros, so pad `R`,
-  `S`, `G` and `T` to 1,025 bytes.
+  `S`, `G`, `T` and `U` to 1,025 bytes.
 
 ## Requests
 A body begins with one ASCII letter.
@@ -45,7 +45,8 @@ A body begins with one ASCII letter.
 | list repeats | either | `R bulletin[4] first[2]` | `r`, and `block[2]` for each unresolved block among the 512 from `first` |
 | get the status | either | `S bulletin[4]` | `s size[4] block_size[2] sha256[32] phase[1] restarts[4] accepted_blocks[4]` |
 | get a block of a complete bulletin | either | `G bulletin[4] block[2]` | `g payload` |
-| list stations | either | `T name_size[1] name`, with an empty name at first | `t`, and `name_size[1] name copies[8] bits[8] wrong_bits[8]` for up to 16 stations after that name |
+| list graded stations | either | `T name_size[1] name`, with an empty name at first | `t`, and `name_size[1] name copies[8] bits[8] wrong_bits[8]` for up to 16 stations after that name |
+| list muted stations | either | `U name_size[1] name`, with an empty name at first | `u`, and `name_size[1] name` for up to 16 muted stations after that name |
 | get a station's serial number | broadcaster | `Q name_size[1] name` | `m muted[1] serial[8]` |
 | mute or unmute it | broadcaster | `M name_size[1] name muted[1] serial[8]` | `m muted[1] serial[8]`, as they are afterwards |
 

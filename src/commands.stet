@@ -4,8 +4,9 @@ import sha256
 import ./bulletins { Announcement, BlockNumber, BlockSize, BulletinId }
 import ./client { Client }
 import ./keys { Name }
-import ./messages { Refusal, Request, Standing, Status, repeats_per_page }
+import ./messages { Refusal, Request, Status, repeats_per_page }
 import ./mutings { Muting, Order }
+import ./trust { Totals }
 
 pub data Problem { message: LogLine }
 
@@ -116,19 +117,37 @@ fn ask_for_muting(server: Client, request: Request) -> Muting {
 }
 
 pub fn print_stations(server: Client) {
-  var after: Name? = none
+  graded = graded_stations(server)
+  muted = muted_stations(server)
+  for name in muted.union(Set.of(graded.keys())).keys().sorted() {
+    line = describe(name, graded.get(name) else Totals {})
+    Console.print(if muted.has(name) { "{line}, muted" } else { line })
+  }
+}
+
+fn graded_stations(server: Client) -> Map<Name, Totals> {
+  var graded = Map<Name, Totals>(), after: Name? = none
   loop {
     reply = server.ask(:stations(after))
     :stations(page) = reply else fail client.unexpected(reply)
-    for standing in page { Console.print(describe(standing)) }
-    last = page.last() else return
+    for standing in page { graded[standing.name] = standing.totals }
+    last = page.last() else return graded
     after = last.name
   }
 }
 
-fn describe(standing: Standing) -> Text {
-  totals = standing.totals
-  graded = "{standing.name}: {totals.copies} graded"
+fn muted_stations(server: Client) -> Set<Name> {
+  var names = List<Name>()
+  loop {
+    reply = server.ask(:muted(names.last()))
+    :muted(page) = reply else fail client.unexpected(reply)
+    if page.is_empty() { return Set.of(names) }
+    names.extend(page)
+  }
+}
+
+fn describe(name: Name, totals: Totals) -> Text {
+  graded = "{name}: {totals.copies} graded"
   if totals.bits == 0 { return "{graded}, nothing heard" }
   "{graded}, {(100.0 * F64(totals.wrong) / F64(totals.bits)).to_fixed(2)}% of bits wrong"
 }

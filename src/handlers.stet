@@ -88,6 +88,7 @@ fn carry_out(caller: Name, request: Request, is_station: pure fn(Name) -> Bool) 
     :status(id) => :status(database.state().status(id))
     :get_block(address) => :payload(database.state().payload(address))
     :stations(after) => :stations(database.state().standings(after))
+    :muted(after) => :muted(database.state().muted_stations(after))
     :get_muting(station) => {
       if not is_station(station) { fail Refusal.no_such_station }
       :muting(database.state().muting(station))

@@ -330,6 +330,7 @@ fn sent_to_oslo(limas_key: Key) -> List<List<u8>> {
     :get_block((7, 0)),
     :stations(none),
     :stations("lima"),
+    :muted(none),
     :get_muting("lima"),
     :order_muting("lima", Order { mutes: true, serial: 0 }),
   ]
@@ -351,7 +352,7 @@ test "nothing that a station is sent depends on another's key, or holds its own"
     expect forward("oslo", 0) == Reply.received(:resolved)
     expect forward("lima", 0) == Reply.received(:late)
     replies = sent_to_oslo(key_of("lima"))
-    expect replies.count(reply => not reply.is_empty()) == 13
+    expect replies.count(reply => not reply.is_empty()) == 14
     expect replies == sent_to_oslo("quite-another-secret-of-another-length")
     expect not replies.any(reply => reply.contains("secret")) and not since.was_logged("secret")
   })
@@ -777,6 +778,28 @@ test "a muted station has no say, but is graded, and can resolve a block by itse
     forward_letters(["quito", "oslo"], (7, 0))
     forward_letters(["lima"], (7, 0), :resolved)
     forward_perfect("quito", (7, 1))
+    expect run_as("studio", "stations").stdout
+      .lines()
+      .has("quito: 2 graded, 50.00% of bits wrong, muted")
+  })
+}
+
+test "any caller sees who is muted, in order among the graded" {
+  with_server(() => {
+    expect announce(letters) == Reply.done
+    forward_perfect("oslo", (7, 0))
+    for command in ["mute rome", "mute lima", "mute perth", "unmute perth"] {
+      expect run_as("studio", command) == printed("")
+    }
+
+    expect run_as("rome", "stations").stdout.lines() == [
+      "lima: 0 graded, nothing heard, muted",
+      "oslo: 1 graded, 0.00% of bits wrong",
+      "rome: 0 graded, nothing heard, muted",
+    ]
+
+    // A client that knows nothing of muting gets the list that it always did.
+    expect ask("rome", :stations(none)) is some(:stations([only])) and only.name == "oslo"
   })
 }
 

@@ -17,6 +17,7 @@ pub type Request =
   | status(BulletinId)
   | get_block(Address)
   | stations(after: Name?)
+  | muted(after: Name?)
   | get_muting(Name)
   | order_muting(Name, Order)
 
@@ -24,7 +25,7 @@ pub fn Request.is_allowed_for(self, role: Role) -> Bool {
   match self {
     :announce(_, _) | :remove(_) | :get_muting(_) | :order_muting(_, _) => role is :broadcaster
     :forward(_, _, _) => role is :station
-    :repeats(_, _) | :status(_) | :get_block(_) | :stations(_) => true
+    :repeats(_, _) | :status(_) | :get_block(_) | :stations(_) | :muted(_) => true
   }
 }
 
@@ -35,6 +36,7 @@ pub type Reply =
   | status(Status)
   | payload(List<u8>)
   | stations(List<Standing>)
+  | muted(List<Name>)
   | muting(Muting)
   | refused(Refusal)
 

@@ -438,3 +438,10 @@ pub fn State.standings(self, after: Name?) -> List<Standing> {
     .to_list()
     .map(((name, record)) => Standing { name, totals: record.totals })
 }
+
+// Returns one page of the stations that are muted, in the order of their names.
+pub fn State.muted_stations(self, after: Name?) -> List<Name> {
+  rows = if after is some(name) { @mutings.all().after(name) } else { @mutings.all() }
+  muted = rows.to_list().filter(((_, muting)) => muting.is_muted)
+  muted.first_items(stations_per_page).map(((name, _)) => name)
+}

@@ -346,6 +346,13 @@ test "the stations come in pages, by name" {
   expect state.standings("s27").map(row => row.name) == ["s28", "s29"]
 }
 
+test "the muted stations come in pages, however many unmuted ones lie between" {
+  var state = State {}
+  for index in reverse 10..50 { state.set_muted("s{index}", index >= 30) }
+  expect state.muted_stations(none) == List.filled_by(16, i => Name("s{30 + i}"))
+  expect state.muted_stations("s47") == ["s48", "s49"]
+}
+
 test "a reception has to fit its bulletin" {
   var state = announced()
   expect state.receive((8, 0), heard(sent(0))) fails Refusal.no_such_bulletin

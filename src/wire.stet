@@ -48,6 +48,10 @@ pub fn encode_request(request: Request) -> List<u8> {
       out.push('T')
       if after is some(name) { put_name(edit out, name) } else { out.push(0) }
     }
+    :muted(after) => {
+      out.push('U')
+      if after is some(name) { put_name(edit out, name) } else { out.push(0) }
+    }
     :get_muting(station) => {
       out.push('Q')
       put_name(edit out, station)
@@ -60,7 +64,7 @@ pub fn encode_request(request: Request) -> List<u8> {
     }
   }
 
-  if request is :repeats(_, _) | :status(_) | :get_block(_) | :stations(_) {
+  if request is :repeats(_, _) | :status(_) | :get_block(_) | :stations(_) | :muted(_) {
     out.grow_to(max_reply_size, 0)
   }
 
@@ -81,6 +85,7 @@ fn read_request(edit input: Cursor) -> Request {
     'S' => :status(input.be32())
     'G' => :get_block(read_address(edit input))
     'T' => :stations(read_name(edit input))
+    'U' => :muted(read_name(edit input))
     'R' => :repeats(input.be32(), input.be16())
     'Q' => :get_muting(read_station(edit input))
     'M' => :order_muting(read_station(edit input), read_order(edit input))
@@ -110,6 +115,10 @@ pub fn encode_reply(reply: Reply) -> List<u8> {
     :stations(standings) => {
       out.push('t')
       for standing in standings { put_standing(edit out, standing) }
+    }
+    :muted(names) => {
+      out.push('u')
+      for name in names { put_name(edit out, name) }
     }
     :muting(muting) => {
       out.push('m')
@@ -146,6 +155,11 @@ fn read_reply(edit input: Cursor) -> Reply {
       var standings = List<Standing>()
       while not input.is_at_end() { standings.push(read_standing(edit input)) }
       :stations(standings)
+    }
+    'u' => {
+      var names = List<Name>()
+      while not input.is_at_end() { names.push(read_station(edit input)) }
+      :muted(names)
     }
     'm' => :muting(Muting { is_muted: read_flag(edit input), serial: input.be64() })
     'x' => {

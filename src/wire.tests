@@ -22,6 +22,7 @@ test "a request that's cut short is refused" {
     (Request.status(7), 5),
     (Request.get_block((7, 1)), 7),
     (Request.stations("oslo"), 6),
+    (Request.muted("oslo"), 6),
     (Request.get_muting("oslo"), 6),
     (Request.order_muting("oslo", Order { mutes: true, serial: 1 }), 15),
   )
@@ -35,6 +36,7 @@ test "a query's padding leaves room for the largest reply" {
   largest = each(
     Reply.repeats(List.filled(messages.repeats_per_page, u16(1))),
     Reply.stations(List.filled(messages.stations_per_page, standing)),
+    Reply.muted(List.filled(messages.stations_per_page, standing.name)),
     Reply.payload(List.filled(bulletins.max_block_size, u8(1))),
   )
   expect encode_reply(largest).size <= encode_request(:status(7)).size
