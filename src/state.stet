@@ -1,11 +1,12 @@
 // The stored data, and the rules that every change to it has to follow.
-part state_specs
+part state_recounts, state_specs
 
 import sha256
 import server/saved_state
 import server/store
 import ./ballot_boxes { BallotBox, Reception, Source }
 import ./bulletins { Announcement, BlockNumber, Bulletin, BulletinId, Round }
+import ./flips
 import ./frames { Address, Frame, Signal }
 import ./keys { Name }
 import ./messages { Outcome, Refusal, Standing, Status, repeats_per_page, stations_per_page }

@@ -499,3 +499,113 @@ test "the store refuses a complete bulletin with a wrong block" {
   before.bulletins.put(7, complete)
   expect not is_allowed(before, state => state.blocks.put((7, 0), forged))
 }
+
+// ## Recounting
+
+// The stations are muted while their copies arrive, so that no vote among them is taken.
+fn State.hold(edit self, copies: [(BlockNumber, Reception)]) {
+  for (_, reception) in copies { @set_muted(reception.source.station, true) }
+  for (number, reception) in copies { _ = @receive((7, number), reception) }
+  for (_, reception) in copies { @set_muted(reception.source.station, false) }
+}
+
+// Copies of block 0 from three broadcasts, which are enough together and not apart.
+fn three_bursts(frame: Frame, station: Name) -> List<(BlockNumber, Reception)> {
+  List.filled_by(3, index => {
+    source = Source { station, broadcast: u32(index) }
+    (u16(0), Reception { ..burst(frame, 5 + 5 * index, station), source })
+  })
+}
+
+test "a recount leaves out a station with all its copies, in order of name, and grades them all" {
+  var state = announced()
+  forged = frames.encode((7, 0), frames.payload(inverted(sent(0))))
+  forger = each(Name("lima"), "perth")
+  groups = [three_bursts(sent(0), "oslo"), three_bursts(forged, forger)]
+  state.hold(each(groups[0] + groups[1], groups[1] + groups[0]))
+
+  expect state.recount_block((7, 0)) == :resolved
+  expect state.blocks.get((7, 0))?.frame == if forger == "lima" { sent(0) } else { forged }
+  expect state.recount_block((7, 0)) == :late
+  expect state.standings(none).map(row => row.totals.copies) == [3, 3]
+}
+
+test "a recount tries all the stations before it leaves any out" {
+  var state = announced()
+  forged = frames.encode((7, 0), "Calm weather in ")
+  doubtful = three_bursts(forged, "perth").map(((number, reception)) => {
+    signal = Signal { ..reception.signal, confidence: List.filled(24, u8(1)) }
+    (number, Reception { ..reception, signal })
+  })
+
+  state.hold(doubtful + three_bursts(sent(0), "oslo"))
+  expect state.recount_block((7, 0)) == :resolved
+  expect state.blocks.get((7, 0))?.frame == sent(0)
+}
+
+type Listener = lima | oslo | perth | quito
+type Fault = all_wrong | burst | fade | forgery
+type Spot = Int where 0 <= it <= 9
+type Broadcast = BroadcastNumber where it < 3
+
+data BadCopy { number: TextBlock, listener: Listener, broadcast: Broadcast, fault: Fault, at: Spot }
+
+fn BadCopy.reception(self) -> Reception {
+  var frame = sent(@number)
+  if @fault is :all_wrong { frame = inverted(frame) }
+  if @fault is :forgery {
+    frame = frames.encode((7, @number), frames.payload(inverted(frame)))
+  }
+
+  var confidence = List.filled(frame.size, u8(if @fault is :fade { 90 } else { 255 }))
+  for at in @at..@at + 5 {
+    frame[at] = ~frame[at]
+    if @fault is :fade | :forgery { confidence[at] = 20 }
+  }
+
+  source = Source { station: Name(@listener.name), broadcast: @broadcast }
+  Reception { source, signal: Signal { frame, confidence } }
+}
+
+// Each block also gets two copies that are enough by themselves, which drawn ones seldom are.
+fn holding(copies: [BadCopy], muted: [Listener], is_right: Bool = true) -> State {
+  var state = announced(if is_right { text } else { text.upper_ascii() }), all = copy copies
+  for number in 0..u16(3) {
+    all.push(BadCopy { number, listener: :lima, broadcast: 2, fault: :fade, at: 2 })
+    all.push(BadCopy { number, listener: :perth, broadcast: 2, fault: :fade, at: 8 })
+  }
+
+  state.hold(all.map(bad => (BlockNumber(bad.number), bad.reception())))
+  for listener in muted { state.set_muted(Name(listener.name), true) }
+  state
+}
+
+// The tries for one block, each counted from nothing.
+fn State.plain_verdict(self, address: Address) -> Frame? {
+  voters = @box(address).voters.filter(voter => not @muting(voter.source.station).is_muted)
+  for left_out in ["nobody", "lima", "oslo", "perth", "quito"] {
+    for is_learned in [true, false] {
+      ballots = voters.filter(voter => voter.source.station != left_out).map(voter => {
+        record = if is_learned { @track_record(voter.source.station) } else { TrackRecord {} }
+        record.ballot(voter.signal)
+      })
+
+      guess = vote.count(ballots, sent(address.1).size)
+      if flips.mend(address, guess) is some(frame) { return frame }
+    }
+  }
+
+  none
+}
+
+test "a recount decides a block as a plain count of each try would" (
+  copies: List<BadCopy>,
+  muted: Listener?,
+) {
+  var state = holding(copies, Listener.all.filter(listener => listener == muted))
+  for number in 0..u16(3) {
+    verdict = state.plain_verdict((7, number))
+    expect (state.recount_block((7, number)) is :waiting) == (verdict is none)
+    expect state.blocks.get((7, number))?.frame == verdict
+  }
+}

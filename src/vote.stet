@@ -33,6 +33,22 @@ pub fn count(ballots: [Ballot], size: frames.FrameSize) -> Guess {
   Guess { frame, certainty }
 }
 
+// Takes some ballots back out of a count. Counting the rest afresh for each station that's left out
+// would take time in proportion to the square of their number.
+pub fn Guess.without(self, ballots: [Ballot]) -> Guess {
+  require ballots.all(ballot => ballot.frame.size == @frame.size)
+
+  var frame = List.filled(@frame.size, u8(0)), certainty = List<Int>()
+  for bit, amount in @certainty {
+    whole = if frames.is_set(@frame, bit) { amount } else { -amount }
+    lead = whole - ballots.sum(ballot => ballot.support(bit))
+    if lead > 0 { frames.flip(edit frame, bit) }
+    certainty.push(lead.abs())
+  }
+
+  Guess { frame, certainty }
+}
+
 // The weight of the ballots that say 1, less the weight of those that say 0. Each counts once.
 spec fn margin(ballots: [Ballot], bit: Int) -> Int {
   ballots.sum(ballot => {

@@ -27,3 +27,12 @@ test "the order of the ballots doesn't matter" (votes: List<(u8, Weight)>) {
   ballots = votes.map(((byte, weight)) => ballot(byte, weight))
   expect count(ballots, 9) == count(ballots.reversed(), 9)
 }
+
+test "taking ballots out is the same as never counting them" (votes: List<(u8, Weight)>) {
+  ballots = (votes + votes.map(((byte, weight)) => (~byte, weight))).map(
+    ((byte, weight)) => ballot(byte, weight)
+  )
+  for kept in 0..=ballots.size {
+    expect count(ballots, 9).without(ballots[kept..]) == count(ballots[..kept], 9)
+  }
+}
