@@ -47,6 +47,7 @@ A body begins with one ASCII letter.
 | get a block of a complete bulletin | either | `G bulletin[4] block[2]` | `g payload` |
 | list graded stations | either | `T name_size[1] name`, with an empty name at first | `t`, and `name_size[1] name copies[8] bits[8] wrong_bits[8]` for up to 16 stations after that name |
 | list muted stations | either | `U name_size[1] name`, with an empty name at first | `u`, and `name_size[1] name` for up to 16 muted stations after that name |
+| recount a batch of blocks | broadcaster | `C bulletin[4] first[4]` | `c resolved[4] outcome[1] next[4] left[4] recounted[8]` |
 | get a station's serial number | broadcaster | `Q name_size[1] name` | `m muted[1] serial[8]` |
 | mute or unmute it | broadcaster | `M name_size[1] name muted[1] serial[8]` | `m muted[1] serial[8]`, as they are afterwards |
 
@@ -83,6 +84,25 @@ Any request may get `x reason[1]` instead:
 | 9 | The bulletin has been removed. |
 | 10 | The request needs more padding. |
 | 11 | The server has no station's key under that name. |
+
+## Recounting
+The client drives a recount, one short batch at a time. `C` tries the unresolved blocks in rising
+order from `first`, until it has been through about 128 copies. `first` is at most 65,536, which
+tries nothing.
+
+| Field | Meaning |
+|-|-|
+| `resolved` | How many blocks this batch resolved. |
+| `outcome` | 2 if it resolved none, and otherwise 1, 4 or 5 for the last that it did. |
+| `next` | The next batch's `first`, or 65,536 at the end of a pass. |
+| `left` | The length of the repeat list. |
+| `recounted` | How many blocks all of this bulletin's recounts have ever resolved. |
+
+1. Send `C` with 65,536, to read `recounted`. Send no other until that has succeeded, since one that
+   came before the announcement could be replayed after it.
+2. Make a pass: send `C` with 0, and then with each `next`. Stop at an outcome of 4 or 5.
+3. Make another if `recounted` has changed since before the pass. Don't go by `resolved`: if a reply
+   is lost, the retry doesn't report what the first try resolved.
 
 ## Muting
 `muted` is 1 or 0. Each station has a *serial number*, which begins at 0. `M` is carried out only if

@@ -23,12 +23,14 @@ pub table Phase | code: u8 {
 pub type Round = u32
 
 // `restarts` counts the times that every block passed and the overall checksum didn't. Each begins
-// a new round, but a bulletin that was saved before rounds were numbered is in round 0.
+// a new round, but a bulletin that was saved before rounds were numbered is in round 0. `recounted`
+// counts the blocks that recounts have resolved, in all rounds.
 pub data Bulletin {
   announcement: Announcement,
   phase: Phase = :collecting,
   restarts: u32 = 0,
   round: Round = 0,
+  recounted: u64 = 0,
 }
 
 // Returns none if the sizes are out of range, or would make too many blocks.

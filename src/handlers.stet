@@ -6,7 +6,7 @@ import ./ballot_boxes { Reception, Source }
 import ./bulletins { BulletinId }
 import ./envelopes { Signed }
 import ./keys { Name }
-import ./messages { Refusal, Reply, Request }
+import ./messages { Outcome, Refusal, Reply, Request }
 import ./mutings { Muting, Order }
 import ./state { State, database }
 import ./wire
@@ -77,12 +77,13 @@ fn carry_out(caller: Name, request: Request, is_station: pure fn(Name) -> Bool) 
     :forward(address, broadcast, signal) => {
       reception = Reception { source: Source { station: caller, broadcast }, signal }
       outcome = database.change(rules.no_caller(), (state, _) => state.receive(address, reception))
-      if outcome is :completed { Log.line("bulletin {address.0} is complete") }
-      if outcome is :restarted {
-        Log.line("bulletin {address.0} failed its overall checksum, and has to be repeated in full")
-      }
-
+      log_ending(address.0, outcome)
       :received(outcome)
+    }
+    :recount(id, first) => {
+      batch = database.change(rules.no_caller(), (state, _) => state.recount_batch(id, first))
+      log_ending(id, batch.outcome)
+      :recounted(batch)
     }
     :repeats(id, first) => :repeats(database.state().repeats(id, first))
     :status(id) => :status(database.state().status(id))
@@ -97,6 +98,13 @@ fn carry_out(caller: Name, request: Request, is_station: pure fn(Name) -> Bool) 
       if not is_station(station) { fail Refusal.no_such_station }
       :muting(order_muting(station, order))
     }
+  }
+}
+
+fn log_ending(id: BulletinId, outcome: Outcome) {
+  if outcome is :completed { Log.line("bulletin {id} is complete") }
+  if outcome is :restarted {
+    Log.line("bulletin {id} failed its overall checksum, and has to be repeated in full")
   }
 }
 

@@ -331,6 +331,7 @@ fn sent_to_oslo(limas_key: Key) -> List<List<u8>> {
     :stations(none),
     :stations("lima"),
     :muted(none),
+    :recount(7, 0),
     :get_muting("lima"),
     :order_muting("lima", Order { mutes: true, serial: 0 }),
   ]
@@ -352,7 +353,7 @@ test "nothing that a station is sent depends on another's key, or holds its own"
     expect forward("oslo", 0) == Reply.received(:resolved)
     expect forward("lima", 0) == Reply.received(:late)
     replies = sent_to_oslo(key_of("lima"))
-    expect replies.count(reply => not reply.is_empty()) == 14
+    expect replies.count(reply => not reply.is_empty()) == 15
     expect replies == sent_to_oslo("quite-another-secret-of-another-length")
     expect not replies.any(reply => reply.contains("secret")) and not since.was_logged("secret")
   })

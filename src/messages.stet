@@ -9,6 +9,10 @@ import ./trust { Totals }
 pub const repeats_per_page = 512
 pub const stations_per_page = 16
 
+// How far a recount's pass has got: the next block to try, or `end_of_pass`.
+pub type Position = Int where 0 <= it <= end_of_pass
+pub const end_of_pass = bulletins.max_blocks
+
 pub type Request =
   | announce(BulletinId, Announcement)
   | remove(BulletinId)
@@ -20,10 +24,12 @@ pub type Request =
   | muted(after: Name?)
   | get_muting(Name)
   | order_muting(Name, Order)
+  | recount(BulletinId, first: Position)
 
 pub fn Request.is_allowed_for(self, role: Role) -> Bool {
   match self {
-    :announce(_, _) | :remove(_) | :get_muting(_) | :order_muting(_, _) => role is :broadcaster
+    :announce(_, _) | :remove(_) | :recount(_, _) => role is :broadcaster
+    :get_muting(_) | :order_muting(_, _) => role is :broadcaster
     :forward(_, _, _) => role is :station
     :repeats(_, _) | :status(_) | :get_block(_) | :stations(_) | :muted(_) => true
   }
@@ -38,11 +44,21 @@ pub type Reply =
   | stations(List<Standing>)
   | muted(List<Name>)
   | muting(Muting)
+  | recounted(Batch)
   | refused(Refusal)
 
 pub data Status { announcement: Announcement, phase: Phase, restarts: u32, accepted_blocks: u32 }
 
 pub data Standing { name: Name, totals: Totals }
+
+// What came of recounting one batch of blocks.
+pub data Batch {
+  resolved: u32,
+  outcome: Outcome,  // that of the last block that it resolved, or `:waiting` if there was none
+  next: Position,
+  left: u32,       // the length of the repeat list
+  recounted: u64,  // the blocks that all of this bulletin's recounts have resolved
+}
 
 // What came of a reception.
 pub table Outcome | code: u8 {

@@ -9,7 +9,10 @@ import ./bulletins { Announcement, BlockNumber, Bulletin, BulletinId, Round }
 import ./flips
 import ./frames { Address, Frame, Signal }
 import ./keys { Name }
-import ./messages { Outcome, Refusal, Standing, Status, repeats_per_page, stations_per_page }
+import ./messages {
+  Batch, Outcome, Position, Refusal, Standing, Status, end_of_pass, repeats_per_page,
+  stations_per_page,
+}
 import ./mutings { Muting, Order }
 import ./recovery
 import ./trust { TrackRecord }
@@ -389,7 +392,7 @@ fn has_digest(blocks: Blocks, id: BulletinId, announcement: Announcement) -> Boo
 }
 
 pub fn State.status(self, id: BulletinId) -> Status {
-  Bulletin { announcement, phase, restarts, round } = @bulletin(id)
+  Bulletin { announcement, phase, restarts, round, recounted: _ } = @bulletin(id)
   Status { announcement, phase, restarts, accepted_blocks: u32(@accepted_count(id, round)) }
 }
 

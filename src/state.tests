@@ -504,9 +504,12 @@ test "the store refuses a complete bulletin with a wrong block" {
 
 // The stations are muted while their copies arrive, so that no vote among them is taken.
 fn State.hold(edit self, copies: [(BlockNumber, Reception)]) {
-  for (_, reception) in copies { @set_muted(reception.source.station, true) }
-  for (number, reception) in copies { _ = @receive((7, number), reception) }
-  for (_, reception) in copies { @set_muted(reception.source.station, false) }
+  for listener in Listener.all { @set_muted(Name(listener.name), true) }
+  for (number, reception) in copies {
+    expect @receive((7, number), reception) is :waiting | :duplicate
+  }
+
+  for listener in Listener.all { @set_muted(Name(listener.name), false) }
 }
 
 // Copies of block 0 from three broadcasts, which are enough together and not apart.
@@ -608,4 +611,69 @@ test "a recount decides a block as a plain count of each try would" (
     expect (state.recount_block((7, number)) is :waiting) == (verdict is none)
     expect state.blocks.get((7, number))?.frame == verdict
   }
+}
+
+// Returns how many blocks the passes resolved.
+fn State.recount(edit self) -> Int {
+  var resolved = 0
+  loop {
+    before = resolved
+    var next: Position = 0
+    while next != end_of_pass {
+      batch = @recount_batch(7, next)
+      expect batch.left == @repeats(7, 0).size
+      resolved += batch.resolved
+      next = batch.next
+    }
+
+    if resolved == before { return resolved }
+  }
+}
+
+fn State.waiting_count(self) -> Int { @boxes.all().values().sum(box => box.voters.size) }
+
+test "a recount grades each copy that it takes out once, and a second one changes nothing" (
+  copies: List<BadCopy>,
+  muted: Listener?,
+  is_right: Bool,
+) {
+  var state = holding(copies, Listener.all.filter(listener => listener == muted), is_right)
+  waiting = state.waiting_count()
+  expect state.recount() == state.bulletin(7).recounted
+  expect state.standings(none).sum(row => Int(row.totals.copies)) == waiting - state.waiting_count()
+
+  before = copy state
+  expect state.recount() == 0
+  expect state.bulletin(7) == before.bulletin(7)
+  expect state.blocks.all().to_list() == before.blocks.all().to_list()
+  expect state.stations.all().to_list() == before.stations.all().to_list()
+  expect state.boxes.all().to_list() == before.boxes.all().to_list()
+}
+
+test "a recount comes out as if a muted station had sent nothing" (copies: List<BadCopy>) {
+  // Quito's come last, so that none makes a duplicate of another station's.
+  others = copies.filter(bad => bad.listener is not :quito)
+  var with_quito = holding(others, []), without_quito = holding(others, [])
+  with_quito.hold(copies.map(bad => {
+    (BlockNumber(bad.number), BadCopy { ..bad, listener: :quito, at: 9 - bad.at }.reception())
+  }))
+
+  with_quito.set_muted("quito", true)
+  expect with_quito.recount() == without_quito.recount()
+  expect with_quito.blocks.all().to_list() == without_quito.blocks.all().to_list()
+}
+
+test "a batch ends after 128 copies, and the next carries on to the last block" {
+  var state = announced("a".repeat(65_536), block_size: 1)
+  for number in List.filled_by(99, n => u16(n)) + [u16(65_535)] {
+    frame = frames.encode((7, number), "a")
+    state.hold([(number, heard(frame, [5], "oslo")), (number, heard(frame, [6], "lima"))])
+  }
+
+  expect state.recount_batch(7, end_of_pass)
+    == Batch { resolved: 0, outcome: :waiting, next: end_of_pass, left: 65_536, recounted: 0 }
+  expect state.recount_batch(7, 0)
+    == Batch { resolved: 64, outcome: :resolved, next: 64, left: 65_472, recounted: 64 }
+  expect state.recount_batch(7, 64)
+    == Batch { resolved: 36, outcome: :resolved, next: end_of_pass, left: 65_436, recounted: 100 }
 }

@@ -1,6 +1,37 @@
 // Takes the votes on unresolved blocks again, from the copies that are waiting.
 part of state
 
+// Other requests wait while a batch runs, and only a small change fits when memory is nearly full.
+const copies_per_batch = 128
+
+// Tries the blocks from `first` on, until it has been through a batch's worth of copies.
+pub fn State.recount_batch(edit self, id: BulletinId, first: Position) -> Batch {
+  block_count = @bulletin(id).announcement.block_count()
+  var next: Int = first, copies = 0, resolved = u32(0), outcome = Outcome.waiting
+  while next < block_count and copies < copies_per_batch and outcome is :waiting | :resolved {
+    address = (id, u16(next))
+    copies += @box(address).voters.size
+    latest = @recount_block(address)
+    if latest is :resolved | :completed | :restarted {
+      resolved += 1
+      outcome = latest
+    }
+
+    next += 1
+  }
+
+  var bulletin = @bulletin(id)
+  bulletin.recounted += resolved
+  if resolved > 0 { @bulletins.put(id, bulletin) }
+  Batch {
+    resolved,
+    outcome,
+    next: if next < block_count { next } else { end_of_pass },
+    left: u32(block_count - @accepted_count(id, bulletin.round)),
+    recounted: bulletin.recounted,
+  }
+}
+
 // Returns `:late` for a block that had been accepted, and `:waiting` for one that isn't recovered.
 fn State.recount_block(edit self, address: Address) -> Outcome {
   id = address.0

@@ -3,7 +3,7 @@ import cursor { Cursor }
 import ./bulletins { Announcement, BlockNumber, Phase }
 import ./frames { Address, Frame, Signal }
 import ./keys { Name }
-import ./messages { Outcome, Refusal, Reply, Request, Standing, Status }
+import ./messages { Batch, Outcome, Position, Refusal, Reply, Request, Standing, Status }
 import ./mutings { Muting, Order }
 import ./trust { Totals }
 
@@ -62,6 +62,11 @@ pub fn encode_request(request: Request) -> List<u8> {
       put_flag(edit out, order.mutes)
       out.put_be64(order.serial)
     }
+    :recount(id, first) => {
+      out.push('C')
+      out.put_be32(id)
+      out.put_be32(u32(first))
+    }
   }
 
   if request is :repeats(_, _) | :status(_) | :get_block(_) | :stations(_) | :muted(_) {
@@ -89,6 +94,7 @@ fn read_request(edit input: Cursor) -> Request {
     'R' => :repeats(input.be32(), input.be16())
     'Q' => :get_muting(read_station(edit input))
     'M' => :order_muting(read_station(edit input), read_order(edit input))
+    'C' => :recount(input.be32(), read_position(edit input))
     else => fail Malformed {}
   }
 }
@@ -125,6 +131,10 @@ pub fn encode_reply(reply: Reply) -> List<u8> {
       put_flag(edit out, muting.is_muted)
       out.put_be64(muting.serial)
     }
+    :recounted(batch) => {
+      out.push('c')
+      put_batch(edit out, batch)
+    }
     :refused(refusal) => out.extend(['x', refusal.code])
   }
 
@@ -140,10 +150,7 @@ pub fn decode_reply(bytes: [u8]) -> Reply? {
 fn read_reply(edit input: Cursor) -> Reply {
   match input.u8() {
     'd' => :done
-    'f' => {
-      code = input.u8()
-      :received(Outcome.all.first_where(outcome => outcome.code == code) else fail Malformed {})
-    }
+    'f' => :received(read_outcome(edit input))
     'r' => {
       var numbers = List<BlockNumber>()
       while not input.is_at_end() { numbers.push(input.be16()) }
@@ -162,6 +169,7 @@ fn read_reply(edit input: Cursor) -> Reply {
       :muted(names)
     }
     'm' => :muting(Muting { is_muted: read_flag(edit input), serial: input.be64() })
+    'c' => :recounted(read_batch(edit input))
     'x' => {
       code = input.u8()
       :refused(Refusal.all.first_where(refusal => refusal.code == code) else fail Malformed {})
@@ -217,6 +225,33 @@ fn read_status(edit input: Cursor) -> Status {
   code = input.u8()
   phase = Phase.all.first_where(each => each.code == code) else fail Malformed {}
   Status { announcement, phase, restarts: input.be32(), accepted_blocks: input.be32() }
+}
+
+fn read_outcome(edit input: Cursor) -> Outcome {
+  code = input.u8()
+  Outcome.all.first_where(outcome => outcome.code == code) else fail Malformed {}
+}
+
+fn read_position(edit input: Cursor) -> Position {
+  Position.of(input.be32()) else fail Malformed {}
+}
+
+fn put_batch(edit out: List<u8>, batch: Batch) {
+  out.put_be32(batch.resolved)
+  out.push(batch.outcome.code)
+  out.put_be32(u32(batch.next))
+  out.put_be32(batch.left)
+  out.put_be64(batch.recounted)
+}
+
+fn read_batch(edit input: Cursor) -> Batch {
+  Batch {
+    resolved: input.be32(),
+    outcome: read_outcome(edit input),
+    next: read_position(edit input),
+    left: input.be32(),
+    recounted: input.be64(),
+  }
 }
 
 fn put_name(edit out: List<u8>, name: Name) {
