@@ -4,7 +4,7 @@ import sha256
 import ./bulletins { Announcement, BlockNumber, BlockSize, BulletinId }
 import ./client { Client }
 import ./keys { Name }
-import ./messages { Refusal, Request, Status, repeats_per_page }
+import ./messages { Batch, Position, Refusal, Request, Status, end_of_pass, repeats_per_page }
 import ./mutings { Muting, Order }
 import ./trust { Totals }
 
@@ -97,6 +97,37 @@ fn save_checked(out: Path, contents: [u8], digest: [u8; 32]) {
   }
 
   io.save(out, contents)
+}
+
+pub fn recount(server: Client, id: BulletinId) {
+  (resolved, last) = make_passes(server, id)
+  summary = "{resolved} resolved, {last.left} left"
+  Console.print(if last.ends_round() { "{summary}, {last.outcome.name}" } else { summary })
+}
+
+// Returns how many blocks the replies said were resolved, and the last reply. A lost reply may have
+// had more, so only the server's own total can show that a pass resolved nothing.
+fn make_passes(server: Client, id: BulletinId) -> (Int, Batch) {
+  // This tries no block, so it can't be replayed to any effect if the bulletin isn't announced yet.
+  var batch = recount_batch(server, id, end_of_pass), resolved = 0
+  loop {
+    recounted_before = batch.recounted
+    var next: Position = 0
+    while next != end_of_pass {
+      batch = recount_batch(server, id, next)
+      resolved += batch.resolved
+      if batch.ends_round() { return (resolved, batch) }
+      next = batch.next
+    }
+
+    if batch.recounted == recounted_before { return (resolved, batch) }
+  }
+}
+
+fn recount_batch(server: Client, id: BulletinId, first: Position) -> Batch {
+  reply = server.ask(:recount(id, first))
+  :recounted(batch) = reply else fail client.unexpected(reply)
+  batch
 }
 
 // This goes round again only if an opposite order took the serial number first.

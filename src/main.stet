@@ -63,6 +63,7 @@ type Command =
   | repeats(id: BulletinId, Remote)  // list the blocks to repeat in the next broadcast
   | fetch(id: BulletinId, Output, Remote)  // save a bulletin that's complete
   | stations(Remote)  // say how often each station has been wrong
+  | recount(id: BulletinId, Remote)  // take the vote again for each unresolved block
   | mute(name: Text, Remote)  // give a station's copies no say in any vote
   | unmute(name: Text, Remote)  // give a station's copies their say again
   | remove(id: BulletinId, Remote)  // discard a bulletin for good
@@ -93,6 +94,7 @@ fn main() -> u8 {
     :repeats(id, remote) => commands.print_repeats(client_for(remote), id)
     :fetch(id, output, remote) => commands.fetch(client_for(remote), id, output.out.path())
     :stations(remote) => commands.print_stations(client_for(remote))
+    :recount(id, remote) => commands.recount(client_for(remote), id)
     :mute(name, remote) => commands.set_muted(client_for(remote), name, mutes: true)
     :unmute(name, remote) => commands.set_muted(client_for(remote), name, mutes: false)
     :remove(id, remote) => commands.remove(client_for(remote), id)

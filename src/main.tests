@@ -465,9 +465,9 @@ test "a good copy isn't overtaken by a bad one from later in the input" {
 
 const letters = "aaaaaaaaaaaaaaaabbbbbbbbbbbbbbbbcccccccccccccccc"
 
-// A perfect copy of a block of the letters.
+// A perfect copy of a block of the letters, which repeat after the third.
 fn letters_heard(address: frames.Address) -> Signal {
-  frame = frames.encode(address, letters.bytes.chunks(16).list()[address.1])
+  frame = frames.encode(address, letters.bytes.chunks(16).list()[address.1 % 3])
   Signal { frame, confidence: List.filled(24, u8(255)) }
 }
 
@@ -616,8 +616,14 @@ test "a bulletin with the wrong overall checksum isn't fetched, and is repeated 
   })
 }
 
-// Runs a command through an eavesdropper, and also returns the datagrams that it sent.
-fn run_overheard(caller: Name, arguments: Str, input: Str = "") -> (CommandResult, List<List<u8>>) {
+// Runs a command through an eavesdropper, and also returns the datagrams that it sent. With
+// `loses_replies`, the server gets each datagram twice, and its first reply goes astray.
+fn run_overheard(
+  caller: Name,
+  arguments: Str,
+  input: Str = "",
+  loses_replies: Bool = false,
+) -> (CommandResult, List<List<u8>>) {
   scenarios.udp_listen_at("eavesdropper", 9000)
   tasks.all(
     () => run_as(caller, arguments, input, port_number: 9000),
@@ -625,6 +631,7 @@ fn run_overheard(caller: Name, arguments: Str, input: Str = "") -> (CommandResul
       var overheard = List<List<u8>>(), datagram = write_bytes("eavesdropper", [], 1s).bytes()
       while not datagram.is_empty() {
         overheard.push(datagram)
+        if loses_replies { _ = send("astray", datagram) }
         datagram = write_bytes("eavesdropper", send("onward", datagram), 1s).bytes()
       }
 
@@ -874,6 +881,177 @@ test "whatever fails, a mute that succeeded is kept" {
     power_loss()
     start([])
     expect result.exit_code != 0 or is_muted("oslo")
+  })
+}
+
+// ## Recounting
+
+fn recount(id: Int = 7) -> CommandResult { run_as("studio", "recount {id}") }
+
+test "a recount leaves out a bad station, and grades each copy once" {
+  with_server(() => {
+    expect announce(letters) == Reply.done
+    forward_letters(["quito", "oslo", "lima"], (7, 0))
+    expect recount() == printed("1 resolved, 2 left\n")
+    scenarios.kill()
+    start([])
+    expect repeats() == Reply.repeats([1, 2])
+    standings = run_as("studio", "stations")
+    expect standings.stdout.lines() == [
+      "lima: 1 graded, 4.17% of bits wrong",
+      "oslo: 1 graded, 4.17% of bits wrong",
+      "quito: 1 graded, 100.00% of bits wrong",
+    ]
+
+    expect recount() == printed("0 resolved, 2 left\n")
+    forward_letters(["quito", "oslo", "lima"], (7, 0), :duplicate)
+    expect run_as("studio", "stations") == standings
+  })
+}
+
+// Block 0 comes out only after block 1 has discredited Quito.
+fn prepare_two_passes() {
+  expect announce(letters) == Reply.done
+  forward_letters(["quito", "rome", "oslo", "lima"], (7, 0))
+  forward_letters(["quito", "oslo", "lima"], (7, 1))
+}
+
+test "a recount's second pass uses what its first learned, and completes the bulletin" {
+  with_server(() => {
+    prepare_two_passes()
+    forward_perfect("oslo", (7, 2))
+    since = checkpoint()
+    expect recount() == printed("2 resolved, 0 left, completed\n")
+    expect since.was_logged("bulletin 7 is complete")
+    expect run_as("studio", "fetch 7 --out copy") == printed("")
+    expect scenarios.read_file("copy") == letters
+    expect recount() == printed("0 resolved, 0 left\n")
+  })
+}
+
+test "a recount gets past two bad stations once one is muted" {
+  with_server(() => {
+    expect announce(letters) == Reply.done
+    forward_letters(["quito", "rome", "oslo", "lima"], (7, 0))
+    expect recount() == printed("0 resolved, 3 left\n")
+    expect run_as("studio", "mute quito") == printed("")
+    scenarios.kill()
+    start([])
+    expect repeats() == Reply.repeats([0, 1, 2])
+    expect run_as("studio", "stations") == printed("quito: 0 graded, nothing heard, muted\n")
+    expect recount() == printed("1 resolved, 2 left\n")
+    lines = run_as("studio", "stations").stdout.lines()
+    expect lines.has("quito: 1 graded, 100.00% of bits wrong, muted")
+  })
+}
+
+test "an unmuted station's copy counts in a recount, though its muting is replayed" {
+  with_server(() => {
+    expect announce(letters) == Reply.done
+    (result, overheard) = run_overheard("studio", "mute oslo")
+    expect result == printed("")
+    forward_letters(["oslo", "lima"], (7, 0))
+    expect recount() == printed("0 resolved, 3 left\n")
+    expect run_as("studio", "unmute oslo") == printed("")
+    for datagram in overheard { _ = send("stranger", datagram) }
+    expect run_as("studio", "stations") == printed("")
+    expect recount() == printed("1 resolved, 2 left\n")
+  })
+}
+
+test "a recount restarts a bulletin whose overall checksum fails" {
+  with_server(() => {
+    expect ask("studio", :announce(8, announcement_of("z".repeat(48)))) == Reply.done
+    forward_letters(["quito", "oslo", "lima"], (8, 0))
+    for number in 1..u16(3) { forward_perfect("oslo", (8, number)) }
+    expect recount(8) == printed("1 resolved, 3 left, restarted\n")
+    expect recount(8) == printed("0 resolved, 3 left\n")
+  })
+}
+
+test "only the broadcaster can recount, and only a bulletin that's open" {
+  with_server(() => {
+    prepare_two_passes()
+    expect failed_with(run_as("oslo", "recount 7"), "role doesn't allow")
+    expect ask("oslo", :recount(7, 0)) == Reply.refused(:not_allowed)
+    expect failed_with(recount(9), "hasn't been announced")
+    expect repeats() == Reply.repeats([0, 1, 2])
+    expect run_as("studio", "remove 7") == printed("")
+    expect failed_with(recount(), "has been removed")
+    expect run_as("studio", "stations") == printed("")
+  })
+}
+
+test "a recount that's run too early sends nothing that can recount later" {
+  with_server(() => {
+    (result, overheard) = run_overheard("studio", "recount 7")
+    expect failed_with(result, "hasn't been announced")
+    prepare_two_passes()
+    for datagram in overheard { expect not send("stranger", datagram).is_empty() }
+    expect repeats() == Reply.repeats([0, 1, 2])
+  })
+}
+
+// Block 99 is in the second batch, and block 0 needs what it teaches. No reply tells of either.
+test "a recount doesn't stop early when it only ever gets the reply to a second try" {
+  with_server(() => {
+    expect announce("a".repeat(1600)) == Reply.done
+    forward_letters(["quito", "rome", "oslo", "lima"], (7, 0))
+    for number in 1..u16(99) { forward_letters(bad_stations, (7, number)) }
+    forward_letters(["quito", "oslo", "lima"], (7, 99))
+    (result, _) = run_overheard("studio", "recount 7", loses_replies: true)
+    expect result == printed("0 resolved, 98 left\n")
+  })
+}
+
+test "whatever fails, a recount that succeeded left nothing to do, and another can finish it" {
+  with_server(() => {
+    prepare_two_passes()
+    write_key("studio")
+    first = simulate(() => run_command("recount 7 --server 127.0.0.1:8090 --key studio.key"))
+    power_loss()
+    start([])
+    expect first.exit_code != 0 or repeats() == Reply.repeats([2])
+    expect recount().stdout.ends_with(" resolved, 1 left\n")
+    expect times_graded() == [2, 2, 2, 1]
+  })
+}
+
+fn times_graded() -> List<u64> {
+  some(:stations(standings)) = ask("studio", :stations(none)) else panic("the server answers")
+  standings.map(standing => standing.totals.copies)
+}
+
+test "two recounts and a station that act at once resolve each block once" {
+  with_server(() => {
+    prepare_two_passes()
+    write_key("studio")
+    command = "recount 7 --server 127.0.0.1:8090 --key studio.key"
+    (first, second, reply) = simulate(
+      only: [],
+      () => tasks.all(
+        () => run_command(command),
+        () => run_command(command),
+        () => ask("perth", :forward((7, 0), 1, letters_heard((7, 0)))),
+      ),
+    )
+
+    counts = [first, second].filter_map(result => {
+      (try result.stdout.strip_suffix(" resolved, 1 left\n")).to_int()
+    })
+
+    expect counts.size == 2 and counts.sum() + count_of([reply], :resolved) == 2
+    expect times_graded() == [2, 2, 1, 2, 1]
+  })
+}
+
+test "recount, mute and unmute give up after about 20 seconds without a reply" {
+  scenarios.run(main, autostart: false, () => {
+    write_key("studio")
+    command = each("recount 7", "mute oslo", "unmute oslo")
+    process = scenarios.start_command("{command} --server 127.0.0.1:8090 --key studio.key")
+    expect process.wait_for_exit(19s) is none and process.wait_for_exit(3s) == 1
+    expect process.stderr().contains(no_reply)
   })
 }
 
@@ -1149,5 +1327,23 @@ test "a broadcast and one repeat recover a bulletin of which no block was heard 
 
     expect run_as("studio", "fetch 7 --out copy") == printed("")
     expect scenarios.read_file("copy") == bulletin
+  })
+}
+
+test "a recount recovers nearly all of a broadcast that two receivers of noise had spoiled" {
+  set_time_limit(120s)
+  with_server(() => {
+    write_file("news", List.filled_by(20_000, n => "{n + 1}\n").join(""))
+    expect run_as("studio", "announce 7 news") == printed("")
+    on_air = run_command("encode 7 news").stdout
+    for index, station in bad_stations + stations {
+      conditions = if bad_stations.has(station) { "--snr=-20 --boast" } else { "--snr=9" }
+      receptions = run_command("fade --seed {index + 1} {conditions}", input: on_air).stdout
+      expect run_as(station, "forward 7 1", receptions) == printed("426 waiting\n")
+    }
+
+    expect recount() == printed("420 resolved, 6 left\n")
+    for station in bad_stations { expect run_as("studio", "mute {station}") == printed("") }
+    expect recount() == printed("1 resolved, 5 left\n")
   })
 }

@@ -60,6 +60,8 @@ pub data Batch {
   recounted: u64,  // the blocks that all of this bulletin's recounts have resolved
 }
 
+pub fn Batch.ends_round(self) -> Bool { @outcome is :completed | :restarted }
+
 // What came of a reception.
 pub table Outcome | code: u8 {
   resolved        | 1  // Its block has just been accepted.
