@@ -32,7 +32,7 @@ request. Use a random nonce, so that an old reply can't pass for a new one. Noth
   expires, so whoever overheard one that came too early could make it take effect later.
 - A change is on disk before it's confirmed.
 - A reply is never larger than its request. A body may end with any number of zeros, so pad `R`,
-  `S`, `G`, `T` and `U` to 1,025 bytes.
+  `S`, `G`, `T`, `U` and `C` to 1,025 bytes.
 
 ## Requests
 A body begins with one ASCII letter.

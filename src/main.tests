@@ -1045,6 +1045,20 @@ test "two recounts and a station that act at once resolve each block once" {
   })
 }
 
+test "a broadcaster with the shortest name leaves room for each reply" {
+  line = "broadcaster b {key_of("b")}\n"
+  files: List<(Str, [u8])> = [
+    ("keys", keys_file() + line + "station s {key_of("s")}"),
+    ("b.key", line),
+  ]
+  scenarios.run(main, settings: serve_arguments, files: files, () => {
+    expect announce() == Reply.done
+    for command in ["recount 7", "mute s", "unmute s"] {
+      expect run_command("{command} --server 127.0.0.1:8090 --key b.key").stderr == ""
+    }
+  })
+}
+
 test "recount, mute and unmute give up after about 20 seconds without a reply" {
   scenarios.run(main, autostart: false, () => {
     write_key("studio")

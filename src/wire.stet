@@ -13,7 +13,7 @@ type Malformed {}
 
 // ## Requests
 
-// A query is padded with zeros, since the server's reply can't be larger than the request.
+// A query or a recount is padded with zeros, since a reply can't be larger than its request.
 pub fn encode_request(request: Request) -> List<u8> {
   var out = List<u8>()
   match request {
@@ -69,7 +69,12 @@ pub fn encode_request(request: Request) -> List<u8> {
     }
   }
 
-  if request is :repeats(_, _) | :status(_) | :get_block(_) | :stations(_) | :muted(_) {
+  if request is :repeats(_, _)
+      | :status(_)
+      | :get_block(_)
+      | :stations(_)
+      | :muted(_)
+      | :recount(_, _) {
     out.grow_to(max_reply_size, 0)
   }
 
