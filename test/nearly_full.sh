@@ -27,11 +27,21 @@ for id in 1 2; do
   expect "$(head -n -1 heard-$id | call oslo forward $id 1)" "65535 resolved"
 done
 
+# These copies are enough for bulletin 5, but come while their station is muted.
+head -c 25600 news > short
+call studio announce 5 short --block-size 512
+call studio mute oslo
+for n in 1 2 3 4; do
+  "$PROGRAM" encode 5 short --block-size 512 | "$PROGRAM" fade --seed $n | call oslo forward 5 $n
+done
+call studio unmute oslo
+
 # Fill the memory with hopeless receptions, and then free about 2% of it.
 truncate -s 33554432 filler
 for id in 3 4; do call studio announce $id filler --block-size 512; done
 hear 3 filler 512 -10 | head -n 1500 | call oslo forward 3 1
 hear 4 filler 512 -10 | call oslo forward 4 1 2>&1 | grep "can't save anything"
+expect "$(call studio recount 5)" "50 resolved, 0 left, completed"  # It frees what it uses.
 call studio remove 3
 
 expect "$(tail -n 1 heard-1 | call oslo forward 1 1)" "1 restarted"

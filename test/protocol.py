@@ -61,6 +61,7 @@ def check_protocol():
             assert forward(name, 0, broadcast, rng.randbytes(520)) == b"f\2"
     assert forward(STATIONS[0], 0, 1, rng.randbytes(520)) == b"f\6"
     assert forward(STATIONS[0], 0, 0, rng.randbytes(520)) == b"f\7"
+    assert query(b"C\0\0\0\7\0\0\0\0") == struct.pack(">cIBIIQ", b"c", 0, 2, 1, 2, 0)
     assert forward(STATIONS[0], 0, 9, frame_of(0, bulletin[:512])) == b"f\1"
     assert query(b"R\0\0\0\7\0\0") == b"r\0\1"
     assert query(b"G\0\0\0\7\0\0") == b"x\10"
@@ -68,7 +69,7 @@ def check_protocol():
     # A stranger's junk gets no reply, which `ask` would notice. A caller's junk gets one.
     for _ in range(500):
         sock.sendto(rng.choice([b"", b"GFQ1", b"GFQ1\6studio"]) + rng.randbytes(rng.randrange(1300)), ADDRESS)
-        junk = rng.choice([b"", b"A", b"F", b"R", b"S", b"G"]) + rng.randbytes(rng.randrange(50))
+        junk = rng.choice([b"", b"A", b"F", b"R", b"S", b"G", b"C", b"Q", b"M"]) + rng.randbytes(rng.randrange(50))
         assert ask(STATIONS[1], junk)[:1] == b"x"
 
     assert forward(STATIONS[1], 1, 1, frame_of(1, bulletin[512:])) == b"f\4"
@@ -79,6 +80,13 @@ def check_protocol():
     rows = list(struct.iter_unpack(">B32sQQQ", page[1:]))
     assert page[:1] == b"t" and [row[1].decode() for row in rows] == STATIONS[2:18]
     assert all(row[2:4] == (8, 8 * 4160) and 0.48 < row[4] / row[3] < 0.52 for row in rows)
+
+    for name in [b"\x20" + name.encode() for name in STATIONS]:
+        assert ask("studio", b"Q" + name) == b"m" + struct.pack(">BQ", 0, 0)
+        assert ask("studio", b"M" + name + struct.pack(">BQ", 1, 0)) == b"m" + struct.pack(">BQ", 1, 1)
+        assert ask("studio", b"M" + name + struct.pack(">BQ", 0, 0)) == b"m" + struct.pack(">BQ", 1, 1)
+    assert query(b"U\0") == b"u" + b"".join(b"\x20" + name.encode() for name in STATIONS[:16])
+    assert ask("studio", b"Q\6studio") == b"x\13"
 
     assert ask("studio", b"D\0\0\0\7") == b"d"
     assert query(b"S\0\0\0\7") == b"x\11"
