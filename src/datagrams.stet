@@ -84,6 +84,18 @@ fn answer(callers: Keys, datagram: [u8]) -> List<u8>? {
       and wire.decode_request(envelopes.body_of(datagram)) == Request.remove(id)
   }
 
+  // So too for a recount, and for muting or unmuting, which has to name a station in the keys file.
+  claim before State.recount_batch(_, id, first) {
+    is_from_broadcaster(callers, datagram)
+      and wire.decode_request(envelopes.body_of(datagram)) == Request.recount(id, first)
+  }
+
+  claim before State.order_muting(_, station, order) {
+    is_from_broadcaster(callers, datagram)
+      and wire.decode_request(envelopes.body_of(datagram)) == Request.order_muting(station, order)
+      and callers.by_name.get(station)?.role == :station
+  }
+
   signed = try envelopes.open_request(callers, datagram)
   body = wire.encode_reply(handlers.respond(signed, name => callers.is_station(name)))
   reply = signed.seal_reply(datagram, body)

@@ -16,7 +16,12 @@ pub fn respond(signed: Signed, is_station: pure fn(Name) -> Bool) -> Reply {
   spec asked = wire.decode_request(signed.body)
 
   // A change is confirmed only after the store has saved it.
-  claim if result is :done | :received(_) { Database.change returned _ }
+  claim if result is :done | :received(_) | :recounted(_) { Database.change returned _ }
+  claim if result is :muting(muting) and asked is some(:order_muting(_, _)) {
+    Database.change returned _
+      and any State.order_muting(_, _, _) returned given { given == muting }
+  }
+
   claim if result is not :refused(_) { Database.change never failed }
 
   // A station's reception is always put to the store, and is refused only if that change fails.
@@ -27,6 +32,10 @@ pub fn respond(signed: Signed, is_station: pure fn(Name) -> Bool) -> Reply {
   // A reply has what the state gave for that request.
   claim if result is :received(outcome) {
     any State.receive(_, _, _) returned given { given == outcome }
+  }
+
+  claim if result is :recounted(batch) {
+    any State.recount_batch(_, _, _) returned given { given == batch }
   }
 
   claim if result is :done {

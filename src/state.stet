@@ -118,6 +118,7 @@ pub fn State.remove_batch(edit self, id: BulletinId) -> Bool {
   claim if old @is_valid() { @is_valid() }
   claim succeeds == (old @bulletins.row(id) is not none)
   claim if succeeds { @bulletins.row(id)?.phase == :removed }
+  claim identical(@mutings, old @mutings)
 
   // No other bulletin is closed, loses a block, or forgets which receptions it has counted.
   claim every other: BulletinId {
@@ -139,6 +140,23 @@ pub fn State.remove_batch(edit self, id: BulletinId) -> Bool {
 
 // Returns how the station stands afterwards, whether or not the order was still good.
 pub fn State.order_muting(edit self, station: Name, order: Order) -> Muting {
+  claim if old @is_valid() { @is_valid() }
+
+  // It takes no vote, and changes no block, nothing that's been learned, and no other station.
+  claim identical(self, State { ..old self, mutings: @mutings })
+  claim every other: Name {
+    other == station or @mutings.row(other) == old @mutings.row(other)
+  }
+
+  claim result.is_muted == @is_muted(station) and result.serial == @serial(station)
+
+  // An order that's carried out has used up its number, and a number never comes back.
+  claim if order.serial == old @serial(station) {
+    @is_muted(station) == order.mutes and @serial(station) == order.serial + 1
+  } else {
+    identical(self, old self)
+  }
+
   muting = @muting(station).after(order)
   if muting != @muting(station) { @mutings.put(station, muting) }
   muting
@@ -151,6 +169,7 @@ pub fn State.receive(edit self, address: Address, reception: Reception) -> Outco
     or (is_good and old @is_waiting(address, reception.source))
 
   claim if old @is_valid() { @is_valid() }
+  claim identical(@mutings, old @mutings)
 
   // A reception is counted once. After that, it changes nothing, whatever has come in between. Its
   // label stays open only to a good copy, and only while a bad one is waiting under it.
@@ -307,6 +326,8 @@ fn State.verdict(self, address: Address, newest: Signal, voters: [Reception]) ->
 }
 
 fn State.unmuted(self, voters: [Reception]) -> List<Reception> {
+  claim result == voters.filter(voter => not @is_muted(voter.source.station))
+
   voters.filter(voter => not @muting(voter.source.station).is_muted)
 }
 

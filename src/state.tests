@@ -529,7 +529,7 @@ test "a recount leaves out a station with all its copies, in order of name, and 
 
   expect state.recount_block((7, 0)) == :resolved
   expect state.blocks.get((7, 0))?.frame == if forger == "lima" { sent(0) } else { forged }
-  expect state.recount_block((7, 0)) == :late
+  expect state.recount_block((7, 0)) is none
   expect state.standings(none).map(row => row.totals.copies) == [3, 3]
 }
 
@@ -608,7 +608,7 @@ test "a recount decides a block as a plain count of each try would" (
   var state = holding(copies, Listener.all.filter(listener => listener == muted))
   for number in 0..u16(3) {
     verdict = state.plain_verdict((7, number))
-    expect (state.recount_block((7, number)) is :waiting) == (verdict is none)
+    expect (state.recount_block((7, number)) is none) == (verdict is none)
     expect state.blocks.get((7, number))?.frame == verdict
   }
 }

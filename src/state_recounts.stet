@@ -6,13 +6,38 @@ const copies_per_batch = 128
 
 // Tries the blocks from `first` on, until it has been through a batch's worth of copies.
 pub fn State.recount_batch(edit self, id: BulletinId, first: Position) -> Batch {
-  block_count = @bulletin(id).announcement.block_count()
+  claim if old @is_valid() { @is_valid() }
+  claim succeeds == old @is_open(id)
+  claim if succeeds { is_recount_of(old self, self, id) } else { identical(self, old self) }
+
+  // The total shows whether anything was changed, even to a caller who missed this reply.
+  claim if succeeds {
+    result.recounted == @recounted(id) and @recounted(id) == old @recounted(id) + result.resolved
+  }
+
+  claim if succeeds and result.resolved == 0 { identical(self, old self) }
+  claim if succeeds and old @is_complete(id) { result.resolved == 0 }
+
+  // A batch moves the pass on, and resolves nothing just when none of its blocks can be recovered.
+  claim if succeeds { result.next > first or result.next == end_of_pass }
+  claim if succeeds and not old @is_complete(id) {
+    (result.resolved == 0) == (old self).is_exhausted(id, first, result.next)
+  }
+
+  Bulletin { announcement, phase, .. } = @bulletin(id)
+  end = if phase is :complete { 0 } else { announcement.block_count() }
   var next: Int = first, copies = 0, resolved = u32(0), outcome = Outcome.waiting
-  while next < block_count and copies < copies_per_batch and outcome is :waiting | :resolved {
+  while next < end and copies < copies_per_batch and outcome is :waiting | :resolved {
+    invariant if old @is_valid() { @is_valid() }
+    invariant is_recount_of(old self, self, id) and @recounted(id) == old @recounted(id)
+    invariant next > first or (next == first and copies == 0 and outcome is :waiting)
+    invariant if resolved == 0 { identical(self, old self) } else { end > 0 }
+    invariant if @is_complete(id) { end == 0 or outcome is :completed }
+    invariant (resolved == 0) == (old self).is_exhausted(id, first, next)
+
     address = (id, u16(next))
     copies += @box(address).voters.size
-    latest = @recount_block(address)
-    if latest is :resolved | :completed | :restarted {
+    if @recount_block(address) is some(latest) {
       resolved += 1
       outcome = latest
     }
@@ -26,33 +51,88 @@ pub fn State.recount_batch(edit self, id: BulletinId, first: Position) -> Batch 
   Batch {
     resolved,
     outcome,
-    next: if next < block_count { next } else { end_of_pass },
-    left: u32(block_count - @accepted_count(id, bulletin.round)),
+    next: if next < end { next } else { end_of_pass },
+    left: u32(announcement.block_count() - @accepted_count(id, bulletin.round)),
     recounted: bulletin.recounted,
   }
 }
 
-// Returns `:late` for a block that had been accepted, and `:waiting` for one that isn't recovered.
-fn State.recount_block(edit self, address: Address) -> Outcome {
+// Returns none unless it resolves the block.
+fn State.recount_block(edit self, address: Address) -> Outcome? {
+  spec verdict = (old self).recoverable_frame(address)
+
+  proved require @bulletins.row(address.0)?.phase == :collecting and @has_block(address)
+  claim if old @is_valid() { @is_valid() }
+  claim succeeds and (result is none) == (verdict is none)
+  claim is_recount_of(old self, self, address.0)
+  claim @recounted(address.0) == old @recounted(address.0)
+  claim if succeeds { @is_complete(address.0) == (result == :completed) }
+  claim if verdict is none { identical(self, old self) }
+
+  // Each waiting copy is graded once, even if it had no say, and then leaves the vote.
+  claim if verdict is not none {
+    @blocks.row(address)?.frame == verdict
+      and @box(address).voters.is_empty()
+      and every station: Name {
+        @times_graded(station)
+          == old @times_graded(station) + sent_by(station, (old @box(address)).voters)
+      }
+  }
+
+  claim every other: Address {
+    other == address
+      or (@blocks.row(other) == old @blocks.row(other)
+        and @boxes.row(other) == old @boxes.row(other))
+  }
+
+  // The last block completes or restarts its bulletin, and only a restart takes a block back.
+  claim if old @is_valid() and succeeds and old @bulletins.row(address.0) is some(known) {
+    was_last = verdict is not none and old @lacks_only(address, known)
+    is_whole = is_right(@blocks, address.0, known.announcement)
+    (result == :completed) == (was_last and is_whole)
+      and (result == :restarted) == (was_last and not is_whole)
+  }
+
+  claim if succeeds and result != :restarted {
+    @bulletins.row(address.0)?.round == (old @bulletins.row(address.0))?.round
+  }
+
+  claim if old @is_valid() and succeeds and result == :restarted {
+    every number: BlockNumber { @accepted((address.0, number)) is none }
+  }
+
+  frame = try @recoverable_frame(address)
   id = address.0
   bulletin = @bulletin(id)
-  Bulletin { announcement, round, .. } = bulletin
-  if @block_in(round, address) is not none { return :late }
-
   var box = @box(address)
-  frame = @second_verdict(address, @unmuted(box.voters)) else return :waiting
-  @blocks.put(address, Block { frame, round })
+  @blocks.put(address, Block { frame, round: bulletin.round })
   @grade_all(box.empty(), frame)
   @boxes.put(address, box)
-  if @accepted_count(id, round) == announcement.block_count() {
-    @finish(id, bulletin)
+  prove is_emptied(old self, self, address)
+  prove is_recount_of(old self, self, id)
+  proof if old @is_valid() { after_a_vote(old self, self, address, bulletin) }
+  is_last = @accepted_count(id, bulletin.round) == bulletin.announcement.block_count()
+  if is_last { @finish(id, bulletin) } else { :resolved }
+}
+
+// What a recount would make of an unresolved block. Muted stations' copies don't get past here.
+fn State.recoverable_frame(self, address: Address) -> Frame? {
+  claim if result is some(frame) { frames.passes(address, frame) }
+  claim if @bulletins.row(address.0) is not none and @accepted(address) is none {
+    result == @second_verdict(address, @unmuted(@box(address).voters))
   } else {
-    :resolved
+    result is none
   }
+
+  bulletin = try @bulletins.get(address.0)
+  if @block_in(bulletin.round, address) is not none { return none }
+  @second_verdict(address, @unmuted(@box(address).voters))
 }
 
 // Tries all the voters, and then leaves out each station in turn.
 fn State.second_verdict(self, address: Address, voters: [Reception]) -> Frame? {
+  claim if result is some(frame) { frames.passes(address, frame) and not voters.is_empty() }
+
   size = (try voters.first()).signal.frame.size
   learned = vote.count(@ballots_of(voters), size)
   stated = vote.count(State {}.ballots_of(voters), size)

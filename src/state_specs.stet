@@ -21,6 +21,10 @@ spec fn State.is_waiting(self, address: Address, source: Source) -> Bool {
   @boxes.row(address) is some(box) and box.is_waiting(source)
 }
 
+spec fn State.is_muted(self, station: Name) -> Bool { @mutings.row(station)?.is_muted == true }
+
+spec fn State.serial(self, station: Name) -> Int { @mutings.row(station)?.serial else 0 }
+
 spec fn State.times_graded(self, station: Name) -> Int {
   @stations.row(station)?.totals.copies else 0
 }
@@ -70,6 +74,62 @@ spec fn piece(blocks: Blocks, id: BulletinId, number: Int) -> [u8] {
   if not (0 <= number < 65_536) { return [] }
   block = blocks.row((id, u16(number))) else return []
   block.frame[..block.frame.size - 8]
+}
+
+// ## Recounts
+
+spec fn State.is_open(self, id: BulletinId) -> Bool {
+  @bulletins.row(id) is some(bulletin) and bulletin.phase is not :removed
+}
+
+spec fn State.has_block(self, address: Address) -> Bool {
+  @bulletins.row(address.0) is some(bulletin) and address.1 < bulletin.announcement.block_count()
+}
+
+spec fn State.recounted(self, id: BulletinId) -> Int { @bulletins.row(id)?.recounted else 0 }
+
+// Whether a recount can recover none of the blocks in this range.
+spec fn State.is_exhausted(self, id: BulletinId, first: Int, end: Int) -> Bool {
+  every number: BlockNumber {
+    if first <= number < end and @has_block((id, number)) {
+      @recoverable_frame((id, number)) is none
+    }
+  }
+}
+
+// The limits on what recounting any number of a bulletin's blocks can change.
+spec fn is_recount_of(was: State, now: State, id: BulletinId) -> Bool {
+  bulletin = now.bulletins.row(id) else return false
+  was.bulletins.row(id)?.announcement == bulletin.announcement
+    and bulletin.phase is not :removed
+    and (bulletin.phase is not :complete
+      or was.bulletins.row(id)?.phase == :complete
+      or is_all_right(now.blocks, id, bulletin.announcement))
+    and identical(now.mutings, was.mutings)
+    and (every other: BulletinId {
+      other == id or now.bulletins.row(other) == was.bulletins.row(other)
+    })
+    and (every address: Address {
+      now.blocks.row(address) == was.blocks.row(address)
+        or (address.0 == id
+          and now.blocks.row(address) is some(block)
+          and frames.passes(address, block.frame))
+    })
+    and every address: Address {
+      now.boxes.row(address) == was.boxes.row(address)
+        or (address.0 == id and is_emptied(was, now, address))
+    }
+}
+
+// Whether a box has lost its voters and kept their labels, so that none can be counted again.
+spec fn is_emptied(was: State, now: State, address: Address) -> Bool {
+  box = now.boxes.row(address) else return false
+  box.voters.is_empty() and was.boxes.row(address)?.sources == box.sources
+}
+
+spec fn is_all_right(blocks: Blocks, id: BulletinId, announcement: Announcement) -> Bool {
+  is_right(blocks, id, announcement)
+    and every number in 0..announcement.block_count() { blocks.row((id, u16(number))) is not none }
 }
 
 // ## Valid states
@@ -131,6 +191,22 @@ spec fn State.is_ready_to_finish(self, id: BulletinId, bulletin: Bulletin) -> Bo
 }
 
 // ## Lemmas
+
+// Both kinds of vote are given only what `unmuted` returns. That's the same whatever the muted
+// stations' copies contain.
+pub proof fn muted_copies_make_no_difference(
+  state: State,
+  voters: [Reception],
+  altered: [Reception],
+) {
+  require voters.size == altered.size
+  require every at, voter in voters {
+    altered[at] == voter
+      or (altered[at].source == voter.source and state.is_muted(voter.source.station))
+  }
+
+  claim state.unmuted(voters) == state.unmuted(altered)
+}
 
 // A vote leaves a valid state valid, unless it has accepted the last block.
 proof fn after_a_vote(was: State, now: State, address: Address, bulletin: Bulletin) {

@@ -37,11 +37,21 @@ pub fn count(ballots: [Ballot], size: frames.FrameSize) -> Guess {
 // would take time in proportion to the square of their number.
 pub fn Guess.without(self, ballots: [Ballot]) -> Guess {
   require ballots.all(ballot => ballot.frame.size == @frame.size)
+  claim result.frame.size == @frame.size
+  claim every bit in 0..8 * @frame.size {
+    rest = @margin(bit) - margin(ballots, bit)
+    frames.has_bit(result.frame, bit) == (rest > 0) and result.certainty[bit] == rest.abs()
+  }
 
   var frame = List.filled(@frame.size, u8(0)), certainty = List<Int>()
   for bit, amount in @certainty {
+    invariant every other in 0..8 * @frame.size {
+      frames.has_bit(frame, other) == (other < bit and @margin(other) > margin(ballots, other))
+    }
+
     whole = if frames.is_set(@frame, bit) { amount } else { -amount }
     lead = whole - ballots.sum(ballot => ballot.support(bit))
+    prove lead == @margin(bit) - margin(ballots, bit)
     if lead > 0 { frames.flip(edit frame, bit) }
     certainty.push(lead.abs())
   }
@@ -55,6 +65,12 @@ spec fn margin(ballots: [Ballot], bit: Int) -> Int {
     weight = Int(ballot.weights.get(bit / 8) else 0)
     if frames.has_bit(ballot.frame, bit) { weight } else { -weight }
   })
+}
+
+// The margin that a guess was made from.
+spec fn Guess.margin(self, bit: Int) -> Int {
+  amount = @certainty.get(bit) else 0
+  if frames.has_bit(@frame, bit) { amount } else { -amount }
 }
 
 // This is positive if the ballot says that the bit is a 1, and negative if it says 0.
