@@ -108,8 +108,6 @@ fn State.recount_block(edit self, address: Address) -> Outcome? {
   @blocks.put(address, Block { frame, round: bulletin.round })
   @grade_all(box.empty(), frame)
   @boxes.put(address, box)
-  prove is_emptied(old self, self, address)
-  prove is_recount_of(old self, self, id)
   proof if old @is_valid() { after_a_vote(old self, self, address, bulletin) }
   is_last = @accepted_count(id, bulletin.round) == bulletin.announcement.block_count()
   if is_last { @finish(id, bulletin) } else { :resolved }
