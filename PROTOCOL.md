@@ -94,7 +94,7 @@ tries nothing.
 |-|-|
 | `resolved` | How many blocks this batch resolved. |
 | `outcome` | 2 if it resolved none, and otherwise 1, 4 or 5 for the last that it did. |
-| `next` | The next batch's `first`, or 65,536 at the end of a pass. |
+| `next` | The next batch's `first`, or 65,536 at the end of a pass or if the bulletin was already complete. |
 | `left` | The length of the repeat list. |
 | `recounted` | How many blocks all of this bulletin's recounts have ever resolved. |
 

@@ -53,12 +53,28 @@ up to 100,000 receptions, which take about 150 MB at the largest size. They're h
 It gives up only when its input has ended or it's full, and about 20 seconds then pass with nothing
 confirmed.
 
+## Bad receivers
+A receiver of confident noise can spoil a block's vote before the server has learned to ignore it.
+The broadcaster has three commands for that:
+
+- `recount ID` takes the vote again for each unresolved block, with all the stations and then
+  without each in turn, until a pass resolves nothing. It prints a line such as
+  `420 resolved, 6 left`. Run it before `repeats`, to save air time. A pass over the largest bulletin
+  with five stations takes up to a minute, and the server answers others meanwhile. If it's cut
+  short, run it again.
+- `mute NAME` takes away a station's say in every vote. Its copies are still kept and graded, so
+  `stations` shows when it has improved.
+- `unmute NAME` gives its say back, even for the copies that are waiting. Neither takes a vote, so
+  follow them with `recount`.
+
 ## Limits
 - **The broadcast has this program's own format** (PROTOCOL.md). Another service's would have to be
   put into src/frames.stet. With a block checksum shorter than 64 bits, the limit of 32 flips would
   have to come down too.
 - **Datagrams don't expire.** This program's commands sign no change until its bulletin is
   announced. A client that ignores that rule in PROTOCOL.md can have an early request replayed.
+  Whoever overhears a recount can replay its batches. That retakes those votes unasked, and each
+  batch costs the server about 20 ms.
 - **A station has to stretch a short scale of confidence itself.** The vote can't tell 1 from 15.
   Three stations that recover 92% of the blocks on the full scale recover 1% on that one.
 - **A full memory may refuse a good copy.** There's no quota, so one station's noise can fill it.
@@ -69,6 +85,10 @@ confirmed.
   nothing shows which is wrong, so they all have to be repeated. Announcing the wrong file does the
   same. One forged block in each broadcast keeps a bulletin from ever completing, and `stations`
   shows the forger as never wrong.
+- **Muting doesn't stop a forger.** A muted station's copy that passes its checksum by itself, as
+  heard or with flips, still resolves its block. Its waiting copy also makes a duplicate of an
+  identical one from another station, and then neither has a say. To shut a station out, take its
+  line out of the keys file and start the server again.
 - **A station can send eight broadcasts' copies at once,** and each gets a vote. Made-up ones from a
   station that wasn't yet discredited held three honest stations up until their fifth broadcast.
 
@@ -86,17 +106,29 @@ confirmed.
 - A station has at most one copy in the vote under each label, which is one block of one broadcast.
   The copies that are in a vote when it ends are each graded once, and a reception grades no others.
   A label that has left the vote never returns to it.
-- Each copy in the vote has exactly one ballot, and each bit goes to the side with more weight. No
-  reception pushes a copy out of an unresolved block's vote, unless it's a good one under the same
-  label, or that copy's own station has sent eight later ones.
+- In the vote that's taken when a copy arrives, each unmuted copy has exactly one ballot, and each
+  bit goes to the side with more weight. No reception pushes a copy out of an unresolved block's
+  vote, unless it's a good one under the same label, or that copy's own station has sent eight later
+  ones.
 - Whatever has been learned about the stations, a vote that would recover a block on a new server
-  recovers it on this one.
+  recovers it on this one, when a copy arrives and the same stations are muted.
 - A station's reception that fits its bulletin is counted, unless its label has been used or is
   stale, the same copy is in the vote, or the store can't save it.
 - A copy that passes its checksum resolves its block however many bad copies came first, even if one
   is waiting under its own label. So does one that flips can mend by itself, unless the same copy is
   in the vote. The exceptions are a label that's stale or whose copy has been graded, and a change
   that the store can't save. An accepted block stays so until its bulletin restarts or is removed.
+- A recount that accepts a block grades each of its waiting copies once, and takes them out of the
+  vote for good. A try that doesn't recover its block changes nothing.
+- A batch of a recount changes nothing just when none of its blocks can be recovered, or its
+  bulletin is complete. Otherwise the total in its reply goes up. So once a pass has left that total
+  alone, another over the same state does too.
+- The copies that are put to a vote, on arrival or in a recount, are the same whatever the muted
+  stations' waiting copies contain. That doesn't cover which copies are duplicates (see Limits).
+- An order to mute or unmute is carried out at most once, so a replay undoes nothing. It changes no
+  block, nothing that's been learned and no other station.
+- A recount's batch, a muting or an unmuting is carried out only for a datagram that asks for just
+  that, with a broadcaster's tag. Only a station in the keys file can be muted or unmuted.
 - Each page of the repeat list has exactly the unresolved blocks in its range.
 - A vote is cast only for the station that the datagram names, and only if the datagram's tag was
   made with the key on that station's line of the keys file. No two callers share a key.
@@ -128,6 +160,11 @@ confirmed.
 - The format of the requests' and replies' bodies, the sockets, and that the server reads the keys
   file that it was given.
 - What weight a ballot gets, the learning, and that the flips find a mend whenever there is one.
+- Which tries a recount makes and in what order, and that each counts a copy once. It's compared
+  with a plain version that counts every try afresh.
+- That `recount` goes on until a pass resolves nothing, even if replies are lost, and what it prints.
+- That `mute` and `unmute` sign a second order only if their first wasn't carried out, and that
+  `stations` shows who is muted.
 - That `forward` takes in every line of its input, sends each block's copies one at a time, and
   outlasts an outage, and when it warns or gives up.
 - That a command that's run before its bulletin is announced sends nothing that a stranger could
@@ -137,3 +174,5 @@ confirmed.
 - That confirmed changes survive a crash, a power failure or a full disk.
 - That the largest bulletin can be recovered, and a good copy gets past two thousand bad ones. With
   memory nearly full, a bulletin of 65,536 blocks can still complete, restart or be removed.
+- That the largest bulletin can be recounted, through a crash. That's slow/recount.sh, which the
+  gate doesn't run.
