@@ -59,9 +59,9 @@ The broadcaster has three commands for that:
 
 - `recount ID` takes the vote again for each unresolved block, with all the stations and then
   without each in turn, until a pass resolves nothing. It prints a line such as
-  `420 resolved, 6 left`. Run it before `repeats`, to save air time. A pass over the largest bulletin
-  with five stations takes up to a minute, and the server answers others meanwhile. If it's cut
-  short, run it again.
+  `420 resolved, 6 left`. Run it before `repeats`, to save air time. A pass over the largest
+  bulletin with five stations takes up to a minute, and the server answers others meanwhile. If it's
+  cut short, run it again.
 - `mute NAME` takes away a station's say in every vote. Its copies are still kept and graded, so
   `stations` shows when it has improved.
 - `unmute NAME` gives its say back, even for the copies that are waiting. Neither takes a vote, so
@@ -162,7 +162,8 @@ The broadcaster has three commands for that:
 - What weight a ballot gets, the learning, and that the flips find a mend whenever there is one.
 - Which tries a recount makes and in what order, and that each counts a copy once. It's compared
   with a plain version that counts every try afresh.
-- That `recount` goes on until a pass resolves nothing, even if replies are lost, and what it prints.
+- That `recount` goes on until a pass resolves nothing, even if replies are lost, and what it
+  prints.
 - That `mute` and `unmute` sign a second order only if their first wasn't carried out, and that
   `stations` shows who is muted.
 - That `forward` takes in every line of its input, sends each block's copies one at a time, and

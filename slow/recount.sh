@@ -1,7 +1,7 @@
 #!/bin/bash
 # Recounts the largest bulletin, whose every vote two receivers of noise have spoiled. The server
-# has to answer others meanwhile, and is killed partway. This takes a few minutes, so the gate leaves
-# it out. Run it in an empty folder, with PROGRAM and PORT set.
+# has to answer others meanwhile, and is killed partway. This takes over a minute, so the gate
+# leaves it out. Run it in an empty folder, with PROGRAM and PORT set.
 set -e -o pipefail
 trap 'kill $(jobs -p) 2> /dev/null || true' EXIT
 
