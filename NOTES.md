@@ -1,12 +1,5 @@
 # Notes
 
-## Open questions
-- **Should a muted station's waiting copy make another station's identical copy a duplicate?** The
-  ticket on muting says that duplicate means what it did, so it does. But then neither copy has a
-  say, which is one way for a muted copy's contents to matter. Rule 13 is taken to be about the vote
-  among the copies that were kept. It takes the same bytes and confidences, as when two stations
-  forward one receiver's output.
-
 ## Rules that must always hold
 1. A block is accepted only when its checksum passes.
 2. Nobody is given a bulletin unless its overall checksum passes.
@@ -25,9 +18,10 @@
 12. Once a recount has finished, another changes nothing, unless something else has changed since
     the first began.
 13. What a muted station's waiting copies contain makes no difference to how that block's vote comes
-    out.
+    out, among the copies that were kept.
 14. A datagram that has been carried out once never undoes a later `mute` or `unmute`.
-15. Only a broadcaster can recount, mute or unmute.
+15. Only a broadcaster can recount, mute, unmute or forget.
+16. Forgetting a station changes no block, no repeat list and no other station.
 
 ## Other rules
 - A reception's label is its station, block and broadcast. While a copy is waiting in the vote, a
@@ -36,7 +30,8 @@
 - Any other copy under a used label changes nothing, so each pass over the blocks needs a higher
   broadcast number.
 - A copy with the same bytes and confidences as one that's still in the vote is a duplicate, under
-  any station's name or broadcast number. Once the block is accepted, such a copy is graded again.
+  any station's name or broadcast number, even if the one that's waiting is a muted station's. Once
+  the block is accepted, such a copy is graded again.
 - Only a station's eight highest-numbered broadcasts of a block stay in the vote.
 - After the overall checksum fails, the old receptions stay counted, so it takes a new broadcast.
   The old blocks keep their memory until new ones replace them, or the bulletin is removed.
@@ -51,19 +46,25 @@
   After a lost reply it tries that batch of blocks again, and may understate what it did, but never
   stops early. If it's cut short, what was confirmed stays.
 - Recounts that run at once each report their own blocks, and go on until neither resolves any.
-- A muted station's copies have no say in any vote, whenever they came, until it's unmuted. They're
-  still taken, kept and graded, and one that passes its checksum by itself resolves its block.
-- `mute` and `unmute` print nothing, even if nothing changes, and work when memory is full. Of two
-  that overlap, either may have the last word, and both exit with 0.
-- Only a station in the keys file can be muted or unmuted. Any other name gets `no such station`. A
-  muted station whose key is taken away stays muted.
+- A muted station's copies have no say in any vote, whenever they came, until it's unmuted or
+  forgotten. They're still taken, kept and graded, and one that passes its checksum by itself
+  resolves its block.
+- `forget` wipes a station's totals and learned weights and unmutes it, without taking a vote. Its
+  waiting copies stay, have their say, and are graded into the new record. Used labels stay used.
+- One `forget` wipes the record at most once, even if its replies are lost or its datagrams are
+  replayed. No replay of an earlier `mute` undoes it.
+- `mute`, `unmute` and `forget` print nothing, even if nothing changes, and work when memory is
+  full. Of two that overlap, either may have the last word, and both exit with 0. A `forget` that
+  exits with 0 has still had the record wiped while it ran.
+- Only a station in the keys file can be muted, unmuted or forgotten. Any other name gets
+  `no such station`. A station whose key is taken away keeps its record, and stays muted if it was.
 - A new station is taken at its word. Its weight then follows its recent errors at each of 16 levels
   of confidence, and is nothing where it does no better than chance.
 - If the learned weights don't recover a block, the vote is taken again with every station at its
   word. So stations that were graded against wrong blocks still recover others, and earn trust back.
 - A copy that arrives after its block was accepted is still graded. Unresolved blocks grade nobody.
-- `stations` gives totals for all time, and lists the stations that have been graded or are muted.
-  A muted station's line ends with `, muted`, for any caller.
+- `stations` gives each station's totals since it was last forgotten, and lists those that have been
+  graded since then or are muted. A muted station's line ends with `, muted`, for any caller.
 - A repeat list of over 512 blocks is read in pages, so it may have a block that was resolved while
   it was being read.
 - A bulletin can't be empty, its announcement can't be changed, and its number can't be used again.
