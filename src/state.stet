@@ -13,7 +13,7 @@ import ./messages {
   Batch, Outcome, Position, Refusal, Standing, Status, end_of_pass, repeats_per_page,
   stations_per_page,
 }
-import ./mutings { Muting, Order }
+import ./mutings { Forgetting, Muting, Order }
 import ./recovery
 import ./trust { TrackRecord }
 import ./vote { Ballot }
@@ -39,6 +39,7 @@ pub type State {
   boxes: store.Table<Address, BallotBox> = store.Table(),
   stations: store.Table<Name, TrackRecord> = store.Table(),
   mutings: store.Table<Name, Muting> = store.Table(),
+  forgotten: store.Table<Name, u64> = store.Table(),  // the serial of each one's latest forgetting
 }
 
 pub State is store.Tables
@@ -160,6 +161,19 @@ pub fn State.order_muting(edit self, station: Name, order: Order) -> Muting {
   muting = @muting(station).after(order)
   if muting != @muting(station) { @mutings.put(station, muting) }
   muting
+}
+
+// Wipes a station's record and unmutes it, if this is its serial number. A used number doesn't show
+// what kind of order used it, so `forgotten` is what tells a caller who missed the first reply.
+pub fn State.forget(edit self, station: Name, serial: u64) -> Forgetting {
+  if serial == @muting(station).serial {
+    _ = @order_muting(station, Order { mutes: false, serial })
+    @stations.remove(station)
+    @forgotten.put(station, serial)
+  }
+
+  is_done = @forgotten.get(station) is some(latest) and latest >= serial
+  Forgetting { is_done, serial: @muting(station).serial }
 }
 
 pub fn State.receive(edit self, address: Address, reception: Reception) -> Outcome {

@@ -677,3 +677,70 @@ test "a batch ends after 128 copies, and the next carries on to the last block" 
   expect state.recount_batch(7, 64)
     == Batch { resolved: 36, outcome: :resolved, next: end_of_pass, left: 65_436, recounted: 100 }
 }
+
+// ## Forgetting
+
+fn State.forget_now(edit self, station: Name) {
+  expect @forget(station, @muting(station).serial).is_done
+}
+
+test "a forgotten station is taken at its word, and no other is touched" {
+  var state = announced()
+  expect state.receive((7, 0), heard(sent(0), station: "lima")) == :resolved
+  expect state.receive((7, 0), heard(inverted(sent(0)))) == :late
+  for station in [Name("oslo"), "rome"] { state.set_muted(station, true) }
+  limas = state.track_record("lima")
+
+  state.forget_now("oslo")
+  expect state.stations.all().to_list() == [("lima", limas)]
+  expect state.muted_stations(none) == ["rome"]
+  expect vote_on_block_1(edit state) == :waiting
+}
+
+test "a forgotten station's waiting copies are graded into its new record, and no label twice" (
+  is_right: Bool,
+  earlier: List<(Label, Quality)>,
+  later: List<(Label, Quality)>,
+) {
+  var state = announced(if is_right { text } else { text.upper_ascii() })
+  var model = Model { is_right }
+  for copies in [earlier, earlier + later] {
+    state.forget_now("oslo")
+    model.graded.retain(((label, _)) => not label.is_oslo)
+    for (label, quality) in copies {
+      expect state.receive((7, label.number), copy_under(label, quality))
+        == model.receive(label, quality)
+    }
+  }
+
+  for station in [Name("oslo"), "lima"] {
+    graded = model.graded.filter(((label, _)) => label.station() == station)
+    totals = state.track_record(station).totals
+    expect state.stations.has(station) == not graded.is_empty()
+    expect totals.copies == graded.size
+    expect totals.wrong == graded.sum(((_, quality)) => quality.wrong_bits)
+  }
+}
+
+type Wish = mute | unmute | forget
+
+test "no old order wipes a new record or undoes a later order, and none is wrongly called done" (
+  wishes: List<Wish>,
+) {
+  var state = announced(), graded = 0
+  for serial, wish in wishes {
+    if wish is :forget { state.forget_now("oslo") } else { state.set_muted("oslo", wish is :mute) }
+    _ = state.receive((7, 0), heard(sent(0), broadcast: u32(serial)))
+    graded = if wish is :forget { 1 } else { graded + 1 }
+
+    for used in 0..=serial {
+      _ = state.order_muting("oslo", Order { mutes: wish is not :mute, serial: u64(used) })
+      expect state.forget("oslo", u64(used))
+        == Forgetting { is_done: wishes[used..serial + 1].has(:forget), serial: u64(serial + 1) }
+    }
+
+    expect not state.forget("oslo", u64(serial + 2)).is_done
+    expect state.muting("oslo").is_muted == (wish is :mute)
+    expect state.track_record("oslo").totals.copies == graded
+  }
+}
