@@ -50,6 +50,7 @@ A body begins with one ASCII letter.
 | recount a batch of blocks | broadcaster | `C bulletin[4] first[4]` | `c resolved[4] outcome[1] next[4] left[4] recounted[8]` |
 | get a station's serial number | broadcaster | `Q name_size[1] name` | `m muted[1] serial[8]` |
 | mute or unmute it | broadcaster | `M name_size[1] name muted[1] serial[8]` | `m muted[1] serial[8]`, as they are afterwards |
+| forget it | broadcaster | `W name_size[1] name serial[8]` | `w done[1] serial[8]` |
 
 The phase is 1 while blocks are being collected, and 2 once the bulletin is complete. `restarts`
 counts the failures of the overall checksum. Each puts every block back on the repeat list, so read
@@ -114,3 +115,15 @@ that could make it take effect later. If the reply to `M` isn't the state that y
 - A number that's 1 above yours means that an opposite order came first, and yours wasn't carried
   out. Send `M` with the new number.
 - A higher one means that a later order has overruled yours. Leave it so.
+
+## Forgetting
+`W` wipes a station's totals and learned weights, and unmutes it. Its waiting copies stay, and no
+vote is taken. It goes by the same serial number as `M`: it's carried out only if it has the present
+one, and then adds 1 to it, even if there was nothing to forget. The number is never reset. To the
+sender of an `M`, it looks like an order to unmute.
+
+Send `Q`, and then `W` with the number that it gave, never a guess. The reply has the station's
+number as it is afterwards, and `done`:
+- 1 means that the station has been forgotten under your number or a later one, by this datagram or
+  another. Stop there, even if it has been graded or muted since.
+- 0 means that it hasn't, as when an `M` took your number first. Send `W` with the new number.

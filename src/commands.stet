@@ -130,14 +130,30 @@ fn recount_batch(server: Client, id: BulletinId, first: Position) -> Batch {
   batch
 }
 
+fn station_named(name: Str) -> Name {
+  Name.of(name) else fail client.Failure.refused(Refusal.no_such_station)
+}
+
 // This goes round again only if an opposite order took the serial number first.
 pub fn set_muted(server: Client, name: Str, mutes: Bool) {
-  station = Name.of(name) else fail client.Failure.refused(Refusal.no_such_station)
+  station = station_named(name)
   var muting = ask_for_muting(server, :get_muting(station))
   loop {
     order = Order { mutes, serial: muting.serial }
     muting = ask_for_muting(server, :order_muting(station, order))
     if muting.settles(order) { return }
+  }
+}
+
+// This goes round again only if a mute or an unmute took the serial number first.
+pub fn forget(server: Client, name: Str) {
+  station = station_named(name)
+  var serial = ask_for_muting(server, :get_muting(station)).serial
+  loop {
+    reply = server.ask(:forget(station, serial))
+    :forgetting(forgetting) = reply else fail client.unexpected(reply)
+    if forgetting.is_done { return }
+    serial = forgetting.serial
   }
 }
 

@@ -7,7 +7,7 @@ import ./bulletins { BulletinId }
 import ./envelopes { Signed }
 import ./keys { Name }
 import ./messages { Outcome, Refusal, Reply, Request }
-import ./mutings { Muting, Order }
+import ./mutings { Forgetting, Muting, Order }
 import ./state { State, database }
 import ./wire
 
@@ -107,6 +107,10 @@ fn carry_out(caller: Name, request: Request, is_station: pure fn(Name) -> Bool) 
       if not is_station(station) { fail Refusal.no_such_station }
       :muting(order_muting(station, order))
     }
+    :forget(station, serial) => {
+      if not is_station(station) { fail Refusal.no_such_station }
+      :forgetting(forget(station, serial))
+    }
   }
 }
 
@@ -129,5 +133,12 @@ fn order_muting(station: Name, order: Order) -> Muting {
   database.change(rules.no_caller(), (state, tx) => {
     tx.allow_when_full()
     state.order_muting(station, order)
+  })
+}
+
+fn forget(station: Name, serial: u64) -> Forgetting {
+  database.change(rules.no_caller(), (state, tx) => {
+    tx.allow_when_full()
+    state.forget(station, serial)
   })
 }

@@ -66,6 +66,7 @@ type Command =
   | recount(id: BulletinId, Remote)  // take the vote again for each unresolved block
   | mute(name: Text, Remote)  // give a station's copies no say in any vote
   | unmute(name: Text, Remote)  // give a station's copies their say again
+  | forget(name: Text, Remote)  // wipe a station's record, so that it starts again as a new one
   | remove(id: BulletinId, Remote)  // discard a bulletin for good
 
 Command is cli.Cli
@@ -97,6 +98,7 @@ fn main() -> u8 {
     :recount(id, remote) => commands.recount(client_for(remote), id)
     :mute(name, remote) => commands.set_muted(client_for(remote), name, mutes: true)
     :unmute(name, remote) => commands.set_muted(client_for(remote), name, mutes: false)
+    :forget(name, remote) => commands.forget(client_for(remote), name)
     :remove(id, remote) => commands.remove(client_for(remote), id)
   }
 

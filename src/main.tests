@@ -334,6 +334,7 @@ fn sent_to_oslo(limas_key: Key) -> List<List<u8>> {
     :recount(7, 0),
     :get_muting("lima"),
     :order_muting("lima", Order { mutes: true, serial: 0 }),
+    :forget("lima", 0),
   ]
   var replies = List<List<u8>>()
   for body in requests.map(request => wire.encode_request(request))
@@ -353,7 +354,7 @@ test "nothing that a station is sent depends on another's key, or holds its own"
     expect forward("oslo", 0) == Reply.received(:resolved)
     expect forward("lima", 0) == Reply.received(:late)
     replies = sent_to_oslo(key_of("lima"))
-    expect replies.count(reply => not reply.is_empty()) == 15
+    expect replies.count(reply => not reply.is_empty()) == 16
     expect replies == sent_to_oslo("quite-another-secret-of-another-length")
     expect not replies.any(reply => reply.contains("secret")) and not since.was_logged("secret")
   })
@@ -1053,19 +1054,116 @@ test "a broadcaster with the shortest name leaves room for each reply" {
   ]
   scenarios.run(main, settings: serve_arguments, files: files, () => {
     expect announce() == Reply.done
-    for command in ["recount 7", "mute s", "unmute s"] {
+    for command in ["recount 7", "mute s", "unmute s", "forget s"] {
       expect run_command("{command} --server 127.0.0.1:8090 --key b.key").stderr == ""
     }
   })
 }
 
-test "recount, mute and unmute give up after about 20 seconds without a reply" {
+test "recount, mute, unmute and forget give up after about 20 seconds without a reply" {
   scenarios.run(main, autostart: false, () => {
     write_key("studio")
-    command = each("recount 7", "mute oslo", "unmute oslo")
+    command = each("recount 7", "mute oslo", "unmute oslo", "forget oslo")
     process = scenarios.start_command("{command} --server 127.0.0.1:8090 --key studio.key")
     expect process.wait_for_exit(19s) is none and process.wait_for_exit(3s) == 1
     expect process.stderr().contains(no_reply)
+  })
+}
+
+// ## Forgetting
+
+fn forget(station: Name) { expect run_as("studio", "forget {station}") == printed("") }
+
+fn station_lines() -> List<Text> {
+  result = run_as("studio", "stations")
+  expect result.exit_code == 0
+  result.stdout.lines().map(line => copy line)
+}
+
+const perfect_oslo = "oslo: 1 graded, 0.00% of bits wrong"
+
+fn discredit_quito() {
+  expect announce(letters) == Reply.done
+  forward_perfect("oslo", (7, 0))
+  forward_letters(["quito"], (7, 0), :late)
+}
+
+test "a forgotten station isn't listed, even after a crash, and its totals begin from nothing" {
+  with_server(() => {
+    discredit_quito()
+    expect station_lines() == [perfect_oslo, "quito: 1 graded, 100.00% of bits wrong"]
+    forget("quito")
+    scenarios.kill()
+    start([])
+    expect station_lines() == [perfect_oslo]
+    expect repeats() == Reply.repeats([1, 2])
+    forward_perfect("quito", (7, 1))
+    expect station_lines() == [perfect_oslo, "quito: 1 graded, 0.00% of bits wrong"]
+  })
+}
+
+test "a forgotten station is believed again" {
+  with_server(() => {
+    discredit_quito()
+    forward_letters(["quito", "oslo"], (7, 1))
+    forward_letters(["lima"], (7, 1), :resolved)
+    is_forgotten = each(true, false)
+    if is_forgotten { forget("quito") }
+    forward_letters(["quito", "oslo"], (7, 2))
+    forward_letters(["lima"], (7, 2), if is_forgotten { :waiting } else { :completed })
+  })
+}
+
+test "forgetting a station unmutes it, and no other" {
+  with_server(() => {
+    expect announce(letters) == Reply.done
+    for station in bad_stations { expect run_as("studio", "mute {station}") == printed("") }
+    forget("quito")
+    expect station_lines() == ["rome: 0 graded, nothing heard, muted"]
+    forward_letters(["quito", "oslo", "lima"], (7, 0))
+  })
+}
+
+test "forgetting takes no vote, and leaves the waiting copies to have their say and be graded" {
+  with_server(() => {
+    expect announce(letters) == Reply.done
+    expect run_as("studio", "mute oslo") == printed("")
+    forward_letters(["oslo", "lima"], (7, 0))
+    forget("oslo")
+    expect station_lines().is_empty()
+    expect repeats() == Reply.repeats([0, 1, 2])
+    expect recount() == printed("1 resolved, 2 left\n")
+    expect station_lines()
+      == ["lima: 1 graded, 4.17% of bits wrong", "oslo: 1 graded, 4.17% of bits wrong"]
+  })
+}
+
+test "a station that has sent nothing can be forgotten twice, and then muted" {
+  with_server(() => {
+    expect announce(letters) == Reply.done
+    for _ in 0..2 { forget("rome") }
+    expect station_lines().is_empty()
+    expect run_as("studio", "mute rome") == printed("")
+    expect station_lines() == ["rome: 0 graded, nothing heard, muted"]
+  })
+}
+
+test "only the broadcaster can forget, and only a station" {
+  with_server(() => {
+    expect announce(letters) == Reply.done
+    forward_perfect("oslo", (7, 0))
+    expect failed_with(run_as("oslo", "forget oslo"), "role doesn't allow")
+    for name in ["nobody", "studio", "Oslo", "n".repeat(33)] {
+      expect failed_with(run_as("studio", "forget {name}"), "no such station")
+    }
+
+    // The command stops at its query, so these orders are sent directly.
+    expect ask("oslo", :forget("oslo", 0)) == Reply.refused(:not_allowed)
+    for name in [Name("nobody"), "studio"] {
+      expect ask("studio", :forget(name, 0)) == Reply.refused(:no_such_station)
+    }
+
+    expect station_lines() == [perfect_oslo]
   })
 }
 

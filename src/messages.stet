@@ -3,7 +3,7 @@ import ./ballot_boxes { BroadcastNumber }
 import ./bulletins { Announcement, BlockNumber, BulletinId, Phase }
 import ./frames { Address, Signal }
 import ./keys { Name, Role }
-import ./mutings { Muting, Order }
+import ./mutings { Forgetting, Muting, Order }
 import ./trust { Totals }
 
 pub const repeats_per_page = 512
@@ -24,12 +24,13 @@ pub type Request =
   | muted(after: Name?)
   | get_muting(Name)
   | order_muting(Name, Order)
+  | forget(Name, serial: u64)
   | recount(BulletinId, first: Position)
 
 pub fn Request.is_allowed_for(self, role: Role) -> Bool {
   match self {
     :announce(_, _) | :remove(_) | :recount(_, _) => role is :broadcaster
-    :get_muting(_) | :order_muting(_, _) => role is :broadcaster
+    :get_muting(_) | :order_muting(_, _) | :forget(_, _) => role is :broadcaster
     :forward(_, _, _) => role is :station
     :repeats(_, _) | :status(_) | :get_block(_) | :stations(_) | :muted(_) => true
   }
@@ -44,6 +45,7 @@ pub type Reply =
   | stations(List<Standing>)
   | muted(List<Name>)
   | muting(Muting)
+  | forgetting(Forgetting)
   | recounted(Batch)
   | refused(Refusal)
 

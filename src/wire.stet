@@ -4,7 +4,7 @@ import ./bulletins { Announcement, BlockNumber, Phase }
 import ./frames { Address, Frame, Signal }
 import ./keys { Name }
 import ./messages { Batch, Outcome, Position, Refusal, Reply, Request, Standing, Status }
-import ./mutings { Muting, Order }
+import ./mutings { Forgetting, Muting, Order }
 import ./trust { Totals }
 
 const max_reply_size = 1 + 2 * messages.repeats_per_page
@@ -62,6 +62,11 @@ pub fn encode_request(request: Request) -> List<u8> {
       put_flag(edit out, order.mutes)
       out.put_be64(order.serial)
     }
+    :forget(station, serial) => {
+      out.push('W')
+      put_name(edit out, station)
+      out.put_be64(serial)
+    }
     :recount(id, first) => {
       out.push('C')
       out.put_be32(id)
@@ -99,6 +104,7 @@ fn read_request(edit input: Cursor) -> Request {
     'R' => :repeats(input.be32(), input.be16())
     'Q' => :get_muting(read_station(edit input))
     'M' => :order_muting(read_station(edit input), read_order(edit input))
+    'W' => :forget(read_station(edit input), input.be64())
     'C' => :recount(input.be32(), read_position(edit input))
     else => fail Malformed {}
   }
@@ -135,6 +141,11 @@ pub fn encode_reply(reply: Reply) -> List<u8> {
       out.push('m')
       put_flag(edit out, muting.is_muted)
       out.put_be64(muting.serial)
+    }
+    :forgetting(forgetting) => {
+      out.push('w')
+      put_flag(edit out, forgetting.is_done)
+      out.put_be64(forgetting.serial)
     }
     :recounted(batch) => {
       out.push('c')
@@ -174,6 +185,7 @@ fn read_reply(edit input: Cursor) -> Reply {
       :muted(names)
     }
     'm' => :muting(Muting { is_muted: read_flag(edit input), serial: input.be64() })
+    'w' => :forgetting(Forgetting { is_done: read_flag(edit input), serial: input.be64() })
     'c' => :recounted(read_batch(edit input))
     'x' => {
       code = input.u8()

@@ -25,6 +25,7 @@ test "a request that's cut short is refused" {
     (Request.muted("oslo"), 6),
     (Request.get_muting("oslo"), 6),
     (Request.order_muting("oslo", Order { mutes: true, serial: 1 }), 15),
+    (Request.forget("oslo", 1), 14),
     (Request.recount(7, 1), 9),
   )
   bytes = encode_request(request)
