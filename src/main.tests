@@ -1167,6 +1167,101 @@ test "only the broadcaster can forget, and only a station" {
   })
 }
 
+test "no replay wipes a new record, or undoes a later mute or forget, even after a power failure" {
+  with_server(() => {
+    discredit_quito()
+    (first, muting) = run_overheard("studio", "mute quito")
+    (second, forgetting) = run_overheard("studio", "forget quito")
+    expect first == printed("") and second == printed("")
+    forward_perfect("quito", (7, 1))
+    is_muted_again = each(true, false)
+    if is_muted_again { expect run_as("studio", "mute quito") == printed("") }
+    power_loss()
+    start([])
+
+    line = "quito: 1 graded, 0.00% of bits wrong{if is_muted_again { ", muted" } else { "" }}"
+    for datagram in muting + forgetting {
+      expect not send("stranger", datagram).is_empty()
+      expect station_lines() == [perfect_oslo, line]
+    }
+  })
+}
+
+// Runs `forget quito`, and does something else before its first order is answered. Either that
+// order is held up meanwhile, or it's carried out and its reply is lost.
+fn forget_around(is_held_up: Bool, meanwhile: fn()) {
+  scenarios.udp_listen_at("relay", 9000)
+  (result, _) = tasks.all(
+    () => run_as("studio", "forget quito", port_number: 9000),
+    () => {
+      query = write_bytes("relay", [], 1s).bytes()
+      var datagram = write_bytes("relay", send("onward", query), 1s).bytes()
+      if not is_held_up { _ = send("astray", datagram) }
+      meanwhile()
+      while not datagram.is_empty() {
+        datagram = write_bytes("relay", send("onward", datagram), 1s).bytes()
+      }
+    },
+  )
+  expect result == printed("")
+}
+
+test "forget orders again if a mute or an unmute took its number" {
+  with_server(() => {
+    discredit_quito()
+    command = each("mute quito", "unmute quito")
+    forget_around(is_held_up: true, () => { expect run_as("studio", command) == printed("") })
+    expect station_lines() == [perfect_oslo]
+  })
+}
+
+test "forget doesn't order again once it or another has wiped the record" {
+  with_server(() => {
+    discredit_quito()
+    is_held_up = each(true, false)
+    forget_around(is_held_up, () => {
+      if is_held_up { forget("quito") }
+      forward_perfect("quito", (7, 1))
+      expect run_as("studio", "mute quito") == printed("")
+    })
+
+    expect station_lines() == [perfect_oslo, "quito: 1 graded, 0.00% of bits wrong, muted"]
+  })
+}
+
+test "a forget, a mute and a station that act at once all succeed, and the old record is gone" {
+  with_server(() => {
+    discredit_quito()
+    write_key("studio")
+    (forgetting, muting, _) = simulate(
+      only: [],
+      () => tasks.all(
+        () => run_command("forget quito --server 127.0.0.1:8090 --key studio.key"),
+        () => run_command("mute quito --server 127.0.0.1:8090 --key studio.key"),
+        () => forward_perfect("quito", (7, 1)),
+      ),
+    )
+
+    expect forgetting == printed("") and muting == printed("")
+    expect ask("studio", :get_muting("quito")) is some(:muting(after)) and after.serial == 2
+    expect ask("studio", :stations(none)) is some(:stations(standings))
+      and standings.all(row => row.totals.copies == 1 and row.totals.wrong == 0)
+  })
+}
+
+test "whatever fails, a forget is whole or not at all, and is kept if it succeeded" {
+  with_server(() => {
+    discredit_quito()
+    expect run_as("studio", "mute quito") == printed("")
+    before = station_lines()
+    result = simulate(() => run_command("forget quito --server 127.0.0.1:8090 --key studio.key"))
+    power_loss()
+    start([])
+    after = station_lines()
+    expect after == [perfect_oslo] or (result.exit_code != 0 and after == before)
+  })
+}
+
 // ## Forwarding through an outage
 
 const no_reply = "no reply: the server is down, or doesn't know this key"
