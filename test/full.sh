@@ -19,11 +19,14 @@ call studio announce 7 bulletin --block-size 512
   | call oslo forward 7 1 2>&1 | grep "can't save anything"
 [ "$(call studio repeats 7 | wc -l)" = 65536 ]
 
-# Muting needs no room, and nor does a recount that resolves nothing.
+# Muting and forgetting need no room, and nor does a recount that resolves nothing.
 [ "$(call studio recount 7)" = "0 resolved, 65536 left" ]
 call studio mute oslo
 [ "$(call studio stations)" = "oslo: 0 graded, nothing heard, muted" ]
 call studio unmute oslo
+call studio mute oslo
+call studio forget oslo
+[ "$(call studio stations)" = "" ]
 
 # A good copy frees the copies that were waiting for it, so it still gets in.
 "$PROGRAM" encode 7 bulletin --block-size 512 | "$PROGRAM" fade --seed 1 --snr 60 > good

@@ -51,6 +51,9 @@ for number in 2 3; do broadcast $number; done
 call studio fetch 7 --out recovered
 cmp bulletin recovered
 call studio stations | grep '^cairo: .* 14\.[0-9]*% of bits wrong' || fail "cairo wasn't found out"
+call studio stations | grep -v '^cairo: ' > others
+call studio forget cairo
+call studio stations | cmp - others
 call studio remove 7
 
 kill "$server"

@@ -69,7 +69,7 @@ def check_protocol():
     # A stranger's junk gets no reply, which `ask` would notice. A caller's junk gets one.
     for _ in range(500):
         sock.sendto(rng.choice([b"", b"GFQ1", b"GFQ1\6studio"]) + rng.randbytes(rng.randrange(1300)), ADDRESS)
-        junk = rng.choice([b"", b"A", b"F", b"R", b"S", b"G", b"C", b"Q", b"M"]) + rng.randbytes(rng.randrange(50))
+        junk = rng.choice([b"", b"A", b"F", b"R", b"S", b"G", b"C", b"Q", b"M", b"W"]) + rng.randbytes(rng.randrange(50))
         assert ask(STATIONS[1], junk)[:1] == b"x"
 
     assert forward(STATIONS[1], 1, 1, frame_of(1, bulletin[512:])) == b"f\4"
@@ -87,6 +87,13 @@ def check_protocol():
         assert ask("studio", b"M" + name + struct.pack(">BQ", 0, 0)) == b"m" + struct.pack(">BQ", 1, 1)
     assert query(b"U\0") == b"u" + b"".join(b"\x20" + name.encode() for name in STATIONS[:16])
     assert ask("studio", b"Q\6studio") == b"x\13"
+
+    # The first station's number 0 went to its muting, and 1 is good only once.
+    name = b"\x20" + STATIONS[0].encode()
+    for serial, done, after in [(0, 0, 1), (2, 0, 1), (1, 1, 2), (1, 1, 2), (0, 1, 2), (2**64 - 1, 0, 2)]:
+        assert ask("studio", b"W" + name + struct.pack(">Q", serial)) == b"w" + struct.pack(">BQ", done, after)
+    assert ask("studio", b"Q" + name) == b"m" + struct.pack(">BQ", 0, 2)
+    assert query(b"T\0")[2:34].decode() == STATIONS[1]
 
     assert ask("studio", b"D\0\0\0\7") == b"d"
     assert query(b"S\0\0\0\7") == b"x\11"
