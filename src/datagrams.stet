@@ -84,7 +84,8 @@ fn answer(callers: Keys, datagram: [u8]) -> List<u8>? {
       and wire.decode_request(envelopes.body_of(datagram)) == Request.remove(id)
   }
 
-  // So too for a recount, and for muting or unmuting, which has to name a station in the keys file.
+  // So too for a recount, and for muting, unmuting or forgetting, which has to name a station in
+  // the keys file.
   claim before State.recount_batch(_, id, first) {
     is_from_broadcaster(callers, datagram)
       and wire.decode_request(envelopes.body_of(datagram)) == Request.recount(id, first)
@@ -93,6 +94,12 @@ fn answer(callers: Keys, datagram: [u8]) -> List<u8>? {
   claim before State.order_muting(_, station, order) {
     is_from_broadcaster(callers, datagram)
       and wire.decode_request(envelopes.body_of(datagram)) == Request.order_muting(station, order)
+      and callers.by_name.get(station)?.role == :station
+  }
+
+  claim before State.forget(_, station, serial) {
+    is_from_broadcaster(callers, datagram)
+      and wire.decode_request(envelopes.body_of(datagram)) == Request.forget(station, serial)
       and callers.by_name.get(station)?.role == :station
   }
 

@@ -22,6 +22,10 @@ pub fn respond(signed: Signed, is_station: pure fn(Name) -> Bool) -> Reply {
       and any State.order_muting(_, _, _) returned given { given == muting }
   }
 
+  claim if result is :forgetting(forgetting) {
+    Database.change returned _ and any State.forget(_, _, _) returned given { given == forgetting }
+  }
+
   claim if result is not :refused(_) { Database.change never failed }
 
   // A station's reception is always put to the store, and is refused only if that change fails.

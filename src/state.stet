@@ -166,8 +166,39 @@ pub fn State.order_muting(edit self, station: Name, order: Order) -> Muting {
 // Wipes a station's record and unmutes it, if this is its serial number. A used number doesn't show
 // what kind of order used it, so `forgotten` is what tells a caller who missed the first reply.
 pub fn State.forget(edit self, station: Name, serial: u64) -> Forgetting {
-  if serial == @muting(station).serial {
-    _ = @order_muting(station, Order { mutes: false, serial })
+  claim if old @is_valid() { @is_valid() }
+
+  // It takes no vote, and changes no block, no repeat list, no waiting copy and no other station.
+  claim identical(self, State {
+    ..old self,
+    stations: @stations,
+    mutings: @mutings,
+    forgotten: @forgotten,
+  })
+
+  claim every other: Name {
+    other == station
+      or (@stations.row(other) == old @stations.row(other)
+        and @mutings.row(other) == old @mutings.row(other)
+        and @forgotten.row(other) == old @forgotten.row(other))
+  }
+
+  // The station is left as a new one is, except that the order has used up its number.
+  claim if serial == old @serial(station) {
+    @stations.row(station) is none
+      and not @is_muted(station)
+      and @serial(station) == serial + 1
+      and @forgotten.row(station) == serial
+  } else {
+    identical(self, old self)
+  }
+
+  claim result.serial == @serial(station)
+  claim result.is_done == (@forgotten.row(station) is some(latest) and latest >= serial)
+
+  muting = @muting(station)
+  if serial == muting.serial {
+    @mutings.put(station, muting.after(Order { mutes: false, serial }))
     @stations.remove(station)
     @forgotten.put(station, serial)
   }
