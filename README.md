@@ -67,6 +67,12 @@ The broadcaster has three commands for that:
 - `unmute NAME` gives its say back, even for the copies that are waiting. Neither takes a vote, so
   follow them with `recount`.
 
+Once a receiver is repaired, `forget NAME` gives it a clean slate. Its totals and learned weights
+are wiped and it's unmuted, so it's taken at its word, and `stations` doesn't list it until it's
+next graded or muted. That takes no vote either. Its waiting copies stay, have their say, and are
+graded into the new record when their blocks are accepted, so **old noise can get into the new
+record**. To avoid that, forget it after those bulletins are complete or removed.
+
 ## Limits
 - **The broadcast has this program's own format** (PROTOCOL.md). Another service's would have to be
   put into src/frames.stet. With a block checksum shorter than 64 bits, the limit of 32 flips would
@@ -74,7 +80,8 @@ The broadcaster has three commands for that:
 - **Datagrams don't expire.** This program's commands sign no change until its bulletin is
   announced. A client that ignores that rule in PROTOCOL.md can have an early request replayed.
   Whoever overhears a recount can replay its batches. That retakes those votes unasked, and each
-  batch costs the server about 20 ms.
+  batch costs the server about 20 ms. If a `mute`, `unmute` or `forget` gave up, whoever overheard
+  its order can still have it carried out once, until the next of those for that station.
 - **A station has to stretch a short scale of confidence itself.** The vote can't tell 1 from 15.
   Three stations that recover 92% of the blocks on the full scale recover 1% on that one.
 - **A full memory may refuse a good copy.** There's no quota, so one station's noise can fill it.
@@ -86,9 +93,11 @@ The broadcaster has three commands for that:
   same. One forged block in each broadcast keeps a bulletin from ever completing, and `stations`
   shows the forger as never wrong.
 - **Muting doesn't stop a forger.** A muted station's copy that passes its checksum by itself, as
-  heard or with flips, still resolves its block. Its waiting copy also makes a duplicate of an
-  identical one from another station, and then neither has a say. To shut a station out, take its
-  line out of the keys file and start the server again.
+  heard or with flips, still resolves its block. To shut a station out, take its line out of the
+  keys file and start the server again.
+- **An identical copy is the same reception, even if the one that's waiting is a muted station's.**
+  Another station's copy with the same bytes and confidences is a duplicate, and then neither has a
+  say.
 - **A station can send eight broadcasts' copies at once,** and each gets a vote. Made-up ones from a
   station that wasn't yet discredited held three honest stations up until their fifth broadcast.
 
@@ -127,8 +136,12 @@ The broadcaster has three commands for that:
   stations' waiting copies contain. That doesn't cover which copies are duplicates (see Limits).
 - An order to mute or unmute is carried out at most once, so a replay undoes nothing. It changes no
   block, nothing that's been learned and no other station.
-- A recount's batch, a muting or an unmuting is carried out only for a datagram that asks for just
-  that, with a broadcaster's tag. Only a station in the keys file can be muted or unmuted.
+- An order to forget that has the station's serial number removes its record and unmutes it. That
+  uses up the number, and an order with any other changes nothing, so a replay wipes nothing. It
+  changes no block, no repeat list, no waiting copy and no other station.
+- A recount's batch, a muting, an unmuting or a forgetting is carried out only for a datagram that
+  asks for just that, with a broadcaster's tag. Only a station in the keys file can be muted,
+  unmuted or forgotten.
 - Each page of the repeat list has exactly the unresolved blocks in its range.
 - A vote is cast only for the station that the datagram names, and only if the datagram's tag was
   made with the key on that station's line of the keys file. No two callers share a key.
@@ -166,6 +179,8 @@ The broadcaster has three commands for that:
   prints.
 - That `mute` and `unmute` sign a second order only if their first wasn't carried out, and that
   `stations` shows who is muted.
+- That `forget` exits with 0 only if the record was wiped while it ran, and wipes it at most once.
+  That it works when memory is full, and what `stations` shows afterwards.
 - That `forward` takes in every line of its input, sends each block's copies one at a time, and
   outlasts an outage, and when it warns or gives up.
 - That a command that's run before its bulletin is announced sends nothing that a stranger could
