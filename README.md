@@ -102,65 +102,70 @@ record**. To avoid that, forget it after those bulletins are complete or removed
   station that wasn't yet discredited held three honest stations up until their fifth broadcast.
 
 ## How sure it is
-**Proved**
+A copy's *label* is its station, block and broadcast. A label is *stale* once its station has sent
+that block from eight later broadcasts. A copy is *graded* when it's compared with the accepted
+block, for its station's record.
+
+**Proved: blocks and bulletins**
 - Every block that the server accepts has the CRC-64 that PROTOCOL.md describes. For a block that
   was mended by flips, that holds because the checksum is tested again on every call.
-- A block is given out only from a complete bulletin, and is its part of the bytes that have the
-  announced SHA-256. A complete bulletin's blocks never change, and each can be read.
-- The last block completes a bulletin whose blocks have that SHA-256. It puts every block of any
-  other back on the repeat list.
-- Once a station's reception of a block from one broadcast has been counted, sending it again
-  changes nothing, whatever has been forwarded in between. No two copies in a block's vote are
-  identical.
-- A station has at most one copy in the vote under each label, which is one block of one broadcast.
-  The copies that are in a vote when it ends are each graded once, and a reception grades no others.
-  A label that has left the vote never returns to it.
-- In the vote that's taken when a copy arrives, each unmuted copy has exactly one ballot, and each
-  bit goes to the side with more weight. No reception pushes a copy out of an unresolved block's
-  vote, unless it's a good one under the same label, or that copy's own station has sent eight later
-  ones.
-- Whatever has been learned about the stations, a vote that would recover a block on a new server
-  recovers it on this one, when a copy arrives and the same stations are muted.
-- A station's reception that fits its bulletin is counted, unless its label has been used or is
-  stale, the same copy is in the vote, or the store can't save it.
-- A copy that passes its checksum resolves its block however many bad copies came first, even if one
-  is waiting under its own label. So does one that flips can mend by itself, unless the same copy is
-  in the vote. The exceptions are a label that's stale or whose copy has been graded, and a change
-  that the store can't save. An accepted block stays so until its bulletin restarts or is removed.
-- A recount that accepts a block grades each of its waiting copies once, and takes them out of the
-  vote for good. A try that doesn't recover its block changes nothing.
-- A batch of a recount changes nothing just when none of its blocks can be recovered, or its
-  bulletin is complete. Otherwise the total in its reply goes up. So once a pass has left that total
-  alone, another over the same state does too.
-- The copies that are put to a vote, on arrival or in a recount, are the same whatever the muted
-  stations' waiting copies contain. That doesn't cover which copies are duplicates (see Limits).
-- An order to mute or unmute is carried out at most once, so a replay undoes nothing. It changes no
-  block, nothing that's been learned and no other station.
-- An order to forget that has the station's serial number removes its record and unmutes it. That
-  uses up the number, and an order with any other changes nothing, so a replay wipes nothing. It
-  changes no block, no repeat list, no waiting copy and no other station.
-- A recount's batch, a muting, an unmuting or a forgetting is carried out only for a datagram that
-  asks for just that, with a broadcaster's tag. Only a station in the keys file can be muted,
-  unmuted or forgotten.
+- Blocks are given out only from a complete bulletin, and together they have the announced SHA-256.
+  Until it's removed, each can be read and none changes.
+- When the last block is accepted, the bulletin is complete if it has that SHA-256. If it hasn't, it
+  restarts, and every block goes back on the repeat list.
+- An accepted block stays so until its bulletin restarts or is removed.
 - Each page of the repeat list has exactly the unresolved blocks in its range.
-- A vote is cast only for the station that the datagram names, and only if the datagram's tag was
-  made with the key on that station's line of the keys file. No two callers share a key.
-- A bulletin is announced or removed only by a datagram that asks for just that, with a
-  broadcaster's tag. Neither touches another bulletin, and an announcement is confirmed only if it's
-  the one that the server holds.
+
+**Proved: votes**
+- A reception that fits its bulletin is counted, unless its label is used or stale, the same copy is
+  in the vote, or it can't be saved, as when memory is full.
+- Once a reception has been counted, sending it again under the same label changes nothing.
+- A vote has at most one copy under each label, and no two identical copies. When it ends, each of
+  its copies is graded once, and no other is. A label that has left the vote never returns to it.
+- In the vote that's taken when a copy arrives, each unmuted copy counts once, and each bit goes to
+  the side with more weight. If the same vote would recover the block with every station at its
+  word, the block is recovered, whatever has been learned.
+- A new copy pushes a waiting one out only if it's a good one under the same label, or it makes the
+  waiting one's label stale.
+- A copy that passes its checksum resolves its block however many bad copies came first, even under
+  its own label. So does one that flips mend by itself, unless the same copy is in the vote. But
+  neither does if its label is stale or has been graded, or it can't be saved.
+
+**Proved: recounting, muting and forgetting**
+- When a recount accepts a block, it grades each waiting copy once, and takes it out of the vote for
+  good. A block that it doesn't recover stays as it was.
+- A recount works in batches of blocks. Each reports a running total, which goes up just when the
+  batch has changed something.
+- The copies that are handed to a vote are the same whatever the muted stations' waiting copies
+  contain. That doesn't cover which copies are duplicates (see Limits).
+- Muting or unmuting changes no block, nothing that's been learned and no other station.
+- Forgetting removes the station's record and unmutes it. It changes no block, no repeat list, no
+  waiting copy and no other station.
+- A datagram that mutes, unmutes or forgets is carried out at most once, so sending it again undoes
+  nothing.
+
+**Proved: callers and replies**
+- A vote is cast only for the station that the datagram names, and only if it was signed with that
+  station's key in the keys file. No two callers share a key.
+- The server announces, removes, recounts, mutes, unmutes or forgets only for a datagram that asks
+  for just that, signed by a broadcaster. The last three have to name a station in the keys file.
+- Announcing or removing touches no other bulletin. An announcement is confirmed only if it's the
+  one that the server holds.
 - A change is confirmed only after the store has said that it's saved.
-- A reply has only the handler's answer and the caller's own tag, and the compiler keeps the keys
-  from the handlers. It's never larger than its request, so the server can't amplify a flood.
-- `forward` counts a reception as confirmed only if that was the server's reply to it, and exits
-  with 0 only if it has counted as many as it took in, and holds none. Its backlog gives out only a
-  block's oldest copy, and lets go of no other.
+- A reply has only the answer and its signature, and the code that makes the answer can't read a
+  key. It's never larger than its request, so the server can't amplify a flood.
+- `forward` counts a reception as confirmed only on a reply that gives its outcome, which may be
+  `duplicate` or `stale`. It never reports success while it still holds a reception. It takes each
+  block's copies from its backlog oldest first.
 
 **Where the proofs stop**
 - They say nothing about a request that panics, or runs out of time or memory. That gets no reply.
 - They begin at a datagram's bytes and the keys file's text, and take a request's body to mean
   whatever the program's reader says it does. They end at the reply that's handed to the writer.
 - They take the store's word for its tables and its disk, and suppose that a tag can't be forged.
-  A tag shows who made a datagram, but not when, or who sent it this time.
+  A tag, which is a datagram's signature, shows who made it, but not when, or who sent it this time.
+- For a recount, the rules on grading, restarting and keeping accepted blocks are proved for one
+  block at a time. That a whole batch keeps them is only tested.
 - Those about complete bulletins and good copies start from an empty server. Data that was saved by
   an earlier version is assumed to be as sound.
 
@@ -173,16 +178,18 @@ record**. To avoid that, forget it after those bulletins are complete or removed
 - The format of the requests' and replies' bodies, the sockets, and that the server reads the keys
   file that it was given.
 - What weight a ballot gets, the learning, and that the flips find a mend whenever there is one.
-- Which tries a recount makes and in what order, and that each counts a copy once. It's compared
-  with a plain version that counts every try afresh.
+- That a recount recovers the blocks that it should: which tries it makes, in what order, and that
+  each counts only the unmuted copies, once each. It's compared with a plain version that counts
+  every try afresh.
 - That `recount` goes on until a pass resolves nothing, even if replies are lost, and what it
   prints.
 - That `mute` and `unmute` sign a second order only if their first wasn't carried out, and that
   `stations` shows who is muted.
 - That `forget` exits with 0 only if the record was wiped while it ran, and wipes it at most once.
   That it works when memory is full, and what `stations` shows afterwards.
-- That `forward` takes in every line of its input, sends each block's copies one at a time, and
-  outlasts an outage, and when it warns or gives up.
+- That a command takes only the server's own reply to that request, and no forged or old one.
+- That `forward` exits with 0 only if every line of its input was confirmed. That it sends each
+  block's copies one at a time and outlasts an outage, and when it warns or gives up.
 - That a command that's run before its bulletin is announced sends nothing that a stranger could
   replay to change it.
 - That `remove` frees all of a bulletin's memory.
