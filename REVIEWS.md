@@ -70,3 +70,98 @@ Each was seen. Each follows from a rule or a limit that's written down, but coul
    stays unresolved. The owner has settled this already.
 7. **One recording is graded again under each new broadcast number,** once its block is accepted.
    Sent as broadcasts 1, 2 and 3, it gave `3 graded`, so a station can pad its record.
+
+## 2027-01-08, again, at 385d1fa
+Two bugs, which both need a slow link. No wrong block, bulletin, repeat list or total was seen.
+
+### Tried, on the built program
+- Links of 34 to 256 kbit/s with queues of 10 to 1,000 datagrams, and a large `fetch` with loss.
+- Data that three earlier versions saved before a kill, with complete, restarted, waiting and
+  removed bulletins. All of it was kept. Going back to an old version is refused, and loses nothing.
+- Forty stations at once, beside a `fetch` and a `recount`. Twenty-five bulletins recovered and
+  removed in turn, with no growth in memory or on disk.
+- Memory filled by accepted blocks, and then `recount`, a kill and `remove`. Writes that fail at a
+  limit on file size, and later work again: nothing confirmed was lost, or graded twice.
+- IPv6, a host name, a port in use, empty datagrams, odd keys files, pipes in place of files, and
+  bulletins of all zeros, all ones, or another bulletin's frames.
+- Still not tried: a really full disk, a power failure, and a host with several addresses.
+
+### Bugs
+Both use the server on port 7411 and `as` from README.md. The link is this relay, on port 7412. Its
+arguments are the server's port, kbit/s towards the server, the datagrams that it can queue, and the
+percentage lost each way. No real modem was tried.
+
+```python
+import queue, random, select, socket, sys, threading, time
+port, kbit, depth, loss = map(int, sys.argv[1:])
+udp = lambda: socket.socket(type=socket.SOCK_DGRAM)
+front, backs, line = udp(), {}, queue.Queue(depth)
+front.bind(("127.0.0.1", port + 1))
+def uplink():
+    for back, data in iter(line.get, None):
+        time.sleep(len(data) / (125 * kbit))
+        back.sendto(data, ("127.0.0.1", port))
+threading.Thread(target=uplink, daemon=True).start()
+while ready := select.select([front, *backs.values()], [], [], 60)[0]:
+    data, sender = ready[0].recvfrom(2000)
+    if random.randrange(100) < loss: continue
+    if ready[0] is not front: front.sendto(data, next(a for a in backs if backs[a] is ready[0]))
+    elif not line.full(): line.put((backs.setdefault(sender, udp()), data))
+```
+
+```sh
+slowly() { name=$1; shift; goodfile "$@" --server 127.0.0.1:7412 --key $name.key; }
+seq 20000 > news    # README.md's bulletin, of 426 blocks
+as studio announce 7 news
+goodfile encode 7 news | goodfile fade --seed 1 --snr 60 > good
+```
+
+**1. On a slow link that loses nothing, `forward` gives up on a working server, and most of its
+receptions are lost.**
+
+```sh
+python3 relay.py 7411 56 1000 0 &
+slowly oslo forward 7 1 < good
+```
+
+- The right answer is `425 resolved, 1 completed`. The stations are remote, the server answers all
+  that reaches it, and the link is fast enough: fed ten lines a second, `forward` finishes in 43
+  seconds (3 runs of 3).
+- After 53 seconds the program printed `89 resolved`, `gave up: no reply: the server is down, or
+  doesn't know this key` and `337 receptions weren't confirmed`, and exited with 1 (3 runs of 3).
+- A short outage does the same to a live station. Feed it ten lines a second, and after 5 seconds
+  stop the server for 5. `forward` never recovered, and left 278 unconfirmed (3 runs of 3).
+  README.md says that it can run unattended, and outlasts an outage.
+- A queue of 256 fails in the same way. With 128 it finishes, but takes 138 seconds.
+
+**2. On a slow link, `fetch` fails, or takes minutes, for a bulletin of 109 KB.**
+
+```sh
+as oslo forward 7 1 < good
+python3 relay.py 7411 128 10 0 &
+slowly studio fetch 7 --out recovered
+```
+
+- The right answer is the file. A client that asks for one block at a time gets it over that link
+  in 29 seconds, and NOTES.md has a command give up only after about 20 seconds without a reply.
+- After 20 seconds the program printed `no reply: the server is down, or doesn't know this key`,
+  saved nothing, and exited with 1, though the server was answering (3 runs of 3).
+- It does the same on bug 1's link, which drops nothing (3 runs of 3). At 128 kbit/s with a queue of
+  1,000, it succeeds in 184 seconds.
+
+### For the owner to decide
+Each was seen. These are in addition to the seven above.
+
+1. **A mistyped bulletin number uses up that bulletin's labels.** oslo forwarded another bulletin's
+   frames of the same size as `forward 5 1`. Its real, slightly damaged copies then gave
+   `426 duplicate` and exit code 0. With lima's they recovered 300 blocks, and without the slip 381.
+2. **Stopping `forward` drops what it holds without a word.** After SIGTERM, SIGINT or SIGHUP during
+   an outage, it prints neither its summary nor how many receptions weren't confirmed.
+3. **One unlucky block ends a whole `fetch`, and the next begins from nothing.** With 15% lost each
+   way, 1 fetch in 3 of a 7 MB bulletin failed, after 80 seconds. One failed at 10%, out of 4.
+4. **A stranger who overhears one recount datagram can hold every station up.** Replayed 300 times a
+   second, which is under 3 Mbit/s, it stretched a `forward` from under a second to 75, outlasting
+   the replay. It needs a bulletin with waiting copies. README.md gives only the cost of one batch.
+5. **Nothing shows that a station's scale of confidence is too short.** Three stations recovered 418
+   blocks of 426 on the full scale, and 23 on a scale of 1 to 15. `forward` gave no warning, and
+   `stations` made them look better, with 2.0 to 2.5% of bits wrong in place of about 2.9%.
