@@ -10,6 +10,7 @@ import ./bulletins { Announcement, BlockNumber, Phase }
 import ./envelopes
 import ./frames { Signal }
 import ./keys { Key, Name }
+import ./links { Link }
 import ./messages { Outcome, Reply, Request, Status }
 import ./mutings { Muting, Order }
 import ./wire
@@ -1488,6 +1489,61 @@ test "every line arrives, in its block's order, through any outages" (spells: Li
     firsts = unresolved.filter_map(number => lines.first_where(line => line.0 == number)?.1)
     expect ask("studio", :stations(none)) is some(:stations(standings))
       and standings.sum(standing => standing.totals.wrong) == 8 * firsts.sum()
+  })
+}
+
+// ## Slow links
+
+fn with_link(link: Link, scenario: fn(scenarios.HostProcess)) {
+  files: List<(Str, [u8])> = [("keys", keys_file())]
+  scenarios.run(main, autostart: false, files: files, other_programs: _ => link.run(), () => {
+    _ = scenarios.start_command("", program: "link")
+    scenario(start_server())
+  })
+}
+
+fn start_over_link(caller: Name, arguments: Str, input: [u8]? = none) -> scenarios.HostProcess {
+  write_key(caller)
+  command = "{arguments} --server 127.0.0.1:9000 --key {caller}.key"
+  scenarios.start_command(command, piped_input: input)
+}
+
+// The output of `seq`. Up to 20,000, it fills 426 blocks of 256 bytes.
+fn numbers_to(last: Size) -> Text { List.filled_by(last, n => "{n + 1}\n").join("") }
+
+// Announces bulletin 7, and returns a line with a perfect copy of each block.
+fn put_on_air(bulletin: Str, block_size: bulletins.BlockSize = 256) -> List<Text> {
+  write_file("news", bulletin)
+  expect run_as("studio", "announce 7 news --block-size {block_size}") == printed("")
+  payloads = bulletin.bytes.chunks(block_size).list()
+  List.filled_by(payloads.size, number => {
+    frame = frames.encode((7, u16(number)), payloads[number])
+    line_of(u16(number), Signal { confidence: List.filled(frame.size, u8(255)), frame })
+  })
+}
+
+test "forward gets a whole file over a link of 56 kbit/s" {
+  with_link(Link { kbit: 56, queue: each(1_000, 10) }, _ => {
+    process = start_over_link("oslo", "forward 7 1", put_on_air(numbers_to(20_000)).join(""))
+    expect process.wait_for_exit(75s) == 0
+    expect process.stdout() == "425 resolved, 1 completed\n"
+  })
+}
+
+test "a live station on a slow link catches up after an outage" {
+  with_link(Link { kbit: 56 }, server => {
+    lines = put_on_air(numbers_to(20_000))
+    process = start_over_link("oslo", "forward 7 1")
+    for number, line in lines {
+      if number == 50 { server.signal(:stop) }
+      if number == 100 { server.signal(:cont) }
+      process.type_text(line)
+      scenarios.wait(100ms)
+    }
+
+    process.close_input()
+    expect process.wait_for_exit(90s - 100ms * lines.size) == 0
+    expect run_as("studio", "status 7") == printed("complete: 426 of 426 blocks\n")
   })
 }
 
