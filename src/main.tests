@@ -1547,6 +1547,51 @@ test "a live station on a slow link catches up after an outage" {
   })
 }
 
+fn complete_bulletin(bulletin: Str) {
+  expect run_as("oslo", "forward 7 1", put_on_air(bulletin).join("")).stdout.contains("completed")
+}
+
+fn expect_fetched(bulletin: Str, time: Duration) {
+  expect start_over_link("studio", "fetch 7 --out copy").wait_for_exit(time) == 0
+  expect scenarios.read_file("copy") == bulletin
+}
+
+test "fetch gets a bulletin over a slow link" {
+  (kbit, queue, time) = each((128, 10, 60s), (128, 1_000, 60s), (56, 1_000, 135s))
+  with_link(Link { kbit, queue }, _ => {
+    complete_bulletin(numbers_to(20_000))
+    expect_fetched(numbers_to(20_000), time)
+  })
+}
+
+test "fetch gives up about 20 seconds after the last block came over the link" {
+  with_link(Link { kbit: 56, queue: each(1_000, 10) }, server => {
+    complete_bulletin(numbers_to(20_000))
+    process = start_over_link("studio", "fetch 7 --out copy")
+    expect process.wait_for_exit(30s) is none
+    server.signal(each(:stop, :kill))
+    expect process.wait_for_exit(19s) is none and process.wait_for_exit(2s) == 1
+    expect process.stderr().contains(no_reply) and scenarios.read_file("copy") is none
+  })
+}
+
+test "blocks that the link drops for 30 seconds don't stop the others" {
+  unlucky = List.filled_by(each(1, 40), number => u16(number))
+  with_link(Link { quota: each((10, 1s), (1, 100ms)), unlucky }, _ => {
+    complete_bulletin(numbers_to(20_000))
+    expect_fetched(numbers_to(20_000), 86s)
+  })
+}
+
+test "the longest repeat list can be read over a slow link" {
+  with_link(Link { kbit: 56, queue: each(1_000, 10) }, _ => {
+    expect announce("a".repeat(16 * 65_536)) == Reply.done
+    process = start_over_link("studio", "repeats 7")
+    expect process.wait_for_exit(40s) == 0
+    expect process.stdout() == "0\n" + numbers_to(65_535)
+  })
+}
+
 // ## The commands that need no server
 
 fn frame_line(number: BlockNumber) -> Text { "{number} {codec.hex(heard(number).frame)}\n" }
