@@ -1592,6 +1592,67 @@ test "the longest repeat list can be read over a slow link" {
   })
 }
 
+type Kbit = Int where 5 <= it <= 1_000
+type QueueSize = Int where 1 <= it <= 1_000
+type Milliseconds = Int where 0 <= it <= 1_000
+type LossPercent = Int where 0 <= it <= 10
+
+// How long a link needs for so many requests of this size, if 32 can be under way and each that's
+// lost has to be sent again.
+fn time_needed(link: Link, requests: Int, size: Int) -> Duration {
+  each_try = max(8ms * size / link.kbit, (link.delay + link.jitter) / 32)
+  each_try * requests * 10_000 / (100 - link.loss_percent).pow(2)
+}
+
+// The extra time is for the first query, and for the last few requests, which go one by one.
+fn expect_carried_in_time(link: Link) {
+  with_link(link, _ => {
+    bulletin = numbers_to(5_000)
+    lines = put_on_air(bulletin)
+    extra = 2s + (link.delay + link.jitter) * 8
+    process = start_over_link("oslo", "forward 7 1", lines.join(""))
+    expect process.wait_for_exit(time_needed(link, lines.size, 590) * 2 + extra) == 0
+    expect_fetched(bulletin, time_needed(link, lines.size, 1_076) * 2 + extra)
+  })
+}
+
+test "forward and fetch take at most about twice the time that any link needs" (
+  kbit: Kbit,
+  queue: QueueSize,
+  delay: Milliseconds,
+  jitter: Milliseconds,
+  loss_percent: LossPercent,
+) {
+  set_time_limit(120s)
+  expect_carried_in_time(Link {
+    kbit,
+    queue,
+    delay: 1ms * delay,
+    jitter: 1ms * jitter,
+    loss_percent,
+  })
+}
+
+// The first query takes one round trip, and 426 requests take 14 more.
+test "a fast link carries 32 requests in each round trip, from the start" {
+  delay = each(0s, 20ms, 600ms)
+  with_link(Link { delay }, _ => {
+    process = start_over_link("oslo", "forward 7 1", put_on_air(numbers_to(20_000)).join(""))
+    expect process.wait_for_exit(delay * 15 + 100ms) == 0
+    expect_fetched(numbers_to(20_000), delay * 15 + 100ms)
+  })
+}
+
+test "two stations that share a slow link both finish" {
+  with_link(Link { kbit: 56, queue: each(1_000, 32, 10) }, _ => {
+    input = put_on_air(numbers_to(20_000)).join("")
+    first = start_over_link("oslo", "forward 7 1", input)
+    scenarios.wait(each(1ms, 3s))
+    second = start_over_link("lima", "forward 7 1", input)
+    expect tasks.map([first, second], process => process.wait_for_exit(144s) == 0) == [true, true]
+  })
+}
+
 // ## The commands that need no server
 
 fn frame_line(number: BlockNumber) -> Text { "{number} {codec.hex(heard(number).frame)}\n" }
