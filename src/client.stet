@@ -7,7 +7,10 @@ import ./keys { Caller }
 import ./messages { Refusal, Reply, Request }
 import ./wire
 
-// These add up to about 20 seconds.
+// How long a command goes on asking a server that doesn't answer.
+pub const patience = 20s
+
+// These add up to about that long.
 const reply_timeouts = [250ms, 500ms, 1s, 2s, 4s, 4s, 4s, 4s]
 
 pub const max_in_flight = 32  // Many more would overflow a server's usual socket buffer.
@@ -34,18 +37,6 @@ pub fn unexpected(reply: Reply) -> Failure {
 
 pub fn Client.ask(self, request: Request) -> Reply { @exchange(@connect(), request) }
 
-// Returns the replies in the order of the requests. Several are in flight at once.
-pub fn Client.ask_all(self, requests: [Request]) -> List<Reply> {
-  if requests.is_empty() { return [] }
-  shares = requests.chunks(requests.size.ceil_div(max_in_flight)).list()
-  replies = tasks.map(shares, share => {
-    socket = @connect()
-    share.map(request => @exchange(socket, request))
-  })
-
-  replies.join([])
-}
-
 pub fn Client.connect(self) -> net.Socket {
   :ok(socket) = Udp.connect(@server.host, @server.port) else fail Failure.unreachable
   socket
@@ -58,13 +49,11 @@ pub fn Client.exchange(
   request: Request,
   waits_for_room: Bool = true,
 ) -> Reply {
-  nonce = Random.bytes(8).be64(0) else panic("there are 8 bytes")
-  datagram = envelopes.seal_request(@caller.name, @caller.key, nonce, wire.encode_request(request))
+  datagram = @seal(request)
   var failure = Failure.no_reply
   for timeout in reply_timeouts {
     _ = Udp.write(socket, datagram)  // A failure here is the same as a loss on the way.
-    body = @wait_for_reply(socket, datagram, timeout) else continue
-    reply = wire.decode_reply(body) else fail Failure.odd_reply
+    reply = @wait_for_reply(socket, datagram, timeout) else continue
     if reply is not :refused(:try_later) or not waits_for_room { return reply }
     failure = :refused(:try_later)
     if tasks.sleep(timeout) is not :woke { break }
@@ -74,17 +63,34 @@ pub fn Client.exchange(
 }
 
 // Ignores forgeries, and late replies to earlier requests.
-fn Client.wait_for_reply(self, socket: net.Socket, request: [u8], timeout: Duration) -> List<u8>? {
+fn Client.wait_for_reply(self, socket: net.Socket, request: [u8], timeout: Duration) -> Reply? {
   tasks.limit_waits(timeout, () => {
     loop {
-      var bytes = List<u8>()
-      match Udp.receive(socket, edit bytes, request.size) {
-        :ok(_, _) => if envelopes.open_reply(@caller.key, request, bytes) is some(body) {
-          return body
-        }
-        :refused => {}  // Nothing is listening, but the server may be restarting.
-        :timed_out | :closed | :canceled | :malformed => return none
-      }
+      if @open_reply(request, try receive(socket)) is some(reply) { return reply }
     }
   })
+}
+
+pub fn Client.seal(self, request: Request) -> List<u8> {
+  nonce = Random.bytes(8).be64(0) else panic("there are 8 bytes")
+  envelopes.seal_request(@caller.name, @caller.key, nonce, wire.encode_request(request))
+}
+
+// Returns none unless the datagram is the server's reply to this sealed request.
+pub fn Client.open_reply(self, request: [u8], datagram: [u8]) -> Reply? {
+  body = try envelopes.open_reply(@caller.key, request, datagram)
+  reply = wire.decode_reply(body) else fail Failure.odd_reply
+  reply
+}
+
+// Returns the next datagram, or none if the wait is cut short.
+pub fn receive(socket: net.Socket) -> List<u8>? {
+  loop {
+    var bytes = List<u8>()
+    match Udp.receive(socket, edit bytes, envelopes.max_datagram_size) {
+      :ok(_, _) => return bytes
+      :refused => {}  // Nothing is listening, but the server may be restarting.
+      :timed_out | :closed | :canceled | :malformed => return none
+    }
+  }
 }

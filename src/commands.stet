@@ -6,6 +6,7 @@ import ./client { Client }
 import ./keys { Name }
 import ./messages { Batch, Position, Refusal, Request, Status, end_of_pass, repeats_per_page }
 import ./mutings { Muting, Order }
+import ./pipelines
 import ./trust { Totals }
 
 pub data Problem { message: LogLine }
@@ -65,7 +66,7 @@ fn repeat_list(server: Client, id: BulletinId) -> List<BlockNumber> {
     page_count = status.announcement.block_count().ceil_div(repeats_per_page)
     requests = List.filled_by(page_count, page => Request.repeats(id, u16(page * repeats_per_page)))
     var numbers = List<BlockNumber>()
-    for reply in server.ask_all(requests) {
+    for reply in pipelines.ask_all(server, requests) {
       :repeats(page) = reply else fail client.unexpected(reply)
       numbers.extend(page)
     }
@@ -81,7 +82,7 @@ pub fn fetch(server: Client, id: BulletinId, out: Path) {
   block_count = status.announcement.block_count()
   requests = List.filled_by(block_count, number => Request.get_block((id, u16(number))))
   var contents = List<u8>()
-  for reply in server.ask_all(requests) {
+  for reply in pipelines.ask_all(server, requests) {
     :payload(bytes) = reply else fail client.unexpected(reply)
     contents.extend(bytes)
   }

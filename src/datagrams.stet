@@ -9,8 +9,6 @@ import ./messages { Request }
 import ./state { State }
 import ./wire
 
-const max_datagram_size = 1_200  // This much crosses any usual network without being split.
-
 // Requests that wait for the disk together are saved together. Any more wait in the socket's
 // buffer, or are dropped there and sent again.
 const max_requests_at_once = 256
@@ -40,7 +38,7 @@ fn answer_all(socket: net.Socket, callers: Keys) -> Bool {
 
 fn next_datagram(socket: net.Socket) -> tasks.Next<Datagram> {
   var bytes = List<u8>()
-  match Udp.receive(socket, edit bytes, max_datagram_size) {
+  match Udp.receive(socket, edit bytes, envelopes.max_datagram_size) {
     :ok(_, sender) => :ok(Datagram { sender, bytes })
     :refused | :timed_out => :not_yet
     :closed | :canceled | :malformed => :done

@@ -4,6 +4,8 @@ import cursor
 import sha256
 import ./keys { Caller, Key, Keys, Name, Role }
 
+pub const max_datagram_size = 1_200  // This much crosses any usual network without being split.
+
 const request_mark = "GFQ1"
 const reply_mark = "GFR1"
 const tag_size = 32
