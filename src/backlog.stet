@@ -10,7 +10,8 @@ pub data Held { line_number: Int, number: BlockNumber, signal: Signal }
 // server in the order in which they were read, and other blocks needn't wait for it.
 pub type Backlog {
   queues: Map<BlockNumber, Deque<Held>> = Map(),
-  turns: Deque<BlockNumber> = Deque(),  // the blocks in `queues` that aren't being sent
+  turns: Deque<BlockNumber> = Deque(),    // the blocks that are ready to be sent
+  resting: Deque<BlockNumber> = Deque(),  // those for which the server has said to try later
   pub readonly size: Size = 0,
 } where size <= max_held
   claim every number, queue in @queues {
@@ -39,7 +40,7 @@ pub fn Backlog.add(edit self, take held: Held) {
   @size += 1
 }
 
-// Returns a copy to send. Its block gets no other turn until `put_back` or `remove` is called.
+// Returns a copy to send. Its block gets no other turn until it's put back, put off or removed.
 pub fn Backlog.take_turn(edit self) -> Held? {
   claim if result is some(held) { @copies(held.number).first() == held }
   claim every number: BlockNumber { @copies(number) == old @copies(number) }
@@ -49,6 +50,16 @@ pub fn Backlog.take_turn(edit self) -> Held? {
 }
 
 pub fn Backlog.put_back(edit self, number: BlockNumber) { @turns.push_back(number) }
+
+// The block steps out of the line, since a server that can't save it may still take another.
+pub fn Backlog.put_off(edit self, number: BlockNumber) { @resting.push_back(number) }
+
+// Brings resting blocks back until the line is this long, so that they never crowd out new ones.
+pub fn Backlog.retry(edit self, line_length: Size) {
+  while @turns.size < line_length and @resting.pop_front() is some(number) {
+    @turns.push_back(number)
+  }
+}
 
 // Lets go of the copy of this block that was being sent.
 pub fn Backlog.remove(edit self, number: BlockNumber) {

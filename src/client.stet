@@ -13,8 +13,6 @@ pub const patience = 20s
 // These add up to about that long.
 const reply_timeouts = [250ms, 500ms, 1s, 2s, 4s, 4s, 4s, 4s]
 
-pub const max_in_flight = 32  // Many more would overflow a server's usual socket buffer.
-
 pub data Client { server: settings.Peer, caller: Caller }
 
 pub type Failure = unreachable | no_reply | odd_reply | refused(Refusal)
@@ -35,26 +33,20 @@ pub fn unexpected(reply: Reply) -> Failure {
   if reply is :refused(refusal) { :refused(refusal) } else { :odd_reply }
 }
 
-pub fn Client.ask(self, request: Request) -> Reply { @exchange(@connect(), request) }
-
 pub fn Client.connect(self) -> net.Socket {
   :ok(socket) = Udp.connect(@server.host, @server.port) else fail Failure.unreachable
   socket
 }
 
-// Without `waits_for_room`, a reply that says to try later is returned like any other.
-pub fn Client.exchange(
-  self,
-  socket: net.Socket,
-  request: Request,
-  waits_for_room: Bool = true,
-) -> Reply {
+// This is for one request at a time. Many at once go through a `Pipeline`.
+pub fn Client.ask(self, request: Request) -> Reply {
+  socket = @connect()
   datagram = @seal(request)
   var failure = Failure.no_reply
   for timeout in reply_timeouts {
     _ = Udp.write(socket, datagram)  // A failure here is the same as a loss on the way.
     reply = @wait_for_reply(socket, datagram, timeout) else continue
-    if reply is not :refused(:try_later) or not waits_for_room { return reply }
+    if reply is not :refused(:try_later) { return reply }
     failure = :refused(:try_later)
     if tasks.sleep(timeout) is not :woke { break }
   }

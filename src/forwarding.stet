@@ -1,18 +1,23 @@
 // A station's command, which forwards the receptions on its standard input as they arrive. Reading
 // and sending are separate tasks, so that an outage doesn't hold up the receiver.
 import io
+import net
 import tasks
 import ./backlog { Backlog, Held }
 import ./ballot_boxes { BroadcastNumber }
 import ./bulletins { BulletinId }
-import ./client { Client, Failure }
+import ./client { Client, Failure, patience }
 import ./commands
 import ./lines
 import ./messages { Outcome, Refusal, Reply, Request }
+import ./pipelines { Pipeline }
 
-const patience = 20s
 const watch_interval = 250ms
 const retry_pause = 500ms
+
+// Copies that the server has put off are offered again slowly, until it begins to take some.
+const retries_per_interval = 16
+const retries_per_answer = 2
 
 const turn_added = tasks.Notify.new()
 const reception_answered = tasks.Notify.new()
@@ -83,9 +88,8 @@ fn send_all(server: Client, id: BulletinId, broadcast: BroadcastNumber) {
   if not wait_for_turn() { return }
   if not keep_trying(() => commands.check_announced(server, id)) { return }
 
-  tasks.each_index(client.max_in_flight, _ => {
-    while wait_for_turn() and keep_trying(() => send_turns(server, id, broadcast)) {}
-  })
+  var pipeline = Pipeline<Held>(server)
+  while wait_for_turn() and keep_trying(() => send_turns(edit pipeline, id, broadcast)) {}
 }
 
 fn wait_for_turn() -> Bool {
@@ -107,29 +111,40 @@ fn keep_trying(work: fn() fails Failure) -> Bool {
   }
 }
 
-// A copy that isn't answered goes to the back of the line, since a server that can't save one block
-// may still take another. Each call has a new socket, in case the link has changed its address.
-fn send_turns(server: Client, id: BulletinId, broadcast: BroadcastNumber) {
+// Sends until nothing is left, or the server is silent. Each call has a new socket, in case the
+// link has changed its address.
+fn send_turns(edit pipeline: Pipeline<Held>, id: BulletinId, broadcast: BroadcastNumber) {
   // A copy is counted as confirmed only if that was the server's reply to it.
-  claim before Shared.confirm(held, outcome) {
-    last Client.exchange(
-      request: Request.forward((id, held.number), broadcast, held.signal)
-    ) returned Reply.received(outcome)
+  claim before Pipeline<Held>.send(_, _, held, request) {
+    request == Request.forward((id, held.number), broadcast, held.signal)
   }
 
-  socket = server.connect()
-  while Shared.take_turn() is some(held) {
-    {
-      request = Request.forward((id, held.number), broadcast, held.signal)
-      match server.exchange(socket, request, waits_for_room: false) {
-        :received(outcome) => Shared.confirm(held, outcome)
-        :refused(refusal) if refusal is :no_such_block | :wrong_size => Shared.skip(held, refusal)
-        reply => fail client.unexpected(reply)
-      }
-    } catch failure {
-      Shared.put_back(held)
-      fail failure
+  claim before Shared.confirm(held, outcome) {
+    last Pipeline<Held>.next_reply returned answer and answer == (held, Reply.received(outcome))
+  }
+
+  socket = pipeline.server.connect()
+  while tasks.may_wait() {
+    while pipeline.has_room() and Shared.take_turn() is some(held) {
+      pipeline.send(socket, held, Request.forward((id, held.number), broadcast, held.signal))
     }
+
+    if pipeline.is_empty() { return }
+    (held, reply) = wait_for_reply(edit pipeline, socket) else continue
+    match reply {
+      :received(outcome) => Shared.confirm(held, outcome)
+      :refused(refusal) if refusal is :no_such_block | :wrong_size => Shared.skip(held, refusal)
+      :refused(:try_later) => Shared.put_off(held)
+      else => fail client.unexpected(reply)
+    }
+  }
+}
+
+// Returns none if there may be more to send first.
+fn wait_for_reply(edit pipeline: Pipeline<Held>, socket: net.Socket) -> (Held, Reply)? {
+  tasks.cancel_on_wake(turn_added, () => pipeline.next_reply(socket)) catch failure {
+    for held in pipeline.abandon() { Shared.put_back(held) }
+    fail failure
   }
 }
 
@@ -152,6 +167,7 @@ fn watch() {
     stuck = if is_quiet and not Shared.can_read_more() { stuck + watch_interval } else { 0s }
     if stuck == patience { return }
     if quiet == patience { Log.line("still trying: {Shared.latest_setback()}") }
+    Shared.retry_some()
   }
 }
 
@@ -162,6 +178,8 @@ shared port Shared = Progress {
   end_input,
   take_turn,
   put_back,
+  put_off,
+  retry_some,
   confirm,
   skip,
   note_setback,
@@ -191,7 +209,7 @@ type Progress {
 fn Progress.hold(edit self, take held: Held) {
   @backlog.add(held)
   @read_count += 1
-  turn_added.wake_one()
+  turn_added.wake_all()
 }
 
 fn Progress.end_input(edit self) {
@@ -202,6 +220,16 @@ fn Progress.end_input(edit self) {
 fn Progress.take_turn(edit self) -> Held? { @backlog.take_turn() }
 
 fn Progress.put_back(edit self, held: Held) { @backlog.put_back(held.number) }
+
+fn Progress.put_off(edit self, held: Held) {
+  @backlog.put_off(held.number)
+  @setback = Failure.refused(:try_later)
+}
+
+fn Progress.retry_some(edit self) {
+  @backlog.retry(retries_per_interval)
+  if @has_turn() { turn_added.wake_all() }
+}
 
 fn Progress.confirm(edit self, held: Held, outcome: Outcome) {
   @let_go(held)
@@ -215,6 +243,7 @@ fn Progress.skip(edit self, held: Held, refusal: Refusal) {
 
 fn Progress.let_go(edit self, held: Held) {
   @backlog.remove(held.number)
+  @backlog.retry(retries_per_answer)
   @setback = none
   reception_answered.wake_all()
 }

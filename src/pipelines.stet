@@ -24,7 +24,7 @@ data Pending<T> { item: T, request: Request, tries: List<Try> = [] }
 
 // Each request is sent with an item of the caller's, which comes back with its reply.
 pub type Pipeline<T> {
-  server: Client,
+  pub readonly server: Client,
   pending: List<Pending<T>> = [],  // in the order of their latest tries
   pace: Pace = Pace(),
   try_count: Int = 0,
