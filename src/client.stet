@@ -1,6 +1,7 @@
 // Asks the server. Every request is safe to repeat, so one that gets no reply is sent again.
 import net
 import settings
+import sha256
 import tasks
 import ./envelopes
 import ./keys { Caller }
@@ -58,7 +59,7 @@ pub fn Client.ask(self, request: Request) -> Reply {
 fn Client.wait_for_reply(self, socket: net.Socket, request: [u8], timeout: Duration) -> Reply? {
   tasks.limit_waits(timeout, () => {
     loop {
-      if @open_reply(request, try receive(socket)) is some(reply) { return reply }
+      if @open_reply(sha256.sha256(request), try receive(socket)) is some(reply) { return reply }
     }
   })
 }
@@ -68,9 +69,9 @@ pub fn Client.seal(self, request: Request) -> List<u8> {
   envelopes.seal_request(@caller.name, @caller.key, nonce, wire.encode_request(request))
 }
 
-// Returns none unless the datagram is the server's reply to this sealed request.
-pub fn Client.open_reply(self, request: [u8], datagram: [u8]) -> Reply? {
-  body = try envelopes.open_reply(@caller.key, request, datagram)
+// Returns none unless the datagram is the server's reply to the request with this SHA-256.
+pub fn Client.open_reply(self, digest: [u8; 32], datagram: [u8]) -> Reply? {
+  body = try envelopes.open_reply(@caller.key, digest, datagram)
   reply = wire.decode_reply(body) else fail Failure.odd_reply
   reply
 }

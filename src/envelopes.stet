@@ -68,10 +68,10 @@ pub fn seal_reply(key: Key, request: [u8], body: [u8]) -> List<u8> {
   concat([unsigned, sha256.hmac_bytes(key, concat([unsigned, sha256.sha256(request)]))])
 }
 
-// Returns the body, unless this isn't the server's reply to `request`.
-pub fn open_reply(key: Key, request: [u8], datagram: [u8]) -> List<u8>? {
+// Returns the body, unless this isn't the server's reply to the request with this SHA-256.
+pub fn open_reply(key: Key, digest: [u8; 32], datagram: [u8]) -> List<u8>? {
   (unsigned, tag) = try split_tag(datagram)
-  if not sha256.verify(key, concat([unsigned, sha256.sha256(request)]), tag) { return none }
+  if not sha256.verify(key, concat([unsigned, digest]), tag) { return none }
   copy try unsigned.strip_prefix(reply_mark)
 }
 

@@ -28,8 +28,8 @@ test "a request that's changed or cut anywhere doesn't open" {
 test "a reply opens only with its own key and request" {
   request = seal_request("oslo", oslo_key, 1, "hi")
   reply = seal_reply(oslo_key, request, "yes")
-  expect open_reply(oslo_key, request, reply) is some(body) and body == "yes"
-  expect open_reply(lima_key, request, reply) is none
-  expect open_reply(oslo_key, seal_request("oslo", oslo_key, 2, "hi"), reply) is none
+  expect open_reply(oslo_key, sha256.sha256(request), reply) is some(body) and body == "yes"
+  expect open_reply(lima_key, sha256.sha256(request), reply) is none
+  expect open_reply(oslo_key, sha256.sha256(seal_request("oslo", oslo_key, 2, "hi")), reply) is none
   expect open_request(callers(), reply) is none
 }

@@ -46,7 +46,10 @@ fn ask_in_bytes(caller: Name, body: [u8]) -> List<u8>? {
   datagram = envelopes.seal_request(caller, key_of(caller), nonce, body)
   var reply = send(caller, datagram)
   while not reply.is_empty() {
-    if envelopes.open_reply(key_of(caller), datagram, reply) is some(answer) { return answer }
+    if envelopes.open_reply(key_of(caller), sha256.sha256(datagram), reply) is some(answer) {
+      return answer
+    }
+
     reply = send(caller, [])
   }
 
@@ -124,7 +127,11 @@ test "a reception that arrives by three routes at once is counted once" {
     datagram = envelopes.seal_request("oslo", key_of("oslo"), 0, body)
     replies = simulate(only: [], () => tasks.map_index(3, route => {
       wire.decode_reply(
-        try envelopes.open_reply(key_of("oslo"), datagram, send("route-{route}", datagram))
+        try envelopes.open_reply(
+          key_of("oslo"),
+          sha256.sha256(datagram),
+          send("route-{route}", datagram),
+        )
       )
     }))
 
@@ -857,7 +864,7 @@ test "of two orders that arrive at once with one serial number, one is carried o
       body = wire.encode_request(:order_muting("oslo", Order { mutes, serial: 0 }))
       datagram = envelopes.seal_request("studio", key_of("studio"), 0, body)
       reply = send("route-{mutes}", datagram)
-      wire.decode_reply(try envelopes.open_reply(key_of("studio"), datagram, reply))
+      wire.decode_reply(try envelopes.open_reply(key_of("studio"), sha256.sha256(datagram), reply))
     }))
 
     muting = Muting { is_muted: is_muted("oslo"), serial: 1 }

@@ -4,6 +4,7 @@
 // would make that longer. So it's taken for lost only once it has been *overtaken*, which is when a
 // later one has been answered. If nothing is answered, an occasional *probe* tests the link.
 import net
+import sha256
 import tasks
 import ./client { Client, Failure, patience }
 import ./messages { Reply, Request }
@@ -18,7 +19,7 @@ const max_unanswered = 2 * pacing.max_window
 const long_silence = 1s
 
 // Each try has its own nonce, so that a reply shows which one got through.
-data Try { number: Int, datagram: List<u8>, sent_at: MonotonicTime }
+data Try { number: Int, digest: [u8; 32], sent_at: MonotonicTime }
 
 data Pending<T> { item: T, request: Request, tries: List<Try> = [] }
 
@@ -114,7 +115,8 @@ fn Pipeline.transmit(edit self, socket: net.Socket, take pending: Pending<T>) {
   _ = Udp.write(socket, datagram)  // A failure here is the same as a loss on the way.
   @try_count += 1
   if pending.tries.size == tries_kept { _ = pending.tries.remove(0) }
-  pending.tries.push(Try { number: @try_count, datagram, sent_at: Clock.monotonic() })
+  digest = sha256.sha256(datagram)
+  pending.tries.push(Try { number: @try_count, digest, sent_at: Clock.monotonic() })
   @pending.push(pending)
 }
 
@@ -168,7 +170,7 @@ fn Pending.latest(self) -> read Try { @tries[@tries.size - 1] }
 // Returns the reply, after the number and the time of the try that it answers.
 fn Pending.open_reply(self, server: Client, datagram: [u8]) -> (Int, MonotonicTime, Reply)? {
   for sent in reverse @tries {
-    reply = server.open_reply(sent.datagram, datagram) else continue
+    reply = server.open_reply(sent.digest, datagram) else continue
     return (sent.number, sent.sent_at, reply)
   }
 
