@@ -1640,6 +1640,16 @@ test "forward and fetch take at most about twice the time that any link needs" (
   })
 }
 
+test "a distant link whose queue drops any burst is still kept busy" {
+  expect_carried_in_time(
+    each(
+      Link { kbit: 86, queue: 1, delay: 157ms, jitter: 301ms },
+      Link { kbit: 342, queue: 2, delay: 539ms, jitter: 503ms, loss_percent: 7 },
+      Link { kbit: 286, queue: 1, jitter: 974ms },
+    )
+  )
+}
+
 // The first query takes one round trip, and 426 requests take 14 more.
 test "a fast link carries 32 requests in each round trip, from the start" {
   delay = each(0s, 20ms, 600ms)

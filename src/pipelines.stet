@@ -60,7 +60,9 @@ pub fn Pipeline.is_empty(self) -> Bool { @pending.is_empty() }
 
 // Whether a new request may be sent. Those that were lost go first.
 pub fn Pipeline.has_room(self) -> Bool {
-  @wants_probe or (@pending.size < max_unanswered and @is_window_open() and not @has_lost())
+  @is_empty()
+    or @wants_probe
+    or (@pending.size < max_unanswered and @time_until_room() == 0s and not @has_lost())
 }
 
 pub fn Pipeline.send(edit self, socket: net.Socket, take item: T, take request: Request) {
@@ -74,8 +76,8 @@ pub fn Pipeline.next_reply(edit self, socket: net.Socket) -> (T, Reply)? {
   require not @is_empty()
 
   if @silence >= patience { fail Failure.no_reply }
-  while @is_window_open() and @has_lost() {
-    @pace.note_loss()
+  while @time_until_room() == 0s and @has_lost() {
+    @pace.note_loss(@pending[0].latest().sent_at, Clock.monotonic(), missing: @overtaken())
     @send_oldest_again(socket)
   }
 
@@ -85,7 +87,13 @@ pub fn Pipeline.next_reply(edit self, socket: net.Socket) -> (T, Reply)? {
     return none
   }
 
-  if @is_window_open() and @overtaken() > 0 { wait = min(wait, @time_until_overdue()) }
+  until_room = @time_until_room()
+  if until_room > 0s {
+    wait = min(wait, until_room)
+  } else if @overtaken() > 0 {
+    wait = min(wait, @time_until_overdue())
+  }
+
   datagram = try @receive(socket, wait)
   @take_answered(datagram)
 }
@@ -114,6 +122,7 @@ fn Pipeline.transmit(edit self, socket: net.Socket, take pending: Pending<T>) {
   datagram = @server.seal(pending.request)
   _ = Udp.write(socket, datagram)  // A failure here is the same as a loss on the way.
   @try_count += 1
+  @pace.note_send(Clock.monotonic())
   if pending.tries.size == tries_kept { _ = pending.tries.remove(0) }
   digest = sha256.sha256(datagram)
   pending.tries.push(Try { number: @try_count, digest, sent_at: Clock.monotonic() })
@@ -155,7 +164,9 @@ fn Pipeline.overtaken(self) -> Int {
   @pending.partition_point(pending => pending.latest().number < @latest_answered)
 }
 
-fn Pipeline.is_window_open(self) -> Bool { @pace.has_room(@pending.size - @overtaken()) }
+fn Pipeline.time_until_room(self) -> Duration {
+  @pace.time_until_room(@pending.size - @overtaken(), Clock.monotonic())
+}
 
 // Replies can pass each other on the way, so a lost request also has to be overdue.
 fn Pipeline.has_lost(self) -> Bool { @overtaken() > 0 and @time_until_overdue() == 0s }
