@@ -1426,7 +1426,7 @@ test "copies that the server can't save don't hold up other blocks" {
     input = List.filled_by(50, number => line_of(u16(number), heard(0))).join("")
     (result, _) = tasks.all(
       () => run_as("oslo", "forward 7 1", input, port_number: 9000),
-      () => serve_only_from(40),
+      () => serve_only(number => number >= 40),
     )
     expect result.exit_code == 1 and result.stdout == "10 resolved\n"
     expect result.stderr.lines()
@@ -1434,13 +1434,13 @@ test "copies that the server can't save don't hold up other blocks" {
   })
 }
 
-// Plays a server that says to try later for any block before this one, until nobody is asking.
-fn serve_only_from(first: BlockNumber) {
+// Plays a server that says to try later for any block but these, until nobody is asking.
+fn serve_only(has_room_for: fn(BlockNumber) -> Bool) {
   callers = keys.parse(keys_file()) catch _ { panic("the keys are valid") }
   var datagram = write_bytes("server", [], 2s).bytes()
   while envelopes.open_request(callers, datagram) is some(signed) {
     reply: Reply = match wire.decode_request(signed.body) {
-      some(:forward((_, number), _, _)) if number < first => :refused(:try_later)
+      some(:forward((_, number), _, _)) if not has_room_for(number) => :refused(:try_later)
       some(:forward(_, _, _)) => :received(:resolved)
       else => status_reply(:collecting, 0)
     }
@@ -1667,6 +1667,27 @@ test "two stations that share a slow link both finish" {
     scenarios.wait(each(1ms, 3s))
     second = start_over_link("lima", "forward 7 1", input)
     expect tasks.map([first, second], process => process.wait_for_exit(144s) == 0) == [true, true]
+  })
+}
+
+// ## Forwarding to a full server
+
+// Forwards a copy of each of the first blocks, to a server that the scenario plays.
+fn with_full_server(link: Link, blocks: Size, scenario: fn(scenarios.HostProcess)) {
+  scenarios.run(main, autostart: false, other_programs: _ => link.run(), () => {
+    _ = scenarios.start_command("", program: "link")
+    scenarios.udp_listen_at("server", 8090)
+    input = List.filled_by(blocks, number => line_of(u16(number), heard(0))).join("")
+    scenario(start_over_link("oslo", "forward 7 1", input))
+  })
+}
+
+test "forward reaches good copies that are behind thousands that the server can't save" {
+  set_time_limit(120s)
+  with_full_server(each(Link {}, Link { kbit: 56 }), 3_100, process => {
+    serve_only(number => number >= 3_000)
+    expect process.exit_code() == 1 and process.stdout() == "100 resolved\n"
+    expect process.stderr().ends_with("3000 receptions weren't confirmed\n")
   })
 }
 
