@@ -1691,6 +1691,30 @@ test "forward reaches good copies that are behind thousands that the server can'
   })
 }
 
+type BlockCount = Int where 1 <= it <= 700
+type Offer = Int where 0 <= it <= 1_500
+
+// The server takes a copy only at these offers, counting from 0, whatever their blocks.
+test "forward leaves a full server only after offering every block since the last got in" (
+  blocks: BlockCount,
+  delay: Milliseconds,
+  lucky_offers: List<Offer>,
+) {
+  set_time_limit(120s)
+  with_full_server(Link { delay: 1500us * delay }, blocks, process => {
+    var offers = 0, taken = Set<BlockNumber>(), refused_since = Set<BlockNumber>()
+    serve_only(number => {
+      if lucky_offers.has(offers) and taken.add(number) { refused_since = Set() }
+      if not taken.has(number) { refused_since.add(number) }
+      offers += 1
+      taken.has(number)
+    })
+
+    expect taken.size + refused_since.size == blocks
+    expect process.exit_code() == if taken.size == blocks { 0 } else { 1 }
+  })
+}
+
 // ## The commands that need no server
 
 fn frame_line(number: BlockNumber) -> Text { "{number} {codec.hex(heard(number).frame)}\n" }
