@@ -165,9 +165,15 @@ fn watch() {
     is_quiet = Shared.is_holding() and Shared.answered() == answered
     quiet = if is_quiet { quiet + watch_interval } else { 0s }
     stuck = if is_quiet and not Shared.can_read_more() { stuck + watch_interval } else { 0s }
-    if stuck == patience { return }
+    if stuck > 0s and Shared.has_more_to_offer() {
+      Shared.retry_the_rest()
+    } else if stuck >= patience {
+      return
+    } else {
+      Shared.retry_some()
+    }
+
     if quiet == patience { Log.line("still trying: {Shared.latest_setback()}") }
-    Shared.retry_some()
   }
 }
 
@@ -180,12 +186,14 @@ shared port Shared = Progress {
   put_back,
   put_off,
   retry_some,
+  retry_the_rest,
   confirm,
   skip,
   note_setback,
   take_refusals,
   has_room,
   has_turn,
+  has_more_to_offer,
   is_holding,
   can_read_more,
   is_finished,
@@ -231,6 +239,11 @@ fn Progress.retry_some(edit self) {
   if @has_turn() { turn_added.wake_all() }
 }
 
+fn Progress.retry_the_rest(edit self) {
+  @backlog.retry_the_rest()
+  if @has_turn() { turn_added.wake_all() }
+}
+
 fn Progress.confirm(edit self, held: Held, outcome: Outcome) {
   @let_go(held)
   @outcomes.increment(outcome)
@@ -255,6 +268,11 @@ fn Progress.take_refusals(edit self) -> List<(Int, Refusal)> { replace(edit @ref
 fn Progress.has_room(self) -> Bool { @backlog.has_room() }
 
 fn Progress.has_turn(self) -> Bool { @backlog.has_turn() }
+
+// A server that says to try later may still take some block's copy, which may make room for more.
+fn Progress.has_more_to_offer(self) -> Bool {
+  @setback is some(:refused(:try_later)) and not @backlog.is_all_turned_down()
+}
 
 fn Progress.is_holding(self) -> Bool { @backlog.size > 0 }
 

@@ -1434,11 +1434,13 @@ test "copies that the server can't save don't hold up other blocks" {
   })
 }
 
-// Plays a server that says to try later for any block but these, until nobody is asking.
-fn serve_only(has_room_for: fn(BlockNumber) -> Bool) {
+// Plays a server that says to try later for any block but these. It stops after so many replies,
+// or when nobody is asking.
+fn serve_only(has_room_for: fn(BlockNumber) -> Bool, replies: Int = Int.max_value()) {
   callers = keys.parse(keys_file()) catch _ { panic("the keys are valid") }
   var datagram = write_bytes("server", [], 2s).bytes()
-  while envelopes.open_request(callers, datagram) is some(signed) {
+  for _ in 0..replies {
+    signed = envelopes.open_request(callers, datagram) else return
     reply: Reply = match wire.decode_request(signed.body) {
       some(:forward((_, number), _, _)) if not has_room_for(number) => :refused(:try_later)
       some(:forward(_, _, _)) => :received(:resolved)
@@ -1691,6 +1693,14 @@ test "forward reaches good copies that are behind thousands that the server can'
   })
 }
 
+test "forward gives up on a full server that goes silent before every block has been offered" {
+  with_full_server(Link { kbit: 10 }, 1_000, process => {
+    serve_only(_ => false, replies: 400)
+    expect process.wait_for_exit(19s) is none and process.wait_for_exit(2s) == 1
+    expect process.stderr().ends_with("gave up: {no_reply}\n1000 receptions weren't confirmed\n")
+  })
+}
+
 type BlockCount = Int where 1 <= it <= 700
 type Offer = Int where 0 <= it <= 1_500
 
@@ -1702,16 +1712,22 @@ test "forward leaves a full server only after offering every block since the las
 ) {
   set_time_limit(120s)
   with_full_server(Link { delay: 1500us * delay }, blocks, process => {
-    var offers = 0, taken = Set<BlockNumber>(), refused_since = Set<BlockNumber>()
+    var offers = List<BlockNumber>(), taken_at = Map<BlockNumber, Int>()
     serve_only(number => {
-      if lucky_offers.has(offers) and taken.add(number) { refused_since = Set() }
-      if not taken.has(number) { refused_since.add(number) }
-      offers += 1
-      taken.has(number)
+      if lucky_offers.any(lucky => lucky == offers.size) and not taken_at.has(number) {
+        taken_at[number] = offers.size
+      }
+
+      offers.push(number)
+      taken_at.has(number)
     })
 
-    expect taken.size + refused_since.size == blocks
-    expect process.exit_code() == if taken.size == blocks { 0 } else { 1 }
+    // The server may have taken more, whose replies were still on their way at the end.
+    count = process.stdout().cut(' ').0.to_int() else 0
+    confirmed = taken_at.keys()[..count]
+    last_got_in = taken_at.values()[..count].last() else 0
+    expect Set.of(confirmed + offers[last_got_in..]).size == blocks
+    expect process.exit_code() == if count == blocks { 0 } else { 1 }
   })
 }
 
