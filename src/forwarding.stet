@@ -19,6 +19,9 @@ const retry_pause = 500ms
 const retries_per_interval = 16
 const retries_per_answer = 2
 
+// A nearly full server takes a copy now and then, and each would set off another offer of them all.
+const time_before_last_offers = 2s
+
 const turn_added = tasks.Notify.new()
 const reception_answered = tasks.Notify.new()
 
@@ -165,7 +168,7 @@ fn watch() {
     is_quiet = Shared.is_holding() and Shared.answered() == answered
     quiet = if is_quiet { quiet + watch_interval } else { 0s }
     stuck = if is_quiet and not Shared.can_read_more() { stuck + watch_interval } else { 0s }
-    if stuck > 0s and Shared.has_more_to_offer() {
+    if stuck >= time_before_last_offers and Shared.has_more_to_offer() {
       Shared.retry_the_rest()
     } else if stuck >= patience {
       return
