@@ -23,7 +23,7 @@ fill() { call oslo forward 7 1 < noise 2>&1 | grep "gave up: the server can't sa
 blocks() { sed -n "$(($1 + 1)),$(($2 + 1))p"; }
 
 echo "broadcaster studio the-secret-key-of-studio" > studio.key
-echo "station oslo the-secret-key-of-oslo" > oslo.key
+for name in oslo lima; do echo "station $name the-secret-key-of-$name" > $name.key; done
 cat ./*.key > keys
 seq 3000000 | head -c 16777216 > news
 "$PROGRAM" encode 7 news > on-air
@@ -54,3 +54,23 @@ for history in forgotten never-graded; do
   expect "$(call studio stations | cut -d , -f 1)" "oslo: 2000 graded"
   end
 done
+
+# Small blocks take more memory once they're resolved, until they've had their share of the reserve.
+# The rest is still there for a new station's record, and for the broadcaster.
+until_refused() {
+  "$PROGRAM" encode "$1" small --block-size 16 | "$PROGRAM" fade --seed 1 --snr="$2" > heard
+  timeout 30 "$PROGRAM" forward "$1" 1 --server "127.0.0.1:$PORT" --key oslo.key < heard
+}
+
+begin
+head -c 1048576 news > small
+for id in {11..19}; do call studio announce "$id" small --block-size 16; done
+for id in {11..19}; do until_refused "$id" -10 || break; done
+for id in {11..15}; do until_refused "$id" 60 || break; done
+expect "$((id < 15))" 1
+"$PROGRAM" encode 15 small --block-size 16 | blocks 0 0 | "$PROGRAM" fade --seed 1 --snr 60 > heard
+expect "$(call lima forward 15 1 < heard)" "1 resolved"
+call studio mute oslo
+call studio forget lima
+call studio remove 11
+end

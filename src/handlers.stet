@@ -1,15 +1,20 @@
 // Carries out one request. A change gets its reply only once it's on disk.
 import error
+import serving
 import server/rules
 import server/saved_state { Database }
 import ./ballot_boxes { Reception, Source }
 import ./bulletins { BulletinId }
 import ./envelopes { Signed }
+import ./frames { Address }
 import ./keys { Name }
-import ./messages { Outcome, Refusal, Reply, Request }
+import ./messages { Batch, Outcome, Position, Refusal, Reply, Request }
 import ./mutings { Forgetting, Muting, Order }
 import ./state { State, database }
 import ./wire
+
+// This much of the store's reserve, in pages of 4 KB, is kept for muting and for new records.
+const pages_kept_back = 64
 
 // `is_station` looks a name up in the keys file, whose keys are kept from this module.
 pub fn respond(signed: Signed, is_station: pure fn(Name) -> Bool) -> Reply {
@@ -89,12 +94,12 @@ fn carry_out(caller: Name, request: Request, is_station: pure fn(Name) -> Bool) 
     }
     :forward(address, broadcast, signal) => {
       reception = Reception { source: Source { station: caller, broadcast }, signal }
-      outcome = database.change(rules.no_caller(), (state, _) => state.receive(address, reception))
+      outcome = receive(address, reception)
       log_ending(address.0, outcome)
       :received(outcome)
     }
     :recount(id, first) => {
-      batch = database.change(rules.no_caller(), (state, _) => state.recount_batch(id, first))
+      batch = recount_batch(id, first)
       log_ending(id, batch.outcome)
       :recounted(batch)
     }
@@ -123,6 +128,52 @@ fn log_ending(id: BulletinId, outcome: Outcome) {
   if outcome is :restarted {
     Log.line("bulletin {id} failed its overall checksum, and has to be repeated in full")
   }
+}
+
+fn receive(address: Address, reception: Reception) -> Outcome {
+  memory = memory_left()
+  database.change(rules.no_caller(), (state, tx) => {
+    records = state.record_count()
+    had_waiting_copies = state.has_waiting_copies(address)
+    outcome = state.receive(address, reception)
+    frees_copies = had_waiting_copies and outcome is :resolved | :completed | :restarted
+    if frees_copies and uses_reserve(memory, state.record_count() > records) {
+      tx.allow_when_full()
+    }
+
+    outcome
+  })
+}
+
+fn recount_batch(id: BulletinId, first: Position) -> Batch {
+  memory = memory_left()
+  database.change(rules.no_caller(), (state, tx) => {
+    records = state.record_count()
+    batch = state.recount_batch(id, first)
+    if batch.resolved > 0 and uses_reserve(memory, state.record_count() > records) {
+      tx.allow_when_full()
+    }
+
+    batch
+  })
+}
+
+type Memory = plenty | short | last_of_reserve
+
+// The store is full at 75% of the limit, and its reserve runs out at 77%.
+fn memory_left() -> Memory {
+  if serving.lasts_past(77, pages_kept_back) { return :last_of_reserve }
+  if serving.lasts_past(70, 0) { :short } else { :plenty }
+}
+
+// Whether a change that frees waiting copies may use the store's reserve. That's how a full memory
+// gets room again, but it may add more than it frees: a station's first record, or a small block's
+// row. With plenty of memory, it could only use up the disk's reserve, which `remove` needs.
+table uses_reserve(memory: Memory, adds_record: Bool) -> Bool {
+  :plenty          | _     => false
+  :short           | _     => true
+  :last_of_reserve | true  => true
+  :last_of_reserve | false => false
 }
 
 fn remove_batch(id: BulletinId) -> Bool {

@@ -421,6 +421,10 @@ fn State.bulletin(self, id: BulletinId) -> Bulletin {
 
 fn State.box(self, address: Address) -> BallotBox { @boxes.get(address) else BallotBox() }
 
+pub fn State.has_waiting_copies(self, address: Address) -> Bool {
+  @boxes.get(address) is some(box) and not box.voters.is_empty()
+}
+
 fn State.block_in(self, round: Round, address: Address) -> Block? {
   block = try @blocks.get(address)
   if block.round == round { block } else { none }
@@ -433,6 +437,8 @@ fn State.accepted_count(self, id: BulletinId, round: Round) -> Int {
 fn State.track_record(self, station: Name) -> TrackRecord {
   @stations.get(station) else TrackRecord {}
 }
+
+pub fn State.record_count(self) -> Int { @stations.size() }
 
 pub fn State.muting(self, station: Name) -> Muting { @mutings.get(station) else Muting {} }
 
