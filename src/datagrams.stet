@@ -71,6 +71,11 @@ fn answer(callers: Keys, datagram: [u8]) -> List<u8>? {
       and (to, broadcast, signal) == (address, reception.source.broadcast, reception.signal)
   }
 
+  // Every ballot in every vote is that of a station that has a key now, however old its copy is.
+  claim before State.ballots_of(_, voters) {
+    every voter in voters { callers.by_name.get(voter.source.station)?.role == :station }
+  }
+
   // A bulletin is announced or removed only if a broadcaster asked for just that.
   claim before State.announce(_, id, announcement) {
     is_from_broadcaster(callers, datagram)

@@ -14,10 +14,12 @@ import ./forwarding
 import ./keys
 import ./state { database }
 import ./transmitter
+import ./trust
 
 // Nothing changes the state but a request, whose caller is looked up in the keys file.
 claim never uses saved_state.Database.change except [datagrams.answer]
 claim never uses ballot_boxes.BallotBox.admit except [state.State.receive]
+claim never uses trust.TrackRecord.ballot except [state.State.ballots_of]
 
 claim before datagrams.answer(callers, _) {
   any keys.parse(_) returned parsed { identical(parsed, callers) }

@@ -376,7 +376,7 @@ fn State.unmuted(self, voters: [Reception]) -> List<Reception> {
   voters.filter(voter => not @muting(voter.source.station).is_muted)
 }
 
-fn State.ballots_of(self, voters: [Reception]) -> List<Ballot> {
+pub fn State.ballots_of(self, voters: [Reception]) -> List<Ballot> {
   claim result.size == voters.size
   claim every at, voter in voters {
     result[at] == (@stations.row(voter.source.station) else TrackRecord {}).ballot(voter.signal)
