@@ -63,7 +63,7 @@ fn answer(callers: Keys, datagram: [u8]) -> List<u8>? {
   }
 
   // A vote is cast only in the name of the station that signed it, and is just what that one sent.
-  claim before State.receive(_, address, reception) {
+  claim before State.receive(_, address, reception, _) {
     callers.by_name.get(reception.source.station) is some(caller)
       and caller.role is :station
       and envelopes.is_from(callers, datagram, caller)
@@ -75,6 +75,10 @@ fn answer(callers: Keys, datagram: [u8]) -> List<u8>? {
   claim before State.ballots_of(_, voters) {
     every voter in voters { callers.by_name.get(voter.source.station)?.role == :station }
   }
+
+  // And no station that has a key is taken for one that hasn't.
+  claim before State.receive(_, _, _, keyed) { identical(keyed, callers.stations) }
+  claim before State.recount_batch(_, _, _, keyed) { identical(keyed, callers.stations) }
 
   // A bulletin is announced or removed only if a broadcaster asked for just that.
   claim before State.announce(_, id, announcement) {
@@ -89,7 +93,7 @@ fn answer(callers: Keys, datagram: [u8]) -> List<u8>? {
 
   // So too for a recount, and for muting, unmuting or forgetting, which has to name a station in
   // the keys file.
-  claim before State.recount_batch(_, id, first) {
+  claim before State.recount_batch(_, id, first, _) {
     is_from_broadcaster(callers, datagram)
       and wire.decode_request(envelopes.body_of(datagram)) == Request.recount(id, first)
   }
@@ -107,7 +111,7 @@ fn answer(callers: Keys, datagram: [u8]) -> List<u8>? {
   }
 
   signed = try envelopes.open_request(callers, datagram)
-  body = wire.encode_reply(handlers.respond(signed, name => callers.is_station(name)))
+  body = wire.encode_reply(handlers.respond(signed, callers.stations))
   reply = signed.seal_reply(datagram, body)
   if reply.size <= datagram.size { return reply }
   signed.seal_reply(datagram, wire.encode_reply(:refused(:needs_padding)))

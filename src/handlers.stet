@@ -16,8 +16,8 @@ import ./wire
 // This much of the store's reserve, in pages of 4 KB, is kept for muting and for new records.
 const pages_kept_back = 64
 
-// `is_station` looks a name up in the keys file, whose keys are kept from this module.
-pub fn respond(signed: Signed, is_station: pure fn(Name) -> Bool) -> Reply {
+// `keyed` has the stations in the keys file, whose keys are kept from this module.
+pub fn respond(signed: Signed, keyed: Set<Name>) -> Reply {
   spec asked = wire.decode_request(signed.body)
 
   // A change is confirmed only after the store has saved it.
@@ -40,11 +40,11 @@ pub fn respond(signed: Signed, is_station: pure fn(Name) -> Bool) -> Reply {
 
   // A reply has what the state gave for that request.
   claim if result is :received(outcome) {
-    any State.receive(_, _, _) returned given { given == outcome }
+    any State.receive(_, _, _, _) returned given { given == outcome }
   }
 
   claim if result is :recounted(batch) {
-    any State.recount_batch(_, _, _) returned given { given == batch }
+    any State.recount_batch(_, _, _, _) returned given { given == batch }
   }
 
   claim if result is :done {
@@ -70,7 +70,7 @@ pub fn respond(signed: Signed, is_station: pure fn(Name) -> Bool) -> Reply {
   request = wire.decode_request(signed.body) else return :refused(:malformed)
   if not request.is_allowed_for(signed.role()) { return :refused(:not_allowed) }
 
-  carry_out(signed.name(), request, is_station) catch e {
+  carry_out(signed.name(), request, keyed) catch e {
     match e {
       Refusal(refusal) => :refused(refusal)
       error.Error(failure) => {
@@ -81,7 +81,7 @@ pub fn respond(signed: Signed, is_station: pure fn(Name) -> Bool) -> Reply {
   }
 }
 
-fn carry_out(caller: Name, request: Request, is_station: pure fn(Name) -> Bool) -> Reply {
+fn carry_out(caller: Name, request: Request, keyed: Set<Name>) -> Reply {
   match request {
     :announce(id, announcement) => {
       database.change(rules.no_caller(), (state, _) => state.announce(id, announcement))
@@ -94,12 +94,12 @@ fn carry_out(caller: Name, request: Request, is_station: pure fn(Name) -> Bool) 
     }
     :forward(address, broadcast, signal) => {
       reception = Reception { source: Source { station: caller, broadcast }, signal }
-      outcome = receive(address, reception)
+      outcome = receive(address, reception, keyed)
       log_ending(address.0, outcome)
       :received(outcome)
     }
     :recount(id, first) => {
-      batch = recount_batch(id, first)
+      batch = recount_batch(id, first, keyed)
       log_ending(id, batch.outcome)
       :recounted(batch)
     }
@@ -109,15 +109,15 @@ fn carry_out(caller: Name, request: Request, is_station: pure fn(Name) -> Bool) 
     :stations(after) => :stations(database.state().standings(after))
     :muted(after) => :muted(database.state().muted_stations(after))
     :get_muting(station) => {
-      if not is_station(station) { fail Refusal.no_such_station }
+      if not keyed.has(station) { fail Refusal.no_such_station }
       :muting(database.state().muting(station))
     }
     :order_muting(station, order) => {
-      if not is_station(station) { fail Refusal.no_such_station }
+      if not keyed.has(station) { fail Refusal.no_such_station }
       :muting(order_muting(station, order))
     }
     :forget(station, serial) => {
-      if not is_station(station) { fail Refusal.no_such_station }
+      if not keyed.has(station) { fail Refusal.no_such_station }
       :forgetting(forget(station, serial))
     }
   }
@@ -130,12 +130,12 @@ fn log_ending(id: BulletinId, outcome: Outcome) {
   }
 }
 
-fn receive(address: Address, reception: Reception) -> Outcome {
+fn receive(address: Address, reception: Reception, keyed: Set<Name>) -> Outcome {
   memory = memory_left()
   database.change(rules.no_caller(), (state, tx) => {
     records = state.record_count()
     had_waiting_copies = state.has_waiting_copies(address)
-    outcome = state.receive(address, reception)
+    outcome = state.receive(address, reception, keyed)
     frees_copies = had_waiting_copies and outcome is :resolved | :completed | :restarted
     if frees_copies and uses_reserve(memory, state.record_count() > records) {
       tx.allow_when_full()
@@ -145,11 +145,11 @@ fn receive(address: Address, reception: Reception) -> Outcome {
   })
 }
 
-fn recount_batch(id: BulletinId, first: Position) -> Batch {
+fn recount_batch(id: BulletinId, first: Position, keyed: Set<Name>) -> Batch {
   memory = memory_left()
   database.change(rules.no_caller(), (state, tx) => {
     records = state.record_count()
-    batch = state.recount_batch(id, first)
+    batch = state.recount_batch(id, first, keyed)
     if batch.resolved > 0 and uses_reserve(memory, state.record_count() > records) {
       tx.allow_when_full()
     }

@@ -14,14 +14,15 @@ pub type Role = broadcaster | station
 
 pub data Caller { role: Role, name: Name, key: Key }
 
-pub type Keys { pub readonly by_name: Map<Name, Caller> = Map() }
+pub type Keys { pub readonly by_name: Map<Name, Caller>, pub readonly stations: Set<Name> }
+  claim every name: Name {
+    @stations.has(name) == (@by_name.get(name)?.role == :station)
+  }
   claim every name, caller in @by_name { caller.name == name }
   // Callers who shared a key could sign in each other's names.
   claim every name, caller in @by_name {
     every other_name, other in @by_name { other_name == name or other.key != caller.key }
   }
-
-pub fn Keys.is_station(self, name: Name) -> Bool { @by_name.get(name)?.role == :station }
 
 pub data BadLine { number: Int, problem: LogLine }
 
@@ -58,7 +59,8 @@ pub fn parse(text: Str) -> Keys {
     keys[caller.name] = caller
   }
 
-  Keys { by_name: keys }
+  stations = Set.of(keys.keys().filter(name => keys.get(name)?.role == :station))
+  Keys { by_name: keys, stations }
 }
 
 spec fn describes(line: [u8], caller: Caller) -> Bool {

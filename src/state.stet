@@ -207,7 +207,13 @@ pub fn State.forget(edit self, station: Name, serial: u64) -> Forgetting {
   Forgetting { is_done, serial: @muting(station).serial }
 }
 
-pub fn State.receive(edit self, address: Address, reception: Reception) -> Outcome {
+// Here and in a recount, `keyed` has the stations that have a key.
+pub fn State.receive(
+  edit self,
+  address: Address,
+  reception: Reception,
+  keyed: Set<Name>,
+) -> Outcome {
   spec is_counted = succeeds and result is not :duplicate | :stale
   spec is_good = recovery.passes_alone(address, reception.signal)
   spec is_open = not old @is_spent(address, reception.source)
@@ -249,9 +255,10 @@ pub fn State.receive(edit self, address: Address, reception: Reception) -> Outco
       }
   }
 
-  // An unresolved block is decided by one ballot for each unmuted copy in its box, and no others.
+  // An unresolved block is decided by one ballot for each copy that has a say, and no others.
   claim if is_counted and old @accepted(address) is none {
-    voters = (old self).unmuted((old @box(address)).after_admitting(address, reception).voters)
+    box = (old @box(address)).after_admitting(address, reception)
+    voters = (old self).with_a_say(box.voters, keyed)
     verdict = recovery.recover(address, reception.signal, (old self).ballots_of(voters))
       else recovery.recover(address, reception.signal, State {}.ballots_of(voters))
     if result is :restarted { verdict is not none } else { @accepted(address) == verdict }
@@ -259,7 +266,8 @@ pub fn State.receive(edit self, address: Address, reception: Reception) -> Outco
 
   // Nothing that's been learned can hold up a block that a new server would recover.
   claim if is_counted {
-    voters = (old self).unmuted((old @box(address)).after_admitting(address, reception).voters)
+    box = (old @box(address)).after_admitting(address, reception)
+    voters = (old self).with_a_say(box.voters, keyed)
     result is not :waiting
       or recovery.recover(address, reception.signal, State {}.ballots_of(voters)) is none
   }
@@ -324,14 +332,20 @@ pub fn State.receive(edit self, address: Address, reception: Reception) -> Outco
     fail Refusal.wrong_size
   }
 
-  outcome = @count_vote(address, bulletin.round, reception)
+  outcome = @count_vote(address, bulletin.round, reception, keyed)
   proof if old @is_valid() { after_a_vote(old self, self, address, bulletin) }
   is_last =
     outcome is :resolved and @accepted_count(id, bulletin.round) == announcement.block_count()
   if is_last { @finish(id, bulletin) } else { outcome }
 }
 
-fn State.count_vote(edit self, address: Address, round: Round, reception: Reception) -> Outcome {
+fn State.count_vote(
+  edit self,
+  address: Address,
+  round: Round,
+  reception: Reception,
+  keyed: Set<Name>,
+) -> Outcome {
   claim if old @no_good_copy_waits() { @no_good_copy_waits() }
 
   var box = @box(address)
@@ -341,7 +355,7 @@ fn State.count_vote(edit self, address: Address, round: Round, reception: Recept
     :counted => {}
   }
 
-  outcome = @try_to_accept(address, round, reception.signal, box.voters)
+  outcome = @try_to_accept(address, round, reception.signal, box.voters, keyed)
 
   // A late copy is graded too, or nothing would be learned about a slow station.
   if @block_in(round, address) is some(block) { @grade_all(box.empty(), block.frame) }
@@ -356,9 +370,10 @@ fn State.try_to_accept(
   round: Round,
   newest: Signal,
   voters: [Reception],
+  keyed: Set<Name>,
 ) -> Outcome {
   if @block_in(round, address) is not none { return :late }
-  frame = @verdict(address, newest, @unmuted(voters)) else return :waiting
+  frame = @verdict(address, newest, @with_a_say(voters, keyed)) else return :waiting
   @blocks.put(address, Block { frame, round })
   :resolved
 }
@@ -370,10 +385,12 @@ fn State.verdict(self, address: Address, newest: Signal, voters: [Reception]) ->
     else recovery.recover(address, newest, State {}.ballots_of(voters))
 }
 
-fn State.unmuted(self, voters: [Reception]) -> List<Reception> {
-  claim result == voters.filter(voter => not @is_muted(voter.source.station))
+fn State.with_a_say(self, voters: [Reception], keyed: Set<Name>) -> List<Reception> {
+  claim result == voters.filter(voter => @has_say(voter.source.station, keyed))
 
-  voters.filter(voter => not @muting(voter.source.station).is_muted)
+  voters.filter(voter => {
+    keyed.has(voter.source.station) and not @muting(voter.source.station).is_muted
+  })
 }
 
 pub fn State.ballots_of(self, voters: [Reception]) -> List<Ballot> {

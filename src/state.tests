@@ -15,6 +15,12 @@ fn announced(bulletin: [u8] = text, block_size: bulletins.BlockSize = 16) -> Sta
   state
 }
 
+// Receives a copy while every station that has sent the block has a key.
+fn State.hear(edit self, address: Address, reception: Reception) -> Outcome {
+  sources = @box(address).sources + [reception.source]
+  @receive(address, reception, Set.of(sources.map(source => source.station)))
+}
+
 fn sent(number: BlockNumber) -> Frame {
   frames.encode((7, number), text.bytes.chunks(16).list()[number])
 }
@@ -39,20 +45,20 @@ fn burst(take frame: Frame, start: Size, station: Name) -> Reception {
 
 test "a block leaves the repeat list when a copy passes its checksum" {
   var state = announced()
-  expect state.receive((7, 1), heard(sent(1), [20])) == :waiting
-  expect state.receive((7, 1), heard(sent(0), broadcast: 2)) == :waiting
+  expect state.hear((7, 1), heard(sent(1), [20])) == :waiting
+  expect state.hear((7, 1), heard(sent(0), broadcast: 2)) == :waiting
   expect state.repeats(7, 0) == [0, 1, 2]
 
-  expect state.receive((7, 1), heard(sent(1), broadcast: 3)) == :resolved
-  expect state.receive((7, 1), heard(sent(1), [3], broadcast: 4)) == :late
+  expect state.hear((7, 1), heard(sent(1), broadcast: 3)) == :resolved
+  expect state.hear((7, 1), heard(sent(1), [3], broadcast: 4)) == :late
   expect state.repeats(7, 0) == [0, 2]
 }
 
 test "three damaged copies make a block that none of them had" {
   var state = announced()
-  expect state.receive((7, 0), burst(sent(0), 5, "oslo")) == :waiting
-  expect state.receive((7, 0), burst(sent(0), 10, "lima")) == :waiting
-  expect state.receive((7, 0), burst(sent(0), 15, "perth")) == :resolved
+  expect state.hear((7, 0), burst(sent(0), 5, "oslo")) == :waiting
+  expect state.hear((7, 0), burst(sent(0), 10, "lima")) == :waiting
+  expect state.hear((7, 0), burst(sent(0), 15, "perth")) == :resolved
   expect state.blocks.get((7, 0))?.frame == sent(0)
 }
 
@@ -63,25 +69,25 @@ test "one copy is enough if its errors are in its four most doubtful bytes" {
     confidence[at] = u8(at)
   }
 
-  expect state.receive((7, 0), Reception { ..heard(frame), signal: Signal { frame, confidence } })
+  expect state.hear((7, 0), Reception { ..heard(frame), signal: Signal { frame, confidence } })
     == :resolved
   expect state.blocks.get((7, 0))?.frame == sent(0)
 }
 
 test "two copies are enough if flips can settle the bits on which they tie" {
   var state = announced()
-  expect state.receive((7, 0), heard(sent(0), [5, 6, 7, 8, 9], "oslo")) == :waiting
-  expect state.receive((7, 0), heard(sent(0), [10, 11, 12, 13, 14], "lima")) == :resolved
+  expect state.hear((7, 0), heard(sent(0), [5, 6, 7, 8, 9], "oslo")) == :waiting
+  expect state.hear((7, 0), heard(sent(0), [10, 11, 12, 13, 14], "lima")) == :resolved
   expect state.blocks.get((7, 0))?.frame == sent(0)
 }
 
 test "a bad copy that's forwarded again and again can't outvote the others" {
   var state = announced()
   bad = burst(sent(0), 5, "oslo")
-  expect state.receive((7, 0), bad) == :waiting
-  for _ in 0..5 { expect state.receive((7, 0), bad) == :duplicate }
-  expect state.receive((7, 0), burst(sent(0), 10, "lima")) == :waiting
-  expect state.receive((7, 0), burst(sent(0), 15, "perth")) == :resolved
+  expect state.hear((7, 0), bad) == :waiting
+  for _ in 0..5 { expect state.hear((7, 0), bad) == :duplicate }
+  expect state.hear((7, 0), burst(sent(0), 10, "lima")) == :waiting
+  expect state.hear((7, 0), burst(sent(0), 15, "perth")) == :resolved
 }
 
 // Each copy has one more wrong bit of its own, so no two are the same and none is enough alone.
@@ -93,8 +99,7 @@ test "in a crowd of any size, a majority of one decides and a tie doesn't" {
     frames.flip(edit frame, 80 + index)
     station: Name = "s{index}"
     next = if index < wrong_copies { burst(frame, 5, station) } else { heard(frame, [], station) }
-    expect state.receive((7, 0), next)
-      == if index < 2 * wrong_copies { :waiting } else { :resolved }
+    expect state.hear((7, 0), next) == if index < 2 * wrong_copies { :waiting } else { :resolved }
   }
 }
 
@@ -103,12 +108,12 @@ test "a good copy wins against any number of bad ones, even if it claims no conf
   for at in 10..24 {
     var frame = sent(0)
     frame[at] = ~frame[at]
-    expect state.receive((7, 0), burst(frame, 5, "bad-{at}")) == :waiting
+    expect state.hear((7, 0), burst(frame, 5, "bad-{at}")) == :waiting
   }
 
   var good = heard(sent(0))
   good.signal = Signal { frame: sent(0), confidence: List.filled(24, u8(0)) }
-  expect state.receive((7, 0), good) == :resolved
+  expect state.hear((7, 0), good) == :resolved
 }
 
 // The claims say nothing about a call that panics, as one might at some size.
@@ -123,7 +128,7 @@ test "a good copy gets into a box of two thousand bad ones" {
   }
 
   state.boxes.put((7, 2), box)
-  expect state.receive((7, 2), heard(sent(2))) == :resolved
+  expect state.hear((7, 2), heard(sent(2))) == :resolved
   expect state.accepted_count(7, 0) == 1 and state.stations.size() == 2_001
   expect state.stations.all().values().all(record => record.totals.copies == 1)
 }
@@ -132,9 +137,9 @@ fn inverted(frame: Frame) -> Frame { frame.map(byte => ~byte) }
 
 // Oslo is wrong throughout, and sure of itself. Lima and Perth know where they faded.
 fn vote_on_block_1(edit state: State) -> Outcome {
-  _ = state.receive((7, 1), heard(inverted(sent(1)), station: "oslo"))
-  _ = state.receive((7, 1), faded(sent(1), 0, "lima"))
-  state.receive((7, 1), faded(sent(1), 12, "perth"))
+  _ = state.hear((7, 1), heard(inverted(sent(1)), station: "oslo"))
+  _ = state.hear((7, 1), faded(sent(1), 0, "lima"))
+  state.hear((7, 1), faded(sent(1), 12, "perth"))
 }
 
 // The frame, without the twelve bytes from `start`.
@@ -155,23 +160,23 @@ test "a station that was wrong before can't spoil the next block" {
   // Oslo's copy is graded whether it comes before the good one or after it.
   var taught = announced()
   copies = [heard(inverted(sent(0)), station: "oslo"), heard(sent(0), station: "lima")]
-  for index in each([0, 1], [1, 0]) { _ = taught.receive((7, 0), copies[index]) }
+  for index in each([0, 1], [1, 0]) { _ = taught.hear((7, 0), copies[index]) }
   expect vote_on_block_1(edit taught) == :resolved
 }
 
 test "honest stations that were graded against a forged block can still recover the others" {
   var state = announced()
   forged = frames.encode((7, 0), frames.payload(inverted(sent(0))))
-  expect state.receive((7, 0), heard(forged, station: "cairo")) == :resolved
+  expect state.hear((7, 0), heard(forged, station: "cairo")) == :resolved
   for station in [Name("oslo"), "lima", "perth"] {
     for broadcast in 1..=u32(4) {
-      expect state.receive((7, 0), heard(sent(0), [], station, broadcast)) == :late
+      expect state.hear((7, 0), heard(sent(0), [], station, broadcast)) == :late
     }
   }
 
-  expect state.receive((7, 1), burst(sent(1), 5, "oslo")) == :waiting
-  expect state.receive((7, 1), burst(sent(1), 10, "lima")) == :waiting
-  expect state.receive((7, 1), burst(sent(1), 15, "perth")) == :resolved
+  expect state.hear((7, 1), burst(sent(1), 5, "oslo")) == :waiting
+  expect state.hear((7, 1), burst(sent(1), 10, "lima")) == :waiting
+  expect state.hear((7, 1), burst(sent(1), 15, "perth")) == :resolved
 
   // That block grades them again, which is how they get their weight back.
   expect state.track_record("oslo").totals.copies == 5
@@ -180,11 +185,11 @@ test "honest stations that were graded against a forged block can still recover 
 test "a reception that's forwarded again isn't graded again" {
   var state = announced()
   copies = [burst(sent(0), 5, "oslo"), heard(sent(0), station: "lima"), burst(sent(0), 9, "perth")]
-  expect copies.map(next => state.receive((7, 0), next)) == [:waiting, :resolved, :late]
+  expect copies.map(next => state.hear((7, 0), next)) == [:waiting, :resolved, :late]
 
   graded = state.stations.all().to_list()
   expect graded.size == 3
-  for again in copies { expect state.receive((7, 0), again) == :duplicate }
+  for again in copies { expect state.hear((7, 0), again) == :duplicate }
   expect state.stations.all().to_list() == graded
 }
 
@@ -251,7 +256,7 @@ test "a good copy beats a bad one that's waiting under its label, and no label i
   var state = announced(if is_right { text } else { text.upper_ascii() })
   var model = Model { is_right }
   for (label, quality) in copies + copies {
-    expect state.receive((7, label.number), copy_under(label, quality))
+    expect state.hear((7, label.number), copy_under(label, quality))
       == model.receive(label, quality)
   }
 
@@ -273,20 +278,20 @@ test "a muted station has no say, whether its copy came before or after the muti
   var state = announced()
   is_muted_first = each(true, false)
   state.set_muted("oslo", is_muted_first)
-  expect state.receive((7, 1), heard(inverted(sent(1)))) == :waiting
+  expect state.hear((7, 1), heard(inverted(sent(1)))) == :waiting
   state.set_muted("oslo", true)
-  expect state.receive((7, 1), faded(sent(1), 0, "lima")) == :waiting
-  expect state.receive((7, 1), faded(sent(1), 12, "perth")) == :resolved
+  expect state.hear((7, 1), faded(sent(1), 0, "lima")) == :waiting
+  expect state.hear((7, 1), faded(sent(1), 12, "perth")) == :resolved
   expect state.track_record("oslo").totals == trust.Totals { copies: 1, bits: 192, wrong: 192 }
 }
 
 test "a muted station has no say when the stations are taken at their word" {
   var state = announced()
-  expect state.receive((7, 0), heard(sent(0))) == :resolved
+  expect state.hear((7, 0), heard(sent(0))) == :resolved
   for station in [Name("lima"), "perth"] {
     for broadcast in 1..=u32(4) {
       wrong = faded(inverted(sent(0)), 0, station)
-      _ = state.receive((7, 0), Reception { ..wrong, source: Source { station, broadcast } })
+      _ = state.hear((7, 0), Reception { ..wrong, source: Source { station, broadcast } })
     }
 
     expect state.ballots_of([faded(sent(1), 0, station)])[0].weights.all(weight => weight == 0)
@@ -299,11 +304,11 @@ test "a muted station has no say when the stations are taken at their word" {
 test "a waiting copy has its say again once its station is unmuted" {
   var state = announced()
   state.set_muted("oslo", true)
-  expect state.receive((7, 0), burst(sent(0), 5, "oslo")) == :waiting
-  expect state.receive((7, 0), burst(sent(0), 10, "lima")) == :waiting
+  expect state.hear((7, 0), burst(sent(0), 5, "oslo")) == :waiting
+  expect state.hear((7, 0), burst(sent(0), 10, "lima")) == :waiting
   stays_muted = each(true, false)
   state.set_muted("oslo", stays_muted)
-  expect state.receive((7, 0), burst(sent(0), 15, "perth"))
+  expect state.hear((7, 0), burst(sent(0), 15, "perth"))
     == if stays_muted { :waiting } else { :resolved }
 }
 
@@ -311,19 +316,19 @@ test "a muted station's copies are duplicate or stale as before" {
   var state = announced()
   state.set_muted("oslo", true)
   for broadcast in 2..=u32(9) {
-    expect state.receive((7, 0), heard(sent(0), [9 + broadcast], "oslo", broadcast)) == :waiting
+    expect state.hear((7, 0), heard(sent(0), [9 + broadcast], "oslo", broadcast)) == :waiting
   }
 
-  expect state.receive((7, 0), heard(sent(0), [20], "oslo", 1)) == :stale
-  expect state.receive((7, 0), heard(sent(0), [20], "oslo", 2)) == :duplicate
-  expect state.receive((7, 0), heard(sent(0), [11], "lima")) == :duplicate
+  expect state.hear((7, 0), heard(sent(0), [20], "oslo", 1)) == :stale
+  expect state.hear((7, 0), heard(sent(0), [20], "oslo", 2)) == :duplicate
+  expect state.hear((7, 0), heard(sent(0), [11], "lima")) == :duplicate
 }
 
 test "a muted station's good copy still resolves its block" {
   var state = announced()
   state.set_muted("oslo", true)
   label = Label { number: 0, is_oslo: true, is_repeat: false }
-  expect state.receive((7, 0), copy_under(label, each(:perfect, :mendable))) == :resolved
+  expect state.hear((7, 0), copy_under(label, each(:perfect, :mendable))) == :resolved
 }
 
 test "no order is carried out twice, whatever has come in between" (wishes: List<Bool>) {
@@ -338,9 +343,7 @@ test "no order is carried out twice, whatever has come in between" (wishes: List
 
 test "the stations come in pages, by name" {
   var state = announced()
-  for index in reverse 10..30 {
-    _ = state.receive((7, 0), heard(sent(0), station: "s{index}"))
-  }
+  for index in reverse 10..30 { _ = state.hear((7, 0), heard(sent(0), station: "s{index}")) }
 
   expect state.standings(none).map(row => row.name) == List.filled_by(16, i => Name("s{10 + i}"))
   expect state.standings("s27").map(row => row.name) == ["s28", "s29"]
@@ -355,22 +358,22 @@ test "the muted stations come in pages, however many unmuted ones lie between" {
 
 test "a reception has to fit its bulletin" {
   var state = announced()
-  expect state.receive((8, 0), heard(sent(0))) fails Refusal.no_such_bulletin
-  expect state.receive((7, 3), heard(sent(0))) fails Refusal.no_such_block
-  expect state.receive((7, 2), heard(sent(0))) fails Refusal.wrong_size
-  expect state.receive((7, 2), heard(sent(2))) == :resolved
+  expect state.hear((8, 0), heard(sent(0))) fails Refusal.no_such_bulletin
+  expect state.hear((7, 3), heard(sent(0))) fails Refusal.no_such_block
+  expect state.hear((7, 2), heard(sent(0))) fails Refusal.wrong_size
+  expect state.hear((7, 2), heard(sent(2))) == :resolved
 }
 
 test "no block is given out until the whole bulletin has passed" {
   var state = announced()
   for number in [2, 0] {
-    expect state.receive((7, u16(number)), heard(sent(u16(number)))) == :resolved
+    expect state.hear((7, u16(number)), heard(sent(u16(number)))) == :resolved
   }
 
   expect state.payload((7, 0)) fails Refusal.incomplete
   expect state.status(7).accepted_blocks == 2
 
-  expect state.receive((7, 1), heard(sent(1))) == :completed
+  expect state.hear((7, 1), heard(sent(1))) == :completed
   expect concat([state.payload((7, 0)), state.payload((7, 1)), state.payload((7, 2))]) == text
   expect state.payload((7, 3)) fails Refusal.no_such_block
   expect state.repeats(7, 0).is_empty()
@@ -379,19 +382,19 @@ test "no block is given out until the whole bulletin has passed" {
 test "a wrong block that passes its own checksum makes the bulletin start again" {
   var state = announced()
   state.announce(8, Announcement { size: 2, block_size: 1, digest: sha256.sha256("ab") })
-  expect state.receive((8, 0), heard(frames.encode((8, 0), "a"))) == :resolved
+  expect state.hear((8, 0), heard(frames.encode((8, 0), "a"))) == :resolved
 
   forged = heard(frames.encode((7, 0), "Calm weather in "))
-  expect state.receive((7, 0), forged) == :resolved
-  expect state.receive((7, 1), heard(sent(1))) == :resolved
-  expect state.receive((7, 2), heard(sent(2))) == :restarted
+  expect state.hear((7, 0), forged) == :resolved
+  expect state.hear((7, 1), heard(sent(1))) == :resolved
+  expect state.hear((7, 2), heard(sent(2))) == :restarted
   expect state.payload((7, 0)) fails Refusal.incomplete
   expect state.repeats(7, 0) == [0, 1, 2] and state.status(7).restarts == 1
   expect state.repeats(8, 0) == [1]
 
-  expect state.receive((7, 0), forged) == :duplicate
+  expect state.hear((7, 0), forged) == :duplicate
   for number in 0..u16(3) {
-    _ = state.receive((7, number), heard(sent(number), broadcast: 2))
+    _ = state.hear((7, number), heard(sent(number), broadcast: 2))
   }
 
   expect state.payload((7, 0)) == "Storm warning fo"
@@ -402,12 +405,12 @@ test "a block from before a restart doesn't count in any later round" {
   for broadcast in 1..=u32(3) {
     for number in 0..u16(3) {
       expect state.status(7).accepted_blocks == number and state.repeats(7, 0).size == 3 - number
-      outcome = state.receive((7, number), heard(sent(number), broadcast: broadcast))
+      outcome = state.hear((7, number), heard(sent(number), broadcast: broadcast))
       expect outcome == if number < 2 { :resolved } else { :restarted }
     }
   }
 
-  expect state.receive((7, 0), burst(sent(0), 5, "lima")) == :waiting
+  expect state.hear((7, 0), burst(sent(0), 5, "lima")) == :waiting
   expect not state.stations.has("lima") and state.status(7).restarts == 3
 }
 
@@ -420,7 +423,7 @@ test "the last block completes a bulletin of any size, in any order" {
   rng.shuffle(edit order)
   for done, number in order {
     expect state.payload((7, number)) fails Refusal.incomplete
-    outcome = state.receive((7, number), heard(frames.encode((7, number), payloads[number])))
+    outcome = state.hear((7, number), heard(frames.encode((7, number), payloads[number])))
     expect outcome == if done + 1 < order.size { :resolved } else { :completed }
   }
 
@@ -430,16 +433,16 @@ test "the last block completes a bulletin of any size, in any order" {
 test "removing a bulletin frees its rows, but not its number or what was learned" {
   var state = announced()
   state.announce(8, Announcement { size: 2, block_size: 1, digest: sha256.sha256("ab") })
-  expect state.receive((8, 0), heard(frames.encode((8, 0), "a"))) == :resolved
-  expect state.receive((7, 0), heard(sent(0), station: "lima")) == :resolved
-  expect state.receive((7, 1), burst(sent(1), 5, "lima")) == :waiting
+  expect state.hear((8, 0), heard(frames.encode((8, 0), "a"))) == :resolved
+  expect state.hear((7, 0), heard(sent(0), station: "lima")) == :resolved
+  expect state.hear((7, 1), burst(sent(1), 5, "lima")) == :waiting
   announcement = state.bulletin(7).announcement
 
   for _ in 0..2 { expect not state.remove_batch(7) }
   expect state.blocks.all().keys() == [(8, 0)] and state.boxes.all().keys() == [(8, 0)]
   expect state.stations.has("lima")
   expect state.announce(7, announcement) fails Refusal.removed
-  expect state.receive((7, 1), heard(sent(1))) fails Refusal.removed
+  expect state.hear((7, 1), heard(sent(1))) fails Refusal.removed
   expect state.repeats(7, 0) fails Refusal.removed
   expect state.remove_batch(9) fails Refusal.no_such_bulletin
 }
@@ -447,7 +450,7 @@ test "removing a bulletin frees its rows, but not its number or what was learned
 test "a large bulletin is closed at once, and removed in batches" {
   var state = announced("a".repeat(600), block_size: 1)
   for number in 0..u16(600) {
-    _ = state.receive((7, number), heard(frames.encode((7, number), "a")))
+    _ = state.hear((7, number), heard(frames.encode((7, number), "a")))
   }
 
   expect state.payload((7, 599)) == "a"
@@ -506,7 +509,7 @@ test "the store refuses a complete bulletin with a wrong block" {
 fn State.hold(edit self, copies: [(BlockNumber, Reception)]) {
   for listener in Listener.all { @set_muted(Name(listener.name), true) }
   for (number, reception) in copies {
-    expect @receive((7, number), reception) is :waiting | :duplicate
+    expect @hear((7, number), reception) is :waiting | :duplicate
   }
 
   for listener in Listener.all { @set_muted(Name(listener.name), false) }
@@ -527,9 +530,9 @@ test "a recount leaves out a station with all its copies, in order of name, and 
   groups = [three_bursts(sent(0), "oslo"), three_bursts(forged, forger)]
   state.hold(each(groups[0] + groups[1], groups[1] + groups[0]))
 
-  expect state.recount_block((7, 0)) == :resolved
+  expect state.recount_block((7, 0), listeners) == :resolved
   expect state.blocks.get((7, 0))?.frame == if forger == "lima" { sent(0) } else { forged }
-  expect state.recount_block((7, 0)) is none
+  expect state.recount_block((7, 0), listeners) is none
   expect state.standings(none).map(row => row.totals.copies) == [3, 3]
 }
 
@@ -542,7 +545,7 @@ test "a recount tries all the stations before it leaves any out" {
   })
 
   state.hold(doubtful + three_bursts(sent(0), "oslo"))
-  expect state.recount_block((7, 0)) == :resolved
+  expect state.recount_block((7, 0), listeners) == :resolved
   expect state.blocks.get((7, 0))?.frame == sent(0)
 }
 
@@ -550,6 +553,8 @@ type Listener = lima | oslo | perth | quito
 type Fault = all_wrong | burst | fade | forgery
 type Spot = Int where 0 <= it <= 9
 type Broadcast = BroadcastNumber where it < 3
+
+const listeners = Set.of(Listener.all.map(listener => Name(listener.name)))
 
 data BadCopy { number: TextBlock, listener: Listener, broadcast: Broadcast, fault: Fault, at: Spot }
 
@@ -608,7 +613,7 @@ test "a recount decides a block as a plain count of each try would" (
   var state = holding(copies, Listener.all.filter(listener => listener == muted))
   for number in 0..u16(3) {
     verdict = state.plain_verdict((7, number))
-    expect (state.recount_block((7, number)) is none) == (verdict is none)
+    expect (state.recount_block((7, number), listeners) is none) == (verdict is none)
     expect state.blocks.get((7, number))?.frame == verdict
   }
 }
@@ -620,7 +625,7 @@ fn State.recount(edit self) -> Int {
     before = resolved
     var next: Position = 0
     while next != end_of_pass {
-      batch = @recount_batch(7, next)
+      batch = @recount_batch(7, next, listeners)
       expect batch.left == @repeats(7, 0).size
       resolved += batch.resolved
       next = batch.next
@@ -663,6 +668,24 @@ test "a recount comes out as if a muted station had sent nothing" (copies: List<
   expect with_quito.blocks.all().to_list() == without_quito.blocks.all().to_list()
 }
 
+test "votes and recounts come out the same whether a station is muted or has no key" (
+  copies: List<BadCopy>,
+  later: List<BadCopy>,
+  silenced: Listener,
+) {
+  keyed = listeners.difference(Set.of([Name(silenced.name)]))
+  var muted = holding(copies, [silenced]), keyless = holding(copies, [])
+  for bad in later.filter(bad => bad.listener != silenced) {
+    expect keyless.receive((7, bad.number), bad.reception(), keyed)
+      == muted.hear((7, bad.number), bad.reception())
+  }
+
+  expect keyless.recount_batch(7, 0, keyed) == muted.recount_batch(7, 0, listeners)
+  expect keyless.blocks.all().to_list() == muted.blocks.all().to_list()
+  expect keyless.stations.all().to_list() == muted.stations.all().to_list()
+  expect keyless.muted_stations(none).is_empty()
+}
+
 test "a batch ends after 128 copies, and the next carries on to the last block" {
   var state = announced("a".repeat(65_536), block_size: 1)
   for number in List.filled_by(99, n => u16(n)) + [u16(65_535)] {
@@ -670,11 +693,11 @@ test "a batch ends after 128 copies, and the next carries on to the last block" 
     state.hold([(number, heard(frame, [5], "oslo")), (number, heard(frame, [6], "lima"))])
   }
 
-  expect state.recount_batch(7, end_of_pass)
+  expect state.recount_batch(7, end_of_pass, listeners)
     == Batch { resolved: 0, outcome: :waiting, next: end_of_pass, left: 65_536, recounted: 0 }
-  expect state.recount_batch(7, 0)
+  expect state.recount_batch(7, 0, listeners)
     == Batch { resolved: 64, outcome: :resolved, next: 64, left: 65_472, recounted: 64 }
-  expect state.recount_batch(7, 64)
+  expect state.recount_batch(7, 64, listeners)
     == Batch { resolved: 36, outcome: :resolved, next: end_of_pass, left: 65_436, recounted: 100 }
 }
 
@@ -686,8 +709,8 @@ fn State.forget_now(edit self, station: Name) {
 
 test "a forgotten station is taken at its word, and no other is touched" {
   var state = announced()
-  expect state.receive((7, 0), heard(sent(0), station: "lima")) == :resolved
-  expect state.receive((7, 0), heard(inverted(sent(0)))) == :late
+  expect state.hear((7, 0), heard(sent(0), station: "lima")) == :resolved
+  expect state.hear((7, 0), heard(inverted(sent(0)))) == :late
   for station in [Name("oslo"), "rome"] { state.set_muted(station, true) }
   limas = state.track_record("lima")
 
@@ -708,7 +731,7 @@ test "a forgotten station's waiting copies are graded into its new record, and n
     state.forget_now("oslo")
     model.graded.retain(((label, _)) => not label.is_oslo)
     for (label, quality) in copies {
-      expect state.receive((7, label.number), copy_under(label, quality))
+      expect state.hear((7, label.number), copy_under(label, quality))
         == model.receive(label, quality)
     }
   }
@@ -730,7 +753,7 @@ test "no old order wipes a new record or undoes a later order, and none is wrong
   var state = announced(), graded = 0
   for serial, wish in wishes {
     if wish is :forget { state.forget_now("oslo") } else { state.set_muted("oslo", wish is :mute) }
-    _ = state.receive((7, 0), heard(sent(0), broadcast: u32(serial)))
+    _ = state.hear((7, 0), heard(sent(0), broadcast: u32(serial)))
     graded = if wish is :forget { 1 } else { graded + 1 }
 
     for used in 0..=serial {

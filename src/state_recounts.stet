@@ -5,7 +5,7 @@ part of state
 const copies_per_batch = 128
 
 // Tries the blocks from `first` on, until it has been through a batch's worth of copies.
-pub fn State.recount_batch(edit self, id: BulletinId, first: Position) -> Batch {
+pub fn State.recount_batch(edit self, id: BulletinId, first: Position, keyed: Set<Name>) -> Batch {
   claim if old @is_valid() { @is_valid() }
   claim succeeds == old @is_open(id)
   claim if succeeds { is_recount_of(old self, self, id) } else { identical(self, old self) }
@@ -21,7 +21,7 @@ pub fn State.recount_batch(edit self, id: BulletinId, first: Position) -> Batch 
   // A batch moves the pass on, and resolves nothing just when none of its blocks can be recovered.
   claim if succeeds { result.next > first or result.next == end_of_pass }
   claim if succeeds and not old @is_complete(id) {
-    (result.resolved == 0) == (old self).is_exhausted(id, first, result.next)
+    (result.resolved == 0) == (old self).is_exhausted(id, first, result.next, keyed)
   }
 
   Bulletin { announcement, phase, .. } = @bulletin(id)
@@ -33,11 +33,11 @@ pub fn State.recount_batch(edit self, id: BulletinId, first: Position) -> Batch 
     invariant next > first or (next == first and copies == 0 and outcome is :waiting)
     invariant if resolved == 0 { identical(self, old self) } else { end > 0 }
     invariant if @is_complete(id) { end == 0 or outcome is :completed }
-    invariant (resolved == 0) == (old self).is_exhausted(id, first, next)
+    invariant (resolved == 0) == (old self).is_exhausted(id, first, next, keyed)
 
     address = (id, u16(next))
     copies += @box(address).voters.size
-    if @recount_block(address) is some(latest) {
+    if @recount_block(address, keyed) is some(latest) {
       resolved += 1
       outcome = latest
     }
@@ -58,8 +58,8 @@ pub fn State.recount_batch(edit self, id: BulletinId, first: Position) -> Batch 
 }
 
 // Returns none unless it resolves the block.
-fn State.recount_block(edit self, address: Address) -> Outcome? {
-  spec verdict = (old self).recoverable_frame(address)
+fn State.recount_block(edit self, address: Address, keyed: Set<Name>) -> Outcome? {
+  spec verdict = (old self).recoverable_frame(address, keyed)
 
   proved require @bulletins.row(address.0)?.phase == :collecting and @has_block(address)
   claim if old @is_valid() { @is_valid() }
@@ -101,7 +101,7 @@ fn State.recount_block(edit self, address: Address) -> Outcome? {
     every number: BlockNumber { @accepted((address.0, number)) is none }
   }
 
-  frame = try @recoverable_frame(address)
+  frame = try @recoverable_frame(address, keyed)
   id = address.0
   bulletin = @bulletin(id)
   var box = @box(address)
@@ -113,18 +113,18 @@ fn State.recount_block(edit self, address: Address) -> Outcome? {
   if is_last { @finish(id, bulletin) } else { :resolved }
 }
 
-// What a recount would make of an unresolved block. Muted stations' copies don't get past here.
-fn State.recoverable_frame(self, address: Address) -> Frame? {
+// What a recount would make of an unresolved block. Copies with no say don't get past here.
+fn State.recoverable_frame(self, address: Address, keyed: Set<Name>) -> Frame? {
   claim if result is some(frame) { frames.passes(address, frame) }
   claim if @bulletins.row(address.0) is not none and @accepted(address) is none {
-    result == @second_verdict(address, @unmuted(@box(address).voters))
+    result == @second_verdict(address, @with_a_say(@box(address).voters, keyed))
   } else {
     result is none
   }
 
   bulletin = try @bulletins.get(address.0)
   if @block_in(bulletin.round, address) is not none { return none }
-  @second_verdict(address, @unmuted(@box(address).voters))
+  @second_verdict(address, @with_a_say(@box(address).voters, keyed))
 }
 
 // Tries all the voters, and then leaves out each station in turn.

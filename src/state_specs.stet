@@ -23,6 +23,10 @@ spec fn State.is_waiting(self, address: Address, source: Source) -> Bool {
 
 spec fn State.is_muted(self, station: Name) -> Bool { @mutings.row(station)?.is_muted == true }
 
+spec fn State.has_say(self, station: Name, keyed: Set<Name>) -> Bool {
+  keyed.has(station) and not @is_muted(station)
+}
+
 spec fn State.serial(self, station: Name) -> Int { @mutings.row(station)?.serial else 0 }
 
 spec fn State.times_graded(self, station: Name) -> Int {
@@ -89,10 +93,10 @@ spec fn State.has_block(self, address: Address) -> Bool {
 spec fn State.recounted(self, id: BulletinId) -> Int { @bulletins.row(id)?.recounted else 0 }
 
 // Whether a recount can recover none of the blocks in this range.
-spec fn State.is_exhausted(self, id: BulletinId, first: Int, end: Int) -> Bool {
+spec fn State.is_exhausted(self, id: BulletinId, first: Int, end: Int, keyed: Set<Name>) -> Bool {
   every number: BlockNumber {
     if first <= number < end and @has_block((id, number)) {
-      @recoverable_frame((id, number)) is none
+      @recoverable_frame((id, number), keyed) is none
     }
   }
 }
@@ -192,20 +196,21 @@ spec fn State.is_ready_to_finish(self, id: BulletinId, bulletin: Bulletin) -> Bo
 
 // ## Lemmas
 
-// Both kinds of vote are given only what `unmuted` returns. That's the same whatever the muted
-// stations' copies contain.
-pub proof fn muted_copies_make_no_difference(
+// Both kinds of vote are given only what `with_a_say` returns. That's the same whatever the copies
+// of muted or keyless stations contain.
+pub proof fn silenced_copies_make_no_difference(
   state: State,
   voters: [Reception],
   altered: [Reception],
+  keyed: Set<Name>,
 ) {
   require voters.size == altered.size
   require every at, voter in voters {
     altered[at] == voter
-      or (altered[at].source == voter.source and state.is_muted(voter.source.station))
+      or (altered[at].source == voter.source and not state.has_say(voter.source.station, keyed))
   }
 
-  claim state.unmuted(voters) == state.unmuted(altered)
+  claim state.with_a_say(voters, keyed) == state.with_a_say(altered, keyed)
 }
 
 // A vote leaves a valid state valid, unless it has accepted the last block.
