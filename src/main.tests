@@ -1620,6 +1620,21 @@ test "a live station on a slow link catches up after an outage" {
   })
 }
 
+test "a long outage doesn't leave a slow link clogged with old tries" {
+  with_link(Link { kbit: each(5, 10, 56) }, server => {
+    lines = put_on_air(numbers_to(10_000), block_size: 512)
+    process = start_over_link("oslo", "forward 7 1")
+    process.type_text(lines[0])
+    scenarios.wait(20s)
+    server.signal(:kill)
+    for line in lines[1..] { process.type_text(line) }
+    scenarios.wait(5m)
+    _ = start_server()
+    process.close_input()
+    expect process.wait_for_exit(6m) == 0
+  })
+}
+
 fn complete_bulletin(bulletin: Str) {
   expect run_as("oslo", "forward 7 1", put_on_air(bulletin).join("")).stdout.contains("completed")
 }

@@ -58,6 +58,12 @@ pub fn Pace.note_loss(edit self, sent_at: MonotonicTime, now: MonotonicTime, mis
   }
 }
 
+// A slow link mustn't be left with a queue of old tries, so little is sent until replies return.
+pub fn Pace.note_outage(edit self) {
+  @window = F64(min_window)
+  if edit @round_trips is some(trips) { trips.deviation = max_timeout }
+}
+
 fn Pace.has_steady_queue(self) -> Bool {
   @round_trips is some(trips)
     and trips.mean - trips.deviation * 4 - trips.shortest >= queueing_delay

@@ -100,6 +100,7 @@ pub fn Pipeline.next_reply(edit self, socket: net.Socket) -> (T, Reply)? {
 
 // Stops waiting for the unanswered requests, and returns their items.
 pub fn Pipeline.abandon(edit self) -> List<T> {
+  @pace.note_outage()
   @end_silence()
   var items = List<T>()
   for pending in take replace(edit @pending, []) { items.push(pending.item) }
