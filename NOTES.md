@@ -1,12 +1,18 @@
 # Notes
 
+## Open question
+- Should a full memory take every copy that resolves a block with waiting copies, even if `mute` and
+  `forget` then stop working? A block of about 64 bytes or less can take more memory once it's
+  resolved, so tens of thousands of them use up the store's reserve. For now its last 256 KB are
+  kept for those commands and for rule 18, and other such copies are told to try later.
+
 ## Rules that must always hold
 1. A block is accepted only when its checksum passes.
 2. Nobody is given a bulletin unless its overall checksum passes.
 3. A reception that's forwarded twice gets one vote.
 4. The repeat list has exactly the blocks that are still unresolved.
 5. A new reception that was heard correctly resolves its block, however many bad ones came before,
-   unless a full memory refuses it.
+   unless it's stale, since it may have been counted before, or a full memory refuses it.
 6. Nobody can vote in another station's name.
 7. What the server has confirmed isn't lost in a crash.
 8. A station has at most one vote, and is graded at most once, for one block of one broadcast.
@@ -22,6 +28,10 @@
 14. A datagram that has been carried out once never undoes a later `mute` or `unmute`.
 15. Only a broadcaster can recount, mute, unmute or forget.
 16. Forgetting a station changes no block, no repeat list and no other station.
+17. `forward` and `fetch` finish over a slow link that works, and still give up on a dead one.
+18. A full memory never refuses a copy just because a station has no record, if it resolves a block
+    with waiting copies.
+19. A station without a key has no say in any vote.
 
 ## Other rules
 - A reception's label is its station, block and broadcast. While a copy is waiting in the vote, a
@@ -36,7 +46,8 @@
 - After the overall checksum fails, the old receptions stay counted, so it takes a new broadcast.
   The old blocks keep their memory until new ones replace them, or the bulletin is removed.
 - A block's vote is taken when a copy of it arrives, even a muted station's, and leaves out nobody
-  but the muted. Only `recount` retakes it: a change in the weights or in who is muted doesn't.
+  but the muted and the keyless. Only `recount` retakes it: a change in the weights, in who is muted
+  or in the keys doesn't.
 - A recount passes through the unresolved blocks in rising order, until a pass resolves nothing. It
   tries a block with all unmuted stations, and then without each in order of name. Each try uses the
   learned weights and then the stations' word, and the first result that passes is accepted.
@@ -58,6 +69,8 @@
   exits with 0 has still had the record wiped while it ran.
 - Only a station in the keys file can be muted, unmuted or forgotten. Any other name gets
   `no such station`. A station whose key is taken away keeps its record, and stays muted if it was.
+- While there's no station's key under a name, its waiting copies are treated as a muted station's,
+  in every rule here. But it isn't muted, and `stations` doesn't mark it.
 - A new station is taken at its word. Its weight then follows its recent errors at each of 16 levels
   of confidence, and is nothing where it does no better than chance.
 - If the learned weights don't recover a block, the vote is taken again with every station at its
@@ -70,7 +83,7 @@
 - A bulletin can't be empty, its announcement can't be changed, and its number can't be used again.
 - Any caller with a key may read any bulletin.
 - When memory is full, a reception that would add to it is told to try later, even a perfect one.
-  One that resolves a block with waiting copies frees them, so it normally gets in, and makes room.
+  One that resolves a block with waiting copies gets in, as does a recount (see the open question).
 - A `remove` that's cut short has closed the bulletin, and has to be run again to free the rest.
 - The keys file has a line of `ROLE NAME KEY` for each caller, and is read at startup. A key has at
   least 16 bytes, and a name has up to 32 of a-z, 0-9, - and _.
@@ -81,10 +94,15 @@
 - While the server is silent, can't be reached or says to try later, `forward` keeps reading and
   keeps trying. Each block's copies are sent in the order read. With 100,000 unconfirmed receptions,
   it stops reading until there's room.
+- New copies go before those that were told to try later, which are offered again at about 64 a
+  second, or faster as the server takes some.
 - After about 20 seconds with nothing confirmed, `forward` says why it's still trying, once for each
   outage. Time with nothing to send doesn't count. A line that the server refuses ends an outage.
 - `forward` gives up once its input has ended or it's full, and about 20 seconds then pass with
   nothing confirmed. It prints its summary, says why it stopped and how many of the receptions read
   weren't confirmed, including any that were refused, and exits with 1.
+- While the server says to try later, `forward` doesn't give up until each block's oldest copy has
+  been offered and turned down since the last confirmation. It makes those offers at full speed.
 - A bulletin that's unannounced or removed, or the wrong role, ends `forward` at once.
+- `fetch` gives up after about 20 seconds in which no block has arrived, and saves nothing.
 - Any other command gives up after about 20 seconds without a reply, and can be run again.

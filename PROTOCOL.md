@@ -27,7 +27,8 @@ comes before it. A reply's covers all that comes before it, followed by the SHA-
 request. Use a random nonce, so that an old reply can't pass for a new one. Nothing is encrypted.
 
 - A datagram with an unknown name or a wrong tag gets no reply.
-- Any request is safe to repeat, so send it again if no reply comes.
+- Any request is safe to repeat, so send it again if no reply comes. With many under way, wait until
+  a later one has been answered or all has gone quiet, or the repeats can clog a slow link.
 - Don't send `D` or `F` until `S` has shown that the bulletin was announced. A datagram never
   expires, so whoever overheard one that came too early could make it take effect later.
 - A change is on disk before it's confirmed.

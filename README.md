@@ -51,7 +51,11 @@ in memory and on disk until the broadcaster runs `remove`.
 `forward` can run unattended. While the server is away it keeps reading and keeps trying, and holds
 up to 100,000 receptions, which take about 150 MB at the largest size. They're held only in memory.
 It gives up only when its input has ended or it's full, and about 20 seconds then pass with nothing
-confirmed.
+confirmed. If the server is saying to try later, it first offers every block that it holds.
+
+`forward`, `fetch` and `repeats` adapt to a slow link, with nothing to set. The bulletin above takes
+36 seconds to forward at 56 kbit/s, and 29 to fetch at 128. `fetch` gives up only after about 20
+seconds in which no block has arrived.
 
 ## Bad receivers
 A receiver of confident noise can spoil a block's vote before the server has learned to ignore it.
@@ -73,33 +77,52 @@ next graded or muted. That takes no vote either. Its waiting copies stay, have t
 graded into the new record when their blocks are accepted, so **old noise can get into the new
 record**. To avoid that, forget it after those bulletins are complete or removed.
 
+To shut a station out, take its line out of the keys file and start the server again. Its waiting
+copies then have no say, as if it were muted, but are still kept and graded. That takes no vote, so
+follow it with `recount`. With its key back it has its say again, unless it was muted.
+
 ## Limits
 - **The broadcast has this program's own format** (PROTOCOL.md). Another service's would have to be
   put into src/frames.stet. With a block checksum shorter than 64 bits, the limit of 32 flips would
   have to come down too.
 - **Datagrams don't expire.** This program's commands sign no change until its bulletin is
   announced. A client that ignores that rule in PROTOCOL.md can have an early request replayed.
-  Whoever overhears a recount can replay its batches. That retakes those votes unasked, and each
-  batch costs the server about 20 ms. If a `mute`, `unmute` or `forget` gave up, whoever overheard
-  its order can still have it carried out once, until the next of those for that station.
+  Whoever overhears a recount can replay its batches. That retakes those votes unasked. If a `mute`,
+  `unmute` or `forget` gave up, whoever overheard its order can still have it carried out once,
+  until the next of those for that station.
+- **A `remove` that gave up can still be carried out** by whoever overheard it.
+- **A flood of replayed recount batches can hold every station up.** Each costs the server about
+  20 ms.
 - **A station has to stretch a short scale of confidence itself.** The vote can't tell 1 from 15.
   Three stations that recover 92% of the blocks on the full scale recover 1% on that one.
 - **A full memory may refuse a good copy.** There's no quota, so one station's noise can fill it.
   The server then refuses what would add data, such as a perfect copy of a block that has none
-  waiting. A good copy of a block with waiting copies frees them, so it normally still gets in. That
-  makes room, and so does `remove`.
+  waiting. A copy that resolves a block with waiting copies still gets in, whether or not their
+  stations have records. That usually makes room, and so does `remove`. But a block of about 64
+  bytes or less can take more than it frees. Those get in until they've used a reserve of 2% of the
+  memory, which is some tens of thousands of blocks in 50 MB.
 - **A forged block costs a whole broadcast.** If every block passes and the bulletin doesn't,
   nothing shows which is wrong, so they all have to be repeated. Announcing the wrong file does the
   same. One forged block in each broadcast keeps a bulletin from ever completing, and `stations`
   shows the forger as never wrong.
 - **Muting doesn't stop a forger.** A muted station's copy that passes its checksum by itself, as
-  heard or with flips, still resolves its block. To shut a station out, take its line out of the
-  keys file and start the server again.
+  heard or with flips, still resolves its block. Taking its key away does stop it.
+- **A forger, even a muted one, can make an honest station look wrong,** since that station's copy
+  is graded against the forged block.
 - **An identical copy is the same reception, even if the one that's waiting is a muted station's.**
   Another station's copy with the same bytes and confidences is a duplicate, and then neither has a
   say.
 - **A station can send eight broadcasts' copies at once,** and each gets a vote. Made-up ones from a
   station that wasn't yet discredited held three honest stations up until their fifth broadcast.
+- **A stale copy is ignored even if it's perfect,** since it may have been counted before. It's
+  stale once its station has sent that block from eight later broadcasts.
+- **One recording is graded again under each new broadcast number,** so a station can pad its
+  record.
+- **Forwarding under the wrong bulletin number uses up those labels.** Forward the real copies under
+  a higher broadcast number.
+- **A signal ends `forward` at once,** and what it holds is lost.
+- **A link of under about 3 kbit/s may be taken for a dead one.** On a distant link that loses
+  datagrams, each loss takes a round trip to notice.
 
 ## How sure it is
 A copy's *label* is its station, block and broadcast. A label is *stale* once its station has sent
@@ -122,9 +145,10 @@ block, for its station's record.
 - Once a reception has been counted, sending it again under the same label changes nothing.
 - A vote has at most one copy under each label, and no two identical copies. When it ends, each of
   its copies is graded once, and no other is. A label that has left the vote never returns to it.
-- In the vote that's taken when a copy arrives, each unmuted copy counts once, and each bit goes to
-  the side with more weight. If the same vote would recover the block with every station at its
-  word, the block is recovered, whatever has been learned.
+- In the vote that's taken when a copy arrives, each copy of an unmuted station with a key counts
+  once, and each bit goes to the side with more weight. If the same vote would recover the block
+  with every station at its word, the block is recovered, whatever has been learned.
+- No copy is counted in a vote or a recount unless the keys file has a station's key under its name.
 - A new copy pushes a waiting one out only if it's a good one under the same label, or it makes the
   waiting one's label stale.
 - A copy that passes its checksum resolves its block however many bad copies came first, even under
@@ -136,8 +160,8 @@ block, for its station's record.
   good. A block that it doesn't recover stays as it was.
 - A recount works in batches of blocks. Each reports a running total, which goes up just when the
   batch has changed something.
-- The copies that are handed to a vote are the same whatever the muted stations' waiting copies
-  contain. That doesn't cover which copies are duplicates (see Limits).
+- The copies that are handed to a vote are the same whatever the muted or keyless stations' waiting
+  copies contain. That doesn't cover which copies are duplicates (see Limits).
 - Muting or unmuting changes no block, nothing that's been learned and no other station.
 - Forgetting removes the station's record and unmutes it. It changes no block, no repeat list, no
   waiting copy and no other station.
@@ -189,7 +213,13 @@ block, for its station's record.
   That it works when memory is full, and what `stations` shows afterwards.
 - That a command takes only the server's own reply to that request, and no forged or old one.
 - That `forward` exits with 0 only if every line of its input was confirmed. That it sends each
-  block's copies one at a time and outlasts an outage, and when it warns or gives up.
+  block's copies one at a time and outlasts an outage, and when it warns or gives up. That it offers
+  every block to a full server first.
+- That `forward` and `fetch` take at most about twice the time that a link needs, and give up on a
+  dead one. The links are simulated, from 5 to 1,000 kbit/s, with queues, delay, jitter and loss. No
+  real modem has been tried.
+- That a full memory takes what resolves a block with waiting copies, with or without records. The
+  longer cases are in slow/full_memory.sh, which the gate doesn't run.
 - That a command that's run before its bulletin is announced sends nothing that a stranger could
   replay to change it.
 - That `remove` frees all of a bulletin's memory.
