@@ -11,7 +11,7 @@ expect() { [ "$1" = "$2" ] || { echo "full_memory: got '$1', and expected '$2'";
 
 begin() {
   rm -rf data
-  STET_MEMORY=50M "$PROGRAM" serve --listen "127.0.0.1:$PORT" --keys keys --data data 2> server.log &
+  STET_MEMORY=50M "$PROGRAM" serve --listen "127.0.0.1:$PORT" --keys keys --data data 2> log &
   server=$!
   call studio announce 7 news
 }
