@@ -221,6 +221,7 @@ pub fn State.receive(
 
   claim if old @is_valid() { @is_valid() }
   claim identical(@mutings, old @mutings)
+  claim before State.ballots_of(_, voters) { all_keyed(voters, keyed) }
 
   // A reception is counted once. After that, it changes nothing, whatever has come in between. Its
   // label stays open only to a good copy, and only while a bad one is waiting under it.

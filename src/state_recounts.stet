@@ -7,6 +7,7 @@ const copies_per_batch = 128
 // Tries the blocks from `first` on, until it has been through a batch's worth of copies.
 pub fn State.recount_batch(edit self, id: BulletinId, first: Position, keyed: Set<Name>) -> Batch {
   claim if old @is_valid() { @is_valid() }
+  claim before State.ballots_of(_, voters) { all_keyed(voters, keyed) }
   claim succeeds == old @is_open(id)
   claim if succeeds { is_recount_of(old self, self, id) } else { identical(self, old self) }
 
@@ -116,6 +117,7 @@ fn State.recount_block(edit self, address: Address, keyed: Set<Name>) -> Outcome
 // What a recount would make of an unresolved block. Copies with no say don't get past here.
 fn State.recoverable_frame(self, address: Address, keyed: Set<Name>) -> Frame? {
   claim if result is some(frame) { frames.passes(address, frame) }
+  claim before State.ballots_of(_, voters) { all_keyed(voters, keyed) }
   claim if @bulletins.row(address.0) is not none and @accepted(address) is none {
     result == @second_verdict(address, @with_a_say(@box(address).voters, keyed))
   } else {

@@ -27,6 +27,10 @@ spec fn State.has_say(self, station: Name, keyed: Set<Name>) -> Bool {
   keyed.has(station) and not @is_muted(station)
 }
 
+spec fn all_keyed(voters: [Reception], keyed: Set<Name>) -> Bool {
+  every voter in voters { keyed.has(voter.source.station) }
+}
+
 spec fn State.serial(self, station: Name) -> Int { @mutings.row(station)?.serial else 0 }
 
 spec fn State.times_graded(self, station: Name) -> Int {
