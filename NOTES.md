@@ -1,11 +1,5 @@
 # Notes
 
-## Open question
-- Should a full memory take every copy that resolves a block with waiting copies, even if `mute` and
-  `forget` then stop working? A block of about 64 bytes or less can take more memory once it's
-  resolved, so tens of thousands of them use up the store's reserve. For now its last 256 KB are
-  kept for those commands and for rule 18, and other such copies are told to try later.
-
 ## Rules that must always hold
 1. A block is accepted only when its checksum passes.
 2. Nobody is given a bulletin unless its overall checksum passes.
@@ -83,7 +77,8 @@
 - A bulletin can't be empty, its announcement can't be changed, and its number can't be used again.
 - Any caller with a key may read any bulletin.
 - When memory is full, a reception that would add to it is told to try later, even a perfect one.
-  One that resolves a block with waiting copies gets in, as does a recount (see the open question).
+  One that resolves a block with waiting copies gets in, as does a recount. They use the store's
+  reserve, but its last 256 KB are kept back for rule 18, and so that `mute` and `forget` work.
 - A `remove` that's cut short has closed the bulletin, and has to be run again to free the rest.
 - The keys file has a line of `ROLE NAME KEY` for each caller, and is read at startup. A key has at
   least 16 bytes, and a name has up to 32 of a-z, 0-9, - and _.
