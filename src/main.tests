@@ -8,25 +8,25 @@ import server/scenarios {
 }
 import ./bulletins { Announcement, BlockNumber, Phase }
 import ./envelopes
-import ./frames { Signal }
+import ./frames
 import ./keys { Key, Name }
 import ./links { Link }
 import ./messages { Outcome, Reply, Request, Status }
 import ./mutings { Muting, Order }
+import ./testing/samples {
+  NewsBlock, announcement_of, bad_stations, good_stations, letters, letters_copy, letters_copy_from,
+  line_of, news, news_copy, news_line, numbers_to, signal_of,
+}
 import ./wire
 
 with scenarios
 
-const news = "Storm warning for all northern waters."
-
 const serve_arguments = ["serve", "--listen", "127.0.0.1:8090", "--keys", "keys", "--data", "data"]
-const stations: List<Name> = ["oslo", "lima", "perth"]
-const bad_stations: List<Name> = ["quito", "rome"]
 
 fn key_of(name: Name) -> Key { "the-secret-key-of-{name}" }
 
 fn keys_file() -> Text {
-  lines = (stations + bad_stations).map(name => "station {name} {key_of(name)}\n")
+  lines = (good_stations + bad_stations).map(name => "station {name} {key_of(name)}\n")
   "broadcaster studio {key_of("studio")}\n{lines.join("")}"
 }
 
@@ -60,21 +60,10 @@ fn ask(caller: Name, request: Request) -> Reply? {
   wire.decode_reply(try ask_in_bytes(caller, wire.encode_request(request)))
 }
 
-fn announcement_of(text: Str) -> Announcement {
-  Announcement { size: text.size, block_size: 16, digest: sha256.sha256(text) }
-}
-
 fn announce(text: Str = news) -> Reply? { ask("studio", :announce(7, announcement_of(text))) }
 
-// A block of the news, with every bit wrong in each of these bytes, and no doubt about any.
-fn heard(number: BlockNumber, wrong: [Int] = []) -> Signal {
-  var frame = frames.encode((7, number), news.bytes.chunks(16).list()[number])
-  for at in wrong { frame[at] = ~frame[at] }
-  Signal { confidence: List.filled(frame.size, u8(255)), frame }
-}
-
-fn forward(station: Name, number: BlockNumber, wrong: [Int] = []) -> Reply? {
-  ask(station, :forward((7, number), 1, heard(number, wrong)))
+fn forward(station: Name, number: BlockNumber, inverted_bytes: [Int] = []) -> Reply? {
+  ask(station, :forward((7, number), 1, news_copy(number, inverted_bytes)))
 }
 
 fn repeats() -> Reply? { ask("studio", :repeats(7, 0)) }
@@ -85,7 +74,7 @@ test "only a station's good copy takes a block off the repeat list" {
     expect announce() == Reply.done
     expect forward("studio", 0) == Reply.refused(:not_allowed)
     expect forward("oslo", 1) == Reply.received(:resolved)
-    expect forward("oslo", 2, wrong: [9]) == Reply.received(:waiting)
+    expect forward("oslo", 2, inverted_bytes: [9]) == Reply.received(:waiting)
     expect repeats() == Reply.repeats([0, 2])
   })
 }
@@ -104,7 +93,7 @@ test "the bulletin can be read once its last block is in" {
 
 // Each station's errors are in other places, and there are too many to mend in one copy.
 fn forward_damaged(index: Size, number: BlockNumber) -> Reply? {
-  forward(stations[index], number, List.filled_by(5, i => 5 + 5 * index + i))
+  forward(good_stations[index], number, List.filled_by(5, i => 5 + 5 * index + i))
 }
 
 fn count_of(replies: [Reply?], outcome: Outcome) -> Int {
@@ -123,7 +112,7 @@ test "stations that forward at the same time all get their vote" {
 test "a reception that arrives by three routes at once is counted once" {
   with_server(() => {
     expect announce() == Reply.done
-    body = wire.encode_request(:forward((7, 0), 1, heard(0, [9])))
+    body = wire.encode_request(:forward((7, 0), 1, news_copy(0, inverted_bytes: [9])))
     datagram = envelopes.seal_request("oslo", key_of("oslo"), 0, body)
     replies = simulate(only: [], () => tasks.map_index(3, route => {
       wire.decode_reply(
@@ -169,7 +158,7 @@ test "a refusal that the network delivers twice isn't taken for the retry's repl
 test "a retry isn't called a duplicate until the first copy is on disk" {
   with_server(() => {
     expect announce() == Reply.done
-    body = wire.encode_request(:forward((7, 0), 1, heard(0)))
+    body = wire.encode_request(:forward((7, 0), 1, news_copy(0)))
     datagram = envelopes.seal_request("oslo", key_of("oslo"), 0, body)
     udp_connect_to("oslo", 8090)
     set_disk_fault(:slow(2s))
@@ -224,7 +213,7 @@ test "stations that bring the last block at the same time end the round once" {
     is_right = each(true, false)
     expect announce(if is_right { news } else { news.upper_ascii() }) == Reply.done
     for number in 0..u16(2) { expect forward("oslo", number) == Reply.received(:resolved) }
-    replies = simulate(only: [], () => tasks.map(stations, station => forward(station, 2)))
+    replies = simulate(only: [], () => tasks.map(good_stations, station => forward(station, 2)))
     if is_right {
       expect count_of(replies, :completed) == 1 and count_of(replies, :late) == 2
       expect repeats() == Reply.repeats([])
@@ -266,11 +255,7 @@ test "what's been learned about the stations survives a power failure" {
 test "only the broadcaster can remove a bulletin" {
   with_server(() => {
     expect announce("One block") == Reply.done
-    signal = Signal {
-      frame: frames.encode((7, 0), "One block"),
-      confidence: List.filled(17, u8(9)),
-    }
-
+    signal = signal_of(frames.encode((7, 0), "One block"), confidence: 9)
     expect ask("oslo", :forward((7, 0), 1, signal)) == Reply.received(:completed)
     expect ask("oslo", :remove(7)) == Reply.refused(:not_allowed)
     expect ask("studio", :remove(7)) == Reply.done
@@ -315,7 +300,7 @@ test "a station can't announce, and a stranger gets no reply" {
 test "a station that signs in another's name neither casts nor uses up that one's vote" {
   with_server(() => {
     expect announce() == Reply.done
-    body = wire.encode_request(:forward((7, 0), 1, heard(0)))
+    body = wire.encode_request(:forward((7, 0), 1, news_copy(0)))
     expect send("oslo", envelopes.seal_request("lima", key_of("oslo"), 0, body)).is_empty()
     expect repeats() == Reply.repeats([0, 1, 2])
     expect forward("lima", 0) == Reply.received(:resolved)
@@ -331,8 +316,8 @@ fn sent_to_oslo(limas_key: Key) -> List<List<u8>> {
   requests = [
     Request.announce(7, announcement_of(news)),
     :remove(7),
-    :forward((7, 0), 1, heard(0)),
-    :forward((8, 0), 1, heard(0)),
+    :forward((7, 0), 1, news_copy(0)),
+    :forward((8, 0), 1, news_copy(0)),
     :repeats(7, 0),
     :status(7),
     :get_block((7, 0)),
@@ -426,13 +411,12 @@ test "the broadcaster announces a file, follows it and removes it" {
   })
 }
 
-fn line_of(number: BlockNumber, signal: Signal) -> Text {
-  "{number} {codec.hex(signal.frame)} {codec.hex(signal.confidence)}\n"
-}
-
 test "a station forwards its lines, and can safely forward them again" {
   with_server(() => {
-    input = line_of(0, heard(0)) + "\n" + line_of(1, heard(1, [9])) + line_of(2, heard(2, [1]))
+    input = news_line(0)
+      + "\n"
+      + news_line(1, inverted_bytes: [9])
+      + line_of(2, news_copy(2, inverted_bytes: [1]))
     expect failed_with(run_as("oslo", "forward 7 1", input), "hasn't been announced")
     expect announce() == Reply.done
     expect run_as("oslo", "forward 7 1", input) == printed("2 resolved, 1 waiting\n")
@@ -444,7 +428,7 @@ test "a station forwards its lines, and can safely forward them again" {
 test "a bad line is reported, and the lines after it are still forwarded" {
   with_server(() => {
     expect announce() == Reply.done
-    input = "static\n" + line_of(3, heard(0)) + line_of(2, heard(0)) + line_of(0, heard(0))
+    input = "static\n" + line_of(3, news_copy(0)) + line_of(2, news_copy(0)) + news_line(0)
     result = run_as("oslo", "forward 7 1", input)
     expect result.exit_code == 1 and result.stdout == "1 resolved\n"
     expect result.stderr.lines() == [
@@ -458,7 +442,7 @@ test "a bad line is reported, and the lines after it are still forwarded" {
 test "a refusal is reported under its own line when a block has several" {
   with_server(() => {
     expect announce() == Reply.done
-    input = line_of(0, heard(0)) + line_of(3, heard(0)) + line_of(0, heard(0))
+    input = news_line(0) + line_of(3, news_copy(0)) + news_line(0)
     expect run_as("oslo", "forward 7 1", input).stderr
       == "line 2: the bulletin has no block with that number\n"
   })
@@ -467,24 +451,16 @@ test "a refusal is reported under its own line when a block has several" {
 test "a good copy isn't overtaken by a bad one from later in the input" {
   with_server(() => {
     expect announce() == Reply.done
-    input = line_of(0, heard(0)) + line_of(1, heard(1)) + line_of(1, heard(1, [9])).repeat(40)
+    input = news_line(0) + news_line(1) + news_line(1, inverted_bytes: [9]).repeat(40)
     expect run_as("oslo", "forward 7 1", input) == printed("2 resolved, 40 duplicate\n")
   })
-}
-
-const letters = "aaaaaaaaaaaaaaaabbbbbbbbbbbbbbbbcccccccccccccccc"
-
-// A perfect copy of a block of the letters, which repeat after the third.
-fn letters_heard(address: frames.Address) -> Signal {
-  frame = frames.encode(address, letters.bytes.chunks(16).list()[address.1 % 3])
-  Signal { frame, confidence: List.filled(24, u8(255)) }
 }
 
 test "a frame with a misread number doesn't shut out the real block" {
   with_server(() => {
     expect announce(letters) == Reply.done
-    misread = line_of(2, letters_heard((7, 1)))
-    real = line_of(2, letters_heard((7, 2)))
+    misread = line_of(2, letters_copy((7, 1)))
+    real = line_of(2, letters_copy((7, 2)))
     expect run_as("oslo", "forward 7 1", misread) == printed("1 waiting\n")
     scenarios.kill()
     start([])
@@ -497,13 +473,13 @@ test "a frame with a misread number doesn't shut out the real block" {
     expect run_as("studio", "stations") == printed(oslo)
 
     // A later copy that fails its checksum is still a duplicate.
-    expect ask("lima", :forward((7, 0), 1, letters_heard((7, 1)))) == Reply.received(:waiting)
-    var bad = letters_heard((7, 0))
+    expect ask("lima", :forward((7, 0), 1, letters_copy((7, 1)))) == Reply.received(:waiting)
+    var bad = letters_copy((7, 0))
     for at in 16..24 { bad.frame[at] ^= 0xff }
     expect ask("lima", :forward((7, 0), 1, bad)) == Reply.received(:duplicate)
 
     // One that flips can mend is taken.
-    var mendable = letters_heard((7, 0))
+    var mendable = letters_copy((7, 0))
     mendable.frame[9] ^= 1
     mendable.confidence[9] = 1
     expect ask("lima", :forward((7, 0), 1, mendable)) == Reply.received(:resolved)
@@ -517,7 +493,7 @@ test "a label whose copy was replaced stays used after the overall checksum fail
   with_server(() => {
     expect ask("studio", :announce(8, announcement_of("z".repeat(48)))) == Reply.done
     requests = [(0, 1), (0, 0), (1, 1), (2, 2)].map(((label, block)) => {
-      Request.forward((8, u16(label)), 1, letters_heard((8, u16(block))))
+      Request.forward((8, u16(label)), 1, letters_copy((8, u16(block))))
     })
 
     for at, outcome in [Outcome.waiting, :resolved, :resolved, :restarted] {
@@ -528,8 +504,6 @@ test "a label whose copy was replaced stays used after the overall checksum fail
     expect run_as("studio", "repeats 8") == printed("0\n1\n2\n")
   })
 }
-
-type NewsBlock = BlockNumber where it < 3
 
 data Line { number: NewsBlock, is_good: Bool }
 
@@ -543,7 +517,11 @@ test "each block's lines count in the order in which they were read, in any inpu
     opposites = drawn.map(line => Line { ..line, is_good: not line.is_good })
     lines = drawn + List.filled(64.ceil_div(max(drawn.size, 1)), opposites).join([])
     input = lines.map(line => {
-      line_of(line.number, if line.is_good { heard(line.number) } else { heard(line.number, [9]) })
+      if line.is_good {
+        news_line(line.number)
+      } else {
+        news_line(line.number, inverted_bytes: [9])
+      }
     })
 
     result = run_as("oslo", "forward 7 1", input.join(""))
@@ -569,7 +547,7 @@ test "a reception is forwarded without waiting for the next" {
     expect announce() == Reply.done
     expect run_as("oslo", "stations") == printed("")
     process = scenarios.start_command("forward 7 1 --server 127.0.0.1:8090 --key oslo.key")
-    process.type_text(line_of(1, heard(1)))
+    process.type_text(news_line(1))
     scenarios.wait(1s)
     expect repeats() == Reply.repeats([0, 2]) and process.exit_code() is none
   })
@@ -582,7 +560,7 @@ test "a station can start listening before the bulletin is announced" {
     process.type_text("\n")
     scenarios.wait(1s)
     expect announce() == Reply.done
-    process.type_text(line_of(1, heard(1)))
+    process.type_text(news_line(1))
     scenarios.wait(1s)
     expect repeats() == Reply.repeats([0, 2]) and process.exit_code() is none
   })
@@ -663,7 +641,7 @@ test "a command that's run too early sends nothing that can change the bulletin 
   with_server(() => {
     caller = each(Name("studio"), "oslo")
     arguments = each("remove 7", "forward 7 1", "status 7", "repeats 7", "fetch 7 --out copy")
-    (result, overheard) = run_overheard(caller, arguments, line_of(0, heard(0, [9])))
+    (result, overheard) = run_overheard(caller, arguments, news_line(0, inverted_bytes: [9]))
     expect result.exit_code == 1 and not overheard.is_empty()
     expect announce() == Reply.done
     for datagram in overheard { _ = send("stranger", datagram) }
@@ -754,33 +732,15 @@ test "a command says so if the server's disk stays full" {
 
 // ## Muting
 
-// Quito and Rome are sure of every bit, and wrong. Oslo and Lima each get one byte wrong.
-fn letters_heard_by(station: Name, address: frames.Address) -> Signal {
-  var frame = letters_heard(address).frame
-  for at in 0..24 {
-    if bad_stations.has(station) or at == (if station == "oslo" { 8 } else { 10 }) {
-      frame[at] = ~frame[at]
-    }
-  }
-
-  confidence: u8 = match station {
-    "quito" => 255
-    "rome" => 254
-    else => 50
-  }
-
-  Signal { frame, confidence: List.filled(24, confidence) }
-}
-
 fn forward_letters(senders: [Name], address: frames.Address, outcome: Outcome = :waiting) {
   for station in senders {
-    request = Request.forward(address, 1, letters_heard_by(station, address))
+    request = Request.forward(address, 1, letters_copy_from(station, address))
     expect ask(station, request) == Reply.received(outcome)
   }
 }
 
 fn forward_perfect(station: Name, address: frames.Address) {
-  expect ask(station, :forward(address, 1, letters_heard(address))) == Reply.received(:resolved)
+  expect ask(station, :forward(address, 1, letters_copy(address))) == Reply.received(:resolved)
 }
 
 fn is_muted(station: Name) -> Bool {
@@ -1041,7 +1001,7 @@ test "two recounts and a station that act at once resolve each block once" {
       () => tasks.all(
         () => run_command(command),
         () => run_command(command),
-        () => ask("perth", :forward((7, 0), 1, letters_heard((7, 0)))),
+        () => ask("perth", :forward((7, 0), 1, letters_copy((7, 0)))),
       ),
     )
 
@@ -1367,7 +1327,7 @@ test "a live broadcast outlasts an outage of 30 seconds" {
       if number == 50 { server.signal(:kill) }
       if number == 350 { _ = start_server() }
       frame = frames.encode((7, number), bulletin[..256])
-      process.type_text(line_of(number, Signal { frame, confidence: List.filled(264, u8(255)) }))
+      process.type_text(line_of(number, signal_of(frame)))
       scenarios.wait(100ms)
     }
 
@@ -1383,7 +1343,7 @@ test "a first line is held until the server starts, with no need for a second" {
     expect announce() == Reply.done
     server.signal(:kill)
     process = start_forwarding()
-    process.type_text(line_of(1, heard(1)))
+    process.type_text(news_line(1))
     scenarios.wait(60s)
     _ = start_server()
     scenarios.wait(5s)
@@ -1396,7 +1356,7 @@ test "forward says what it couldn't send, if its input has ended and the server 
   with_outages(server => {
     server.signal(:kill)
     process = start_forwarding()
-    for number in 0..u16(3) { process.type_text(line_of(number, heard(number))) }
+    for number in 0..u16(3) { process.type_text(news_line(number)) }
     process.close_input()
     expect process.wait_for_exit(19s) is none and process.wait_for_exit(3s) == 1
     expect process.stdout() == "nothing forwarded\n"
@@ -1408,10 +1368,10 @@ test "the time to give up counts from the end of the input" {
   with_outages(server => {
     expect announce() == Reply.done
     process = start_forwarding()
-    process.type_text(line_of(0, heard(0)))
+    process.type_text(news_line(0))
     scenarios.wait(1s)
     server.signal(:kill)
-    process.type_text(line_of(1, heard(1)))
+    process.type_text(news_line(1))
     scenarios.wait(50s)
     process.close_input()
     expect process.wait_for_exit(19s) is none and process.wait_for_exit(3s) == 1
@@ -1427,7 +1387,7 @@ test "forward warns once of each outage, with its reason, and never of an idle s
     process = start_forwarding()
     scenarios.wait(30s)
     set_disk_fault(:full)
-    process.type_text(line_of(0, heard(0)))
+    process.type_text(news_line(0))
     scenarios.wait(19s)
     expect process.stderr() == ""
     scenarios.wait(30s)
@@ -1435,7 +1395,7 @@ test "forward warns once of each outage, with its reason, and never of an idle s
     scenarios.wait(30s)
 
     server.signal(:stop)
-    process.type_text(line_of(1, heard(1)))
+    process.type_text(news_line(1))
     scenarios.wait(45s)
     server.signal(:cont)
     process.close_input()
@@ -1456,7 +1416,7 @@ test "a bulletin that's unannounced or removed, or the wrong role, ends forward 
     expect ask("studio", :announce(8, announcement_of(news))) == Reply.done
     expect run_as("studio", "remove 8") == printed("")
     process = start_forwarding(caller, id)
-    process.type_text(line_of(0, heard(0)))
+    process.type_text(news_line(0))
     expect process.wait_for_exit(1s) == 1 and process.stderr().contains(message)
   })
 }
@@ -1465,8 +1425,8 @@ test "a slow server isn't given up on while it's still confirming" {
   with_server(() => {
     expect announce() == Reply.done
     set_disk_fault(:slow(8s))
-    input = [0, 1, 2].map(n => line_of(u16(n), heard(u16(n), [9]))).join("")
-    result = run_as("oslo", "forward 7 1", input + line_of(0, heard(0)) + line_of(1, heard(1)))
+    input = [0, 1, 2].map(n => news_line(u16(n), inverted_bytes: [9])).join("")
+    result = run_as("oslo", "forward 7 1", input + news_line(0) + news_line(1))
     expect result.exit_code == 0 and result.stderr == ""
     expect repeats() == Reply.repeats([2])
   })
@@ -1476,7 +1436,7 @@ test "whatever fails, forward exits with 0 only if every reception was counted" 
   with_server(() => {
     expect announce() == Reply.done
     write_key("oslo")
-    input = line_of(0, heard(0, [9])) + line_of(1, heard(1)) + line_of(0, heard(0))
+    input = news_line(0, inverted_bytes: [9]) + news_line(1) + news_line(0)
     command = "forward 7 1 --server 127.0.0.1:8090 --key oslo.key"
     result = simulate(() => run_command(command, input: input))
     expect result.exit_code != 0 or repeats() == Reply.repeats([2])
@@ -1487,7 +1447,7 @@ test "whatever fails, forward exits with 0 only if every reception was counted" 
 test "copies that the server can't save don't hold up other blocks" {
   scenarios.run(main, autostart: false, () => {
     scenarios.udp_listen_at("server", 9000)
-    input = List.filled_by(50, number => line_of(u16(number), heard(0))).join("")
+    input = List.filled_by(50, number => line_of(u16(number), news_copy(0))).join("")
     (result, _) = tasks.all(
       () => run_as("oslo", "forward 7 1", input, port_number: 9000),
       () => serve_only(number => number >= 40),
@@ -1537,7 +1497,7 @@ test "every line arrives, in its block's order, through any outages" (spells: Li
       }
 
       for (number, damage) in spell.lines {
-        process.type_text(line_of(number, heard(number, List.filled_by(damage, i => 9 + i))))
+        process.type_text(news_line(number, inverted_bytes: List.filled_by(damage, i => 9 + i)))
       }
 
       scenarios.wait(Duration.from_seconds(spell.seconds))
@@ -1581,9 +1541,6 @@ fn start_over_link(caller: Name, arguments: Str, input: [u8]? = none) -> scenari
   scenarios.start_command(command, piped_input: input)
 }
 
-// The output of `seq`. Up to 20,000, it fills 426 blocks of 256 bytes.
-fn numbers_to(last: Size) -> Text { List.filled_by(last, n => "{n + 1}\n").join("") }
-
 // Announces bulletin 7, and returns a line with a perfect copy of each block.
 fn put_on_air(bulletin: Str, block_size: bulletins.BlockSize = 256) -> List<Text> {
   write_file("news", bulletin)
@@ -1591,7 +1548,7 @@ fn put_on_air(bulletin: Str, block_size: bulletins.BlockSize = 256) -> List<Text
   payloads = bulletin.bytes.chunks(block_size).list()
   List.filled_by(payloads.size, number => {
     frame = frames.encode((7, u16(number)), payloads[number])
-    line_of(u16(number), Signal { confidence: List.filled(frame.size, u8(255)), frame })
+    line_of(u16(number), signal_of(frame))
   })
 }
 
@@ -1758,7 +1715,7 @@ fn with_full_server(link: Link, blocks: Size, scenario: fn(scenarios.HostProcess
   scenarios.run(main, autostart: false, other_programs: _ => link.run(), () => {
     _ = scenarios.start_command("", program: "link")
     scenarios.udp_listen_at("server", 8090)
-    input = List.filled_by(blocks, number => line_of(u16(number), heard(0))).join("")
+    input = List.filled_by(blocks, number => line_of(u16(number), news_copy(0))).join("")
     scenario(start_over_link("oslo", "forward 7 1", input))
   })
 }
@@ -1812,7 +1769,7 @@ test "forward leaves a full server only after offering every block since the las
 
 // ## The commands that need no server
 
-fn frame_line(number: BlockNumber) -> Text { "{number} {codec.hex(heard(number).frame)}\n" }
+fn frame_line(number: BlockNumber) -> Text { "{number} {codec.hex(news_copy(number).frame)}\n" }
 
 test "encode prints every frame, or just those in a repeat list" {
   files: List<(Str, [u8])> = [("news", news), ("two", "0\n2\n"), ("none", ""), ("bad", "0\n3\n")]
@@ -1831,7 +1788,7 @@ test "encode prints every frame, or just those in a repeat list" {
 
 // Sends the frames to every station, none of which hears a single one correctly.
 fn broadcast(number: Int, on_air: Str) {
-  for index, station in stations {
+  for index, station in good_stations {
     receptions = run_command("fade --seed {3 * number + index} --snr 8", input: on_air).stdout
     expect on_air.lines().all(frame => not receptions.contains(frame))
     expect run_as(station, "forward 7 {number}", receptions).exit_code == 0
@@ -1859,10 +1816,10 @@ test "a broadcast and one repeat recover a bulletin of which no block was heard 
 test "a recount recovers nearly all of a broadcast that two receivers of noise had spoiled" {
   set_time_limit(120s)
   with_server(() => {
-    write_file("news", List.filled_by(20_000, n => "{n + 1}\n").join(""))
+    write_file("news", numbers_to(20_000))
     expect run_as("studio", "announce 7 news") == printed("")
     on_air = run_command("encode 7 news").stdout
-    for index, station in bad_stations + stations {
+    for index, station in bad_stations + good_stations {
       conditions = if bad_stations.has(station) { "--snr=-20 --boast" } else { "--snr=9" }
       receptions = run_command("fade --seed {index + 1} {conditions}", input: on_air).stdout
       expect run_as(station, "forward 7 1", receptions) == printed("426 waiting\n")

@@ -1,6 +1,7 @@
 import random
 import sha256
 import ./ballot_boxes { BroadcastNumber }
+import ./testing/samples { inverted, signal_of }
 
 const text = "Storm warning for all northern waters."  // It makes blocks of 16, 16 and 6 bytes.
 
@@ -25,16 +26,15 @@ fn sent(number: BlockNumber) -> Frame {
   frames.encode((7, number), text.bytes.chunks(16).list()[number])
 }
 
-// The frame, with one bit wrong in each of these bytes, and no doubt about any.
-fn heard(
-  take frame: Frame,
-  wrong: [Int] = [],
-  station: Name = "oslo",
-  broadcast: BroadcastNumber = 1,
-) -> Reception {
-  for at in wrong { frame[at] ^= 1 }
-  signal = Signal { confidence: List.filled(frame.size, u8(255)), frame }
-  Reception { source: Source { station, broadcast }, signal }
+// A copy of just this frame, with no doubt about any byte.
+fn heard(take frame: Frame, station: Name = "oslo", broadcast: BroadcastNumber = 1) -> Reception {
+  Reception { source: Source { station, broadcast }, signal: signal_of(frame) }
+}
+
+// The frame, with one bit wrong in each of these bytes.
+fn with_bit_errors(take frame: Frame, bytes: [Int]) -> Frame {
+  for at in bytes { frame[at] ^= 1 }
+  frame
 }
 
 // The frame, with all 40 bits wrong in five bytes, which is more than flips can mend.
@@ -45,12 +45,12 @@ fn burst(take frame: Frame, start: Size, station: Name) -> Reception {
 
 test "a block leaves the repeat list when a copy passes its checksum" {
   var state = announced()
-  expect state.hear((7, 1), heard(sent(1), [20])) == :waiting
+  expect state.hear((7, 1), heard(with_bit_errors(sent(1), [20]))) == :waiting
   expect state.hear((7, 1), heard(sent(0), broadcast: 2)) == :waiting
   expect state.repeats(7, 0) == [0, 1, 2]
 
   expect state.hear((7, 1), heard(sent(1), broadcast: 3)) == :resolved
-  expect state.hear((7, 1), heard(sent(1), [3], broadcast: 4)) == :late
+  expect state.hear((7, 1), heard(with_bit_errors(sent(1), [3]), broadcast: 4)) == :late
   expect state.repeats(7, 0) == [0, 2]
 }
 
@@ -76,8 +76,9 @@ test "one copy is enough if its errors are in its four most doubtful bytes" {
 
 test "two copies are enough if flips can settle the bits on which they tie" {
   var state = announced()
-  expect state.hear((7, 0), heard(sent(0), [5, 6, 7, 8, 9], "oslo")) == :waiting
-  expect state.hear((7, 0), heard(sent(0), [10, 11, 12, 13, 14], "lima")) == :resolved
+  expect state.hear((7, 0), heard(with_bit_errors(sent(0), [5, 6, 7, 8, 9]), "oslo")) == :waiting
+  expect state.hear((7, 0), heard(with_bit_errors(sent(0), [10, 11, 12, 13, 14]), "lima"))
+    == :resolved
   expect state.blocks.get((7, 0))?.frame == sent(0)
 }
 
@@ -98,7 +99,7 @@ test "in a crowd of any size, a majority of one decides and a tie doesn't" {
     var frame = sent(0)
     frames.flip(edit frame, 80 + index)
     station: Name = "s{index}"
-    next = if index < wrong_copies { burst(frame, 5, station) } else { heard(frame, [], station) }
+    next = if index < wrong_copies { burst(frame, 5, station) } else { heard(frame, station) }
     expect state.hear((7, 0), next) == if index < 2 * wrong_copies { :waiting } else { :resolved }
   }
 }
@@ -132,8 +133,6 @@ test "a good copy gets into a box of two thousand bad ones" {
   expect state.accepted_count(7, 0) == 1 and state.stations.size() == 2_001
   expect state.stations.all().values().all(record => record.totals.copies == 1)
 }
-
-fn inverted(frame: Frame) -> Frame { frame.map(byte => ~byte) }
 
 // Oslo is wrong throughout, and sure of itself. Lima and Perth know where they faded.
 fn vote_on_block_1(edit state: State) -> Outcome {
@@ -170,7 +169,7 @@ test "honest stations that were graded against a forged block can still recover 
   expect state.hear((7, 0), heard(forged, station: "cairo")) == :resolved
   for station in [Name("oslo"), "lima", "perth"] {
     for broadcast in 1..=u32(4) {
-      expect state.hear((7, 0), heard(sent(0), [], station, broadcast)) == :late
+      expect state.hear((7, 0), heard(sent(0), station, broadcast)) == :late
     }
   }
 
@@ -316,12 +315,13 @@ test "a muted station's copies are duplicate or stale as before" {
   var state = announced()
   state.set_muted("oslo", true)
   for broadcast in 2..=u32(9) {
-    expect state.hear((7, 0), heard(sent(0), [9 + broadcast], "oslo", broadcast)) == :waiting
+    expect state.hear((7, 0), heard(with_bit_errors(sent(0), [9 + broadcast]), "oslo", broadcast))
+      == :waiting
   }
 
-  expect state.hear((7, 0), heard(sent(0), [20], "oslo", 1)) == :stale
-  expect state.hear((7, 0), heard(sent(0), [20], "oslo", 2)) == :duplicate
-  expect state.hear((7, 0), heard(sent(0), [11], "lima")) == :duplicate
+  expect state.hear((7, 0), heard(with_bit_errors(sent(0), [20]), "oslo", 1)) == :stale
+  expect state.hear((7, 0), heard(with_bit_errors(sent(0), [20]), "oslo", 2)) == :duplicate
+  expect state.hear((7, 0), heard(with_bit_errors(sent(0), [11]), "lima")) == :duplicate
 }
 
 test "a muted station's good copy still resolves its block" {
@@ -690,7 +690,10 @@ test "a batch ends after 128 copies, and the next carries on to the last block" 
   var state = announced("a".repeat(65_536), block_size: 1)
   for number in List.filled_by(99, n => u16(n)) + [u16(65_535)] {
     frame = frames.encode((7, number), "a")
-    state.hold([(number, heard(frame, [5], "oslo")), (number, heard(frame, [6], "lima"))])
+    state.hold([
+      (number, heard(with_bit_errors(frame, [5]), "oslo")),
+      (number, heard(with_bit_errors(frame, [6]), "lima")),
+    ])
   }
 
   expect state.recount_batch(7, end_of_pass, listeners)
