@@ -9,34 +9,63 @@ import server/scenarios {
 import ./bulletins { Announcement, BlockNumber, Phase }
 import ./envelopes
 import ./frames
-import ./keys { Key, Name }
+import ./keys { Caller, Key, Name }
 import ./links { Link }
 import ./messages { Outcome, Reply, Request, Status }
 import ./mutings { Muting, Order }
+import ./testing/callers {
+  broadcaster, key_files, key_of, keys_file, relay_port, server_port, studio_and, usual_callers,
+}
 import ./testing/samples {
   NewsBlock, announcement_of, bad_stations, good_stations, letters, letters_copy, letters_copy_from,
   line_of, news, news_copy, news_line, numbers_to, signal_of,
 }
+import ./testing/shell { failed_with, no_reply, printed, run_as, start_as, station_lines }
 import ./wire
 
 with scenarios
 
-const serve_arguments = ["serve", "--listen", "127.0.0.1:8090", "--keys", "keys", "--data", "data"]
+pub const serve_command = "serve --listen 127.0.0.1:{server_port} --keys keys --data data"
 
-fn key_of(name: Name) -> Key { "the-secret-key-of-{name}" }
-
-fn keys_file() -> Text {
-  lines = (good_stations + bad_stations).map(name => "station {name} {key_of(name)}\n")
-  "broadcaster studio {key_of("studio")}\n{lines.join("")}"
+// Every scene begins with the key files on its disk, and can start a program named "link".
+fn play(callers: [Caller], autostart: Bool, link: Link, scene: fn()) {
+  contents = key_files(callers)
+  var files = List<(Str, [u8])>()
+  for (path, text) in contents { files.push((path, text)) }
+  scenarios.run(
+    main,
+    autostart,
+    settings: serve_command.words().list(),
+    files: files,
+    other_programs: _ => link.run(),
+    scene,
+  )
 }
 
-fn with_server(scenario: fn()) {
-  scenarios.run(main, settings: serve_arguments, files: [("keys", keys_file())], scenario)
+pub fn with_server(callers: [Caller] = usual_callers, scene: fn()) {
+  play(callers, autostart: true, Link {}, scene)
+}
+
+pub fn without_server(scene: fn()) { play(usual_callers, autostart: false, Link {}, scene) }
+
+// The link leads from `relay_port` to a server that the scene has to start, or play.
+pub fn with_link(link: Link, scene: fn()) {
+  play(usual_callers, autostart: false, link, () => {
+    _ = scenarios.start_command("", program: "link")
+    scene()
+  })
+}
+
+// Starts the server as a command, so that it can be killed without the others.
+pub fn start_server() -> scenarios.HostProcess {
+  server = scenarios.start_command(serve_command)
+  expect scenarios.becomes_true(5s, () => server.stdout().contains("listening"))
+  server
 }
 
 // Sends a datagram from the named socket, and returns the reply, which is empty if none came.
 fn send(socket: Str, datagram: [u8]) -> List<u8> {
-  udp_connect_to(socket, 8090)
+  udp_connect_to(socket, server_port)
   write_bytes(socket, datagram, 5s).bytes()
 }
 
@@ -160,7 +189,7 @@ test "a retry isn't called a duplicate until the first copy is on disk" {
     expect announce() == Reply.done
     body = wire.encode_request(:forward((7, 0), 1, news_copy(0)))
     datagram = envelopes.seal_request("oslo", key_of("oslo"), 0, body)
-    udp_connect_to("oslo", 8090)
+    udp_connect_to("oslo", server_port)
     set_disk_fault(:slow(2s))
     for _ in 0..3 {
       expect write_bytes("oslo", datagram, 250ms).bytes().is_empty()
@@ -354,8 +383,9 @@ test "nothing that a station is sent depends on another's key, or holds its own"
 }
 
 test "the server won't start with a bad keys file" {
-  scenarios.run(main, autostart: false, files: [("keys", "station oslo short")], () => {
-    result = run_command(serve_arguments.join(" "))
+  without_server(() => {
+    write_file("keys", "station oslo short")
+    result = run_command(serve_command)
     expect result.exit_code == 2
     expect result.stderr == "goodfile: line 1 of the keys file has a key of under 16 bytes\n"
   })
@@ -380,22 +410,6 @@ test "SIGTERM stops the server at once" {
 
 // ## The commands that call the server
 
-fn write_key(caller: Name) {
-  role = if caller == "studio" { "broadcaster" } else { "station" }
-  write_file("{caller}.key", "{role} {caller} {key_of(caller)}\n")
-}
-
-fn run_as(caller: Name, arguments: Str, input: Str = "", port_number: Int = 8090) -> CommandResult {
-  write_key(caller)
-  run_command("{arguments} --server 127.0.0.1:{port_number} --key {caller}.key", input: input)
-}
-
-fn printed(stdout: Str) -> CommandResult { CommandResult { stdout } }
-
-fn failed_with(result: CommandResult, message: Str) -> Bool {
-  result.exit_code == 1 and result.stderr.contains(message)
-}
-
 test "the broadcaster announces a file, follows it and removes it" {
   with_server(() => {
     write_file("news", news)
@@ -403,8 +417,8 @@ test "the broadcaster announces a file, follows it and removes it" {
     expect forward_damaged(0, 0) == Reply.received(:waiting)
     expect forward("lima", 0) == Reply.received(:resolved)
     expect run_as("studio", "status 7") == printed("collecting: 1 of 3 blocks\n")
-    expect run_as("studio", "stations")
-      == printed("lima: 1 graded, 0.00% of bits wrong\noslo: 1 graded, 20.83% of bits wrong\n")
+    expect station_lines()
+      == ["lima: 1 graded, 0.00% of bits wrong", "oslo: 1 graded, 20.83% of bits wrong"]
 
     for _ in 0..2 { expect run_as("studio", "remove 7") == printed("") }
     expect failed_with(run_as("studio", "status 7"), "has been removed")
@@ -466,11 +480,11 @@ test "a frame with a misread number doesn't shut out the real block" {
     start([])
     expect run_as("oslo", "forward 7 1", real) == printed("1 resolved\n")
     expect run_as("studio", "repeats 7") == printed("0\n1\n")
-    oslo = "oslo: 1 graded, 0.00% of bits wrong\n"
-    expect run_as("studio", "stations") == printed(oslo)
+    oslo = "oslo: 1 graded, 0.00% of bits wrong"
+    expect station_lines() == [oslo]
 
     expect run_as("oslo", "forward 7 1", misread + real) == printed("2 duplicate\n")
-    expect run_as("studio", "stations") == printed(oslo)
+    expect station_lines() == [oslo]
 
     // A later copy that fails its checksum is still a duplicate.
     expect ask("lima", :forward((7, 0), 1, letters_copy((7, 1)))) == Reply.received(:waiting)
@@ -545,8 +559,7 @@ test "each block's lines count in the order in which they were read, in any inpu
 test "a reception is forwarded without waiting for the next" {
   with_server(() => {
     expect announce() == Reply.done
-    expect run_as("oslo", "stations") == printed("")
-    process = scenarios.start_command("forward 7 1 --server 127.0.0.1:8090 --key oslo.key")
+    process = start_as("oslo", "forward 7 1")
     process.type_text(news_line(1))
     scenarios.wait(1s)
     expect repeats() == Reply.repeats([0, 2]) and process.exit_code() is none
@@ -555,8 +568,7 @@ test "a reception is forwarded without waiting for the next" {
 
 test "a station can start listening before the bulletin is announced" {
   with_server(() => {
-    expect run_as("oslo", "stations") == printed("")
-    process = scenarios.start_command("forward 7 1 --server 127.0.0.1:8090 --key oslo.key")
+    process = start_as("oslo", "forward 7 1")
     process.type_text("\n")
     scenarios.wait(1s)
     expect announce() == Reply.done
@@ -611,9 +623,9 @@ fn run_overheard(
   input: Str = "",
   loses_replies: Bool = false,
 ) -> (CommandResult, List<List<u8>>) {
-  scenarios.udp_listen_at("eavesdropper", 9000)
+  scenarios.udp_listen_at("eavesdropper", relay_port)
   tasks.all(
-    () => run_as(caller, arguments, input, port_number: 9000),
+    () => run_as(caller, arguments, input, to: relay_port),
     () => {
       var overheard = List<List<u8>>(), datagram = write_bytes("eavesdropper", [], 1s).bytes()
       while not datagram.is_empty() {
@@ -663,10 +675,9 @@ fn reply_with(reply: Reply, edit pending: List<u8>) -> Request? {
 
 // Runs a command against a server that gives these replies in turn.
 fn run_against(arguments: Str, replies: [Reply]) -> CommandResult {
-  scenarios.udp_listen_at("server", 9000)
-  write_file("studio.key", "broadcaster studio {key_of("studio")}")
+  scenarios.udp_listen_at("server", relay_port)
   (result, _) = tasks.all(
-    () => run_command("{arguments} --server 127.0.0.1:9000 --key studio.key"),
+    () => run_as("studio", arguments, to: relay_port),
     () => {
       var pending = List<u8>()
       for reply in replies { expect reply_with(reply, edit pending) is not none }
@@ -680,7 +691,7 @@ fn status_reply(phase: Phase, restarts: u32) -> Reply {
 }
 
 test "the repeat list is read again if the bulletin restarts meanwhile" {
-  scenarios.run(main, autostart: false, () => {
+  without_server(() => {
     before = status_reply(:collecting, 0)
     after = status_reply(:collecting, 1)
     replies = [before, :repeats([]), after, after, :repeats([0]), after]
@@ -689,7 +700,7 @@ test "the repeat list is read again if the bulletin restarts meanwhile" {
 }
 
 test "fetch tests the overall checksum for itself" {
-  scenarios.run(main, autostart: false, () => {
+  without_server(() => {
     replies = [status_reply(:complete, 0), :payload(copy "Gale".bytes)]
     expect failed_with(run_against("fetch 7 --out copy", replies), "overall checksum")
     expect scenarios.read_file("copy") is none
@@ -713,7 +724,7 @@ test "a command waits for a server that's restarting, but not for ever" {
       () => run_as("oslo", "status 7"),
       () => {
         scenarios.wait(3s)
-        _ = scenarios.start_command(serve_arguments.join(" "))
+        _ = scenarios.start_command(serve_command)
       },
     )
     expect result == printed("collecting: 0 of 3 blocks\n")
@@ -723,9 +734,8 @@ test "a command waits for a server that's restarting, but not for ever" {
 test "a command says so if the server's disk stays full" {
   with_server(() => {
     write_file("news", news)
-    expect run_as("studio", "stations") == printed("")
     set_disk_fault(:full)
-    result = run_command("announce 7 news --server 127.0.0.1:8090 --key studio.key")
+    result = run_as("studio", "announce 7 news")
     expect failed_with(result, "can't save anything")
   })
 }
@@ -755,21 +765,20 @@ test "a muted station has no say, but is graded, and can resolve a block by itse
     forward_letters(["quito", "oslo"], (7, 0))
     forward_letters(["lima"], (7, 0), :resolved)
     forward_perfect("quito", (7, 1))
-    expect run_as("studio", "stations").stdout
-      .lines()
-      .has("quito: 2 graded, 50.00% of bits wrong, muted")
+    expect station_lines().has("quito: 2 graded, 50.00% of bits wrong, muted")
   })
 }
 
 test "any caller sees who is muted, in order among the graded" {
   with_server(() => {
+    expect station_lines("rome").is_empty()
     expect announce(letters) == Reply.done
     forward_perfect("oslo", (7, 0))
     for command in ["mute rome", "mute lima", "mute perth", "unmute perth"] {
       expect run_as("studio", command) == printed("")
     }
 
-    expect run_as("rome", "stations").stdout.lines() == [
+    expect station_lines("rome") == [
       "lima: 0 graded, nothing heard, muted",
       "oslo: 1 graded, 0.00% of bits wrong",
       "rome: 0 graded, nothing heard, muted",
@@ -835,7 +844,7 @@ test "of two orders that arrive at once with one serial number, one is carried o
 fn muting_reply(is_muted: Bool, serial: u64) -> Reply { :muting(Muting { is_muted, serial }) }
 
 test "mute orders again if an unmute took its number, but not if a later one overruled it" {
-  scenarios.run(main, autostart: false, () => {
+  without_server(() => {
     beaten = [muting_reply(false, 4), muting_reply(false, 5), muting_reply(true, 6)]
     expect run_against("mute oslo", beaten) == printed("")
     overruled = [muting_reply(false, 4), muting_reply(false, 6)]
@@ -845,8 +854,7 @@ test "mute orders again if an unmute took its number, but not if a later one ove
 
 test "whatever fails, a mute that succeeded is kept" {
   with_server(() => {
-    write_key("studio")
-    result = simulate(() => run_command("mute oslo --server 127.0.0.1:8090 --key studio.key"))
+    result = simulate(() => run_as("studio", "mute oslo"))
     power_loss()
     start([])
     expect result.exit_code != 0 or is_muted("oslo")
@@ -865,8 +873,8 @@ test "a recount leaves out a bad station, and grades each copy once" {
     scenarios.kill()
     start([])
     expect repeats() == Reply.repeats([1, 2])
-    standings = run_as("studio", "stations")
-    expect standings.stdout.lines() == [
+    standings = station_lines()
+    expect standings == [
       "lima: 1 graded, 4.17% of bits wrong",
       "oslo: 1 graded, 4.17% of bits wrong",
       "quito: 1 graded, 100.00% of bits wrong",
@@ -874,7 +882,7 @@ test "a recount leaves out a bad station, and grades each copy once" {
 
     expect recount() == printed("0 resolved, 2 left\n")
     forward_letters(["quito", "oslo", "lima"], (7, 0), :duplicate)
-    expect run_as("studio", "stations") == standings
+    expect station_lines() == standings
   })
 }
 
@@ -907,10 +915,9 @@ test "a recount gets past two bad stations once one is muted" {
     scenarios.kill()
     start([])
     expect repeats() == Reply.repeats([0, 1, 2])
-    expect run_as("studio", "stations") == printed("quito: 0 graded, nothing heard, muted\n")
+    expect station_lines() == ["quito: 0 graded, nothing heard, muted"]
     expect recount() == printed("1 resolved, 2 left\n")
-    lines = run_as("studio", "stations").stdout.lines()
-    expect lines.has("quito: 1 graded, 100.00% of bits wrong, muted")
+    expect station_lines().has("quito: 1 graded, 100.00% of bits wrong, muted")
   })
 }
 
@@ -923,7 +930,7 @@ test "an unmuted station's copy counts in a recount, though its muting is replay
     expect recount() == printed("0 resolved, 3 left\n")
     expect run_as("studio", "unmute oslo") == printed("")
     for datagram in overheard { _ = send("stranger", datagram) }
-    expect run_as("studio", "stations") == printed("")
+    expect station_lines().is_empty()
     expect recount() == printed("1 resolved, 2 left\n")
   })
 }
@@ -947,7 +954,7 @@ test "only the broadcaster can recount, and only a bulletin that's open" {
     expect repeats() == Reply.repeats([0, 1, 2])
     expect run_as("studio", "remove 7") == printed("")
     expect failed_with(recount(), "has been removed")
-    expect run_as("studio", "stations") == printed("")
+    expect station_lines().is_empty()
   })
 }
 
@@ -976,8 +983,7 @@ test "a recount doesn't stop early when it only ever gets the reply to a second 
 test "whatever fails, a recount that succeeded left nothing to do, and another can finish it" {
   with_server(() => {
     prepare_two_passes()
-    write_key("studio")
-    first = simulate(() => run_command("recount 7 --server 127.0.0.1:8090 --key studio.key"))
+    first = simulate(() => recount())
     power_loss()
     start([])
     expect first.exit_code != 0 or repeats() == Reply.repeats([2])
@@ -994,13 +1000,11 @@ fn times_graded() -> List<u64> {
 test "two recounts and a station that act at once resolve each block once" {
   with_server(() => {
     prepare_two_passes()
-    write_key("studio")
-    command = "recount 7 --server 127.0.0.1:8090 --key studio.key"
     (first, second, reply) = simulate(
       only: [],
       () => tasks.all(
-        () => run_command(command),
-        () => run_command(command),
+        () => recount(),
+        () => recount(),
         () => ask("perth", :forward((7, 0), 1, letters_copy((7, 0)))),
       ),
     )
@@ -1015,24 +1019,18 @@ test "two recounts and a station that act at once resolve each block once" {
 }
 
 test "a broadcaster with the shortest name leaves room for each reply" {
-  line = "broadcaster b {key_of("b")}\n"
-  files: List<(Str, [u8])> = [
-    ("keys", keys_file() + line + "station s {key_of("s")}"),
-    ("b.key", line),
-  ]
-  scenarios.run(main, settings: serve_arguments, files: files, () => {
+  with_server(studio_and(["s"]) + [broadcaster("b")], () => {
     expect announce() == Reply.done
     for command in ["recount 7", "mute s", "unmute s", "forget s"] {
-      expect run_command("{command} --server 127.0.0.1:8090 --key b.key").stderr == ""
+      expect run_as("b", command).stderr == ""
     }
   })
 }
 
 test "recount, mute, unmute and forget give up after about 20 seconds without a reply" {
-  scenarios.run(main, autostart: false, () => {
-    write_key("studio")
+  without_server(() => {
     command = each("recount 7", "mute oslo", "unmute oslo", "forget oslo")
-    process = scenarios.start_command("{command} --server 127.0.0.1:8090 --key studio.key")
+    process = start_as("studio", command)
     expect process.wait_for_exit(19s) is none and process.wait_for_exit(3s) == 1
     expect process.stderr().contains(no_reply)
   })
@@ -1041,12 +1039,6 @@ test "recount, mute, unmute and forget give up after about 20 seconds without a 
 // ## Forgetting
 
 fn forget(station: Name) { expect run_as("studio", "forget {station}") == printed("") }
-
-fn station_lines() -> List<Text> {
-  result = run_as("studio", "stations")
-  expect result.exit_code == 0
-  result.stdout.lines().map(line => copy line)
-}
 
 const perfect_oslo = "oslo: 1 graded, 0.00% of bits wrong"
 
@@ -1158,9 +1150,9 @@ test "no replay wipes a new record, or undoes a later mute or forget, even after
 // Runs `forget quito`, and does something else before its first order is answered. Either that
 // order is held up meanwhile, or it's carried out and its reply is lost.
 fn forget_around(is_held_up: Bool, meanwhile: fn()) {
-  scenarios.udp_listen_at("relay", 9000)
+  scenarios.udp_listen_at("relay", relay_port)
   (result, _) = tasks.all(
-    () => run_as("studio", "forget quito", port_number: 9000),
+    () => run_as("studio", "forget quito", to: relay_port),
     () => {
       query = write_bytes("relay", [], 1s).bytes()
       var datagram = write_bytes("relay", send("onward", query), 1s).bytes()
@@ -1200,12 +1192,11 @@ test "forget doesn't order again once it or another has wiped the record" {
 test "a forget, a mute and a station that act at once all succeed, and the old record is gone" {
   with_server(() => {
     discredit_quito()
-    write_key("studio")
     (forgetting, muting, _) = simulate(
       only: [],
       () => tasks.all(
-        () => run_command("forget quito --server 127.0.0.1:8090 --key studio.key"),
-        () => run_command("mute quito --server 127.0.0.1:8090 --key studio.key"),
+        () => run_as("studio", "forget quito"),
+        () => run_as("studio", "mute quito"),
         () => forward_perfect("quito", (7, 1)),
       ),
     )
@@ -1222,7 +1213,7 @@ test "whatever fails, a forget is whole or not at all, and is kept if it succeed
     discredit_quito()
     expect run_as("studio", "mute quito") == printed("")
     before = station_lines()
-    result = simulate(() => run_command("forget quito --server 127.0.0.1:8090 --key studio.key"))
+    result = simulate(() => run_as("studio", "forget quito"))
     power_loss()
     start([])
     after = station_lines()
@@ -1296,33 +1287,13 @@ test "a muted station is still muted when its key comes back" {
 
 // ## Forwarding through an outage
 
-const no_reply = "no reply: the server is down, or doesn't know this key"
-
-// In these scenes the server is a command, so that it can be killed without the others.
-fn with_outages(scenario: fn(scenarios.HostProcess)) {
-  scenarios.run(main, autostart: false, files: [("keys", keys_file())], () => {
-    scenario(start_server())
-  })
-}
-
-fn start_server() -> scenarios.HostProcess {
-  server = scenarios.start_command(serve_arguments.join(" "))
-  expect scenarios.becomes_true(5s, () => server.stdout().contains("listening"))
-  server
-}
-
-// Starts `forward`, and leaves its input open.
-fn start_forwarding(caller: Name = "oslo", id: Int = 7) -> scenarios.HostProcess {
-  write_key(caller)
-  scenarios.start_command("forward {id} 1 --server 127.0.0.1:8090 --key {caller}.key")
-}
-
 test "a live broadcast outlasts an outage of 30 seconds" {
-  with_outages(server => {
+  without_server(() => {
+    server = start_server()
     bulletin = "a".repeat(391 * 256)
     write_file("news", bulletin)
     expect run_as("studio", "announce 7 news") == printed("")
-    process = start_forwarding()
+    process = start_as("oslo", "forward 7 1")
     for number in 0..u16(391) {
       if number == 50 { server.signal(:kill) }
       if number == 350 { _ = start_server() }
@@ -1339,10 +1310,11 @@ test "a live broadcast outlasts an outage of 30 seconds" {
 }
 
 test "a first line is held until the server starts, with no need for a second" {
-  with_outages(server => {
+  without_server(() => {
+    server = start_server()
     expect announce() == Reply.done
     server.signal(:kill)
-    process = start_forwarding()
+    process = start_as("oslo", "forward 7 1")
     process.type_text(news_line(1))
     scenarios.wait(60s)
     _ = start_server()
@@ -1353,9 +1325,10 @@ test "a first line is held until the server starts, with no need for a second" {
 }
 
 test "forward says what it couldn't send, if its input has ended and the server stays down" {
-  with_outages(server => {
+  without_server(() => {
+    server = start_server()
     server.signal(:kill)
-    process = start_forwarding()
+    process = start_as("oslo", "forward 7 1")
     for number in 0..u16(3) { process.type_text(news_line(number)) }
     process.close_input()
     expect process.wait_for_exit(19s) is none and process.wait_for_exit(3s) == 1
@@ -1365,9 +1338,10 @@ test "forward says what it couldn't send, if its input has ended and the server 
 }
 
 test "the time to give up counts from the end of the input" {
-  with_outages(server => {
+  without_server(() => {
+    server = start_server()
     expect announce() == Reply.done
-    process = start_forwarding()
+    process = start_as("oslo", "forward 7 1")
     process.type_text(news_line(0))
     scenarios.wait(1s)
     server.signal(:kill)
@@ -1382,9 +1356,10 @@ test "the time to give up counts from the end of the input" {
 }
 
 test "forward warns once of each outage, with its reason, and never of an idle spell" {
-  with_outages(server => {
+  without_server(() => {
+    server = start_server()
     expect announce() == Reply.done
-    process = start_forwarding()
+    process = start_as("oslo", "forward 7 1")
     scenarios.wait(30s)
     set_disk_fault(:full)
     process.type_text(news_line(0))
@@ -1415,7 +1390,7 @@ test "a bulletin that's unannounced or removed, or the wrong role, ends forward 
     expect announce() == Reply.done
     expect ask("studio", :announce(8, announcement_of(news))) == Reply.done
     expect run_as("studio", "remove 8") == printed("")
-    process = start_forwarding(caller, id)
+    process = start_as(caller, "forward {id} 1")
     process.type_text(news_line(0))
     expect process.wait_for_exit(1s) == 1 and process.stderr().contains(message)
   })
@@ -1435,21 +1410,19 @@ test "a slow server isn't given up on while it's still confirming" {
 test "whatever fails, forward exits with 0 only if every reception was counted" {
   with_server(() => {
     expect announce() == Reply.done
-    write_key("oslo")
     input = news_line(0, inverted_bytes: [9]) + news_line(1) + news_line(0)
-    command = "forward 7 1 --server 127.0.0.1:8090 --key oslo.key"
-    result = simulate(() => run_command(command, input: input))
+    result = simulate(() => run_as("oslo", "forward 7 1", input))
     expect result.exit_code != 0 or repeats() == Reply.repeats([2])
   })
 }
 
 // A server whose memory is full still takes the copies that need no more of it.
 test "copies that the server can't save don't hold up other blocks" {
-  scenarios.run(main, autostart: false, () => {
-    scenarios.udp_listen_at("server", 9000)
+  without_server(() => {
+    scenarios.udp_listen_at("server", relay_port)
     input = List.filled_by(50, number => line_of(u16(number), news_copy(0))).join("")
     (result, _) = tasks.all(
-      () => run_as("oslo", "forward 7 1", input, port_number: 9000),
+      () => run_as("oslo", "forward 7 1", input, to: relay_port),
       () => serve_only(number => number >= 40),
     )
     expect result.exit_code == 1 and result.stdout == "10 resolved\n"
@@ -1484,10 +1457,10 @@ type Seconds = Int where 0 <= it <= 50
 data Spell { trouble: Trouble, lines: List<(NewsBlock, Damage)>, seconds: Seconds }
 
 test "every line arrives, in its block's order, through any outages" (spells: List<Spell>) {
-  with_outages(first_server => {
+  without_server(() => {
+    var server = start_server()
     expect announce() == Reply.done
-    var server = first_server
-    process = start_forwarding()
+    process = start_as("oslo", "forward 7 1")
     for spell in spells {
       match spell.trouble {
         :killed => server.signal(:kill)
@@ -1527,18 +1500,8 @@ test "every line arrives, in its block's order, through any outages" (spells: Li
 
 // ## Slow links
 
-fn with_link(link: Link, scenario: fn(scenarios.HostProcess)) {
-  files: List<(Str, [u8])> = [("keys", keys_file())]
-  scenarios.run(main, autostart: false, files: files, other_programs: _ => link.run(), () => {
-    _ = scenarios.start_command("", program: "link")
-    scenario(start_server())
-  })
-}
-
 fn start_over_link(caller: Name, arguments: Str, input: [u8]? = none) -> scenarios.HostProcess {
-  write_key(caller)
-  command = "{arguments} --server 127.0.0.1:9000 --key {caller}.key"
-  scenarios.start_command(command, piped_input: input)
+  start_as(caller, arguments, input, to: relay_port)
 }
 
 // Announces bulletin 7, and returns a line with a perfect copy of each block.
@@ -1553,7 +1516,8 @@ fn put_on_air(bulletin: Str, block_size: bulletins.BlockSize = 256) -> List<Text
 }
 
 test "forward gets a whole file over a link of 56 kbit/s" {
-  with_link(Link { kbit: 56, queue: each(1_000, 10) }, _ => {
+  with_link(Link { kbit: 56, queue: each(1_000, 10) }, () => {
+    _ = start_server()
     process = start_over_link("oslo", "forward 7 1", put_on_air(numbers_to(20_000)).join(""))
     expect process.wait_for_exit(75s) == 0
     expect process.stdout() == "425 resolved, 1 completed\n"
@@ -1561,7 +1525,8 @@ test "forward gets a whole file over a link of 56 kbit/s" {
 }
 
 test "a live station on a slow link catches up after an outage" {
-  with_link(Link { kbit: 56 }, server => {
+  with_link(Link { kbit: 56 }, () => {
+    server = start_server()
     lines = put_on_air(numbers_to(20_000))
     process = start_over_link("oslo", "forward 7 1")
     for number, line in lines {
@@ -1578,7 +1543,8 @@ test "a live station on a slow link catches up after an outage" {
 }
 
 test "a long outage doesn't leave a slow link clogged with old tries" {
-  with_link(Link { kbit: each(5, 10, 56) }, server => {
+  with_link(Link { kbit: each(5, 10, 56) }, () => {
+    server = start_server()
     lines = put_on_air(numbers_to(10_000), block_size: 512)
     process = start_over_link("oslo", "forward 7 1")
     process.type_text(lines[0])
@@ -1603,14 +1569,16 @@ fn expect_fetched(bulletin: Str, time: Duration) {
 
 test "fetch gets a bulletin over a slow link" {
   (kbit, queue, time) = each((128, 10, 60s), (128, 1_000, 60s), (56, 1_000, 135s))
-  with_link(Link { kbit, queue }, _ => {
+  with_link(Link { kbit, queue }, () => {
+    _ = start_server()
     complete_bulletin(numbers_to(20_000))
     expect_fetched(numbers_to(20_000), time)
   })
 }
 
 test "fetch gives up about 20 seconds after the last block came over the link" {
-  with_link(Link { kbit: 56, queue: each(1_000, 10) }, server => {
+  with_link(Link { kbit: 56, queue: each(1_000, 10) }, () => {
+    server = start_server()
     complete_bulletin(numbers_to(20_000))
     process = start_over_link("studio", "fetch 7 --out copy")
     expect process.wait_for_exit(30s) is none
@@ -1622,14 +1590,16 @@ test "fetch gives up about 20 seconds after the last block came over the link" {
 
 test "blocks that the link drops for 30 seconds don't stop the others" {
   unlucky = List.filled_by(each(1, 40), number => u16(number))
-  with_link(Link { quota: each((10, 1s), (1, 100ms)), unlucky }, _ => {
+  with_link(Link { quota: each((10, 1s), (1, 100ms)), unlucky }, () => {
+    _ = start_server()
     complete_bulletin(numbers_to(20_000))
     expect_fetched(numbers_to(20_000), 86s)
   })
 }
 
 test "the longest repeat list can be read over a slow link" {
-  with_link(Link { kbit: 56, queue: each(1_000, 10) }, _ => {
+  with_link(Link { kbit: 56, queue: each(1_000, 10) }, () => {
+    _ = start_server()
     expect announce("a".repeat(16 * 65_536)) == Reply.done
     process = start_over_link("studio", "repeats 7")
     expect process.wait_for_exit(40s) == 0
@@ -1651,7 +1621,8 @@ fn time_needed(link: Link, requests: Int, size: Int) -> Duration {
 
 // The extra time is for the first query, and for the last few requests, which go one by one.
 fn expect_carried_in_time(link: Link) {
-  with_link(link, _ => {
+  with_link(link, () => {
+    _ = start_server()
     bulletin = numbers_to(5_000)
     lines = put_on_air(bulletin)
     extra = 2s + (link.delay + link.jitter) * 8
@@ -1691,7 +1662,8 @@ test "a distant link whose queue drops any burst is still kept busy" {
 // The first query takes one round trip, and 426 requests take 14 more.
 test "a fast link carries 32 requests in each round trip, from the start" {
   delay = each(0s, 20ms, 600ms)
-  with_link(Link { delay }, _ => {
+  with_link(Link { delay }, () => {
+    _ = start_server()
     process = start_over_link("oslo", "forward 7 1", put_on_air(numbers_to(20_000)).join(""))
     expect process.wait_for_exit(delay * 15 + 100ms) == 0
     expect_fetched(numbers_to(20_000), delay * 15 + 100ms)
@@ -1699,7 +1671,8 @@ test "a fast link carries 32 requests in each round trip, from the start" {
 }
 
 test "two stations that share a slow link both finish" {
-  with_link(Link { kbit: 56, queue: each(1_000, 32, 10) }, _ => {
+  with_link(Link { kbit: 56, queue: each(1_000, 32, 10) }, () => {
+    _ = start_server()
     input = put_on_air(numbers_to(20_000)).join("")
     first = start_over_link("oslo", "forward 7 1", input)
     scenarios.wait(each(1ms, 3s))
@@ -1712,9 +1685,8 @@ test "two stations that share a slow link both finish" {
 
 // Forwards a copy of each of the first blocks, to a server that the scenario plays.
 fn with_full_server(link: Link, blocks: Size, scenario: fn(scenarios.HostProcess)) {
-  scenarios.run(main, autostart: false, other_programs: _ => link.run(), () => {
-    _ = scenarios.start_command("", program: "link")
-    scenarios.udp_listen_at("server", 8090)
+  with_link(link, () => {
+    scenarios.udp_listen_at("server", server_port)
     input = List.filled_by(blocks, number => line_of(u16(number), news_copy(0))).join("")
     scenario(start_over_link("oslo", "forward 7 1", input))
   })
@@ -1772,8 +1744,11 @@ test "forward leaves a full server only after offering every block since the las
 fn frame_line(number: BlockNumber) -> Text { "{number} {codec.hex(news_copy(number).frame)}\n" }
 
 test "encode prints every frame, or just those in a repeat list" {
-  files: List<(Str, [u8])> = [("news", news), ("two", "0\n2\n"), ("none", ""), ("bad", "0\n3\n")]
-  scenarios.run(main, autostart: false, files: files, () => {
+  without_server(() => {
+    write_file("news", news)
+    write_file("two", "0\n2\n")
+    write_file("none", "")
+    write_file("bad", "0\n3\n")
     encode = "encode 7 news --block-size 16"
     expect run_command(encode) == printed(frame_line(0) + frame_line(1) + frame_line(2))
     expect run_command("{encode} --only two") == printed(frame_line(0) + frame_line(2))
