@@ -1,6 +1,5 @@
 // These tests run the real main on a simulated network, disk and clock.
 import codec
-import sha256
 import tasks
 import server/scenarios {
   CommandResult, checkpoint, run_command, write_file, power_loss, send_sigterm, set_disk_fault,
@@ -10,17 +9,24 @@ import ./bulletins { Announcement, BlockNumber, Phase }
 import ./envelopes
 import ./frames
 import ./keys { Caller, Key, Name }
-import ./links { Link }
+import ./testing/links { Link }
 import ./messages { Outcome, Reply, Request, Status }
 import ./mutings { Muting, Order }
 import ./testing/callers {
   broadcaster, key_files, key_of, keys_file, relay_port, server_port, studio_and, usual_callers,
+}
+import ./testing/requests {
+  announce, ask, ask_by_route, ask_in_bytes, count_of, forward, forward_damaged, forward_letters,
+  forward_perfect, repeats, send,
 }
 import ./testing/samples {
   NewsBlock, announcement_of, bad_stations, good_stations, letters, letters_copy, letters_copy_from,
   line_of, news, news_copy, news_line, numbers_to, signal_of,
 }
 import ./testing/shell { failed_with, no_reply, printed, run_as, start_as, station_lines }
+import ./testing/stand_ins {
+  lose_reply_to, play_server, run_against, run_overheard, run_relayed, status_reply,
+}
 import ./wire
 
 with scenarios
@@ -63,40 +69,6 @@ pub fn start_server() -> scenarios.HostProcess {
   server
 }
 
-// Sends a datagram from the named socket, and returns the reply, which is empty if none came.
-fn send(socket: Str, datagram: [u8]) -> List<u8> {
-  udp_connect_to(socket, server_port)
-  write_bytes(socket, datagram, 5s).bytes()
-}
-
-// Like a real client, this uses a new nonce and passes over late replies to earlier requests.
-fn ask_in_bytes(caller: Name, body: [u8]) -> List<u8>? {
-  nonce = Random.bytes(8).be64(0) else panic("there are 8 bytes")
-  datagram = envelopes.seal_request(caller, key_of(caller), nonce, body)
-  var reply = send(caller, datagram)
-  while not reply.is_empty() {
-    if envelopes.open_reply(key_of(caller), sha256.sha256(datagram), reply) is some(answer) {
-      return answer
-    }
-
-    reply = send(caller, [])
-  }
-
-  none
-}
-
-fn ask(caller: Name, request: Request) -> Reply? {
-  wire.decode_reply(try ask_in_bytes(caller, wire.encode_request(request)))
-}
-
-fn announce(text: Str = news) -> Reply? { ask("studio", :announce(7, announcement_of(text))) }
-
-fn forward(station: Name, number: BlockNumber, inverted_bytes: [Int] = []) -> Reply? {
-  ask(station, :forward((7, number), 1, news_copy(number, inverted_bytes)))
-}
-
-fn repeats() -> Reply? { ask("studio", :repeats(7, 0)) }
-
 test "only a station's good copy takes a block off the repeat list" {
   with_server(() => {
     expect repeats() == Reply.refused(:no_such_bulletin)
@@ -120,15 +92,6 @@ test "the bulletin can be read once its last block is in" {
   })
 }
 
-// Each station's errors are in other places, and there are too many to mend in one copy.
-fn forward_damaged(index: Size, number: BlockNumber) -> Reply? {
-  forward(good_stations[index], number, List.filled_by(5, i => 5 + 5 * index + i))
-}
-
-fn count_of(replies: [Reply?], outcome: Outcome) -> Int {
-  replies.count(reply => reply == Reply.received(outcome))
-}
-
 test "stations that forward at the same time all get their vote" {
   with_server(() => {
     expect announce() == Reply.done
@@ -141,17 +104,10 @@ test "stations that forward at the same time all get their vote" {
 test "a reception that arrives by three routes at once is counted once" {
   with_server(() => {
     expect announce() == Reply.done
-    body = wire.encode_request(:forward((7, 0), 1, news_copy(0, inverted_bytes: [9])))
-    datagram = envelopes.seal_request("oslo", key_of("oslo"), 0, body)
-    replies = simulate(only: [], () => tasks.map_index(3, route => {
-      wire.decode_reply(
-        try envelopes.open_reply(
-          key_of("oslo"),
-          sha256.sha256(datagram),
-          send("route-{route}", datagram),
-        )
-      )
-    }))
+    request = Request.forward((7, 0), 1, news_copy(0, inverted_bytes: [9]))
+    replies = simulate(only: [], () => {
+      tasks.map_index(3, route => ask_by_route("route-{route}", "oslo", request))
+    })
 
     expect count_of(replies, :waiting) == 1 and count_of(replies, :duplicate) == 2
   })
@@ -615,30 +571,6 @@ test "a bulletin with the wrong overall checksum isn't fetched, and is repeated 
   })
 }
 
-// Runs a command through an eavesdropper, and also returns the datagrams that it sent. With
-// `loses_replies`, the server gets each datagram twice, and its first reply goes astray.
-fn run_overheard(
-  caller: Name,
-  arguments: Str,
-  input: Str = "",
-  loses_replies: Bool = false,
-) -> (CommandResult, List<List<u8>>) {
-  scenarios.udp_listen_at("eavesdropper", relay_port)
-  tasks.all(
-    () => run_as(caller, arguments, input, to: relay_port),
-    () => {
-      var overheard = List<List<u8>>(), datagram = write_bytes("eavesdropper", [], 1s).bytes()
-      while not datagram.is_empty() {
-        overheard.push(datagram)
-        if loses_replies { _ = send("astray", datagram) }
-        datagram = write_bytes("eavesdropper", send("onward", datagram), 1s).bytes()
-      }
-
-      overheard
-    },
-  )
-}
-
 test "a stranger can't remove a bulletin by replaying a removal from before it was announced" {
   with_server(() => {
     (result, overheard) = run_overheard("studio", "remove 7")
@@ -661,33 +593,6 @@ test "a command that's run too early sends nothing that can change the bulletin 
     expect repeats() == Reply.repeats([0, 1, 2])
     expect forward("oslo", 0) == Reply.received(:resolved)
   })
-}
-
-// Plays the server for one request, and returns that request.
-fn reply_with(reply: Reply, edit pending: List<u8>) -> Request? {
-  if pending.is_empty() { pending = write_bytes("server", [], 1s).bytes() }
-  callers = keys.parse(keys_file()) catch _ { panic("the keys are valid") }
-  request = wire.decode_request((try envelopes.open_request(callers, pending)).body)
-  sealed = envelopes.seal_reply(key_of("studio"), pending, wire.encode_reply(reply))
-  pending = write_bytes("server", sealed, 10ms).bytes()
-  request
-}
-
-// Runs a command against a server that gives these replies in turn.
-fn run_against(arguments: Str, replies: [Reply]) -> CommandResult {
-  scenarios.udp_listen_at("server", relay_port)
-  (result, _) = tasks.all(
-    () => run_as("studio", arguments, to: relay_port),
-    () => {
-      var pending = List<u8>()
-      for reply in replies { expect reply_with(reply, edit pending) is not none }
-    },
-  )
-  result
-}
-
-fn status_reply(phase: Phase, restarts: u32) -> Reply {
-  :status(Status { announcement: announcement_of("Calm"), phase, restarts, accepted_blocks: 0 })
 }
 
 test "the repeat list is read again if the bulletin restarts meanwhile" {
@@ -741,17 +646,6 @@ test "a command says so if the server's disk stays full" {
 }
 
 // ## Muting
-
-fn forward_letters(senders: [Name], address: frames.Address, outcome: Outcome = :waiting) {
-  for station in senders {
-    request = Request.forward(address, 1, letters_copy_from(station, address))
-    expect ask(station, request) == Reply.received(outcome)
-  }
-}
-
-fn forward_perfect(station: Name, address: frames.Address) {
-  expect ask(station, :forward(address, 1, letters_copy(address))) == Reply.received(:resolved)
-}
 
 fn is_muted(station: Name) -> Bool {
   some(:muting(muting)) = ask("studio", :get_muting(station)) else panic("it's a station")
@@ -830,10 +724,7 @@ test "no replay undoes a later mute or unmute, even after a power failure" {
 test "of two orders that arrive at once with one serial number, one is carried out" {
   with_server(() => {
     replies = simulate(only: [], () => tasks.map([true, false], mutes => {
-      body = wire.encode_request(:order_muting("oslo", Order { mutes, serial: 0 }))
-      datagram = envelopes.seal_request("studio", key_of("studio"), 0, body)
-      reply = send("route-{mutes}", datagram)
-      wire.decode_reply(try envelopes.open_reply(key_of("studio"), sha256.sha256(datagram), reply))
+      ask_by_route("route-{mutes}", "studio", :order_muting("oslo", Order { mutes, serial: 0 }))
     }))
 
     muting = Muting { is_muted: is_muted("oslo"), serial: 1 }
@@ -975,7 +866,7 @@ test "a recount doesn't stop early when it only ever gets the reply to a second 
     forward_letters(["quito", "rome", "oslo", "lima"], (7, 0))
     for number in 1..u16(99) { forward_letters(bad_stations, (7, number)) }
     forward_letters(["quito", "oslo", "lima"], (7, 99))
-    (result, _) = run_overheard("studio", "recount 7", loses_replies: true)
+    result = run_relayed("studio", "recount 7", datagram => lose_reply_to(datagram))
     expect result == printed("0 resolved, 98 left\n")
   })
 }
@@ -1150,20 +1041,15 @@ test "no replay wipes a new record, or undoes a later mute or forget, even after
 // Runs `forget quito`, and does something else before its first order is answered. Either that
 // order is held up meanwhile, or it's carried out and its reply is lost.
 fn forget_around(is_held_up: Bool, meanwhile: fn()) {
-  scenarios.udp_listen_at("relay", relay_port)
-  (result, _) = tasks.all(
-    () => run_as("studio", "forget quito", to: relay_port),
-    () => {
-      query = write_bytes("relay", [], 1s).bytes()
-      var datagram = write_bytes("relay", send("onward", query), 1s).bytes()
-      if not is_held_up { _ = send("astray", datagram) }
-      meanwhile()
-      while not datagram.is_empty() {
-        datagram = write_bytes("relay", send("onward", datagram), 1s).bytes()
-      }
-    },
-  )
-  expect result == printed("")
+  var request_count = 0
+  result = run_relayed("studio", "forget quito", datagram => {
+    request_count += 1
+    if request_count != 2 { return }  // The first order follows one query.
+    if not is_held_up { lose_reply_to(datagram) }
+    meanwhile()
+  })
+
+  expect result == printed("") and request_count >= 2
 }
 
 test "forget orders again if a mute or an unmute took its number" {
@@ -1419,10 +1305,9 @@ test "whatever fails, forward exits with 0 only if every reception was counted" 
 // A server whose memory is full still takes the copies that need no more of it.
 test "copies that the server can't save don't hold up other blocks" {
   without_server(() => {
-    scenarios.udp_listen_at("server", relay_port)
     input = List.filled_by(50, number => line_of(u16(number), news_copy(0))).join("")
     (result, _) = tasks.all(
-      () => run_as("oslo", "forward 7 1", input, to: relay_port),
+      () => run_as("oslo", "forward 7 1", input),
       () => serve_only(number => number >= 40),
     )
     expect result.exit_code == 1 and result.stdout == "10 resolved\n"
@@ -1431,22 +1316,13 @@ test "copies that the server can't save don't hold up other blocks" {
   })
 }
 
-// Plays a server that says to try later for any block but these. It stops after so many replies,
-// or when nobody is asking.
-fn serve_only(has_room_for: fn(BlockNumber) -> Bool, replies: Int = Int.max_value()) {
-  callers = keys.parse(keys_file()) catch _ { panic("the keys are valid") }
-  var datagram = write_bytes("server", [], 2s).bytes()
-  for _ in 0..replies {
-    signed = envelopes.open_request(callers, datagram) else return
-    reply: Reply = match wire.decode_request(signed.body) {
-      some(:forward((_, number), _, _)) if not has_room_for(number) => :refused(:try_later)
-      some(:forward(_, _, _)) => :received(:resolved)
-      else => status_reply(:collecting, 0)
-    }
-
-    sealed = signed.seal_reply(datagram, wire.encode_reply(reply))
-    datagram = write_bytes("server", sealed, 2s).bytes()
-  }
+// Plays a server that says to try later for any block but these.
+fn serve_only(has_room_for: fn(BlockNumber) -> Bool, max_replies: Int = Int.max_value()) {
+  play_server(max_replies, request => match request {
+    :forward((_, number), _, _) if not has_room_for(number) => :refused(:try_later)
+    :forward(_, _, _) => :received(:resolved)
+    else => status_reply(:collecting, 0)
+  })
 }
 
 type Trouble = killed | paused | full_disk | no_trouble
@@ -1686,7 +1562,6 @@ test "two stations that share a slow link both finish" {
 // Forwards a copy of each of the first blocks, to a server that the scenario plays.
 fn with_full_server(link: Link, blocks: Size, scenario: fn(scenarios.HostProcess)) {
   with_link(link, () => {
-    scenarios.udp_listen_at("server", server_port)
     input = List.filled_by(blocks, number => line_of(u16(number), news_copy(0))).join("")
     scenario(start_over_link("oslo", "forward 7 1", input))
   })
@@ -1703,7 +1578,7 @@ test "forward reaches good copies that are behind thousands that the server can'
 
 test "forward gives up on a full server that goes silent before every block has been offered" {
   with_full_server(Link { kbit: 10 }, 1_000, process => {
-    serve_only(_ => false, replies: 400)
+    serve_only(_ => false, max_replies: 400)
     expect process.wait_for_exit(19s) is none and process.wait_for_exit(2s) == 1
     expect process.stderr().ends_with("gave up: {no_reply}\n1000 receptions weren't confirmed\n")
   })

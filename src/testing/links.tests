@@ -1,9 +1,10 @@
-// A simulated link to the server, for main.tests. It listens on port 9000.
+// A simulated link from `relay_port` to a scene's server.
 import net
 import random
 import tasks
-import ./bulletins { BlockNumber }
-import ./wire
+import ../bulletins { BlockNumber }
+import ../wire
+import ./callers { relay_port, server_port }
 
 // The rate, the queue and the quota apply only towards the server.
 pub data Link {
@@ -56,7 +57,7 @@ fn Link.is_unlucky(self, datagram: [u8]) -> Bool {
 }
 
 pub fn Link.run(self) -> u8 {
-  :ok(front) = Udp.listen("127.0.0.1", 9000) else return 1
+  :ok(front) = Udp.listen("127.0.0.1", relay_port) else return 1
   with Line = Traffic { link: self, started: Clock.monotonic() } {
     tasks.workers<Passage>(
       max_tasks: 10_000,
@@ -78,7 +79,7 @@ fn next_passage(front: net.Socket) -> tasks.Next<Passage> {
 
 fn carry(front: net.Socket, passage: Passage) {
   _ = tasks.sleep(passage.there)
-  :ok(socket) = Udp.connect("127.0.0.1", 8090) else return
+  :ok(socket) = Udp.connect("127.0.0.1", server_port) else return
   _ = Udp.write(socket, passage.bytes)
   var reply = List<u8>()
   :ok(_, _) = tasks.limit_waits(30s, () => Udp.receive(socket, edit reply, 1_200)) else return
