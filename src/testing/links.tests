@@ -18,6 +18,9 @@ pub data Link {
   unlucky: List<BlockNumber> = [],  // the blocks that can't be fetched for the first 30 seconds
 }
 
+// A delay or a jitter, for a test to draw.
+pub type Milliseconds = Int where 0 <= it <= 1_000
+
 data Passage { sender: net.Peer, bytes: List<u8>, there: Duration, back: Duration? }
 
 type Traffic {
