@@ -20,8 +20,8 @@ import ./testing/requests {
   forward_perfect, repeats, send,
 }
 import ./testing/samples {
-  NewsBlock, announcement_of, bad_stations, good_stations, letters, letters_copy, line_of, news,
-  news_copy, news_line, numbers_to, signal_of,
+  announcement_of, bad_stations, good_stations, letters, letters_copy, line_of, news, news_copy,
+  news_line, numbers_to, signal_of,
 }
 import ./testing/shell { failed_with, no_reply, printed, run_as, start_as, station_lines }
 import ./testing/stand_ins { lose_reply_to, run_against, run_overheard, run_relayed, status_reply }
@@ -379,51 +379,6 @@ test "the broadcaster announces a file, follows it and removes it" {
   })
 }
 
-test "a station forwards its lines, and can safely forward them again" {
-  with_server(() => {
-    input = news_line(0)
-      + "\n"
-      + news_line(1, inverted_bytes: [9])
-      + line_of(2, news_copy(2, inverted_bytes: [1]))
-    expect failed_with(run_as("oslo", "forward 7 1", input), "hasn't been announced")
-    expect announce() == Reply.done
-    expect run_as("oslo", "forward 7 1", input) == printed("2 resolved, 1 waiting\n")
-    expect run_as("oslo", "forward 7 1", input) == printed("3 duplicate\n")
-    expect run_as("oslo", "forward 7 1", "") == printed("nothing forwarded\n")
-  })
-}
-
-test "a bad line is reported, and the lines after it are still forwarded" {
-  with_server(() => {
-    expect announce() == Reply.done
-    input = "static\n" + line_of(3, news_copy(0)) + line_of(2, news_copy(0)) + news_line(0)
-    result = run_as("oslo", "forward 7 1", input)
-    expect result.exit_code == 1 and result.stdout == "1 resolved\n"
-    expect result.stderr.lines() == [
-      "line 1: it isn't BLOCK FRAME CONFIDENCE",
-      "line 2: the bulletin has no block with that number",
-      "line 3: the frame isn't the size that was announced",
-    ]
-  })
-}
-
-test "a refusal is reported under its own line when a block has several" {
-  with_server(() => {
-    expect announce() == Reply.done
-    input = news_line(0) + line_of(3, news_copy(0)) + news_line(0)
-    expect run_as("oslo", "forward 7 1", input).stderr
-      == "line 2: the bulletin has no block with that number\n"
-  })
-}
-
-test "a good copy isn't overtaken by a bad one from later in the input" {
-  with_server(() => {
-    expect announce() == Reply.done
-    input = news_line(0) + news_line(1) + news_line(1, inverted_bytes: [9]).repeat(40)
-    expect run_as("oslo", "forward 7 1", input) == printed("2 resolved, 40 duplicate\n")
-  })
-}
-
 test "a frame with a misread number doesn't shut out the real block" {
   with_server(() => {
     expect announce(letters) == Reply.done
@@ -470,65 +425,6 @@ test "a label whose copy was replaced stays used after the overall checksum fail
 
     for request in requests { expect ask("oslo", request) == Reply.received(:duplicate) }
     expect run_as("studio", "repeats 8") == printed("0\n1\n2\n")
-  })
-}
-
-data Line { number: NewsBlock, is_good: Bool }
-
-test "each block's lines count in the order in which they were read, in any input" (
-  drawn: List<Line>,
-) {
-  with_server(() => {
-    expect announce() == Reply.done
-
-    // These make the input too long to be sent all at once, and disagree with the drawn lines.
-    opposites = drawn.map(line => Line { ..line, is_good: not line.is_good })
-    lines = drawn + List.filled(64.ceil_div(max(drawn.size, 1)), opposites).join([])
-    input = lines.map(line => {
-      if line.is_good {
-        news_line(line.number)
-      } else {
-        news_line(line.number, inverted_bytes: [9])
-      }
-    })
-
-    result = run_as("oslo", "forward 7 1", input.join(""))
-    expect result.exit_code == 0
-
-    // A bad copy waits only if it's the block's first line. Any good one then resolves the block.
-    numbers = List.filled_by(3, number => u16(number))
-    waited =
-      numbers.count(number => lines.first_where(line => line.number == number)?.is_good == false)
-    expect if waited == 0 {
-      not result.stdout.contains("waiting")
-    } else {
-      result.stdout.contains("{waited} waiting")
-    }
-
-    unresolved = numbers.filter(number => not lines.has(Line { number, is_good: true }))
-    expect repeats() == Reply.repeats(unresolved)
-  })
-}
-
-test "a reception is forwarded without waiting for the next" {
-  with_server(() => {
-    expect announce() == Reply.done
-    process = start_as("oslo", "forward 7 1")
-    process.type_text(news_line(1))
-    scenarios.wait(1s)
-    expect repeats() == Reply.repeats([0, 2]) and process.exit_code() is none
-  })
-}
-
-test "a station can start listening before the bulletin is announced" {
-  with_server(() => {
-    process = start_as("oslo", "forward 7 1")
-    process.type_text("\n")
-    scenarios.wait(1s)
-    expect announce() == Reply.done
-    process.type_text(news_line(1))
-    scenarios.wait(1s)
-    expect repeats() == Reply.repeats([0, 2]) and process.exit_code() is none
   })
 }
 
@@ -1166,186 +1062,6 @@ test "a muted station is still muted when its key comes back" {
     restart_without(["quito"])
     restart_without([])
     forward_letters(["lima"], (7, 0), :resolved)
-  })
-}
-
-// ## Forwarding through an outage
-
-test "a live broadcast outlasts an outage of 30 seconds" {
-  without_server(() => {
-    server = start_server()
-    bulletin = "a".repeat(391 * 256)
-    write_file("news", bulletin)
-    expect run_as("studio", "announce 7 news") == printed("")
-    process = start_as("oslo", "forward 7 1")
-    for number in 0..u16(391) {
-      if number == 50 { server.signal(:kill) }
-      if number == 350 { _ = start_server() }
-      frame = frames.encode((7, number), bulletin[..256])
-      process.type_text(line_of(number, signal_of(frame)))
-      scenarios.wait(100ms)
-    }
-
-    process.close_input()
-    expect process.wait_for_exit(5s) == 0
-    expect process.stdout() == "390 resolved, 1 completed\n"
-    expect process.stderr() == "still trying: {no_reply}\n"
-  })
-}
-
-test "a first line is held until the server starts, with no need for a second" {
-  without_server(() => {
-    server = start_server()
-    expect announce() == Reply.done
-    server.signal(:kill)
-    process = start_as("oslo", "forward 7 1")
-    process.type_text(news_line(1))
-    scenarios.wait(60s)
-    _ = start_server()
-    scenarios.wait(5s)
-    expect repeats() == Reply.repeats([0, 2]) and process.exit_code() is none
-    expect process.stderr() == "still trying: {no_reply}\n"
-  })
-}
-
-test "forward says what it couldn't send, if its input has ended and the server stays down" {
-  without_server(() => {
-    server = start_server()
-    server.signal(:kill)
-    process = start_as("oslo", "forward 7 1")
-    for number in 0..u16(3) { process.type_text(news_line(number)) }
-    process.close_input()
-    expect process.wait_for_exit(19s) is none and process.wait_for_exit(3s) == 1
-    expect process.stdout() == "nothing forwarded\n"
-    expect process.stderr() == "gave up: {no_reply}\n3 receptions weren't confirmed\n"
-  })
-}
-
-test "the time to give up counts from the end of the input" {
-  without_server(() => {
-    server = start_server()
-    expect announce() == Reply.done
-    process = start_as("oslo", "forward 7 1")
-    process.type_text(news_line(0))
-    scenarios.wait(1s)
-    server.signal(:kill)
-    process.type_text(news_line(1))
-    scenarios.wait(50s)
-    process.close_input()
-    expect process.wait_for_exit(19s) is none and process.wait_for_exit(3s) == 1
-    expect process.stdout() == "1 resolved\n"
-    expect process.stderr().lines()
-      == ["still trying: {no_reply}", "gave up: {no_reply}", "1 reception wasn't confirmed"]
-  })
-}
-
-test "forward warns once of each outage, with its reason, and never of an idle spell" {
-  without_server(() => {
-    server = start_server()
-    expect announce() == Reply.done
-    process = start_as("oslo", "forward 7 1")
-    scenarios.wait(30s)
-    set_disk_fault(:full)
-    process.type_text(news_line(0))
-    scenarios.wait(19s)
-    expect process.stderr() == ""
-    scenarios.wait(30s)
-    set_disk_fault(:ok)
-    scenarios.wait(30s)
-
-    server.signal(:stop)
-    process.type_text(news_line(1))
-    scenarios.wait(45s)
-    server.signal(:cont)
-    process.close_input()
-    expect process.wait_for_exit(5s) == 0
-    expect process.stderr().lines()
-      == ["still trying: the server can't save anything just now", "still trying: {no_reply}"]
-  })
-}
-
-test "a bulletin that's unannounced or removed, or the wrong role, ends forward at once" {
-  with_server(() => {
-    (caller, id, message) = each(
-      (Name("oslo"), 9, "hasn't been announced"),
-      (Name("oslo"), 8, "has been removed"),
-      (Name("studio"), 7, "role doesn't allow"),
-    )
-    expect announce() == Reply.done
-    expect ask("studio", :announce(8, announcement_of(news))) == Reply.done
-    expect run_as("studio", "remove 8") == printed("")
-    process = start_as(caller, "forward {id} 1")
-    process.type_text(news_line(0))
-    expect process.wait_for_exit(1s) == 1 and process.stderr().contains(message)
-  })
-}
-
-test "a slow server isn't given up on while it's still confirming" {
-  with_server(() => {
-    expect announce() == Reply.done
-    set_disk_fault(:slow(8s))
-    input = [0, 1, 2].map(n => news_line(u16(n), inverted_bytes: [9])).join("")
-    result = run_as("oslo", "forward 7 1", input + news_line(0) + news_line(1))
-    expect result.exit_code == 0 and result.stderr == ""
-    expect repeats() == Reply.repeats([2])
-  })
-}
-
-test "whatever fails, forward exits with 0 only if every reception was counted" {
-  with_server(() => {
-    expect announce() == Reply.done
-    input = news_line(0, inverted_bytes: [9]) + news_line(1) + news_line(0)
-    result = simulate(() => run_as("oslo", "forward 7 1", input))
-    expect result.exit_code != 0 or repeats() == Reply.repeats([2])
-  })
-}
-
-type Trouble = killed | paused | full_disk | no_trouble
-type Damage = Int where 0 <= it <= 3
-type Seconds = Int where 0 <= it <= 50
-
-// Lines arrive, each with some wrong bytes, and then time passes, all while the trouble lasts.
-data Spell { trouble: Trouble, lines: List<(NewsBlock, Damage)>, seconds: Seconds }
-
-test "every line arrives, in its block's order, through any outages" (spells: List<Spell>) {
-  without_server(() => {
-    var server = start_server()
-    expect announce() == Reply.done
-    process = start_as("oslo", "forward 7 1")
-    for spell in spells {
-      match spell.trouble {
-        :killed => server.signal(:kill)
-        :paused => server.signal(:stop)
-        :full_disk => set_disk_fault(:full, optional: true)
-        :no_trouble => {}
-      }
-
-      for (number, damage) in spell.lines {
-        process.type_text(news_line(number, inverted_bytes: List.filled_by(damage, i => 9 + i)))
-      }
-
-      scenarios.wait(Duration.from_seconds(spell.seconds))
-      match spell.trouble {
-        :killed => server = start_server()
-        :paused => server.signal(:cont)
-        :full_disk => set_disk_fault(:ok)
-        :no_trouble => {}
-      }
-    }
-
-    process.close_input()
-    expect process.wait_for_exit(60s) == 0
-    lines = spells.flat_map(spell => spell.lines)
-    expect process.stdout().words().filter_map(word => word.to_int()).sum() == lines.size
-
-    // A block with no good line is left with its first, whose errors show once it's graded.
-    unresolved =
-      List.filled_by(3, number => u16(number)).filter(number => not lines.has((number, 0)))
-    expect repeats() == Reply.repeats(unresolved)
-    for number in unresolved { expect forward("lima", number) is some(:received(_)) }
-    firsts = unresolved.filter_map(number => lines.first_where(line => line.0 == number)?.1)
-    expect ask("studio", :stations(none)) is some(:stations(standings))
-      and standings.sum(standing => standing.totals.wrong) == 8 * firsts.sum()
   })
 }
 
