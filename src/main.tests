@@ -2,15 +2,15 @@
 import codec
 import tasks
 import server/scenarios {
-  CommandResult, checkpoint, power_loss, run_command, send_sigterm, set_disk_fault, start,
-  udp_connect_to, write_bytes, write_file,
+  checkpoint, power_loss, run_command, send_sigterm, set_disk_fault, start, udp_connect_to,
+  write_bytes, write_file,
 }
 import ./bulletins { BlockNumber }
 import ./envelopes
 import ./frames
 import ./keys { Caller, Key, Name }
 import ./messages { Outcome, Reply, Request }
-import ./mutings { Muting, Order }
+import ./mutings { Order }
 import ./testing/callers {
   broadcaster, key_files, key_of, keys_file, server_port, studio_and, usual_callers,
 }
@@ -23,7 +23,7 @@ import ./testing/samples {
   announcement_of, bad_stations, good_stations, letters, letters_copy, line_of, news, news_copy,
   news_line, numbers_to, signal_of,
 }
-import ./testing/shell { failed_with, no_reply, printed, run_as, start_as, station_lines }
+import ./testing/shell { failed_with, no_reply, printed, recount, run_as, start_as, station_lines }
 import ./testing/stand_ins { lose_reply_to, run_against, run_overheard, run_relayed, status_reply }
 import ./wire
 
@@ -530,276 +530,12 @@ test "a command waits for a server that's restarting, but not for ever" {
   })
 }
 
-test "a command says so if the server's disk stays full" {
-  with_server(() => {
-    write_file("news", news)
-    set_disk_fault(:full)
-    result = run_as("studio", "announce 7 news")
-    expect failed_with(result, "can't save anything")
-  })
-}
-
-// ## Muting
-
-fn is_muted(station: Name) -> Bool {
-  some(:muting(muting)) = ask("studio", :get_muting(station)) else panic("it's a station")
-  muting.is_muted
-}
-
-test "a muted station has no say, but is graded, and can resolve a block by itself" {
-  with_server(() => {
-    expect announce(letters) == Reply.done
-    for _ in 0..2 { expect run_as("studio", "mute quito") == printed("") }
-    forward_letters(["quito", "oslo"], (7, 0))
-    forward_letters(["lima"], (7, 0), :resolved)
-    forward_perfect("quito", (7, 1))
-    expect station_lines().has("quito: 2 graded, 50.00% of bits wrong, muted")
-  })
-}
-
-test "any caller sees who is muted, in order among the graded" {
-  with_server(() => {
-    expect station_lines("rome").is_empty()
-    expect announce(letters) == Reply.done
-    forward_perfect("oslo", (7, 0))
-    for command in ["mute rome", "mute lima", "mute perth", "unmute perth"] {
-      expect run_as("studio", command) == printed("")
-    }
-
-    expect station_lines("rome") == [
-      "lima: 0 graded, nothing heard, muted",
-      "oslo: 1 graded, 0.00% of bits wrong",
-      "rome: 0 graded, nothing heard, muted",
-    ]
-
-    // A client that knows nothing of muting gets the list that it always did.
-    expect ask("rome", :stations(none)) is some(:stations([only])) and only.name == "oslo"
-  })
-}
-
-test "only the broadcaster can mute or unmute, and only a station" {
-  with_server(() => {
-    expect run_as("studio", "mute oslo") == printed("")
-    expect failed_with(run_as("oslo", "mute lima"), "role doesn't allow")
-    expect failed_with(run_as("oslo", "unmute oslo"), "role doesn't allow")
-    for name in ["nobody", "studio", "Oslo", "n".repeat(33)] {
-      expect failed_with(run_as("studio", "mute {name}"), "no such station")
-      expect failed_with(run_as("studio", "unmute {name}"), "no such station")
-    }
-
-    // The commands stop at their query, so these orders are sent directly.
-    order = Order { mutes: true, serial: 0 }
-    expect ask("oslo", :order_muting("lima", order)) == Reply.refused(:not_allowed)
-    for name in [Name("nobody"), "studio"] {
-      expect ask("studio", :order_muting(name, order)) == Reply.refused(:no_such_station)
-    }
-
-    expect is_muted("oslo") and not is_muted("lima")
-  })
-}
-
-test "no replay undoes a later mute or unmute, even after a power failure" {
-  with_server(() => {
-    var overheard = List<List<u8>>()
-    for command in [each("mute", "unmute"), each("mute", "unmute"), each("mute", "unmute")] {
-      (result, datagrams_sent) = run_overheard("studio", "{command} oslo")
-      expect result == printed("")
-      overheard.append(datagrams_sent)
-      power_loss()
-      start([])
-      for datagram in overheard {
-        expect not send("stranger", datagram).is_empty()
-        expect is_muted("oslo") == (command == "mute")
-      }
-    }
-  })
-}
-
-test "of two orders that arrive at once with one serial number, one is carried out" {
-  with_server(() => {
-    replies = simulate(only: [], () => tasks.map([true, false], mutes => {
-      ask_by_route("route-{mutes}", "studio", :order_muting("oslo", Order { mutes, serial: 0 }))
-    }))
-
-    muting = Muting { is_muted: is_muted("oslo"), serial: 1 }
-    expect replies.all(reply => reply == Reply.muting(muting))
-  })
-}
-
-fn muting_reply(is_muted: Bool, serial: u64) -> Reply { :muting(Muting { is_muted, serial }) }
-
-test "mute orders again if an unmute took its number, but not if a later one overruled it" {
+test "recount, mute, unmute and forget give up after about 20 seconds without a reply" {
   without_server(() => {
-    beaten = [muting_reply(false, 4), muting_reply(false, 5), muting_reply(true, 6)]
-    expect run_against("mute oslo", beaten) == printed("")
-    overruled = [muting_reply(false, 4), muting_reply(false, 6)]
-    expect run_against("mute oslo", overruled) == printed("")
-  })
-}
-
-test "whatever fails, a mute that succeeded is kept" {
-  with_server(() => {
-    result = simulate(() => run_as("studio", "mute oslo"))
-    power_loss()
-    start([])
-    expect result.exit_code != 0 or is_muted("oslo")
-  })
-}
-
-// ## Recounting
-
-fn recount(id: Int = 7) -> CommandResult { run_as("studio", "recount {id}") }
-
-test "a recount leaves out a bad station, and grades each copy once" {
-  with_server(() => {
-    expect announce(letters) == Reply.done
-    forward_letters(["quito", "oslo", "lima"], (7, 0))
-    expect recount() == printed("1 resolved, 2 left\n")
-    scenarios.kill()
-    start([])
-    expect repeats() == Reply.repeats([1, 2])
-    standings = station_lines()
-    expect standings == [
-      "lima: 1 graded, 4.17% of bits wrong",
-      "oslo: 1 graded, 4.17% of bits wrong",
-      "quito: 1 graded, 100.00% of bits wrong",
-    ]
-
-    expect recount() == printed("0 resolved, 2 left\n")
-    forward_letters(["quito", "oslo", "lima"], (7, 0), :duplicate)
-    expect station_lines() == standings
-  })
-}
-
-// Block 0 comes out only after block 1 has discredited Quito.
-fn prepare_two_passes() {
-  expect announce(letters) == Reply.done
-  forward_letters(["quito", "rome", "oslo", "lima"], (7, 0))
-  forward_letters(["quito", "oslo", "lima"], (7, 1))
-}
-
-test "a recount's second pass uses what its first learned, and completes the bulletin" {
-  with_server(() => {
-    prepare_two_passes()
-    forward_perfect("oslo", (7, 2))
-    since = checkpoint()
-    expect recount() == printed("2 resolved, 0 left, completed\n")
-    expect since.was_logged("bulletin 7 is complete")
-    expect run_as("studio", "fetch 7 --out copy") == printed("")
-    expect scenarios.read_file("copy") == letters
-    expect recount() == printed("0 resolved, 0 left\n")
-  })
-}
-
-test "a recount gets past two bad stations once one is muted" {
-  with_server(() => {
-    expect announce(letters) == Reply.done
-    forward_letters(["quito", "rome", "oslo", "lima"], (7, 0))
-    expect recount() == printed("0 resolved, 3 left\n")
-    expect run_as("studio", "mute quito") == printed("")
-    scenarios.kill()
-    start([])
-    expect repeats() == Reply.repeats([0, 1, 2])
-    expect station_lines() == ["quito: 0 graded, nothing heard, muted"]
-    expect recount() == printed("1 resolved, 2 left\n")
-    expect station_lines().has("quito: 1 graded, 100.00% of bits wrong, muted")
-  })
-}
-
-test "an unmuted station's copy counts in a recount, though its muting is replayed" {
-  with_server(() => {
-    expect announce(letters) == Reply.done
-    (result, overheard) = run_overheard("studio", "mute oslo")
-    expect result == printed("")
-    forward_letters(["oslo", "lima"], (7, 0))
-    expect recount() == printed("0 resolved, 3 left\n")
-    expect run_as("studio", "unmute oslo") == printed("")
-    for datagram in overheard { _ = send("stranger", datagram) }
-    expect station_lines().is_empty()
-    expect recount() == printed("1 resolved, 2 left\n")
-  })
-}
-
-test "a recount restarts a bulletin whose overall checksum fails" {
-  with_server(() => {
-    expect ask("studio", :announce(8, announcement_of("z".repeat(48)))) == Reply.done
-    forward_letters(["quito", "oslo", "lima"], (8, 0))
-    for number in 1..u16(3) { forward_perfect("oslo", (8, number)) }
-    expect recount(8) == printed("1 resolved, 3 left, restarted\n")
-    expect recount(8) == printed("0 resolved, 3 left\n")
-  })
-}
-
-test "only the broadcaster can recount, and only a bulletin that's open" {
-  with_server(() => {
-    prepare_two_passes()
-    expect failed_with(run_as("oslo", "recount 7"), "role doesn't allow")
-    expect ask("oslo", :recount(7, 0)) == Reply.refused(:not_allowed)
-    expect failed_with(recount(9), "hasn't been announced")
-    expect repeats() == Reply.repeats([0, 1, 2])
-    expect run_as("studio", "remove 7") == printed("")
-    expect failed_with(recount(), "has been removed")
-    expect station_lines().is_empty()
-  })
-}
-
-test "a recount that's run too early sends nothing that can recount later" {
-  with_server(() => {
-    (result, overheard) = run_overheard("studio", "recount 7")
-    expect failed_with(result, "hasn't been announced")
-    prepare_two_passes()
-    for datagram in overheard { expect not send("stranger", datagram).is_empty() }
-    expect repeats() == Reply.repeats([0, 1, 2])
-  })
-}
-
-// Block 99 is in the second batch, and block 0 needs what it teaches. No reply tells of either.
-test "a recount doesn't stop early when it only ever gets the reply to a second try" {
-  with_server(() => {
-    expect announce("a".repeat(1600)) == Reply.done
-    forward_letters(["quito", "rome", "oslo", "lima"], (7, 0))
-    for number in 1..u16(99) { forward_letters(bad_stations, (7, number)) }
-    forward_letters(["quito", "oslo", "lima"], (7, 99))
-    result = run_relayed("studio", "recount 7", datagram => lose_reply_to(datagram))
-    expect result == printed("0 resolved, 98 left\n")
-  })
-}
-
-test "whatever fails, a recount that succeeded left nothing to do, and another can finish it" {
-  with_server(() => {
-    prepare_two_passes()
-    first = simulate(() => recount())
-    power_loss()
-    start([])
-    expect first.exit_code != 0 or repeats() == Reply.repeats([2])
-    expect recount().stdout.ends_with(" resolved, 1 left\n")
-    expect times_graded() == [2, 2, 2, 1]
-  })
-}
-
-fn times_graded() -> List<u64> {
-  some(:stations(standings)) = ask("studio", :stations(none)) else panic("the server answers")
-  standings.map(standing => standing.totals.copies)
-}
-
-test "two recounts and a station that act at once resolve each block once" {
-  with_server(() => {
-    prepare_two_passes()
-    (first, second, reply) = simulate(
-      only: [],
-      () => tasks.all(
-        () => recount(),
-        () => recount(),
-        () => ask("perth", :forward((7, 0), 1, letters_copy((7, 0)))),
-      ),
-    )
-
-    counts = [first, second].filter_map(result => {
-      (try result.stdout.strip_suffix(" resolved, 1 left\n")).to_int()
-    })
-
-    expect counts.size == 2 and counts.sum() + count_of([reply], :resolved) == 2
-    expect times_graded() == [2, 2, 1, 2, 1]
+    command = each("recount 7", "mute oslo", "unmute oslo", "forget oslo")
+    process = start_as("studio", command)
+    expect process.wait_for_exit(19s) is none and process.wait_for_exit(3s) == 1
+    expect process.stderr().contains(no_reply)
   })
 }
 
@@ -812,12 +548,12 @@ test "a broadcaster with the shortest name leaves room for each reply" {
   })
 }
 
-test "recount, mute, unmute and forget give up after about 20 seconds without a reply" {
-  without_server(() => {
-    command = each("recount 7", "mute oslo", "unmute oslo", "forget oslo")
-    process = start_as("studio", command)
-    expect process.wait_for_exit(19s) is none and process.wait_for_exit(3s) == 1
-    expect process.stderr().contains(no_reply)
+test "a command says so if the server's disk stays full" {
+  with_server(() => {
+    write_file("news", news)
+    set_disk_fault(:full)
+    result = run_as("studio", "announce 7 news")
+    expect failed_with(result, "can't save anything")
   })
 }
 

@@ -43,3 +43,5 @@ pub fn station_lines(caller: Name = "studio") -> List<Text> {
   expect result == printed(lines.map(line => "{line}\n").join(""))
   lines
 }
+
+pub fn recount(id: Int = 7) -> CommandResult { run_as("studio", "recount {id}") }
