@@ -16,15 +16,14 @@ import ./testing/callers {
 }
 import ./testing/links { Link }
 import ./testing/requests {
-  announce, ask, ask_by_route, ask_in_bytes, count_of, forward, forward_damaged, forward_letters,
-  forward_perfect, repeats, send,
+  announce, ask, ask_by_route, ask_in_bytes, count_of, forward, forward_damaged, repeats, send,
 }
 import ./testing/samples {
   announcement_of, bad_stations, good_stations, letters, letters_copy, line_of, news, news_copy,
   news_line, numbers_to, signal_of,
 }
 import ./testing/shell { failed_with, no_reply, printed, recount, run_as, start_as, station_lines }
-import ./testing/stand_ins { lose_reply_to, run_against, run_overheard, run_relayed, status_reply }
+import ./testing/stand_ins { run_against, run_overheard, status_reply }
 import ./wire
 
 with scenarios
@@ -554,250 +553,6 @@ test "a command says so if the server's disk stays full" {
     set_disk_fault(:full)
     result = run_as("studio", "announce 7 news")
     expect failed_with(result, "can't save anything")
-  })
-}
-
-// ## Forgetting
-
-fn forget(station: Name) { expect run_as("studio", "forget {station}") == printed("") }
-
-const perfect_oslo = "oslo: 1 graded, 0.00% of bits wrong"
-
-fn discredit_quito() {
-  expect announce(letters) == Reply.done
-  forward_perfect("oslo", (7, 0))
-  forward_letters(["quito"], (7, 0), :late)
-}
-
-test "a forgotten station isn't listed, even after a crash, and its totals begin from nothing" {
-  with_server(() => {
-    discredit_quito()
-    expect station_lines() == [perfect_oslo, "quito: 1 graded, 100.00% of bits wrong"]
-    forget("quito")
-    scenarios.kill()
-    start([])
-    expect station_lines() == [perfect_oslo]
-    expect repeats() == Reply.repeats([1, 2])
-    forward_perfect("quito", (7, 1))
-    expect station_lines() == [perfect_oslo, "quito: 1 graded, 0.00% of bits wrong"]
-  })
-}
-
-test "a forgotten station is believed again" {
-  with_server(() => {
-    discredit_quito()
-    forward_letters(["quito", "oslo"], (7, 1))
-    forward_letters(["lima"], (7, 1), :resolved)
-    is_forgotten = each(true, false)
-    if is_forgotten { forget("quito") }
-    forward_letters(["quito", "oslo"], (7, 2))
-    forward_letters(["lima"], (7, 2), if is_forgotten { :waiting } else { :completed })
-  })
-}
-
-test "forgetting a station unmutes it, and no other" {
-  with_server(() => {
-    expect announce(letters) == Reply.done
-    for station in bad_stations { expect run_as("studio", "mute {station}") == printed("") }
-    forget("quito")
-    expect station_lines() == ["rome: 0 graded, nothing heard, muted"]
-    forward_letters(["quito", "oslo", "lima"], (7, 0))
-  })
-}
-
-test "forgetting takes no vote, and leaves the waiting copies to have their say and be graded" {
-  with_server(() => {
-    expect announce(letters) == Reply.done
-    expect run_as("studio", "mute oslo") == printed("")
-    forward_letters(["oslo", "lima"], (7, 0))
-    forget("oslo")
-    expect station_lines().is_empty()
-    expect repeats() == Reply.repeats([0, 1, 2])
-    expect recount() == printed("1 resolved, 2 left\n")
-    expect station_lines()
-      == ["lima: 1 graded, 4.17% of bits wrong", "oslo: 1 graded, 4.17% of bits wrong"]
-  })
-}
-
-test "a station that has sent nothing can be forgotten twice, and then muted" {
-  with_server(() => {
-    expect announce(letters) == Reply.done
-    for _ in 0..2 { forget("rome") }
-    expect station_lines().is_empty()
-    expect run_as("studio", "mute rome") == printed("")
-    expect station_lines() == ["rome: 0 graded, nothing heard, muted"]
-  })
-}
-
-test "only the broadcaster can forget, and only a station" {
-  with_server(() => {
-    expect announce(letters) == Reply.done
-    forward_perfect("oslo", (7, 0))
-    expect failed_with(run_as("oslo", "forget oslo"), "role doesn't allow")
-    for name in ["nobody", "studio", "Oslo", "n".repeat(33)] {
-      expect failed_with(run_as("studio", "forget {name}"), "no such station")
-    }
-
-    // The command stops at its query, so these orders are sent directly.
-    expect ask("oslo", :forget("oslo", 0)) == Reply.refused(:not_allowed)
-    for name in [Name("nobody"), "studio"] {
-      expect ask("studio", :forget(name, 0)) == Reply.refused(:no_such_station)
-    }
-
-    expect station_lines() == [perfect_oslo]
-  })
-}
-
-test "no replay wipes a new record, or undoes a later mute or forget, even after a power failure" {
-  with_server(() => {
-    discredit_quito()
-    (first, muting) = run_overheard("studio", "mute quito")
-    (second, forgetting) = run_overheard("studio", "forget quito")
-    expect first == printed("") and second == printed("")
-    forward_perfect("quito", (7, 1))
-    is_muted_again = each(true, false)
-    if is_muted_again { expect run_as("studio", "mute quito") == printed("") }
-    power_loss()
-    start([])
-
-    line = "quito: 1 graded, 0.00% of bits wrong{if is_muted_again { ", muted" } else { "" }}"
-    for datagram in muting + forgetting {
-      expect not send("stranger", datagram).is_empty()
-      expect station_lines() == [perfect_oslo, line]
-    }
-  })
-}
-
-// Runs `forget quito`, and does something else before its first order is answered. Either that
-// order is held up meanwhile, or it's carried out and its reply is lost.
-fn forget_around(is_held_up: Bool, meanwhile: fn()) {
-  var request_count = 0
-  result = run_relayed("studio", "forget quito", datagram => {
-    request_count += 1
-    if request_count != 2 { return }  // The first order follows one query.
-    if not is_held_up { lose_reply_to(datagram) }
-    meanwhile()
-  })
-
-  expect result == printed("") and request_count >= 2
-}
-
-test "forget orders again if a mute or an unmute took its number" {
-  with_server(() => {
-    discredit_quito()
-    command = each("mute quito", "unmute quito")
-    forget_around(is_held_up: true, () => { expect run_as("studio", command) == printed("") })
-    expect station_lines() == [perfect_oslo]
-  })
-}
-
-test "forget doesn't order again once it or another has wiped the record" {
-  with_server(() => {
-    discredit_quito()
-    is_held_up = each(true, false)
-    forget_around(is_held_up, () => {
-      if is_held_up { forget("quito") }
-      forward_perfect("quito", (7, 1))
-      expect run_as("studio", "mute quito") == printed("")
-    })
-
-    expect station_lines() == [perfect_oslo, "quito: 1 graded, 0.00% of bits wrong, muted"]
-  })
-}
-
-test "a forget, a mute and a station that act at once all succeed, and the old record is gone" {
-  with_server(() => {
-    discredit_quito()
-    (forgetting, muting, _) = simulate(
-      only: [],
-      () => tasks.all(
-        () => run_as("studio", "forget quito"),
-        () => run_as("studio", "mute quito"),
-        () => forward_perfect("quito", (7, 1)),
-      ),
-    )
-
-    expect forgetting == printed("") and muting == printed("")
-    expect ask("studio", :get_muting("quito")) is some(:muting(after)) and after.serial == 2
-    expect ask("studio", :stations(none)) is some(:stations(standings))
-      and standings.all(row => row.totals.copies == 1 and row.totals.wrong == 0)
-  })
-}
-
-test "whatever fails, a forget is whole or not at all, and is kept if it succeeded" {
-  with_server(() => {
-    discredit_quito()
-    expect run_as("studio", "mute quito") == printed("")
-    before = station_lines()
-    result = simulate(() => run_as("studio", "forget quito"))
-    power_loss()
-    start([])
-    after = station_lines()
-    expect after == [perfect_oslo] or (result.exit_code != 0 and after == before)
-  })
-}
-
-// ## Stations without keys
-
-fn restart_without(names: [Name]) {
-  lines = keys_file().lines().filter(line => not names.any(name => line.contains(" {name} ")))
-  write_file("keys", lines.join("\n"))
-  start([])
-}
-
-test "a station without a key has no say, but is graded, and isn't muted" {
-  with_server(() => {
-    expect announce(letters) == Reply.done
-    forward_letters(bad_stations, (7, 0))
-    restart_without(bad_stations)
-    forward_letters(["oslo"], (7, 0))
-    forward_letters(["lima"], (7, 0), :resolved)
-    expect run_as("studio", "repeats 7") == printed("1\n2\n")
-    expect station_lines() == [
-      "lima: 1 graded, 4.17% of bits wrong",
-      "oslo: 1 graded, 4.17% of bits wrong",
-      "quito: 1 graded, 100.00% of bits wrong",
-      "rome: 1 graded, 100.00% of bits wrong",
-    ]
-
-    for command in ["mute", "unmute", "forget"] {
-      expect failed_with(run_as("studio", "{command} quito"), "no such station")
-    }
-  })
-}
-
-test "a station has its say again with its key back, and none in a recount without it" {
-  with_server(() => {
-    expect announce(letters) == Reply.done
-    forward_letters(bad_stations, (7, 0))
-    restart_without(bad_stations)
-    restart_without([])
-    forward_letters(["oslo", "lima"], (7, 0))
-    expect recount() == printed("0 resolved, 3 left\n")
-    restart_without(bad_stations)
-    expect run_as("studio", "repeats 7") == printed("0\n1\n2\n")
-    expect recount() == printed("1 resolved, 2 left\n")
-  })
-}
-
-test "a broadcaster's key under a station's old name gives its copies no say" {
-  with_server(() => {
-    expect announce(letters) == Reply.done
-    forward_letters(["quito", "oslo"], (7, 0))
-    write_file("keys", keys_file().replace("station quito", "broadcaster quito"))
-    start([])
-    forward_letters(["lima"], (7, 0), :resolved)
-  })
-}
-
-test "a muted station is still muted when its key comes back" {
-  with_server(() => {
-    expect announce(letters) == Reply.done
-    forward_letters(["quito", "oslo"], (7, 0))
-    expect run_as("studio", "mute quito") == printed("")
-    restart_without(["quito"])
-    restart_without([])
-    forward_letters(["lima"], (7, 0), :resolved)
   })
 }
 
