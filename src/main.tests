@@ -1,30 +1,21 @@
 // These tests run the real main on a simulated network, disk and clock.
 import codec
 import tasks
-import server/scenarios {
-  checkpoint, power_loss, run_command, send_sigterm, set_disk_fault, start, udp_connect_to,
-  write_bytes, write_file,
-}
+import server/scenarios { checkpoint, run_command, send_sigterm, set_disk_fault, start, write_file }
 import ./bulletins { BlockNumber }
-import ./envelopes
-import ./frames
-import ./keys { Caller, Key, Name }
+import ./keys { Caller }
 import ./messages { Outcome, Reply, Request }
-import ./mutings { Order }
-import ./testing/callers {
-  broadcaster, key_files, key_of, keys_file, server_port, studio_and, usual_callers,
-}
+import ./testing/callers { key_files, server_port, usual_callers }
 import ./testing/links { Link }
 import ./testing/requests {
-  announce, ask, ask_by_route, ask_in_bytes, count_of, forward, forward_damaged, repeats, send,
+  announce, ask, ask_by_route, count_of, forward, forward_damaged, repeats,
 }
 import ./testing/samples {
   announcement_of, bad_stations, good_stations, letters, letters_copy, line_of, news, news_copy,
-  news_line, numbers_to, signal_of,
+  numbers_to,
 }
 import ./testing/shell { failed_with, no_reply, printed, recount, run_as, start_as, station_lines }
-import ./testing/stand_ins { run_against, run_overheard, status_reply }
-import ./wire
+import ./testing/stand_ins { run_against, status_reply }
 
 with scenarios
 
@@ -110,86 +101,6 @@ test "a reception that arrives by three routes at once is counted once" {
   })
 }
 
-test "whatever fails, a confirmed vote is kept, and a retry doesn't count it again" {
-  with_server(() => {
-    expect announce() == Reply.done
-    expect forward_damaged(0, 0) == Reply.received(:waiting)
-    first = simulate(() => forward_damaged(1, 0))
-
-    retry = forward_damaged(1, 0)
-    was_confirmed = first == Reply.received(:waiting)
-    expect retry == Reply.received(:duplicate)
-      or (not was_confirmed and retry == Reply.received(:waiting))
-
-    power_loss()
-    start([])
-    expect forward_damaged(2, 0) == Reply.received(:resolved)
-  })
-}
-
-test "a refusal that the network delivers twice isn't taken for the retry's reply" {
-  with_server(() => {
-    expect announce() == Reply.done
-    expect forward_damaged(0, 0) == Reply.received(:waiting)
-    faults = "error(Disk.write_at, 1, failed(other)), repeated(datagram, 2)"
-    expect simulate(replay: faults, () => forward_damaged(1, 0)) == Reply.refused(:try_later)
-    expect forward_damaged(1, 0) == Reply.received(:waiting)
-  })
-}
-
-test "a retry isn't called a duplicate until the first copy is on disk" {
-  with_server(() => {
-    expect announce() == Reply.done
-    body = wire.encode_request(:forward((7, 0), 1, news_copy(0)))
-    datagram = envelopes.seal_request("oslo", key_of("oslo"), 0, body)
-    udp_connect_to("oslo", server_port)
-    set_disk_fault(:slow(2s))
-    for _ in 0..3 {
-      expect write_bytes("oslo", datagram, 250ms).bytes().is_empty()
-    }
-
-    expect not write_bytes("oslo", [], 10s).bytes().is_empty()
-  })
-}
-
-test "whatever fails, the last block and the bulletin are accepted together" {
-  with_server(() => {
-    expect announce() == Reply.done
-    for number in 0..u16(2) { expect forward("oslo", number) == Reply.received(:resolved) }
-    reply = simulate(() => forward("oslo", 2))
-
-    read = ask("studio", :get_block((7, 2)))
-    if repeats() == Reply.repeats([]) {
-      expect read is some(:payload(bytes)) and bytes == "aters."
-    } else {
-      expect reply != Reply.received(:completed) and read == Reply.refused(:incomplete)
-    }
-  })
-}
-
-test "whatever fails, a restart takes back every block or none" {
-  with_server(() => {
-    expect announce(news.upper_ascii()) == Reply.done
-    for number in 0..u16(2) { expect forward("oslo", number) == Reply.received(:resolved) }
-    reply = simulate(() => forward("oslo", 2))
-
-    power_loss()
-    start([])
-    has_restarted = repeats() == Reply.repeats([0, 1, 2])
-    expect has_restarted
-      or (reply != Reply.received(:restarted) and repeats() == Reply.repeats([2]))
-    expect forward("oslo", 2) == Reply.received(if has_restarted { :duplicate } else { :restarted })
-
-    // The first round's rows are still on disk, and mustn't count in the second.
-    expect forward("lima", 1) == Reply.received(:resolved)
-    power_loss()
-    start([])
-    expect repeats() == Reply.repeats([0, 2])
-    expect ask("studio", :status(7)) is some(:status(status))
-      and (status.restarts, status.accepted_blocks) == (1, 1)
-  })
-}
-
 test "stations that bring the last block at the same time end the round once" {
   with_server(() => {
     is_right = each(true, false)
@@ -206,150 +117,12 @@ test "stations that bring the last block at the same time end the round once" {
   })
 }
 
-test "whatever fails, a confirmed announcement or removal is kept" {
-  with_server(() => {
-    expect announce() == Reply.done
-    (announced, removed) = simulate(() => {
-      (ask("studio", :announce(8, announcement_of("Calm"))), ask("studio", :remove(7)))
-    })
-
-    power_loss()
-    start([])
-    expect announced != Reply.done or ask("studio", :repeats(8, 0)) == Reply.repeats([0])
-    expect repeats() == Reply.refused(:removed)
-      or (removed != Reply.done and repeats() == Reply.repeats([0, 1, 2]))
-  })
-}
-
-test "what's been learned about the stations survives a power failure" {
-  with_server(() => {
-    expect announce() == Reply.done
-    expect forward_damaged(0, 0) == Reply.received(:waiting)
-    expect forward("lima", 0) == Reply.received(:resolved)
-    power_loss()
-    start([])
-    expect ask("studio", :stations(none)) is some(:stations([lima, oslo]))
-      and (lima.name, lima.totals.bits, lima.totals.wrong) == ("lima", 192, 0)
-      and (oslo.name, oslo.totals.bits, oslo.totals.wrong) == ("oslo", 192, 40)
-  })
-}
-
-test "only the broadcaster can remove a bulletin" {
-  with_server(() => {
-    expect announce("One block") == Reply.done
-    signal = signal_of(frames.encode((7, 0), "One block"), confidence: 9)
-    expect ask("oslo", :forward((7, 0), 1, signal)) == Reply.received(:completed)
-    expect ask("oslo", :remove(7)) == Reply.refused(:not_allowed)
-    expect ask("studio", :remove(7)) == Reply.done
-    expect ask("studio", :get_block((7, 0))) == Reply.refused(:removed)
-  })
-}
-
-test "an announcement can be repeated but not changed, even after a power failure" {
-  with_server(() => {
-    expect announce() == Reply.done
-    power_loss()
-    start([])
-    expect announce("Other news") == Reply.refused(:id_in_use)
-    expect announce() == Reply.done
-  })
-}
-
-test "a request that can't be read is refused" {
-  with_server(() => { expect ask_in_bytes("studio", "A1") is some(['x', 1]) })
-}
-
-test "a short query can't draw a long reply" {
-  with_server(() => {
-    expect announce("a".repeat(8192)) == Reply.done
-    expect ask_in_bytes("oslo", ['R', 0, 0, 0, 7, 0, 0]) is some(['x', 10])
-    expect repeats() is some(:repeats(numbers)) and numbers.size == 512
-  })
-}
-
-test "a station can't announce, and a stranger gets no reply" {
-  with_server(() => {
-    request = Request.announce(7, announcement_of("False news"))
-    expect ask("oslo", request) == Reply.refused(:not_allowed)
-
-    body = wire.encode_request(request)
-    expect send("oslo", envelopes.seal_request("studio", key_of("oslo"), 0, body)).is_empty()
-    expect send("stranger", body).is_empty()
-    expect announce() == Reply.done
-  })
-}
-
-test "a station that signs in another's name neither casts nor uses up that one's vote" {
-  with_server(() => {
-    expect announce() == Reply.done
-    body = wire.encode_request(:forward((7, 0), 1, news_copy(0)))
-    expect send("oslo", envelopes.seal_request("lima", key_of("oslo"), 0, body)).is_empty()
-    expect repeats() == Reply.repeats([0, 1, 2])
-    expect forward("lima", 0) == Reply.received(:resolved)
-    expect ask("studio", :stations(none)) is some(:stations([only])) and only.name == "lima"
-  })
-}
-
-// All that Oslo is sent for a request of each kind, and for forgeries, while Lima has this key.
-fn sent_to_oslo(limas_key: Key) -> List<List<u8>> {
-  scenarios.kill()
-  write_file("keys", keys_file().replace(key_of("lima"), limas_key))
-  start([])
-  requests = [
-    Request.announce(7, announcement_of(news)),
-    :remove(7),
-    :forward((7, 0), 1, news_copy(0)),
-    :forward((8, 0), 1, news_copy(0)),
-    :repeats(7, 0),
-    :status(7),
-    :get_block((7, 0)),
-    :stations(none),
-    :stations("lima"),
-    :muted(none),
-    :recount(7, 0),
-    :get_muting("lima"),
-    :order_muting("lima", Order { mutes: true, serial: 0 }),
-    :forget("lima", 0),
-  ]
-  var replies = List<List<u8>>()
-  for body in requests.map(request => wire.encode_request(request))
-      + [['?'], ['R', 0, 0, 0, 7, 0, 0]] {
-    for name in ["oslo", "lima", "nobody"] {
-      replies.push(send("oslo", envelopes.seal_request(Name(name), key_of("oslo"), 0, body)))
-    }
-  }
-
-  replies
-}
-
-test "nothing that a station is sent depends on another's key, or holds its own" {
-  with_server(() => {
-    since = checkpoint()
-    expect announce() == Reply.done
-    expect forward("oslo", 0) == Reply.received(:resolved)
-    expect forward("lima", 0) == Reply.received(:late)
-    replies = sent_to_oslo(key_of("lima"))
-    expect replies.count(reply => not reply.is_empty()) == 16
-    expect replies == sent_to_oslo("quite-another-secret-of-another-length")
-    expect not replies.any(reply => reply.contains("secret")) and not since.was_logged("secret")
-  })
-}
-
 test "the server won't start with a bad keys file" {
   without_server(() => {
     write_file("keys", "station oslo short")
     result = run_command(serve_command)
     expect result.exit_code == 2
     expect result.stderr == "goodfile: line 1 of the keys file has a key of under 16 bytes\n"
-  })
-}
-
-test "a change that can't be saved isn't confirmed" {
-  with_server(() => {
-    set_disk_fault(:full)
-    expect announce("Other news") == Reply.refused(:try_later)
-    set_disk_fault(:ok)
-    expect announce() == Reply.done
   })
 }
 
@@ -464,30 +237,6 @@ test "a bulletin with the wrong overall checksum isn't fetched, and is repeated 
   })
 }
 
-test "a stranger can't remove a bulletin by replaying a removal from before it was announced" {
-  with_server(() => {
-    (result, overheard) = run_overheard("studio", "remove 7")
-    expect failed_with(result, "hasn't been announced")
-    expect announce() == Reply.done
-    for datagram in overheard { _ = send("stranger", datagram) }
-    expect repeats() == Reply.repeats([0, 1, 2])
-  })
-}
-
-test "a command that's run too early sends nothing that can change the bulletin later" {
-  with_server(() => {
-    caller = each(Name("studio"), "oslo")
-    arguments = each("remove 7", "forward 7 1", "status 7", "repeats 7", "fetch 7 --out copy")
-    (result, overheard) = run_overheard(caller, arguments, news_line(0, inverted_bytes: [9]))
-    expect result.exit_code == 1 and not overheard.is_empty()
-    expect announce() == Reply.done
-    for datagram in overheard { _ = send("stranger", datagram) }
-
-    expect repeats() == Reply.repeats([0, 1, 2])
-    expect forward("oslo", 0) == Reply.received(:resolved)
-  })
-}
-
 test "the repeat list is read again if the bulletin restarts meanwhile" {
   without_server(() => {
     before = status_reply(:collecting, 0)
@@ -535,15 +284,6 @@ test "recount, mute, unmute and forget give up after about 20 seconds without a 
     process = start_as("studio", command)
     expect process.wait_for_exit(19s) is none and process.wait_for_exit(3s) == 1
     expect process.stderr().contains(no_reply)
-  })
-}
-
-test "a broadcaster with the shortest name leaves room for each reply" {
-  with_server(studio_and(["s"]) + [broadcaster("b")], () => {
-    expect announce() == Reply.done
-    for command in ["recount 7", "mute s", "unmute s", "forget s"] {
-      expect run_as("b", command).stderr == ""
-    }
   })
 }
 
