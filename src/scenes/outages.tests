@@ -1,13 +1,53 @@
-// `forward` while the server is down, paused, slow or out of disk.
+// Commands that run while the server is down, paused, slow or out of disk.
+import tasks
 import server/scenarios { set_disk_fault, write_file }
 import ../frames
-import ../main { start_server, with_server, without_server }
+import ../main { serve_command, start_server, with_server, without_server }
 import ../messages { Reply }
 import ../testing/requests { announce, ask, forward, repeats }
-import ../testing/samples { NewsBlock, line_of, news_line, signal_of }
-import ../testing/shell { no_reply, printed, run_as, start_as }
+import ../testing/samples { NewsBlock, line_of, news, news_line, signal_of }
+import ../testing/shell { failed_with, no_reply, printed, run_as, start_as }
 
 with scenarios
+
+// ## Commands that ask one thing at a time
+
+test "a command waits for a server that's restarting, but not for ever" {
+  with_server(() => {
+    expect announce() == Reply.done
+    scenarios.kill()
+    expect failed_with(run_as("oslo", "status 7"), "no reply")
+
+    (result, _) = tasks.all(
+      () => run_as("oslo", "status 7"),
+      () => {
+        scenarios.wait(3s)
+        _ = scenarios.start_command(serve_command)
+      },
+    )
+    expect result == printed("collecting: 0 of 3 blocks\n")
+  })
+}
+
+test "recount, mute, unmute and forget give up after about 20 seconds without a reply" {
+  without_server(() => {
+    command = each("recount 7", "mute oslo", "unmute oslo", "forget oslo")
+    process = start_as("studio", command)
+    expect process.wait_for_exit(19s) is none and process.wait_for_exit(3s) == 1
+    expect process.stderr().contains(no_reply)
+  })
+}
+
+test "a command says so if the server's disk stays full" {
+  with_server(() => {
+    write_file("news", news)
+    set_disk_fault(:full)
+    result = run_as("studio", "announce 7 news")
+    expect failed_with(result, "can't save anything")
+  })
+}
+
+// ## `forward`
 
 test "a live broadcast outlasts an outage of 30 seconds" {
   without_server(() => {
