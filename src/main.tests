@@ -1,10 +1,14 @@
 // Runs the real main on a simulated network, disk and clock. A test that does so is a *scene*.
 // Those about starting and stopping are here, the rest are in scenes/, and their helpers in
 // testing/.
-import server/scenarios { checkpoint, run_command, send_sigterm, write_file }
+import server/scenarios { CommandResult, checkpoint, run_command, send_sigterm, write_file }
 import ./keys { Caller }
-import ./testing/callers { key_files, server_port, usual_callers }
+import ./messages { Reply }
+import ./testing/callers { key_files, keys_file, server_port, usual_callers }
 import ./testing/links { Link }
+import ./testing/requests { announce }
+import ./testing/samples { letters }
+import ./testing/shell { printed, run_as }
 
 with scenarios
 
@@ -52,6 +56,23 @@ test "the server won't start with a bad keys file" {
     result = run_command(serve_command)
     expect result.exit_code == 2
     expect result.stderr == "goodfile: line 1 of the keys file has a key of under 16 bytes\n"
+  })
+}
+
+test "a second server can't use the same data folder, and doesn't disturb the first" {
+  with_server(() => {
+    expect announce(letters) == Reply.done
+    expect run_command("serve --listen 127.0.0.1:8091 --keys keys --data data").exit_code == 3
+    expect run_as("studio", "status 7") == printed("collecting: 0 of 3 blocks\n")
+  })
+}
+
+test "a command won't take the whole keys file as its key" {
+  with_server(() => {
+    expect announce(letters) == Reply.done
+    write_file("studio.key", keys_file())
+    expect run_as("studio", "status 7")
+      == CommandResult { exit_code: 1, stderr: "error: the key file has to have exactly one key\n" }
   })
 }
 

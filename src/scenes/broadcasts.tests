@@ -2,8 +2,9 @@
 import codec
 import server/scenarios { run_command, write_file }
 import ../bulletins { BlockNumber }
+import ../lines
 import ../main { with_server, without_server }
-import ../testing/samples { bad_stations, good_stations, news, news_copy, numbers_to }
+import ../testing/samples { bad_stations, good_stations, letters, news, news_copy, numbers_to }
 import ../testing/shell { failed_with, printed, recount, run_as }
 
 with scenarios
@@ -32,6 +33,16 @@ test "encode prints every frame, or just those in a repeat list" {
 
     result = run_command("{encode} --only bad")
     expect failed_with(result, "isn't a block of this bulletin") and result.stdout == ""
+  })
+}
+
+test "fade stops at a line that isn't a frame" {
+  without_server(() => {
+    write_file("letters", letters)
+    on_air = run_command("encode 7 letters --block-size 16").stdout.lines()
+    result = run_command("fade --seed 1", input: "{on_air[0]}\nstatic\n{on_air[1]}\n")
+    expect result.stdout.lines() is [only] and lines.parse_reception(only) is some((0, _))
+    expect result.exit_code == 1 and result.stderr == "error: line 2: it isn't BLOCK FRAME\n"
   })
 }
 

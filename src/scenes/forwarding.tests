@@ -1,10 +1,12 @@
 // How `forward` reads its lines, and what it makes of each.
-import server/scenarios
+import server/scenarios { CommandResult }
 import ../keys { Name }
 import ../main { with_server }
 import ../messages { Reply }
 import ../testing/requests { announce, ask, repeats }
-import ../testing/samples { NewsBlock, announcement_of, line_of, news, news_copy, news_line }
+import ../testing/samples {
+  NewsBlock, announcement_of, letters, letters_line, line_of, news, news_copy, news_line, signal_of,
+}
 import ../testing/shell { failed_with, printed, run_as, start_as }
 
 with scenarios
@@ -72,6 +74,19 @@ test "a bad line is reported, and the lines after it are still forwarded" {
       "line 2: the bulletin has no block with that number",
       "line 3: the frame isn't the size that was announced",
     ]
+  })
+}
+
+test "a well-formed line that the server refuses is enough to make forward exit with 1" {
+  with_server(() => {
+    (number, reason) = each(
+      (u16(3), "the bulletin has no block with that number"),
+      (u16(1), "the frame isn't the size that was announced"),
+    )
+    expect announce(letters) == Reply.done
+    input = letters_line(0) + line_of(number, signal_of(List.filled(23, u8(0))))
+    expect run_as("oslo", "forward 7 1", input)
+      == CommandResult { exit_code: 1, stdout: "1 resolved\n", stderr: "line 2: {reason}\n" }
   })
 }
 

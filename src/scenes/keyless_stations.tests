@@ -4,9 +4,9 @@ import ../keys { Name }
 import ../main { with_server }
 import ../messages { Reply }
 import ../testing/callers { keys_file, usual_callers }
-import ../testing/requests { announce, forward_letters }
-import ../testing/samples { bad_stations, letters }
-import ../testing/shell { failed_with, printed, recount, run_as, station_lines }
+import ../testing/requests { announce, forward_letters, forward_perfect }
+import ../testing/samples { bad_stations, letters, letters_line }
+import ../testing/shell { failed_with, no_reply, printed, recount, run_as, station_lines }
 
 with scenarios
 
@@ -33,6 +33,22 @@ test "a station without a key has no say, but is graded, and isn't muted" {
     for command in ["mute", "unmute", "forget"] {
       expect failed_with(run_as("studio", "{command} quito"), "no such station")
     }
+  })
+}
+
+test "a station without a key keeps its record and its muting, and can't forward" {
+  with_server(() => {
+    expect announce(letters) == Reply.done
+    forward_perfect("quito", (7, 0))
+    forward_perfect("rome", (7, 1))
+    expect run_as("studio", "mute quito") == printed("")
+    restart_without(bad_stations)
+    expect station_lines()
+      == ["quito: 1 graded, 0.00% of bits wrong, muted", "rome: 1 graded, 0.00% of bits wrong"]
+
+    result = run_as("rome", "forward 7 1", letters_line(2))
+    expect failed_with(result, "gave up: {no_reply}") and result.stdout == "nothing forwarded\n"
+    expect run_as("studio", "repeats 7") == printed("2\n")
   })
 }
 

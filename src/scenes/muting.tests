@@ -5,8 +5,9 @@ import ../keys { Name }
 import ../main { with_server, without_server }
 import ../messages { Reply }
 import ../mutings { Muting, Order }
+import ../testing/callers { studio_and }
 import ../testing/requests { announce, ask, ask_by_route, forward_letters, forward_perfect, send }
-import ../testing/samples { letters }
+import ../testing/samples { letters, letters_line }
 import ../testing/shell { failed_with, printed, run_as, station_lines }
 import ../testing/stand_ins { run_against, run_overheard }
 
@@ -47,6 +48,22 @@ test "any caller sees who is muted, in order among the graded" {
 
     // A client that knows nothing of muting gets the list that it always did.
     expect ask("rome", :stations(none)) is some(:stations([only])) and only.name == "oslo"
+  })
+}
+
+test "stations joins several pages of the graded with several of the muted" {
+  names = List.filled_by(40, index => Name("s{10 + index}"))
+  with_server(studio_and(names), () => {
+    expect announce(letters) == Reply.done
+    for name in names[..20] {
+      expect run_as(name, "forward 7 1", letters_line(0)).exit_code == 0
+    }
+
+    for name in names[19..39] { expect run_as("studio", "mute {name}") == printed("") }
+    expect station_lines()
+      == names[..19].map(name => "{name}: 1 graded, 0.00% of bits wrong")
+        + ["s29: 1 graded, 0.00% of bits wrong, muted"]
+        + names[20..39].map(name => "{name}: 0 graded, nothing heard, muted")
   })
 }
 

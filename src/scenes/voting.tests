@@ -7,7 +7,8 @@ import ../testing/requests {
   announce, ask, ask_by_route, count_of, forward, forward_damaged, repeats,
 }
 import ../testing/samples {
-  announcement_of, good_stations, letters, letters_copy, line_of, news, news_copy,
+  announcement_of, good_stations, inverted, letters, letters_copy, letters_frame, letters_line,
+  line_of, news, news_copy, signal_of,
 }
 import ../testing/shell { printed, run_as, station_lines }
 
@@ -82,6 +83,30 @@ test "a label whose copy was replaced stays used after the overall checksum fail
 
     for request in requests { expect ask("oslo", request) == Reply.received(:duplicate) }
     expect run_as("studio", "repeats 8") == printed("0\n1\n2\n")
+  })
+}
+
+test "a perfect copy is stale after eight later broadcasts, but counts under a higher number" {
+  with_server(() => {
+    expect announce(letters) == Reply.done
+    for broadcast in 2..=u8(9) {
+      noise = line_of(0, signal_of(inverted(letters_frame((7, 0))), confidence: broadcast))
+      expect run_as("oslo", "forward 7 {broadcast}", noise) == printed("1 waiting\n")
+    }
+
+    expect run_as("oslo", "forward 7 1", letters_line(0)) == printed("1 stale\n")
+    expect run_as("studio", "repeats 7") == printed("0\n1\n2\n")
+    expect run_as("oslo", "forward 7 10", letters_line(0)) == printed("1 resolved\n")
+    expect station_lines() == ["oslo: 8 graded, 87.50% of bits wrong"]
+  })
+}
+
+test "a perfect copy with no confidence resolves its block, and is graded as nothing heard" {
+  with_server(() => {
+    expect announce(letters) == Reply.done
+    input = line_of(0, signal_of(letters_frame((7, 0)), confidence: 0))
+    expect run_as("oslo", "forward 7 1", input) == printed("1 resolved\n")
+    expect station_lines() == ["oslo: 1 graded, nothing heard"]
   })
 }
 

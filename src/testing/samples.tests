@@ -56,6 +56,8 @@ pub fn letters_frame(address: Address) -> Frame {
 
 pub fn letters_copy(address: Address) -> Signal { signal_of(letters_frame(address)) }
 
+pub fn letters_line(number: BlockNumber) -> Text { line_of(number, letters_copy((7, number))) }
+
 // Quito and Rome are sure of every bit, and wrong. Oslo and Lima each get one byte wrong.
 pub fn letters_copy_from(station: Name, address: Address) -> Signal {
   var frame = letters_frame(address)
