@@ -219,7 +219,7 @@ block, for its station's record.
   dead one. The links are simulated, from 5 to 1,000 kbit/s, with queues, delay, jitter and loss. No
   real modem has been tried.
 - That a full memory takes what resolves a block with waiting copies, with or without records. The
-  longer cases are in slow/full_memory.sh, which the gate doesn't run.
+  longer cases are in slow/, which the gate doesn't run.
 - That a command that's run before its bulletin is announced sends nothing that a stranger could
   replay to change it.
 - That `remove` frees all of a bulletin's memory.

@@ -1,15 +1,18 @@
 # What the scripts here and in slow/ share. A script runs in an empty folder, with the built program
 # in PROGRAM and a free port in PORT. This file has no #! line, or the test runner would run it.
 set -eE -o pipefail
-trap 'echo "${BASH_SOURCE[0]##*/}:$LINENO: exit code $? from: $BASH_COMMAND" >&2' ERR
+trap 'complain "a step exited with $?"' ERR
 trap 'kill $(jobs -p) 2> /dev/null || true' EXIT
 
 # ## Checking
 
+# Begins the message with the line of the script that led to it, even from inside a function.
+complain() { echo "${0##*/}:${BASH_LINENO[-2]}: $1" >&2; }
+
 # expect ACTUAL OPERATOR EXPECTED, with one of test's operators, such as = or -lt
 expect() {
   if [ "$1" "$2" "$3" ]; then return; fi
-  echo "${BASH_SOURCE[1]##*/}:${BASH_LINENO[0]}: got '$1', and expected $2 '$3'" >&2
+  complain "got '$1', and expected $2 '$3'"
   exit 1
 }
 
