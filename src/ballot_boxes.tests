@@ -5,7 +5,7 @@ const address: Address = (7, 0)
 // This is noise, which no flips can mend.
 fn reception(station: Name, broadcast: BroadcastNumber, byte: u8) -> Reception {
   signal = Signal { frame: List.filled(9, byte), confidence: List.filled(9, u8(200)) }
-  Reception { source: Source { station, broadcast }, signal }
+  Reception { label: Label { station, broadcast }, signal }
 }
 
 test "a station has one vote for each broadcast, and a later bad copy doesn't get it" {
@@ -51,7 +51,7 @@ type Broadcast = u32 where it < 12
 type Step = oslo(Broadcast, u8) | lima(Broadcast, u8) | empty
 
 test "no reception is counted twice, in any order of events" (steps: List<Step>) {
-  var box = BallotBox(), counted = Set<Source>()
+  var box = BallotBox(), counted = Set<Label>()
 
   // This run of broadcasts fills one station's share, which the drawn steps seldom do.
   filling = List.filled_by(9, i => Step.oslo(u32(i + 1), u8(100 + i)))
@@ -65,7 +65,7 @@ test "no reception is counted twice, in any order of events" (steps: List<Step>)
       }
     }
 
-    if box.admit(address, next) is :counted { expect counted.add(next.source) }
-    expect box.sources.count(source => source.station == "oslo") <= 8
+    if box.admit(address, next) is :counted { expect counted.add(next.label) }
+    expect box.labels.count(label => label.station == "oslo") <= 8
   }
 }

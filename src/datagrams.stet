@@ -64,16 +64,16 @@ fn answer(callers: Keys, datagram: [u8]) -> List<u8>? {
 
   // A vote is cast only in the name of the station that signed it, and is just what that one sent.
   claim before State.receive(_, address, reception, _) {
-    callers.by_name.get(reception.source.station) is some(caller)
+    callers.by_name.get(reception.label.station) is some(caller)
       and caller.role is :station
       and envelopes.is_from(callers, datagram, caller)
       and wire.decode_request(envelopes.body_of(datagram)) is some(:forward(to, broadcast, signal))
-      and (to, broadcast, signal) == (address, reception.source.broadcast, reception.signal)
+      and (to, broadcast, signal) == (address, reception.label.broadcast, reception.signal)
   }
 
   // Every ballot in every vote is that of a station that has a key now, however old its copy is.
   claim before State.ballots_of(_, voters) {
-    every voter in voters { callers.by_name.get(voter.source.station)?.role == :station }
+    every voter in voters { callers.by_name.get(voter.label.station)?.role == :station }
   }
 
   // And no station that has a key is taken for one that hasn't.

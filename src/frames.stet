@@ -18,13 +18,13 @@ pub type Address = (BulletinId, BlockNumber)
 pub data Signal { frame: Frame, confidence: List<u8> } where confidence.size == frame.size
 
 fn checksum(address: Address, payload: [u8]) -> u64 {
-  claim result == crc.crc64_of(0, label(address) + payload)
+  claim result == crc.crc64_of(0, address_bytes(address) + payload)
 
-  proof crc_continues(label(address), payload)
+  proof crc_continues(address_bytes(address), payload)
   crc.crc64(crc.crc64(crc.crc64(0, address.0.be_bytes()), address.1.be_bytes()), payload)
 }
 
-spec fn label(address: Address) -> [u8] {
+spec fn address_bytes(address: Address) -> [u8] {
   big_endian_bytes(address.0, 4) + big_endian_bytes(address.1, 2)
 }
 
@@ -50,7 +50,8 @@ pub fn syndrome(address: Address, frame: Frame) -> u64 {
 pub fn passes(address: Address, frame: Frame) -> Bool {
   // The last eight bytes are the CRC-64 of the address and all the bytes before them.
   spec end = frame.size - 8
-  claim result == (big_endian(frame[end..]) == crc.crc64_of(0, label(address) + frame[..end]))
+  claim result
+    == (big_endian(frame[end..]) == crc.crc64_of(0, address_bytes(address) + frame[..end]))
 
   syndrome(address, frame) == 0
 }

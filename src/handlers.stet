@@ -3,7 +3,7 @@ import error
 import serving
 import server/rules
 import server/saved_state { Database }
-import ./ballot_boxes { Reception, Source }
+import ./ballot_boxes { Reception, Label }
 import ./bulletins { BulletinId }
 import ./envelopes { Signed }
 import ./frames { Address }
@@ -93,7 +93,7 @@ fn carry_out(caller: Name, request: Request, keyed: Set<Name>) -> Reply {
       :done
     }
     :forward(address, broadcast, signal) => {
-      reception = Reception { source: Source { station: caller, broadcast }, signal }
+      reception = Reception { label: Label { station: caller, broadcast }, signal }
       outcome = receive(address, reception, keyed)
       log_ending(address.0, outcome)
       :received(outcome)

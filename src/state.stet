@@ -4,7 +4,7 @@ part state_recounts, state_specs
 import sha256
 import server/saved_state
 import server/store
-import ./ballot_boxes { BallotBox, Reception, Source }
+import ./ballot_boxes { BallotBox, Reception, Label }
 import ./bulletins { Announcement, BlockNumber, Bulletin, BulletinId, Round }
 import ./flips
 import ./frames { Address, Frame, Signal }
@@ -216,8 +216,8 @@ pub fn State.receive(
 ) -> Outcome {
   spec is_counted = succeeds and result is not :duplicate | :stale
   spec is_good = recovery.passes_alone(address, reception.signal)
-  spec is_open = not old @is_spent(address, reception.source)
-    or (is_good and old @is_waiting(address, reception.source))
+  spec is_open = not old @is_spent(address, reception.label)
+    or (is_good and old @is_waiting(address, reception.label))
 
   claim if old @is_valid() { @is_valid() }
   claim identical(@mutings, old @mutings)
@@ -225,19 +225,19 @@ pub fn State.receive(
 
   // A reception is counted once. After that, it changes nothing, whatever has come in between. Its
   // label stays open only to a good copy, and only while a bad one is waiting under it.
-  claim if is_counted { is_open and @is_spent(address, reception.source) }
+  claim if is_counted { is_open and @is_spent(address, reception.label) }
   claim if is_counted and is_good { result is not :waiting }
   claim if not is_counted { identical(self, old self) }
   claim every other: Address {
-    every source: Source {
-      if old @is_spent(other, source) { @is_spent(other, source) }
+    every label: Label {
+      if old @is_spent(other, label) { @is_spent(other, label) }
     }
   }
 
   // A label whose copy has left the vote never returns to it, so it can't be graded again.
-  claim every source: Source {
-    if old @is_spent(address, source) and @is_waiting(address, source) {
-      old @is_waiting(address, source)
+  claim every label: Label {
+    if old @is_spent(address, label) and @is_waiting(address, label) {
+      old @is_waiting(address, label)
     }
   }
 
@@ -248,7 +248,7 @@ pub fn State.receive(
 
   claim if is_counted {
     box = (old @box(address)).after_admitting(address, reception)
-    @box(address).sources == box.sources
+    @box(address).labels == box.labels
       and if result is :waiting {
         @box(address).voters == box.voters
       } else {
@@ -284,8 +284,7 @@ pub fn State.receive(
   claim if old @is_valid()
       and old @expects(address, reception.signal.frame)
       and old @accepted(address) is none
-      and (not old @is_spent(address, reception.source)
-        or old @is_waiting(address, reception.source))
+      and (not old @is_spent(address, reception.label) or old @is_waiting(address, reception.label))
       and frames.passes(address, reception.signal.frame) {
     succeeds
       and (result is :restarted
@@ -387,20 +386,20 @@ fn State.verdict(self, address: Address, newest: Signal, voters: [Reception]) ->
 }
 
 fn State.with_a_say(self, voters: [Reception], keyed: Set<Name>) -> List<Reception> {
-  claim result == voters.filter(voter => @has_say(voter.source.station, keyed))
+  claim result == voters.filter(voter => @has_say(voter.label.station, keyed))
 
   voters.filter(voter => {
-    keyed.has(voter.source.station) and not @muting(voter.source.station).is_muted
+    keyed.has(voter.label.station) and not @muting(voter.label.station).is_muted
   })
 }
 
 pub fn State.ballots_of(self, voters: [Reception]) -> List<Ballot> {
   claim result.size == voters.size
   claim every at, voter in voters {
-    result[at] == (@stations.row(voter.source.station) else TrackRecord {}).ballot(voter.signal)
+    result[at] == (@stations.row(voter.label.station) else TrackRecord {}).ballot(voter.signal)
   }
 
-  voters.map(voter => @track_record(voter.source.station).ballot(voter.signal))
+  voters.map(voter => @track_record(voter.label.station).ballot(voter.signal))
 }
 
 fn State.grade_all(edit self, voters: [Reception], truth: Frame) {
@@ -409,9 +408,9 @@ fn State.grade_all(edit self, voters: [Reception], truth: Frame) {
   }
 
   for voter in voters {
-    var record = @track_record(voter.source.station)
+    var record = @track_record(voter.label.station)
     record.grade(voter.signal, truth)
-    @stations.put(voter.source.station, record)
+    @stations.put(voter.label.station, record)
   }
 }
 

@@ -18,8 +18,8 @@ fn announced(bulletin: [u8] = text, block_size: bulletins.BlockSize = 16) -> Sta
 
 // Receives a copy while every station that has sent the block has a key.
 fn State.hear(edit self, address: Address, reception: Reception) -> Outcome {
-  sources = @box(address).sources + [reception.source]
-  @receive(address, reception, Set.of(sources.map(source => source.station)))
+  labels = @box(address).labels + [reception.label]
+  @receive(address, reception, Set.of(labels.map(label => label.station)))
 }
 
 fn sent(number: BlockNumber) -> Frame {
@@ -28,7 +28,7 @@ fn sent(number: BlockNumber) -> Frame {
 
 // A copy of just this frame, with no doubt about any byte.
 fn heard(take frame: Frame, station: Name = "oslo", broadcast: BroadcastNumber = 1) -> Reception {
-  Reception { source: Source { station, broadcast }, signal: signal_of(frame) }
+  Reception { label: Label { station, broadcast }, signal: signal_of(frame) }
 }
 
 // The frame, with one bit wrong in each of these bytes.
@@ -149,7 +149,7 @@ fn faded(take frame: Frame, start: Size, station: Name) -> Reception {
     confidence[at] = 0
   }
 
-  Reception { source: Source { station, broadcast: 1 }, signal: Signal { frame, confidence } }
+  Reception { label: Label { station, broadcast: 1 }, signal: Signal { frame, confidence } }
 }
 
 test "a station that was wrong before can't spoil the next block" {
@@ -201,33 +201,34 @@ table Quality | wrong_bits: u64 {
 
 type TextBlock = BlockNumber where it < 3
 
-data Label { number: TextBlock, is_oslo: Bool, is_repeat: Bool }
+// A label and its block. There are so few that drawn copies often share one.
+data DrawnLabel { number: TextBlock, is_oslo: Bool, is_repeat: Bool }
 
-fn Label.station(self) -> Name {
+fn DrawnLabel.station(self) -> Name {
   if @is_oslo { "oslo" } else { "lima" }
 }
 
 // Each label has its own confidences. The bad copies share 40 errors, so no vote can mend them.
-fn copy_under(label: Label, quality: Quality) -> Reception {
+fn copy_under(label: DrawnLabel, quality: Quality) -> Reception {
   broadcast = u32(if label.is_repeat { 2 } else { 1 })
   var frame = sent(label.number)
   for bit in 0..Int(quality.wrong_bits) { frames.flip(edit frame, 40 + bit) }
   var confidence = List.filled(frame.size, u8(broadcast) + if label.is_oslo { 200 } else { 210 })
   if quality is :mendable { confidence[5] = 1 }
-  source = Source { station: label.station(), broadcast }
-  Reception { source, signal: Signal { frame, confidence } }
+  signal = Signal { frame, confidence }
+  Reception { label: Label { station: label.station(), broadcast }, signal }
 }
 
 // A plain account of which copies count, and which are graded.
 data Model {
   is_right: Bool,
-  used: List<Label> = [],
-  waiting: List<(Label, Quality)> = [],
-  graded: List<(Label, Quality)> = [],
+  used: List<DrawnLabel> = [],
+  waiting: List<(DrawnLabel, Quality)> = [],
+  graded: List<(DrawnLabel, Quality)> = [],
   accepted: Set<BlockNumber> = Set(),
 }
 
-fn Model.receive(edit self, label: Label, quality: Quality) -> Outcome {
+fn Model.receive(edit self, label: DrawnLabel, quality: Quality) -> Outcome {
   is_good = quality is :perfect | :mendable
   if @used.has(label) {
     at = @waiting.find_where(((other, _)) => other == label) else return :duplicate
@@ -250,7 +251,7 @@ fn Model.receive(edit self, label: Label, quality: Quality) -> Outcome {
 
 test "a good copy beats a bad one that's waiting under its label, and no label is graded twice" (
   is_right: Bool,
-  copies: List<(Label, Quality)>,
+  copies: List<(DrawnLabel, Quality)>,
 ) {
   var state = announced(if is_right { text } else { text.upper_ascii() })
   var model = Model { is_right }
@@ -290,7 +291,7 @@ test "a muted station has no say when the stations are taken at their word" {
   for station in [Name("lima"), "perth"] {
     for broadcast in 1..=u32(4) {
       wrong = faded(inverted(sent(0)), 0, station)
-      _ = state.hear((7, 0), Reception { ..wrong, source: Source { station, broadcast } })
+      _ = state.hear((7, 0), Reception { ..wrong, label: Label { station, broadcast } })
     }
 
     expect state.ballots_of([faded(sent(1), 0, station)])[0].weights.all(weight => weight == 0)
@@ -327,7 +328,7 @@ test "a muted station's copies are duplicate or stale as before" {
 test "a muted station's good copy still resolves its block" {
   var state = announced()
   state.set_muted("oslo", true)
-  label = Label { number: 0, is_oslo: true, is_repeat: false }
+  label = DrawnLabel { number: 0, is_oslo: true, is_repeat: false }
   expect state.hear((7, 0), copy_under(label, each(:perfect, :mendable))) == :resolved
 }
 
@@ -518,8 +519,8 @@ fn State.hold(edit self, copies: [(BlockNumber, Reception)]) {
 // Copies of block 0 from three broadcasts, which are enough together and not apart.
 fn three_bursts(frame: Frame, station: Name) -> List<(BlockNumber, Reception)> {
   List.filled_by(3, index => {
-    source = Source { station, broadcast: u32(index) }
-    (u16(0), Reception { ..burst(frame, 5 + 5 * index, station), source })
+    label = Label { station, broadcast: u32(index) }
+    (u16(0), Reception { ..burst(frame, 5 + 5 * index, station), label })
   })
 }
 
@@ -571,8 +572,8 @@ fn BadCopy.reception(self) -> Reception {
     if @fault is :fade | :forgery { confidence[at] = 20 }
   }
 
-  source = Source { station: Name(@listener.name), broadcast: @broadcast }
-  Reception { source, signal: Signal { frame, confidence } }
+  label = Label { station: Name(@listener.name), broadcast: @broadcast }
+  Reception { label, signal: Signal { frame, confidence } }
 }
 
 // Each block also gets two copies that are enough by themselves, which drawn ones seldom are.
@@ -590,11 +591,11 @@ fn holding(copies: [BadCopy], muted: [Listener], is_right: Bool = true) -> State
 
 // The tries for one block, each counted from nothing.
 fn State.plain_verdict(self, address: Address) -> Frame? {
-  voters = @box(address).voters.filter(voter => not @muting(voter.source.station).is_muted)
+  voters = @box(address).voters.filter(voter => not @muting(voter.label.station).is_muted)
   for left_out in ["nobody", "lima", "oslo", "perth", "quito"] {
     for is_learned in [true, false] {
-      ballots = voters.filter(voter => voter.source.station != left_out).map(voter => {
-        record = if is_learned { @track_record(voter.source.station) } else { TrackRecord {} }
+      ballots = voters.filter(voter => voter.label.station != left_out).map(voter => {
+        record = if is_learned { @track_record(voter.label.station) } else { TrackRecord {} }
         record.ballot(voter.signal)
       })
 
@@ -725,8 +726,8 @@ test "a forgotten station is taken at its word, and no other is touched" {
 
 test "a forgotten station's waiting copies are graded into its new record, and no label twice" (
   is_right: Bool,
-  earlier: List<(Label, Quality)>,
-  later: List<(Label, Quality)>,
+  earlier: List<(DrawnLabel, Quality)>,
+  later: List<(DrawnLabel, Quality)>,
 ) {
   var state = announced(if is_right { text } else { text.upper_ascii() })
   var model = Model { is_right }

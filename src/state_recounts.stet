@@ -139,8 +139,8 @@ fn State.second_verdict(self, address: Address, voters: [Reception]) -> Frame? {
   with_all = flips.mend(address, learned) else flips.mend(address, stated)
   if with_all is not none { return with_all }
 
-  for station in Set.of(voters.map(voter => voter.source.station)).keys().sorted() {
-    left_out = voters.filter(voter => voter.source.station == station)
+  for station in Set.of(voters.map(voter => voter.label.station)).keys().sorted() {
+    left_out = voters.filter(voter => voter.label.station == station)
     with_rest = flips.mend(address, learned.without(@ballots_of(left_out)))
       else flips.mend(address, stated.without(State {}.ballots_of(left_out)))
     if with_rest is not none { return with_rest }

@@ -12,13 +12,13 @@ spec fn State.expects(self, address: Address, frame: Frame) -> Bool {
     and frame.size == min(bytes_left, bulletin.announcement.block_size) + 8
 }
 
-spec fn State.is_spent(self, address: Address, source: Source) -> Bool {
-  @boxes.row(address) is some(box) and box.is_spent(source)
+spec fn State.is_spent(self, address: Address, label: Label) -> Bool {
+  @boxes.row(address) is some(box) and box.is_spent(label)
 }
 
 // Whether a copy under this label is in the block's vote.
-spec fn State.is_waiting(self, address: Address, source: Source) -> Bool {
-  @boxes.row(address) is some(box) and box.is_waiting(source)
+spec fn State.is_waiting(self, address: Address, label: Label) -> Bool {
+  @boxes.row(address) is some(box) and box.is_waiting(label)
 }
 
 spec fn State.is_muted(self, station: Name) -> Bool { @mutings.row(station)?.is_muted == true }
@@ -28,7 +28,7 @@ spec fn State.has_say(self, station: Name, keyed: Set<Name>) -> Bool {
 }
 
 spec fn all_keyed(voters: [Reception], keyed: Set<Name>) -> Bool {
-  every voter in voters { keyed.has(voter.source.station) }
+  every voter in voters { keyed.has(voter.label.station) }
 }
 
 spec fn State.serial(self, station: Name) -> Int { @mutings.row(station)?.serial else 0 }
@@ -38,7 +38,7 @@ spec fn State.times_graded(self, station: Name) -> Int {
 }
 
 spec fn sent_by(station: Name, voters: [Reception]) -> Int {
-  voters.count(voter => voter.source.station == station)
+  voters.count(voter => voter.label.station == station)
 }
 
 // The frame of a block that's been accepted, or none if the block is unresolved.
@@ -132,7 +132,7 @@ spec fn is_recount_of(was: State, now: State, id: BulletinId) -> Bool {
 // Whether a box has lost its voters and kept their labels, so that none can be counted again.
 spec fn is_emptied(was: State, now: State, address: Address) -> Bool {
   box = now.boxes.row(address) else return false
-  box.voters.is_empty() and was.boxes.row(address)?.sources == box.sources
+  box.voters.is_empty() and was.boxes.row(address)?.labels == box.labels
 }
 
 spec fn is_all_right(blocks: Blocks, id: BulletinId, announcement: Announcement) -> Bool {
@@ -211,7 +211,7 @@ pub proof fn silenced_copies_make_no_difference(
   require voters.size == altered.size
   require every at, voter in voters {
     altered[at] == voter
-      or (altered[at].source == voter.source and not state.has_say(voter.source.station, keyed))
+      or (altered[at].label == voter.label and not state.has_say(voter.label.station, keyed))
   }
 
   claim state.with_a_say(voters, keyed) == state.with_a_say(altered, keyed)
