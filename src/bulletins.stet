@@ -1,4 +1,6 @@
 // What the broadcaster says about a bulletin before it goes on the air, and how far it has got.
+import sha256
+import ./problems { Problem }
 
 // A block and its confidences have to fit in one datagram, and a block's number in two bytes.
 pub const max_block_size = 512
@@ -40,6 +42,11 @@ pub fn Announcement.checked(size: Int, block_size: Int, digest: [u8; 32]) -> Ann
   }
 
   Announcement { size, block_size, digest }
+}
+
+pub fn announcement_of(contents: [u8], block_size: BlockSize) -> Announcement {
+  Announcement.checked(contents.size, block_size, sha256.sha256(contents))
+    else fail Problem { message: "a bulletin has to fill from 1 to {max_blocks} blocks" }
 }
 
 pub fn Announcement.block_count(self) -> Int {

@@ -1,9 +1,9 @@
 // A simulated shortwave path and receiver, for trying the server without a radio.
 import io
 import random
-import ./commands { Problem }
 import ./frames { Frame, Signal }
 import ./lines
+import ./problems { Problem }
 
 // How much of the path's gain carries over from one byte to the next. A fade lasts about ten bytes.
 const steadiness = 0.9

@@ -1,27 +1,17 @@
 // The commands that call a server.
 import io
 import sha256
-import ./bulletins { Announcement, BlockNumber, BlockSize, BulletinId }
+import ./bulletins { BlockNumber, BlockSize, BulletinId }
 import ./client { Client }
 import ./keys { Name }
 import ./messages { Batch, Position, Refusal, Request, Status, end_of_pass, repeats_per_page }
 import ./mutings { Muting, Order }
 import ./pipelines
+import ./problems { Problem }
 import ./trust { Totals }
 
-pub data Problem { message: LogLine }
-
-Problem is Shown {
-  fn text(self) -> LogLine { @message }
-}
-
-pub fn announcement_of(contents: [u8], block_size: BlockSize) -> Announcement {
-  Announcement.checked(contents.size, block_size, sha256.sha256(contents))
-    else fail Problem { message: "a bulletin has to fill from 1 to {bulletins.max_blocks} blocks" }
-}
-
 pub fn announce(server: Client, id: BulletinId, contents: [u8], block_size: BlockSize) {
-  make_change(server, :announce(id, announcement_of(contents, block_size)))
+  make_change(server, :announce(id, bulletins.announcement_of(contents, block_size)))
 }
 
 pub fn remove(server: Client, id: BulletinId) {

@@ -8,10 +8,11 @@ import ./ballot_boxes { BroadcastNumber }
 import ./bulletins { BlockSize, BulletinId }
 import ./channel { Channel, Decibels }
 import ./client { Client }
-import ./commands { Problem }
+import ./commands
 import ./datagrams
 import ./forwarding
 import ./keys
+import ./problems { Problem }
 import ./state { database }
 import ./transmitter
 import ./trust

@@ -1,12 +1,12 @@
 // The broadcaster's command, which cuts a bulletin into the frames that go on the air.
 import ./bulletins { BlockNumber, BlockSize, BulletinId }
-import ./commands { Problem }
 import ./frames
 import ./lines
+import ./problems { Problem }
 
 // Prints every frame, or just those in a repeat list.
 pub fn encode(id: BulletinId, contents: [u8], block_size: BlockSize, repeat_list: Str?) {
-  block_count = commands.announcement_of(contents, block_size).block_count()
+  block_count = bulletins.announcement_of(contents, block_size).block_count()
   numbers = match repeat_list {
     some(text) => parse_repeat_list(text, block_count)
     none => List.filled_by(block_count, number => u16(number))
