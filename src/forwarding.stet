@@ -11,16 +11,9 @@ import ./commands
 import ./lines
 import ./messages { Outcome, Refusal, Reply, Request }
 import ./pipelines { Pipeline }
+import ./schedule { Decision, Schedule, tick_interval }
 
-const watch_interval = 250ms
-const retry_pause = 500ms
-
-// Copies that the server has put off are offered again slowly, until it begins to take some.
-const retries_per_interval = 16
-const retries_per_answer = 2
-
-// A nearly full server takes a copy now and then, and each would set off another offer of them all.
-const time_before_last_offers = 2s
+const pause_in_outage = 500ms
 
 const turn_added = tasks.Notify.new()
 const reception_answered = tasks.Notify.new()
@@ -31,8 +24,10 @@ pub fn forward(server: Client, id: BulletinId, broadcast: BroadcastNumber) -> Bo
   claim if succeeds and result { read_input returned true and Progress.unconfirmed returned 0 }
 
   with Shared = Progress {} {
-    (was_all_read, _) =
-      tasks.cancel_when(() => tasks.all(read_input, () => send_all(server, id, broadcast)), watch)
+    (was_all_read, _) = tasks.cancel_when(
+      () => tasks.all(read_input, () => send_all(server, id, broadcast)),
+      supervise,
+    )
 
     Console.print(Shared.summary())
     unconfirmed = Shared.unconfirmed()
@@ -67,7 +62,7 @@ fn read_input() -> Bool {
 fn read_lines() -> Bool {
   var input = io.stdin(), line_number = 0, is_clean = true
 
-  // Reading a file never waits, so this has to let the senders run.
+  // Reading a file never waits, so this has to let the sender run.
   while tasks.yield_now() and reception_answered.wait_until(forever, () => Shared.has_room()) {
     line = input.read_line() else return is_clean
     line_number += 1
@@ -106,7 +101,7 @@ fn keep_trying(work: fn() fails Failure) -> Bool {
       if failure is not :unreachable | :no_reply | :refused(:try_later) { fail failure }
       if tasks.is_canceled() { return false }
       Shared.note_setback(failure)
-      if tasks.sleep(retry_pause) is not :woke { return false }
+      if tasks.sleep(pause_in_outage) is not :woke { return false }
       continue
     }
 
@@ -137,7 +132,7 @@ fn send_turns(edit pipeline: Pipeline<Held>, id: BulletinId, broadcast: Broadcas
     match reply {
       :received(outcome) => Shared.confirm(held, outcome)
       :refused(refusal) if refusal is :no_such_block | :wrong_size => Shared.skip(held, refusal)
-      :refused(:try_later) => Shared.put_off(held)
+      :refused(:try_later) => Shared.defer(held)
       else => fail client.unexpected(reply)
     }
   }
@@ -151,31 +146,25 @@ fn wait_for_reply(edit pipeline: Pipeline<Held>, socket: net.Socket) -> (Held, R
   }
 }
 
-// ## Watching
+// ## Supervising
 
-// Reports how the sending goes. Returns when it's finished, or it's time to give up.
-fn watch() {
+// Keeps the schedule's time, and reports refused lines and outages. Returns when the sending is
+// finished, or the schedule gives up.
+fn supervise() {
   // How long receptions have gone unanswered, and for how much of that no more could be read.
   var quiet = 0s, stuck = 0s
   loop {
     answered = Shared.answered()
-    is_finished = reception_answered.wait_until(watch_interval, () => Shared.is_finished())
+    is_finished = reception_answered.wait_until(tick_interval, () => Shared.is_finished())
     for (line_number, refusal) in Shared.take_refusals().sorted_by(((line, _)) => line) {
       Log.line("line {line_number}: {refusal.message}")
     }
 
     if is_finished or tasks.is_canceled() { return }
     is_quiet = Shared.is_holding() and Shared.answered() == answered
-    quiet = if is_quiet { quiet + watch_interval } else { 0s }
-    stuck = if is_quiet and not Shared.can_read_more() { stuck + watch_interval } else { 0s }
-    if stuck >= time_before_last_offers and Shared.has_more_to_offer() {
-      Shared.retry_the_rest()
-    } else if stuck >= patience {
-      return
-    } else {
-      Shared.retry_some()
-    }
-
+    quiet = if is_quiet { quiet + tick_interval } else { 0s }
+    stuck = if is_quiet and not Shared.can_read_more() { stuck + tick_interval } else { 0s }
+    if Shared.tick(stuck) is :give_up { return }
     if quiet == patience { Log.line("still trying: {Shared.latest_setback()}") }
   }
 }
@@ -187,16 +176,14 @@ shared port Shared = Progress {
   end_input,
   take_turn,
   put_back,
-  put_off,
-  retry_some,
-  retry_the_rest,
+  defer,
+  tick,
   confirm,
   skip,
   note_setback,
   take_refusals,
   has_room,
   has_turn,
-  has_more_to_offer,
   is_holding,
   can_read_more,
   is_finished,
@@ -208,6 +195,7 @@ shared port Shared = Progress {
 
 type Progress {
   backlog: Backlog = Backlog(),
+  schedule: Schedule = Schedule(),  // This has each block that has a copy in the backlog.
   has_input_ended: Bool = false,
   read_count: Size = 0,
   outcomes: Map<Outcome, Int> = Map(),
@@ -218,6 +206,7 @@ type Progress {
   claim @outcomes.values().sum() + @backlog.size <= @read_count
 
 fn Progress.hold(edit self, take held: Held) {
+  if not @backlog.has(held.number) { @schedule.add(held.number) }
   @backlog.add(held)
   @read_count += 1
   turn_added.wake_all()
@@ -228,23 +217,25 @@ fn Progress.end_input(edit self) {
   reception_answered.wake_all()
 }
 
-fn Progress.take_turn(edit self) -> Held? { @backlog.take_turn() }
+// Returns the next copy to send, which stays in the backlog until it's answered.
+fn Progress.take_turn(edit self) -> Held? {
+  claim if result is some(held) { @backlog.copies(held.number).first() == held }
+  claim identical(@backlog, old @backlog)
 
-fn Progress.put_back(edit self, held: Held) { @backlog.put_back(held.number) }
+  @backlog.oldest(try @schedule.take_turn())
+}
 
-fn Progress.put_off(edit self, held: Held) {
-  @backlog.put_off(held.number)
+fn Progress.put_back(edit self, held: Held) { @schedule.put_back(held.number) }
+
+fn Progress.defer(edit self, held: Held) {
+  @schedule.defer(held.number)
   @setback = Failure.refused(:try_later)
 }
 
-fn Progress.retry_some(edit self) {
-  @backlog.retry(retries_per_interval)
-  if @has_turn() { turn_added.wake_all() }
-}
-
-fn Progress.retry_the_rest(edit self) {
-  @backlog.retry_the_rest()
-  if @has_turn() { turn_added.wake_all() }
+fn Progress.tick(edit self, stuck: Duration) -> Decision {
+  decision = @schedule.tick(stuck, @setback)
+  if decision is :carry_on and @schedule.has_turn() { turn_added.wake_all() }
+  decision
 }
 
 fn Progress.confirm(edit self, held: Held, outcome: Outcome) {
@@ -258,8 +249,8 @@ fn Progress.skip(edit self, held: Held, refusal: Refusal) {
 }
 
 fn Progress.let_go(edit self, held: Held) {
-  @backlog.remove(held.number)
-  @backlog.retry(retries_per_answer)
+  @backlog.remove_oldest(held.number)
+  @schedule.note_answer(held.number, has_more_copies: @backlog.has(held.number))
   @setback = none
   reception_answered.wake_all()
 }
@@ -270,12 +261,7 @@ fn Progress.take_refusals(edit self) -> List<(Int, Refusal)> { replace(edit @ref
 
 fn Progress.has_room(self) -> Bool { @backlog.has_room() }
 
-fn Progress.has_turn(self) -> Bool { @backlog.has_turn() }
-
-// A server that says to try later may still take some block's copy, which may make room for more.
-fn Progress.has_more_to_offer(self) -> Bool {
-  @setback is some(:refused(:try_later)) and not @backlog.is_all_turned_down()
-}
+fn Progress.has_turn(self) -> Bool { @schedule.has_turn() }
 
 fn Progress.is_holding(self) -> Bool { @backlog.size > 0 }
 
