@@ -31,8 +31,8 @@ pub fn forward(server: Client, id: BulletinId, broadcast: BroadcastNumber) -> Bo
 
     Console.print(Shared.summary())
     unconfirmed = Shared.unconfirmed()
-    if not Shared.is_finished() {
-      Log.line("gave up: {Shared.latest_setback()}")
+    if not Shared.snapshot().is_finished() {
+      Log.line("gave up: {Shared.snapshot().setback}")
       if unconfirmed == 1 {
         Log.line("1 reception wasn't confirmed")
       } else {
@@ -63,7 +63,7 @@ fn read_lines() -> Bool {
   var input = io.stdin(), line_number = 0, is_clean = true
 
   // Reading a file never waits, so this has to let the sender run.
-  while tasks.yield_now() and reception_answered.wait_until(forever, () => Shared.has_room()) {
+  while tasks.yield_now() and wait_for_room() {
     line = input.read_line() else return is_clean
     line_number += 1
     if line.trim().is_empty() { continue }
@@ -76,6 +76,10 @@ fn read_lines() -> Bool {
   }
 
   false
+}
+
+fn wait_for_room() -> Bool {
+  reception_answered.wait_until(forever, () => Shared.snapshot().has_room)
 }
 
 // ## Sending
@@ -91,7 +95,7 @@ fn send_all(server: Client, id: BulletinId, broadcast: BroadcastNumber) {
 }
 
 fn wait_for_turn() -> Bool {
-  tasks.may_wait() and turn_added.wait_until(forever, () => Shared.has_turn())
+  tasks.may_wait() and turn_added.wait_until(forever, () => Shared.snapshot().has_turn)
 }
 
 // Repeats the work for as long as an outage stops it. Returns false if it's canceled first.
@@ -154,18 +158,20 @@ fn supervise() {
   // How long receptions have gone unanswered, and for how much of that no more could be read.
   var quiet = 0s, stuck = 0s
   loop {
-    answered = Shared.answered()
-    is_finished = reception_answered.wait_until(tick_interval, () => Shared.is_finished())
+    answered = Shared.snapshot().answered
+    is_finished =
+      reception_answered.wait_until(tick_interval, () => Shared.snapshot().is_finished())
     for (line_number, refusal) in Shared.take_refusals().sorted_by(((line, _)) => line) {
       Log.line("line {line_number}: {refusal.message}")
     }
 
     if is_finished or tasks.is_canceled() { return }
-    is_quiet = Shared.is_holding() and Shared.answered() == answered
+    now = Shared.snapshot()
+    is_quiet = now.is_holding and now.answered == answered
     quiet = if is_quiet { quiet + tick_interval } else { 0s }
-    stuck = if is_quiet and not Shared.can_read_more() { stuck + tick_interval } else { 0s }
+    stuck = if is_quiet and not now.can_read_more() { stuck + tick_interval } else { 0s }
     if Shared.tick(stuck) is :give_up { return }
-    if quiet == patience { Log.line("still trying: {Shared.latest_setback()}") }
+    if quiet == patience { Log.line("still trying: {now.setback}") }
   }
 }
 
@@ -182,14 +188,8 @@ shared port Shared = Progress {
   skip,
   note_setback,
   take_refusals,
-  has_room,
-  has_turn,
-  is_holding,
-  can_read_more,
-  is_finished,
-  answered,
+  snapshot,
   unconfirmed,
-  latest_setback,
   summary,
 }
 
@@ -204,6 +204,20 @@ type Progress {
 }
   // A reception that's still held is never counted as confirmed.
   claim @outcomes.values().sum() + @backlog.size <= @read_count
+
+// How things stand at one moment.
+data Snapshot {
+  answered: Int,
+  is_holding: Bool,
+  has_room: Bool,
+  has_turn: Bool,
+  has_input_ended: Bool,
+  setback: Failure,
+}
+
+fn Snapshot.can_read_more(self) -> Bool { not @has_input_ended and @has_room }
+
+fn Snapshot.is_finished(self) -> Bool { @has_input_ended and not @is_holding }
 
 fn Progress.hold(edit self, take held: Held) {
   if not @backlog.has(held.number) { @schedule.add(held.number) }
@@ -259,26 +273,23 @@ fn Progress.note_setback(edit self, failure: Failure) { @setback = failure }
 
 fn Progress.take_refusals(edit self) -> List<(Int, Refusal)> { replace(edit @refusals, []) }
 
-fn Progress.has_room(self) -> Bool { @backlog.has_room() }
-
-fn Progress.has_turn(self) -> Bool { @schedule.has_turn() }
-
-fn Progress.is_holding(self) -> Bool { @backlog.size > 0 }
-
-fn Progress.can_read_more(self) -> Bool { not @has_input_ended and @has_room() }
-
-fn Progress.is_finished(self) -> Bool { @has_input_ended and not @is_holding() }
-
-fn Progress.answered(self) -> Int { @read_count - @backlog.size }
+fn Progress.snapshot(self) -> Snapshot {
+  Snapshot {
+    answered: @read_count - @backlog.size,
+    is_holding: @backlog.size > 0,
+    has_room: @backlog.has_room(),
+    has_turn: @schedule.has_turn(),
+    has_input_ended: @has_input_ended,
+    // Silence takes a while to count as a setback, so it's the reason if there's no other.
+    setback: @setback else :no_reply,
+  }
+}
 
 fn Progress.unconfirmed(self) -> Int {
   claim result >= @backlog.size
 
   @read_count - @outcomes.values().sum()
 }
-
-// Silence takes a while to count as a setback, so it's the reason if there's no other.
-fn Progress.latest_setback(self) -> Failure { @setback else :no_reply }
 
 fn Progress.summary(self) -> Text {
   parts = Outcome.all.filter_map(outcome => @outcomes.get(outcome).map(n => "{n} {outcome.name}"))
