@@ -2,8 +2,7 @@
 //
 // Blocks wait in a line, and each leaves it while its copy is being sent. A block is *deferred* if
 // the server says to try later, and stays out of the line, since a full server may still take
-// another.
-// Deferred blocks come back in three ways:
+// another. Deferred blocks come back in three ways:
 // - At each tick a few do, in case the server has room again.
 // - After each answer a few do, so they go faster as the server takes some.
 // - Before `forward` gives up they all do, since any of them may be the one that makes room.
