@@ -6,8 +6,8 @@ const max_held = 100_000
 
 pub data Held { line_number: Int, number: BlockNumber, signal: Signal }
 
-// Only a block's oldest copy is ever being sent, so its copies reach the server in the order in which
-// they were read, and other blocks needn't wait for it.
+// Only a block's oldest copy is ever being sent, so its copies reach the server in the order in
+// which they were read, and other blocks needn't wait for it.
 pub type Backlog { queues: Map<BlockNumber, Deque<Held>> = Map(), pub readonly size: Size = 0 }
   where size <= max_held
   claim every number, queue in @queues {

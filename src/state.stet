@@ -88,7 +88,7 @@ pub State is saved_state.Stored {
   }
 }
 
-// ## Changes
+// ## Announcing and removing
 
 // Making the same announcement again is fine, since the first reply may have been lost.
 pub fn State.announce(edit self, id: BulletinId, announcement: Announcement) {
@@ -138,6 +138,8 @@ pub fn State.remove_batch(edit self, id: BulletinId) -> Bool {
   proof if old @is_valid() { after_a_removal(old self, self, id) }
   @blocks.count_under(id) > 0 or @boxes.count_under(id) > 0
 }
+
+// ## Muting and forgetting
 
 // Returns how the station stands afterwards, whether or not the order was still good.
 pub fn State.order_muting(edit self, station: Name, order: Order) -> Muting {
@@ -206,6 +208,8 @@ pub fn State.forget(edit self, station: Name, serial: u64) -> Forgetting {
   is_done = @forgotten.get(station) is some(latest) and latest >= serial
   Forgetting { is_done, serial: @muting(station).serial }
 }
+
+// ## Voting
 
 // Here and in a recount, `keyed` has the stations that have a key.
 pub fn State.receive(
@@ -332,20 +336,17 @@ pub fn State.receive(
     fail Refusal.wrong_size
   }
 
-  outcome = @count_vote(address, bulletin.round, reception, keyed)
-  proof if old @is_valid() { after_a_vote(old self, self, address, bulletin) }
-  is_last =
-    outcome is :resolved and @accepted_count(id, bulletin.round) == announcement.block_count()
-  if is_last { @finish(id, bulletin) } else { outcome }
+  @count_vote(address, bulletin, reception, keyed)
 }
 
 fn State.count_vote(
   edit self,
   address: Address,
-  round: Round,
+  bulletin: Bulletin,
   reception: Reception,
   keyed: Set<Name>,
 ) -> Outcome {
+  proved require @is_block_of(address, bulletin)
   claim if old @no_good_copy_waits() { @no_good_copy_waits() }
 
   var box = @box(address)
@@ -355,27 +356,18 @@ fn State.count_vote(
     :counted => {}
   }
 
-  outcome = @try_to_accept(address, round, reception.signal, box.voters, keyed)
-
   // A late copy is graded too, or nothing would be learned about a slow station.
-  if @block_in(round, address) is some(block) { @grade_all(box.empty(), block.frame) }
+  if @block_in(bulletin.round, address) is some(block) {
+    @end_vote(address, box, block.frame)
+    return :late
+  }
+
+  if @verdict(address, reception.signal, @with_a_say(box.voters, keyed)) is some(frame) {
+    return @accept(address, bulletin, box, frame)
+  }
 
   @boxes.put(address, box)
-  outcome
-}
-
-fn State.try_to_accept(
-  edit self,
-  address: Address,
-  round: Round,
-  newest: Signal,
-  voters: [Reception],
-  keyed: Set<Name>,
-) -> Outcome {
-  if @block_in(round, address) is not none { return :late }
-  frame = @verdict(address, newest, @with_a_say(voters, keyed)) else return :waiting
-  @blocks.put(address, Block { frame, round })
-  :resolved
+  :waiting
 }
 
 // The weights may have been learned from wrong blocks, and only an accepted block can correct them.
@@ -400,6 +392,32 @@ pub fn State.ballots_of(self, voters: [Reception]) -> List<Ballot> {
   }
 
   voters.map(voter => @track_record(voter.label.station).ballot(voter.signal))
+}
+
+// ## Accepting a block
+
+// Accepts the frame that a vote or a recount has recovered from this box's copies.
+fn State.accept(
+  edit self,
+  address: Address,
+  bulletin: Bulletin,
+  take box: BallotBox,
+  frame: Frame,
+) -> Outcome {
+  proved require @is_block_of(address, bulletin) and @accepted(address) is none
+
+  id = address.0
+  @blocks.put(address, Block { frame, round: bulletin.round })
+  @end_vote(address, box, frame)
+  proof if old @is_valid() { after_a_vote(old self, self, address, bulletin) }
+  is_last = @accepted_count(id, bulletin.round) == bulletin.announcement.block_count()
+  if is_last { @finish(id, bulletin) } else { :resolved }
+}
+
+// Grades the box's copies against the accepted frame, and saves the box without them.
+fn State.end_vote(edit self, address: Address, take box: BallotBox, truth: Frame) {
+  @grade_all(box.empty(), truth)
+  @boxes.put(address, box)
 }
 
 fn State.grade_all(edit self, voters: [Reception], truth: Frame) {

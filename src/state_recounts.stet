@@ -103,15 +103,7 @@ fn State.recount_block(edit self, address: Address, keyed: Set<Name>) -> Outcome
   }
 
   frame = try @recoverable_frame(address, keyed)
-  id = address.0
-  bulletin = @bulletin(id)
-  var box = @box(address)
-  @blocks.put(address, Block { frame, round: bulletin.round })
-  @grade_all(box.empty(), frame)
-  @boxes.put(address, box)
-  proof if old @is_valid() { after_a_vote(old self, self, address, bulletin) }
-  is_last = @accepted_count(id, bulletin.round) == bulletin.announcement.block_count()
-  if is_last { @finish(id, bulletin) } else { :resolved }
+  @accept(address, @bulletin(address.0), @box(address), frame)
 }
 
 // What a recount would make of an unresolved block. Copies with no say don't get past here.

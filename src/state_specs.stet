@@ -12,6 +12,15 @@ spec fn State.expects(self, address: Address, frame: Frame) -> Bool {
     and frame.size == min(bytes_left, bulletin.announcement.block_size) + 8
 }
 
+spec fn State.has_block(self, address: Address) -> Bool {
+  @bulletins.row(address.0) is some(bulletin) and address.1 < bulletin.announcement.block_count()
+}
+
+// Whether this is the block's bulletin as it's stored, and it hasn't been removed.
+spec fn State.is_block_of(self, address: Address, bulletin: Bulletin) -> Bool {
+  @bulletins.row(address.0) == bulletin and bulletin.phase is not :removed and @has_block(address)
+}
+
 spec fn State.is_spent(self, address: Address, label: Label) -> Bool {
   @boxes.row(address) is some(box) and box.is_spent(label)
 }
@@ -88,10 +97,6 @@ spec fn piece(blocks: Blocks, id: BulletinId, number: Int) -> [u8] {
 
 spec fn State.is_open(self, id: BulletinId) -> Bool {
   @bulletins.row(id) is some(bulletin) and bulletin.phase is not :removed
-}
-
-spec fn State.has_block(self, address: Address) -> Bool {
-  @bulletins.row(address.0) is some(bulletin) and address.1 < bulletin.announcement.block_count()
 }
 
 spec fn State.recounted(self, id: BulletinId) -> Int { @bulletins.row(id)?.recounted else 0 }
