@@ -72,7 +72,7 @@ fn answer(callers: Keys, datagram: [u8]) -> List<u8>? {
   }
 
   // Every ballot in every vote is that of a station that has a key now, however old its copy is.
-  claim before State.ballots_of(_, voters) {
+  claim before State.ballots_of(_, voters, _) {
     every voter in voters { callers.by_name.get(voter.label.station)?.role == :station }
   }
 

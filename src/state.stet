@@ -225,7 +225,7 @@ pub fn State.receive(
 
   claim if old @is_valid() { @is_valid() }
   claim identical(@mutings, old @mutings)
-  claim before State.ballots_of(_, voters) { all_keyed(voters, keyed) }
+  claim before State.ballots_of(_, voters, _) { all_keyed(voters, keyed) }
 
   // A reception is counted once. After that, it changes nothing, whatever has come in between. Its
   // label stays open only to a good copy, and only while a bad one is waiting under it.
@@ -264,8 +264,12 @@ pub fn State.receive(
   claim if is_counted and old @accepted(address) is none {
     box = (old @box(address)).after_admitting(address, reception)
     voters = (old self).with_a_say(box.voters, keyed)
-    verdict = recovery.recover(address, reception.signal, (old self).ballots_of(voters))
-      else recovery.recover(address, reception.signal, State {}.ballots_of(voters))
+    verdict = recovery.recover(address, reception.signal, (old self).ballots_of(voters, :learned))
+      else recovery.recover(
+        address,
+        reception.signal,
+        (old self).ballots_of(voters, :at_their_word),
+      )
     if result is :restarted { verdict is not none } else { @accepted(address) == verdict }
   }
 
@@ -274,7 +278,8 @@ pub fn State.receive(
     box = (old @box(address)).after_admitting(address, reception)
     voters = (old self).with_a_say(box.voters, keyed)
     result is not :waiting
-      or recovery.recover(address, reception.signal, State {}.ballots_of(voters)) is none
+      or recovery.recover(address, reception.signal, (old self).ballots_of(voters, :at_their_word))
+        is none
   }
 
   // Every reception that fits its bulletin is taken, and counted unless it's been counted before.
@@ -373,8 +378,8 @@ fn State.count_vote(
 // The weights may have been learned from wrong blocks, and only an accepted block can correct them.
 // So if they fail, the vote is taken again as on a new server, with every station at its word.
 fn State.verdict(self, address: Address, newest: Signal, voters: [Reception]) -> Frame? {
-  recovery.recover(address, newest, @ballots_of(voters))
-    else recovery.recover(address, newest, State {}.ballots_of(voters))
+  recovery.recover(address, newest, @ballots_of(voters, :learned))
+    else recovery.recover(address, newest, @ballots_of(voters, :at_their_word))
 }
 
 fn State.with_a_say(self, voters: [Reception], keyed: Set<Name>) -> List<Reception> {
@@ -385,13 +390,27 @@ fn State.with_a_say(self, voters: [Reception], keyed: Set<Name>) -> List<Recepti
   })
 }
 
-pub fn State.ballots_of(self, voters: [Reception]) -> List<Ballot> {
+// A station that's taken at its word gets the weights of one that has never been graded.
+pub type Weights = learned | at_their_word
+
+pub fn State.ballots_of(self, voters: [Reception], weights: Weights) -> List<Ballot> {
   claim result.size == voters.size
   claim every at, voter in voters {
-    result[at] == (@stations.row(voter.label.station) else TrackRecord {}).ballot(voter.signal)
+    if weights is :learned and @stations.row(voter.label.station) is some(record) {
+      result[at] == record.ballot(voter.signal)
+    } else {
+      result[at] == TrackRecord {}.ballot(voter.signal)
+    }
   }
 
-  voters.map(voter => @track_record(voter.label.station).ballot(voter.signal))
+  voters.map(voter => {
+    record = match weights {
+      :learned => @track_record(voter.label.station)
+      :at_their_word => TrackRecord {}
+    }
+
+    record.ballot(voter.signal)
+  })
 }
 
 // ## Accepting a block

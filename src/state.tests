@@ -294,7 +294,8 @@ test "a muted station has no say when the stations are taken at their word" {
       _ = state.hear((7, 0), Reception { ..wrong, label: Label { station, broadcast } })
     }
 
-    expect state.ballots_of([faded(sent(1), 0, station)])[0].weights.all(weight => weight == 0)
+    expect state.ballots_of([faded(sent(1), 0, station)], :learned)[0].weights
+      .all(weight => weight == 0)
   }
 
   state.set_muted("oslo", true)

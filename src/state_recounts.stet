@@ -7,7 +7,7 @@ const copies_per_batch = 128
 // Tries the blocks from `first` on, until it has been through a batch's worth of copies.
 pub fn State.recount_batch(edit self, id: BulletinId, first: Position, keyed: Set<Name>) -> Batch {
   claim if old @is_valid() { @is_valid() }
-  claim before State.ballots_of(_, voters) { all_keyed(voters, keyed) }
+  claim before State.ballots_of(_, voters, _) { all_keyed(voters, keyed) }
   claim succeeds == old @is_open(id)
   claim if succeeds { is_recount_of(old self, self, id) } else { identical(self, old self) }
 
@@ -109,7 +109,7 @@ fn State.recount_block(edit self, address: Address, keyed: Set<Name>) -> Outcome
 // What a recount would make of an unresolved block. Copies with no say don't get past here.
 fn State.recoverable_frame(self, address: Address, keyed: Set<Name>) -> Frame? {
   claim if result is some(frame) { frames.passes(address, frame) }
-  claim before State.ballots_of(_, voters) { all_keyed(voters, keyed) }
+  claim before State.ballots_of(_, voters, _) { all_keyed(voters, keyed) }
   claim if @bulletins.row(address.0) is not none and @accepted(address) is none {
     result == @second_verdict(address, @with_a_say(@box(address).voters, keyed))
   } else {
@@ -121,20 +121,21 @@ fn State.recoverable_frame(self, address: Address, keyed: Set<Name>) -> Frame? {
   @second_verdict(address, @with_a_say(@box(address).voters, keyed))
 }
 
-// Tries all the voters, and then leaves out each station in turn.
+// Tries all the voters, and then leaves out each station in turn. As in `verdict`, each try uses
+// the learned weights, and then takes the stations at their word.
 fn State.second_verdict(self, address: Address, voters: [Reception]) -> Frame? {
   claim if result is some(frame) { frames.passes(address, frame) and not voters.is_empty() }
 
   size = (try voters.first()).signal.frame.size
-  learned = vote.count(@ballots_of(voters), size)
-  stated = vote.count(State {}.ballots_of(voters), size)
-  with_all = flips.mend(address, learned) else flips.mend(address, stated)
+  learned = vote.count(@ballots_of(voters, :learned), size)
+  at_their_word = vote.count(@ballots_of(voters, :at_their_word), size)
+  with_all = flips.mend(address, learned) else flips.mend(address, at_their_word)
   if with_all is not none { return with_all }
 
   for station in Set.of(voters.map(voter => voter.label.station)).keys().sorted() {
     left_out = voters.filter(voter => voter.label.station == station)
-    with_rest = flips.mend(address, learned.without(@ballots_of(left_out)))
-      else flips.mend(address, stated.without(State {}.ballots_of(left_out)))
+    with_rest = flips.mend(address, learned.without(@ballots_of(left_out, :learned)))
+      else flips.mend(address, at_their_word.without(@ballots_of(left_out, :at_their_word)))
     if with_rest is not none { return with_rest }
   }
 
