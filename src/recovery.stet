@@ -20,6 +20,8 @@ pub fn recover(address: Address, newest: Signal, ballots: [Ballot]) -> Frame? {
 
 // Whether a copy passes its checksum by itself, as heard or with flips.
 pub fn passes_alone(address: Address, signal: Signal) -> Bool {
+  claim if frames.passes(address, signal.frame) { result }
+
   flips.mend(address, taken_alone(signal)) is not none
 }
 

@@ -218,120 +218,78 @@ pub fn State.receive(
   reception: Reception,
   keyed: Set<Name>,
 ) -> Outcome {
+  spec label = reception.label
+  spec signal = reception.signal
   spec is_counted = succeeds and result is not :duplicate | :stale
-  spec is_good = recovery.passes_alone(address, reception.signal)
-  spec is_open = not old @is_spent(address, reception.label)
-    or (is_good and old @is_waiting(address, reception.label))
+  spec is_good = recovery.passes_alone(address, signal)
+  spec admitted = (old @box(address)).after_admitting(address, reception)
+  spec voters = (old self).with_a_say(admitted.voters, keyed)
+  spec by_learning = recovery.recover(address, signal, (old self).ballots_of(voters, :learned))
+  spec by_word = recovery.recover(address, signal, (old self).ballots_of(voters, :at_their_word))
 
   claim if old @is_valid() { @is_valid() }
   claim identical(@mutings, old @mutings)
-  claim before State.ballots_of(_, voters, _) { all_keyed(voters, keyed) }
+  claim before State.ballots_of(_, counted, _) { all_keyed(counted, keyed) }
 
-  // A reception is counted once. After that, it changes nothing, whatever has come in between. Its
-  // label stays open only to a good copy, and only while a bad one is waiting under it.
-  claim if is_counted { is_open and @is_spent(address, reception.label) }
-  claim if is_counted and is_good { result is not :waiting }
+  // Every reception that fits its bulletin is taken, and counted unless it's been counted before.
+  claim succeeds == old @expects(address, signal.frame)
+  claim if succeeds and old @can_use_label(address, label, is_good) {
+    is_counted or any voter in (old @box(address)).voters { voter.signal == signal }
+  }
+
+  // A reception is counted once. After that, it changes nothing, whatever has come in between.
+  claim if is_counted {
+    old @can_use_label(address, label, is_good) and @is_spent(address, label)
+  }
+
   claim if not is_counted { identical(self, old self) }
-  claim every other: Address {
-    every label: Label {
-      if old @is_spent(other, label) { @is_spent(other, label) }
-    }
-  }
+  claim keeps_labels_spent(old self, self, address)
 
-  // A label whose copy has left the vote never returns to it, so it can't be graded again.
-  claim every label: Label {
-    if old @is_spent(address, label) and @is_waiting(address, label) {
-      old @is_waiting(address, label)
-    }
-  }
-
-  // Only this reception joins a box, and the box keeps its voters until the block is accepted.
+  // Only this reception joins a box, and the box keeps its voters until the block is accepted. Each
+  // is then graded once, and no other copy is.
   claim every other: Address {
     other == address or @boxes.row(other) == old @boxes.row(other)
   }
 
-  claim if is_counted {
-    box = (old @box(address)).after_admitting(address, reception)
-    @box(address).labels == box.labels
-      and if result is :waiting {
-        @box(address).voters == box.voters
-      } else {
-        @box(address).voters.is_empty()
-      }
+  claim if is_counted { @box(address).labels == admitted.labels }
+  claim if is_counted and result is :waiting {
+    @box(address).voters == admitted.voters and identical(@stations, old @stations)
+  }
+
+  claim if is_counted and result is not :waiting {
+    ends_vote(old self, self, address, admitted.voters)
   }
 
   // An unresolved block is decided by one ballot for each copy that has a say, and no others.
   claim if is_counted and old @accepted(address) is none {
-    box = (old @box(address)).after_admitting(address, reception)
-    voters = (old self).with_a_say(box.voters, keyed)
-    verdict = recovery.recover(address, reception.signal, (old self).ballots_of(voters, :learned))
-      else recovery.recover(
-        address,
-        reception.signal,
-        (old self).ballots_of(voters, :at_their_word),
-      )
+    verdict = by_learning else by_word
     if result is :restarted { verdict is not none } else { @accepted(address) == verdict }
   }
 
   // Nothing that's been learned can hold up a block that a new server would recover.
-  claim if is_counted {
-    box = (old @box(address)).after_admitting(address, reception)
-    voters = (old self).with_a_say(box.voters, keyed)
-    result is not :waiting
-      or recovery.recover(address, reception.signal, (old self).ballots_of(voters, :at_their_word))
-        is none
-  }
-
-  // Every reception that fits its bulletin is taken, and counted unless it's been counted before.
-  claim succeeds == old @expects(address, reception.signal.frame)
-  claim if succeeds and is_open {
-    is_counted or any voter in (old @box(address)).voters { voter.signal == reception.signal }
-  }
+  claim if is_counted and result is :waiting { by_word is none }
 
   // No bad copies can keep a good one from resolving its block, even one under its own label.
-  claim if is_counted and frames.passes(address, reception.signal.frame) { result is not :waiting }
+  claim if is_counted and is_good { result is not :waiting }
   claim if old @is_valid()
-      and old @expects(address, reception.signal.frame)
+      and old @expects(address, signal.frame)
       and old @accepted(address) is none
-      and (not old @is_spent(address, reception.label) or old @is_waiting(address, reception.label))
-      and frames.passes(address, reception.signal.frame) {
+      and old @can_use_label(address, label, is_good: true)
+      and frames.passes(address, signal.frame) {
     succeeds
       and (result is :restarted
-        or (result is :resolved | :completed and @accepted(address) == reception.signal.frame))
-  }
-
-  // Each copy that's in the vote when it ends is graded once, and no other is.
-  claim if is_counted {
-    voters = (old @box(address)).after_admitting(address, reception).voters
-    every station: Name {
-      @times_graded(station)
-        == old @times_graded(station)
-          + if result is :waiting { 0 } else { sent_by(station, voters) }
-    }
+        or (result is :resolved | :completed and @accepted(address) == signal.frame))
   }
 
   // A block that's been accepted stays so, unless its bulletin's overall checksum fails.
   claim if succeeds and result is :resolved | :completed | :late { @accepted(address) is not none }
+  claim keeps_blocks(old self, self, address.0, restarts: succeeds and result is :restarted)
 
-  claim every other: Address {
-    if old @accepted(other) is some(frame)
-        and not (succeeds and result is :restarted and other.0 == address.0) {
-      @accepted(other) == frame
-    }
-  }
-
-  // The last block completes a bulletin whose blocks are right, and restarts any other.
-  claim if old @is_valid() and succeeds and old @bulletins.row(address.0) is some(bulletin) {
-    was_last = is_counted and result is not :waiting and old @lacks_only(address, bulletin)
-    is_whole = is_right(@blocks, address.0, bulletin.announcement)
-    (result is :completed) == (was_last and is_whole)
-      and (result is :restarted) == (was_last and not is_whole)
+  claim if old @is_valid() and succeeds {
+    ends_round_rightly(old self, self, address, is_counted and result is not :waiting, result)
   }
 
   claim if succeeds and result is :completed { @is_complete(address.0) }
-  claim if old @is_valid() and succeeds and result is :restarted {
-    every number: BlockNumber { @accepted((address.0, number)) is none }
-  }
 
   (id, number) = address
   bulletin = @bulletin(id)

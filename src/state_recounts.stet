@@ -8,7 +8,7 @@ const copies_per_batch = 128
 pub fn State.recount_batch(edit self, id: BulletinId, first: Position, keyed: Set<Name>) -> Batch {
   claim if old @is_valid() { @is_valid() }
   claim before State.ballots_of(_, voters, _) { all_keyed(voters, keyed) }
-  claim succeeds == old @is_open(id)
+  claim succeeds == old @has_bulletin(id)
   claim if succeeds { is_recount_of(old self, self, id) } else { identical(self, old self) }
 
   // The total shows whether anything was changed, even to a caller who missed this reply.
@@ -73,11 +73,7 @@ fn State.recount_block(edit self, address: Address, keyed: Set<Name>) -> Outcome
   // Each waiting copy is graded once, even if it had no say, and then leaves the vote.
   claim if verdict is not none {
     @blocks.row(address)?.frame == verdict
-      and @box(address).voters.is_empty()
-      and every station: Name {
-        @times_graded(station)
-          == old @times_graded(station) + sent_by(station, (old @box(address)).voters)
-      }
+      and ends_vote(old self, self, address, (old @box(address)).voters)
   }
 
   claim every other: Address {
@@ -87,19 +83,12 @@ fn State.recount_block(edit self, address: Address, keyed: Set<Name>) -> Outcome
   }
 
   // The last block completes or restarts its bulletin, and only a restart takes a block back.
-  claim if old @is_valid() and succeeds and old @bulletins.row(address.0) is some(known) {
-    was_last = verdict is not none and old @lacks_only(address, known)
-    is_whole = is_right(@blocks, address.0, known.announcement)
-    (result == :completed) == (was_last and is_whole)
-      and (result == :restarted) == (was_last and not is_whole)
+  claim if old @is_valid() and succeeds {
+    ends_round_rightly(old self, self, address, verdict is not none, result)
   }
 
   claim if succeeds and result != :restarted {
     @bulletins.row(address.0)?.round == (old @bulletins.row(address.0))?.round
-  }
-
-  claim if old @is_valid() and succeeds and result == :restarted {
-    every number: BlockNumber { @accepted((address.0, number)) is none }
   }
 
   frame = try @recoverable_frame(address, keyed)

@@ -1,4 +1,4 @@
-// The terms that the claims in state.stet use, and their lemmas. None of this runs.
+// The terms that the claims about the state use, and their lemmas. None of this runs.
 part of state
 
 // ## Terms
@@ -28,6 +28,11 @@ spec fn State.is_spent(self, address: Address, label: Label) -> Bool {
 // Whether a copy under this label is in the block's vote.
 spec fn State.is_waiting(self, address: Address, label: Label) -> Bool {
   @boxes.row(address) is some(box) and box.is_waiting(label)
+}
+
+// A spent label can be used only by a good copy, and only while a bad one is waiting under it.
+spec fn State.can_use_label(self, address: Address, label: Label, is_good: Bool) -> Bool {
+  not @is_spent(address, label) or (is_good and @is_waiting(address, label))
 }
 
 spec fn State.is_muted(self, station: Name) -> Bool { @mutings.row(station)?.is_muted == true }
@@ -93,9 +98,62 @@ spec fn piece(blocks: Blocks, id: BulletinId, number: Int) -> [u8] {
   block.frame[..block.frame.size - 8]
 }
 
+// ## What a vote on one block does
+
+// Every spent label stays spent. One whose copy has left this block's vote never returns to it, so
+// it can't be graded again.
+spec fn keeps_labels_spent(was: State, now: State, address: Address) -> Bool {
+  (every other: Address {
+    every label: Label {
+      if was.is_spent(other, label) { now.is_spent(other, label) }
+    }
+  })
+    and every label: Label {
+      if was.is_spent(address, label) and now.is_waiting(address, label) {
+        was.is_waiting(address, label)
+      }
+    }
+}
+
+// The block's box is left with no voters. Each of these copies is graded once, and no other is.
+spec fn ends_vote(was: State, now: State, address: Address, voters: [Reception]) -> Bool {
+  now.boxes.row(address) is some(box) and box.voters.is_empty() and every station: Name {
+    now.times_graded(station) == was.times_graded(station) + sent_by(station, voters)
+  }
+}
+
+// Every accepted block stays as it was, except for this bulletin's if it restarts.
+spec fn keeps_blocks(was: State, now: State, id: BulletinId, restarts: Bool) -> Bool {
+  every address: Address {
+    if was.accepted(address) is some(frame) and not (restarts and address.0 == id) {
+      now.accepted(address) == frame
+    }
+  }
+}
+
+// The last block completes a bulletin whose blocks are right, and restarts any other, which leaves
+// none of its blocks accepted. Nothing else does either.
+spec fn ends_round_rightly(
+  was: State,
+  now: State,
+  address: Address,
+  is_decided: Bool,
+  outcome: Outcome?,
+) -> Bool {
+  bulletin = was.bulletins.row(address.0) else return false
+  was_last = is_decided and was.lacks_only(address, bulletin)
+  is_whole = is_right(now.blocks, address.0, bulletin.announcement)
+  (outcome == :completed) == (was_last and is_whole)
+    and (outcome == :restarted) == (was_last and not is_whole)
+    and if outcome == :restarted {
+      every number: BlockNumber { now.accepted((address.0, number)) is none }
+    }
+}
+
 // ## Recounts
 
-spec fn State.is_open(self, id: BulletinId) -> Bool {
+// Whether it's been announced, and hasn't been removed.
+spec fn State.has_bulletin(self, id: BulletinId) -> Bool {
   @bulletins.row(id) is some(bulletin) and bulletin.phase is not :removed
 }
 
