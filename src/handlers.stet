@@ -1,6 +1,5 @@
 // Carries out one request. A change gets its reply only once it's on disk.
 import error
-import serving
 import server/rules
 import server/saved_state { Database }
 import ./ballot_boxes { Reception, Label }
@@ -9,12 +8,9 @@ import ./envelopes { Signed }
 import ./frames { Address }
 import ./keys { Name }
 import ./messages { Batch, Outcome, Position, Refusal, Reply, Request }
-import ./mutings { Forgetting, Muting, Order }
+import ./reserve
 import ./state { State, database }
 import ./wire
-
-// This much of the store's reserve, in pages of 4 KB, is kept for muting and for new records.
-const pages_kept_back = 64
 
 // `keyed` has the stations in the keys file, whose keys are kept from this module.
 pub fn respond(signed: Signed, keyed: Set<Name>) -> Reply {
@@ -89,7 +85,7 @@ fn carry_out(caller: Name, request: Request, keyed: Set<Name>) -> Reply {
     }
     :remove(id) => {
       // If this is cut short there's no reply, and the caller's next try carries on.
-      while remove_batch(id) {}
+      while reserve.change_urgently(state => state.remove_batch(id)) {}
       :done
     }
     :forward(address, broadcast, signal) => {
@@ -114,11 +110,11 @@ fn carry_out(caller: Name, request: Request, keyed: Set<Name>) -> Reply {
     }
     :order_muting(station, order) => {
       if not keyed.has(station) { fail Refusal.no_such_station }
-      :muting(order_muting(station, order))
+      :muting(reserve.change_urgently(state => state.order_muting(station, order)))
     }
     :forget(station, serial) => {
       if not keyed.has(station) { fail Refusal.no_such_station }
-      :forgetting(forget(station, serial))
+      :forgetting(reserve.change_urgently(state => state.forget(station, serial)))
     }
   }
 }
@@ -131,69 +127,16 @@ fn log_ending(id: BulletinId, outcome: Outcome) {
 }
 
 fn receive(address: Address, reception: Reception, keyed: Set<Name>) -> Outcome {
-  memory = memory_left()
-  database.change(rules.no_caller(), (state, tx) => {
-    records = state.record_count()
+  reserve.change_votes(state => {
     had_waiting_copies = state.has_waiting_copies(address)
     outcome = state.receive(address, reception, keyed)
-    frees_copies = had_waiting_copies and outcome is :resolved | :completed | :restarted
-    if frees_copies and uses_reserve(memory, state.record_count() > records) {
-      tx.allow_when_full()
-    }
-
-    outcome
+    (outcome, had_waiting_copies and outcome is :resolved | :completed | :restarted)
   })
 }
 
 fn recount_batch(id: BulletinId, first: Position, keyed: Set<Name>) -> Batch {
-  memory = memory_left()
-  database.change(rules.no_caller(), (state, tx) => {
-    records = state.record_count()
+  reserve.change_votes(state => {
     batch = state.recount_batch(id, first, keyed)
-    if batch.resolved > 0 and uses_reserve(memory, state.record_count() > records) {
-      tx.allow_when_full()
-    }
-
-    batch
-  })
-}
-
-type Memory = plenty | short | last_of_reserve
-
-// The store is full at 75% of the limit, and its reserve runs out at 77%.
-fn memory_left() -> Memory {
-  if serving.lasts_past(77, pages_kept_back) { return :last_of_reserve }
-  if serving.lasts_past(70, 0) { :short } else { :plenty }
-}
-
-// Whether a change that frees waiting copies may use the store's reserve. That's how a full memory
-// gets room again, but it may add more than it frees: a station's first record, or a small block's
-// row. With plenty of memory, it could only use up the disk's reserve, which `remove` needs.
-table uses_reserve(memory: Memory, adds_record: Bool) -> Bool {
-  :plenty          | _     => false
-  :short           | _     => true
-  :last_of_reserve | true  => true
-  :last_of_reserve | false => false
-}
-
-fn remove_batch(id: BulletinId) -> Bool {
-  database.change(rules.no_caller(), (state, tx) => {
-    tx.allow_when_full()
-    state.remove_batch(id)
-  })
-}
-
-// The station that has to be muted may be the one whose noise has filled the memory.
-fn order_muting(station: Name, order: Order) -> Muting {
-  database.change(rules.no_caller(), (state, tx) => {
-    tx.allow_when_full()
-    state.order_muting(station, order)
-  })
-}
-
-fn forget(station: Name, serial: u64) -> Forgetting {
-  database.change(rules.no_caller(), (state, tx) => {
-    tx.allow_when_full()
-    state.forget(station, serial)
+    (batch, batch.resolved > 0)
   })
 }
